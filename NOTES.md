@@ -1,0 +1,18 @@
+# Notes
+
+## Open questions
+SPEC.md is silent on these. Each has the answer that the package gives today.
+
+- **What if a barrier falls inside a block,** between a parent and its child, or an entry and its continuation? Moving that block would either break it up or take things across the barrier. So it stays where it is, and its siblings are sorted on each side of it.
+- **Where is a spacer "left", when blocks differ in size?** It keeps its gap and not its index: one that followed the second sibling still follows the second sibling. One inside a block, as between a note and its entry, travels with the block.
+- **Are children of one parent siblings if their depths differ?** No. Putting the shallower one first would make it the other's parent.
+- **Which pair is "first" in a section with nested blocks?** The one whose second block comes earliest, at any depth, which is the first that a reader going down the list could notice.
+
+## Rules that must always hold
+1. The output holds exactly the input items. None is lost, repeated or changed.
+2. Nothing crosses a barrier, and every barrier stays where it was.
+3. Notes and continuations stay with their entry, in their own order.
+4. Children stay under their parent.
+5. Siblings come out in order, ties keep their order, and the spacing between siblings stays where it was.
+6. Sorting again changes nothing.
+7. Checking reports the first pair out of order in each section, and reports nothing exactly when sorting would move nothing.

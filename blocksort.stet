@@ -12,10 +12,16 @@ pub type Kind =
   | spacer        // Keeps its place between blocks, as a blank line does.
   | barrier       // Ends a section, as a heading does. Nothing crosses it.
 
-// What the caller says about one item.
-pub data Tag { kind: Kind }
+// What the caller says about one item. Depths are only compared, so they may be levels or columns.
+// - An entry is a child of the nearest shallower entry above it. With no depth, it's at depth 0.
+// - A continuation belongs to the nearest entry above it that isn't deeper, so a closing bracket
+//   can follow that entry's children. With no depth, it extends the innermost open block.
+// - A barrier ends the blocks at its depth or deeper. With no depth, it ends none by itself.
+// - A note's or a spacer's depth is ignored.
+pub data Tag { kind: Kind, depth: Int? = none }
 
-// An entry with all that travels with it, as positions in the input. It covers `start..end`.
+// An entry with its notes, continuations and children, as positions in the input. It covers
+// `start..end`.
 pub data Block { start: Size, entry: Size, end: Size } where start <= entry < end
 
 // Returns the items with the sibling blocks of each section in order. `before(a, b)` is given two

@@ -1,38 +1,89 @@
-// Gathers tagged items into blocks, and the blocks into runs of siblings.
+// Gathers tagged items into blocks, and the blocks into runs of siblings. It keeps its own stack,
+// so there's no limit on nesting.
 
 import ./blocksort { Block, Tag }
 
-// Blocks that may trade places, in their input order. Only spacers lie between them.
+// Two or more blocks that may trade places, in their input order. Only spacers lie between them.
 pub data Run { blocks: List<Block> }
 
+// A block whose end isn't known yet, with the siblings that came before it in its run.
+type OpenBlock { depth: Int, start: Size, entry: Size, earlier: List<Block> }
+
+// Returns the runs in the order that they end, so each comes after the runs inside it.
 pub fn find_runs(tags: [Tag]) -> List<Run> {
   var runs = List<Run>()
+  var open = List<OpenBlock>()  // The innermost is last.
+  var end: Size = 0             // Where the open blocks end, unless something more belongs in them.
   var first_note: Size? = none  // Of the notes that are waiting for an entry.
-  var section_start = 0
+  var is_past_barrier = false   // Whether there's a barrier since `end`.
   for at, tag in tags {
     match tag.kind {
-      :spacer => {}
-      :note => first_note = first_note else at
-      :entry => {
-        block = Block { start: first_note.take() else at, entry: at, end: at + 1 }
-        if edit runs.last() is some(run) and run.blocks[0].start >= section_start {
-          run.blocks.push(block)
-        } else {
-          runs.push(Run { blocks: [block] })
-        }
-      }
-      :continuation => {
-        first_note = none
-        if edit runs.last() is some(run) and run.blocks[0].start >= section_start {
-          run.blocks[run.blocks.size - 1].end = at + 1
-        }
+      :spacer => continue
+      :note => {
+        first_note = first_note else at
+        continue
       }
       :barrier => {
         first_note = none
-        section_start = at + 1
+        is_past_barrier = true
+
+        // Only a later item can show whether this barrier is inside the open blocks.
+        if tag.depth is none { continue }
+      }
+      :entry | :continuation => {}
+    }
+
+    var earlier = List<Block>()
+    while open.last() is some(top) and (is_past_barrier or not is_inside(tag, top.depth)) {
+      block = open.remove(open.size - 1)
+      if is_inside(tag, block.depth) {
+        // This block holds a barrier, so it can't move, and is left out of its run.
+        add_run(edit runs, block.earlier)
+      } else if is_sibling(tag, block.depth) and not is_past_barrier {
+        earlier = block.close(end)
+        break
+      } else {
+        add_run(edit runs, block.close(end))
       }
     }
+
+    if tag.kind is :entry {
+      open.push(OpenBlock {
+        depth: tag.depth else 0,
+        start: first_note else at,
+        entry: at,
+        earlier,
+      })
+    }
+
+    end = at + 1
+    first_note = none
+    is_past_barrier = false
   }
 
+  while open.pop() is some(block) { add_run(edit runs, block.close(end)) }
   runs
+}
+
+// Whether an item belongs in an open block whose entry is at `depth`.
+fn is_inside(tag: Tag, depth: Int) -> Bool {
+  match tag.kind {
+    :entry => (tag.depth else 0) > depth
+    :continuation => (tag.depth else depth) >= depth
+    :barrier => tag.depth is some(own) and own > depth
+    :note | :spacer => false
+  }
+}
+
+fn is_sibling(tag: Tag, depth: Int) -> Bool { tag.kind is :entry and (tag.depth else 0) == depth }
+
+// Returns the blocks of the run so far, with this one last.
+fn OpenBlock.close(take self, end: Size) -> List<Block> {
+  var blocks = take @earlier
+  blocks.push(Block { start: @start, entry: @entry, end })
+  blocks
+}
+
+fn add_run(edit runs: List<Run>, take blocks: List<Block>) {
+  if blocks.size > 1 { runs.push(Run { blocks }) }
 }

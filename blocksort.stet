@@ -3,6 +3,7 @@
 
 pub module
 
+import ./checking { find_misorders }
 import ./placement { find_targets, rearranged }
 
 pub type Kind =
@@ -24,10 +25,54 @@ pub data Tag { kind: Kind, depth: Int? = none }
 // `start..end`.
 pub data Block { start: Size, entry: Size, end: Size } where start <= entry < end
 
-// Returns the items with the sibling blocks of each section in order. `before(a, b)` is given two
-// entries, and says whether `a` has to come before `b`. Blocks that tie keep their order.
-// `classify` is called once for each item, from first to last.
+// Two neighboring siblings, of which `second` should come before `first`. `section` is the number
+// of barriers above them.
+pub data Misorder { section: Size, first: Block, second: Block }
+
+// Returns the items with the sibling blocks of each section in ascending order of their entries'
+// keys. Blocks that tie keep their order, and a key that is or holds a NaN goes last.
+// `classify` is called once for each item, and then `key` once for each entry, from first to last.
+pub fn sort<T: Copy, K: Ordered>(items: [T], classify: fn(T) -> Tag, key: fn(T) -> K) -> List<T> {
+  tags = items.map(classify)
+  keys = keys_of(items, tags, key)
+  rearranged(items, find_targets(tags, (a, b) => key_is_before(keys, a, b)))
+}
+
+// Like `sort`, but `before(a, b)` is given two entries, and says whether `a` has to come before
+// `b`. Compare with `<` or `>`, since `<=` would reorder ties on every call.
 pub fn sort_with<T: Copy>(items: [T], classify: fn(T) -> Tag, before: fn(T, T) -> Bool) -> List<T> {
   tags = items.map(classify)
   rearranged(items, find_targets(tags, (a, b) => before(items[a], items[b])))
+}
+
+// Returns the first pair of blocks out of order in each section, and so nothing if `sort` would
+// leave the items as they are.
+pub fn check<T, K: Ordered>(items: [T], classify: fn(T) -> Tag, key: fn(T) -> K) -> List<Misorder> {
+  tags = items.map(classify)
+  keys = keys_of(items, tags, key)
+  find_misorders(tags, (a, b) => key_is_before(keys, a, b))
+}
+
+// Like `check`, but for the order of `sort_with`.
+pub fn check_with<T>(
+  items: [T],
+  classify: fn(T) -> Tag,
+  before: fn(T, T) -> Bool,
+) -> List<Misorder> {
+  tags = items.map(classify)
+  find_misorders(tags, (a, b) => before(items[a], items[b]))
+}
+
+fn keys_of<T, K>(items: [T], tags: [Tag], key: fn(T) -> K) -> List<K?> {
+  List.filled_by(items.size, at => if tags[at].kind is :entry {
+    some(key(items[at]))
+  } else {
+    none
+  })
+}
+
+// A NaN is unequal to itself, and `<` would tie it with everything, which isn't an order.
+fn key_is_before<K: Ordered>(keys: [K?], a: Size, b: Size) -> Bool {
+  (some(left), some(right)) = (keys[a], keys[b]) else panic("only entries are compared")
+  left == left and (right != right or left < right)
 }

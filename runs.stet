@@ -4,18 +4,19 @@
 import ./blocksort { Block, Tag }
 
 // Two or more blocks that may trade places, in their input order. Only spacers lie between them.
-pub data Run { blocks: List<Block> }
+pub data Run { section: Size, blocks: List<Block> }
 
 // A block whose end isn't known yet, with the siblings that came before it in its run.
 type OpenBlock { depth: Int, start: Size, entry: Size, earlier: List<Block> }
 
-// Returns the runs in the order that they end, so each comes after the runs inside it.
+// Returns the runs a section at a time. Each comes after the runs inside it.
 pub fn find_runs(tags: [Tag]) -> List<Run> {
   var runs = List<Run>()
   var open = List<OpenBlock>()  // The innermost is last.
   var end: Size = 0             // Where the open blocks end, unless something more belongs in them.
   var first_note: Size? = none  // Of the notes that are waiting for an entry.
-  var is_past_barrier = false   // Whether there's a barrier since `end`.
+  var section: Size = 0         // The number of barriers before `end`.
+  var barriers: Size = 0        // The number so far.
   for at, tag in tags {
     match tag.kind {
       :spacer => continue
@@ -25,7 +26,7 @@ pub fn find_runs(tags: [Tag]) -> List<Run> {
       }
       :barrier => {
         first_note = none
-        is_past_barrier = true
+        barriers += 1
 
         // Only a later item can show whether this barrier is inside the open blocks.
         if tag.depth is none { continue }
@@ -33,17 +34,18 @@ pub fn find_runs(tags: [Tag]) -> List<Run> {
       :entry | :continuation => {}
     }
 
+    is_past_barrier = barriers > section
     var earlier = List<Block>()
     while open.last() is some(top) and (is_past_barrier or not is_inside(tag, top.depth)) {
       block = open.remove(open.size - 1)
       if is_inside(tag, block.depth) {
         // This block holds a barrier, so it can't move, and is left out of its run.
-        add_run(edit runs, block.earlier)
+        add_run(edit runs, section, block.earlier)
       } else if is_sibling(tag, block.depth) and not is_past_barrier {
         earlier = block.close(end)
         break
       } else {
-        add_run(edit runs, block.close(end))
+        add_run(edit runs, section, block.close(end))
       }
     }
 
@@ -58,10 +60,10 @@ pub fn find_runs(tags: [Tag]) -> List<Run> {
 
     end = at + 1
     first_note = none
-    is_past_barrier = false
+    section = barriers
   }
 
-  while open.pop() is some(block) { add_run(edit runs, block.close(end)) }
+  while open.pop() is some(block) { add_run(edit runs, section, block.close(end)) }
   runs
 }
 
@@ -84,6 +86,6 @@ fn OpenBlock.close(take self, end: Size) -> List<Block> {
   blocks
 }
 
-fn add_run(edit runs: List<Run>, take blocks: List<Block>) {
-  if blocks.size > 1 { runs.push(Run { blocks }) }
+fn add_run(edit runs: List<Run>, section: Size, take blocks: List<Block>) {
+  if blocks.size > 1 { runs.push(Run { section, blocks }) }
 }

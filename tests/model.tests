@@ -1,7 +1,7 @@
 // A slow version of the package, which shares no code with it. It swaps two neighboring siblings
 // that are out of order, reads the whole list afresh, and repeats until there are none.
 
-import blocksort { Block, Tag }
+import blocksort { Block, Misorder, Tag }
 
 // The id is the item's position in the input, which tells ties apart.
 pub data Item { id: Int, tag: Tag, key: Int }
@@ -19,8 +19,20 @@ pub fn sorted(items: [Item]) -> List<Item> {
   list
 }
 
+pub fn misorders(items: [Item]) -> List<Misorder> {
+  var found = List<Misorder>()
+  for (first, second) in misordered_pairs(items) {
+    section = items[..first.start].count(is_barrier)
+    if not found.any(other => other.section == section) {
+      found.push(Misorder { section, first, second })
+    }
+  }
+
+  found
+}
+
 // Returns them in the order of their second blocks.
-pub fn misordered_pairs(items: [Item]) -> List<(Block, Block)> {
+fn misordered_pairs(items: [Item]) -> List<(Block, Block)> {
   blocks = blocks_of(items)
   var pairs = List<(Block, Block)>()
   for b in blocks {
@@ -45,7 +57,7 @@ fn are_neighbors(items: [Item], a: Block, b: Block) -> Bool {
     and not items[a.start..b.end].any(is_barrier)
 }
 
-pub fn blocks_of(items: [Item]) -> List<Block> {
+fn blocks_of(items: [Item]) -> List<Block> {
   var blocks = List<Block>()
   for entry, item in items {
     if item.tag.kind == :entry {

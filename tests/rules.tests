@@ -1,6 +1,6 @@
 // Tries the rules in NOTES.md on many lists, well formed or not.
 
-import blocksort { Kind, Tag }
+import blocksort { Kind, Misorder, Tag }
 import random
 import ./model { Item, depth_of, is_barrier }
 
@@ -83,10 +83,18 @@ fn sorted(items: [Item]) -> List<Item> {
   blocksort.sort_with(items, item => item.tag, (a, b) => a.key < b.key)
 }
 
+fn checked(items: [Item]) -> List<Misorder> {
+  blocksort.check_with(items, item => item.tag, (a, b) => a.key < b.key)
+}
+
 fn expect_rules(items: [Item]) {
   output = sorted(items)
   expect output == model.sorted(items)
   expect sorted(output) == output
+  expect checked(items) == model.misorders(items)
+  expect checked(items).is_empty() == (output == items)
+  expect blocksort.sort(items, item => item.tag, item => item.key) == output
+  expect blocksort.check(items, item => item.tag, item => item.key) == checked(items)
   expect_no_harm(items, output)
 }
 

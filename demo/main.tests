@@ -1,0 +1,27 @@
+import system { FakeLog, FakeStdout }
+
+test "the demo reports each section, and prints the sorted settings" {
+  var stdout = FakeStdout.new()
+  with Console = edit stdout, Log = FakeLog.new() { main() }
+  expect stdout.out.utf8_lossy() == """
+    line 4: limits should come before timeout
+    line 15: format should come before level
+
+    [server]
+    hosts = alpha,
+      + beta
+    limits \{
+      # In megabytes.
+      body = 16
+      uploads = 4
+    }
+
+    # Seconds before an idle client is dropped.
+    timeout = 30
+
+    [log]
+    format = json
+    level = warn
+
+    """
+}

@@ -11,6 +11,9 @@ type OpenBlock { depth: Int, start: Size, entry: Size, earlier: List<Block> }
 
 // Returns the runs a section at a time. Each comes after the runs inside it.
 pub fn find_runs(tags: [Tag]) -> List<Run> {
+  claim every run in result { is_run(tags, run.blocks) }
+  claim are_nested(result)
+
   var runs = List<Run>()
   var open = List<OpenBlock>()  // The innermost is last.
   var end: Size = 0             // Where the open blocks end, unless something more belongs in them.
@@ -18,6 +21,11 @@ pub fn find_runs(tags: [Tag]) -> List<Run> {
   var section: Size = 0         // The number of barriers before `end`.
   var barriers: Size = 0        // The number so far.
   for at, tag in tags {
+    invariant end <= at and section <= barriers
+    invariant if first_note is some(note) { end <= note < at and has_no_barrier(tags, note, at) }
+    invariant if section == barriers { has_no_barrier(tags, end, at) }
+    invariant is_sound(tags, runs, open, end)
+
     match tag.kind {
       :spacer => continue
       :note => {
@@ -37,6 +45,8 @@ pub fn find_runs(tags: [Tag]) -> List<Run> {
     is_past_barrier = barriers > section
     var earlier = List<Block>()
     while open.last() is some(top) and (is_past_barrier or not is_inside(tag, top.depth)) {
+      invariant is_sound(tags, runs, open, end) and earlier.is_empty()
+
       block = open.remove(open.size - 1)
       if is_inside(tag, block.depth) {
         // This block holds a barrier, so it can't move, and is left out of its run.
@@ -63,7 +73,12 @@ pub fn find_runs(tags: [Tag]) -> List<Run> {
     section = barriers
   }
 
-  while open.pop() is some(block) { add_run(edit runs, section, block.close(end)) }
+  while open.pop() is some(block) {
+    invariant is_sound(tags, runs, open, end)
+
+    add_run(edit runs, section, block.close(end))
+  }
+
   runs
 }
 
@@ -88,4 +103,62 @@ fn OpenBlock.close(take self, end: Size) -> List<Block> {
 
 fn add_run(edit runs: List<Run>, section: Size, take blocks: List<Block>) {
   if blocks.size > 1 { runs.push(Run { section, blocks }) }
+}
+
+// The claims are written in terms of these definitions.
+
+pub spec fn start_of(blocks: [Block]) -> Int { blocks.first()?.start else 0 }
+
+pub spec fn end_of(blocks: [Block]) -> Int { blocks.last()?.end else 0 }
+
+pub spec fn are_apart(blocks: [Block]) -> Bool {
+  every j in 0..blocks.size {
+    every i in 0..j { blocks[i].end <= blocks[j].start }
+  }
+}
+
+pub spec fn has_no_barrier(tags: [Tag], start: Int, end: Int) -> Bool {
+  every at in 0..tags.size {
+    if start <= at < end { tags[at].kind is not :barrier }
+  }
+}
+
+pub spec fn is_run(tags: [Tag], blocks: [Block]) -> Bool {
+  blocks.size > 0
+    and are_apart(blocks)
+    and end_of(blocks) <= tags.size
+    and has_no_barrier(tags, start_of(blocks), end_of(blocks))
+}
+
+// Whether a cut just before position `at` would split a run.
+pub spec fn splits(at: Int, run: Run) -> Bool { start_of(run.blocks) < at < end_of(run.blocks) }
+
+pub spec fn leaves_whole(blocks: [Block], run: Run) -> Bool {
+  every block in blocks { not splits(block.start, run) and not splits(block.end, run) }
+}
+
+// No block starts or ends in the middle of an earlier run.
+pub spec fn are_nested(runs: [Run]) -> Bool {
+  every j in 0..runs.size {
+    every i in 0..j { leaves_whole(runs[j].blocks, runs[i]) }
+  }
+}
+
+spec fn OpenBlock.run_start(self) -> Int { @earlier.first()?.start else @start }
+
+spec fn OpenBlock.is_sound(self, tags: [Tag], runs: [Run], end: Int) -> Bool {
+  @start <= @entry < end
+    and are_apart(@earlier)
+    and (every block in @earlier { block.end <= @start })
+    and has_no_barrier(tags, @run_start(), end)
+    and every run in runs { leaves_whole(@earlier, run) and not splits(@start, run) }
+}
+
+spec fn is_sound(tags: [Tag], runs: [Run], open: [OpenBlock], end: Int) -> Bool {
+  are_nested(runs)
+    and (every run in runs { is_run(tags, run.blocks) and end_of(run.blocks) <= end })
+    and (every block in open { block.is_sound(tags, runs, end) })
+    and every j in 0..open.size {
+      every i in 0..j { open[i].entry < open[j].run_start() }
+    }
 }

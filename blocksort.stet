@@ -4,6 +4,7 @@
 pub module
 
 import ./checking { find_misorders }
+import ./rules { is_safely_moved }
 import ./placement { find_targets, rearranged }
 
 pub type Kind =
@@ -33,6 +34,9 @@ pub data Misorder { section: Size, first: Block, second: Block }
 // keys. Blocks that tie keep their order, and a key that is or holds a NaN goes last.
 // `classify` is called once for each item, and then `key` once for each entry, from first to last.
 pub fn sort<T: Copy, K: Ordered>(items: [T], classify: fn(T) -> Tag, key: fn(T) -> K) -> List<T> {
+  claim is_permutation(result, items)
+  claim is_safely_moved(items, items.map(classify), result)
+
   tags = items.map(classify)
   keys = keys_of(items, tags, key)
   rearranged(items, find_targets(tags, (a, b) => key_is_before(keys, a, b)))
@@ -41,6 +45,9 @@ pub fn sort<T: Copy, K: Ordered>(items: [T], classify: fn(T) -> Tag, key: fn(T) 
 // Like `sort`, but `before(a, b)` is given two entries, and says whether `a` has to come before
 // `b`. Compare with `<` or `>`, since `<=` would reorder ties on every call.
 pub fn sort_with<T: Copy>(items: [T], classify: fn(T) -> Tag, before: fn(T, T) -> Bool) -> List<T> {
+  claim is_permutation(result, items)
+  claim is_safely_moved(items, items.map(classify), result)
+
   tags = items.map(classify)
   rearranged(items, find_targets(tags, (a, b) => before(items[a], items[b])))
 }

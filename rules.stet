@@ -1,7 +1,7 @@
 // The rules that the package is proved to keep. They speak of `targets`, which gives each input
 // item's position in the output. They share no code with what they judge.
 
-import ./blocksort { Tag }
+import ./blocksort { Block, Tag }
 
 // Each item has a position of its own.
 pub spec fn is_placement(targets: [Int]) -> Bool {
@@ -29,4 +29,43 @@ pub spec fn is_placed<T: Exact>(items: [T], targets: [Int], output: [T]) -> Bool
   output.size == items.size
     and targets.size == items.size
     and every at, to in targets { 0 <= to < output.size and identical(output[to], items[at]) }
+}
+
+// Whether an item leaves it to later ones to say where a block ends.
+pub spec fn is_neutral(tag: Tag) -> Bool {
+  tag.kind is :note | :spacer or (tag.kind is :barrier and tag.depth is none)
+}
+
+pub spec fn ends_block(tag: Tag, depth: Int) -> Bool {
+  match tag.depth {
+    none => tag.kind is :entry and 0 <= depth
+    some(own) => (tag.kind is :entry | :barrier and own <= depth)
+      or (tag.kind is :continuation and own < depth)
+  }
+}
+
+pub spec fn depth_at(tags: [Tag], entry: Int) -> Int { tags.get(entry)?.depth else 0 }
+
+// Whether `note` is a note that has only notes and spacers between it and position `at`.
+pub spec fn leads_to(tags: [Tag], note: Int, at: Int) -> Bool {
+  0 <= note < at <= tags.size
+    and tags[note].kind is :note
+    and every between in note..at { tags[between].kind is :note | :spacer }
+}
+
+// Whether the item at `at` is a continuation, a descendant or an inner barrier of `entry`.
+pub spec fn belongs_to(tags: [Tag], at: Int, entry: Int) -> Bool {
+  0 <= entry < at < tags.size
+    and not is_neutral(tags[at])
+    and every between in entry + 1..at + 1 { not ends_block(tags[between], depth_at(tags, entry)) }
+}
+
+// Whether a block is an entry with all of its notes and all that belongs to it, and no more.
+pub spec fn is_block(tags: [Tag], block: Block) -> Bool {
+  block.end <= tags.size
+    and tags[block.entry].kind is :entry
+    and (block.start == block.entry or leads_to(tags, block.start, block.entry))
+    and (block.end == block.entry + 1 or belongs_to(tags, block.end - 1, block.entry))
+    and (every at in 0..block.start { not leads_to(tags, at, block.entry) })
+    and every at in block.end..tags.size { not belongs_to(tags, at, block.entry) }
 }

@@ -1,7 +1,10 @@
 // Gathers tagged items into blocks, and the blocks into runs of siblings. It keeps its own stack,
 // so there's no limit on nesting.
 
+part proofs/runs
+
 import ./blocksort { Block, Tag }
+import ./rules { belongs_to, depth_at, ends_block, is_block, is_neutral, leads_to }
 
 // Two or more blocks that may trade places, in their input order. Only spacers lie between them.
 pub data Run { section: Size, blocks: List<Block> }
@@ -12,6 +15,7 @@ type OpenBlock { depth: Int, start: Size, entry: Size, earlier: List<Block> }
 // Returns the runs a section at a time. Each comes after the runs inside it.
 pub fn find_runs(tags: [Tag]) -> List<Run> {
   claim every run in result { is_run(tags, run.blocks) }
+  claim every run in result { are_siblings(tags, run.blocks) }
   claim are_nested(result)
 
   var runs = List<Run>()
@@ -25,6 +29,11 @@ pub fn find_runs(tags: [Tag]) -> List<Run> {
     invariant if first_note is some(note) { end <= note < at and has_no_barrier(tags, note, at) }
     invariant if section == barriers { has_no_barrier(tags, end, at) }
     invariant is_sound(tags, runs, open, end)
+    invariant every between in end..at { is_neutral(tags[between]) }
+    invariant if first_note is some(note) { leads_to(tags, note, at) }
+    invariant every note in 0..(first_note else at) { not leads_to(tags, note, at) }
+    invariant if section == barriers { are_spacers(tags, end, first_note else at) }
+    invariant is_read(tags, runs, open, end)
 
     match tag.kind {
       :spacer => continue
@@ -46,6 +55,7 @@ pub fn find_runs(tags: [Tag]) -> List<Run> {
     var earlier = List<Block>()
     while open.last() is some(top) and (is_past_barrier or not is_inside(tag, top.depth)) {
       invariant is_sound(tags, runs, open, end) and earlier.is_empty()
+      invariant is_read(tags, runs, open, end)
 
       block = open.remove(open.size - 1)
       if is_inside(tag, block.depth) {
@@ -74,7 +84,7 @@ pub fn find_runs(tags: [Tag]) -> List<Run> {
   }
 
   while open.pop() is some(block) {
-    invariant is_sound(tags, runs, open, end)
+    invariant is_sound(tags, runs, open, end) and is_read(tags, runs, open, end)
 
     add_run(edit runs, section, block.close(end))
   }
@@ -144,21 +154,16 @@ pub spec fn are_nested(runs: [Run]) -> Bool {
   }
 }
 
-spec fn OpenBlock.run_start(self) -> Int { @earlier.first()?.start else @start }
-
-spec fn OpenBlock.is_sound(self, tags: [Tag], runs: [Run], end: Int) -> Bool {
-  @start <= @entry < end
-    and are_apart(@earlier)
-    and (every block in @earlier { block.end <= @start })
-    and has_no_barrier(tags, @run_start(), end)
-    and every run in runs { leaves_whole(@earlier, run) and not splits(@start, run) }
+pub spec fn are_spacers(tags: [Tag], start: Int, end: Int) -> Bool {
+  every at in 0..tags.size {
+    if start <= at < end { tags[at].kind is :spacer }
+  }
 }
 
-spec fn is_sound(tags: [Tag], runs: [Run], open: [OpenBlock], end: Int) -> Bool {
-  are_nested(runs)
-    and (every run in runs { is_run(tags, run.blocks) and end_of(run.blocks) <= end })
-    and (every block in open { block.is_sound(tags, runs, end) })
-    and every j in 0..open.size {
-      every i in 0..j { open[i].entry < open[j].run_start() }
-    }
+// Whether these are whole blocks at one depth, with only spacers between them.
+pub spec fn are_siblings(tags: [Tag], blocks: [Block]) -> Bool {
+  (every block in blocks {
+    is_block(tags, block) and depth_at(tags, block.entry) == depth_at(tags, blocks[0].entry)
+  })
+    and every slot in 1..blocks.size { are_spacers(tags, blocks[slot - 1].end, blocks[slot].start) }
 }

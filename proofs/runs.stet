@@ -1,0 +1,43 @@
+// The invariants of the loops in runs.stet.
+
+part of runs
+
+spec fn OpenBlock.run_start(self) -> Int { @earlier.first()?.start else @start }
+
+spec fn OpenBlock.is_sound(self, tags: [Tag], runs: [Run], end: Int) -> Bool {
+  @start <= @entry < end
+    and are_apart(@earlier)
+    and (every block in @earlier { block.end <= @start })
+    and has_no_barrier(tags, @run_start(), end)
+    and every run in runs { leaves_whole(@earlier, run) and not splits(@start, run) }
+}
+
+spec fn is_sound(tags: [Tag], runs: [Run], open: [OpenBlock], end: Int) -> Bool {
+  are_nested(runs)
+    and (every run in runs { is_run(tags, run.blocks) and end_of(run.blocks) <= end })
+    and (every block in open { block.is_sound(tags, runs, end) })
+    and every j in 0..open.size {
+      every i in 0..j { open[i].entry < open[j].run_start() }
+    }
+}
+
+spec fn OpenBlock.is_read(self, tags: [Tag], end: Int) -> Bool {
+  @entry < tags.size
+    and tags[@entry].kind is :entry
+    and @depth == depth_at(tags, @entry)
+    and (@start == @entry or leads_to(tags, @start, @entry))
+    and (end == @entry + 1 or belongs_to(tags, end - 1, @entry))
+    and (every at in 0..@start { not leads_to(tags, at, @entry) })
+    and are_siblings(tags, @earlier)
+    and (@earlier.is_empty()
+      or (depth_at(tags, @earlier[0].entry) == @depth
+        and are_spacers(tags, end_of(@earlier), @start)))
+}
+
+spec fn is_read(tags: [Tag], runs: [Run], open: [OpenBlock], end: Int) -> Bool {
+  (every run in runs { are_siblings(tags, run.blocks) })
+    and (every block in open { block.is_read(tags, end) })
+    and every j in 0..open.size {
+      every i in 0..j { open[i].depth < open[j].depth }
+    }
+}

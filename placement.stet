@@ -6,14 +6,19 @@
 
 part proofs/placement
 
-import ./rules { is_placed, is_placement, respects_barriers }
+import ./rules {
+  belongs_to, continues, depth_at, ends_block, is_block, is_neutral, is_placed, is_placement,
+  keeps_block, respects_barriers, respects_blocks,
+}
 import ./blocksort { Block, Tag }
-import ./runs { Run, are_apart, end_of, find_runs, leaves_whole, splits, start_of }
+import ./runs {
+  Run, are_apart, are_siblings, end_of, is_run, find_runs, leaves_whole, splits, start_of,
+}
 
 // Returns each item's position in the output. `before` is given the positions of two entries.
 pub fn find_targets(tags: [Tag], before: fn(Size, Size) -> Bool) -> List<Int> {
   claim result.size == tags.size and is_placement(result)
-  claim respects_barriers(tags, result)
+  claim respects_barriers(tags, result) and respects_blocks(tags, result)
 
   runs = find_runs(tags)
   var steps = List.filled(tags.size + 1, 0)
@@ -32,6 +37,8 @@ pub fn find_targets(tags: [Tag], before: fn(Size, Size) -> Bool) -> List<Int> {
       }
     }
 
+    invariant respects_blocks(tags, targets_of(steps))
+
     var sorted = copy run.blocks
     sorted.sort_with((a, b) => before(a.entry, b.entry))
     spec earlier = steps
@@ -39,6 +46,12 @@ pub fn find_targets(tags: [Tag], before: fn(Size, Size) -> Bool) -> List<Int> {
     reorder(edit steps, run, sorted)
     prove every at in 0..tags.size {
       target(steps, at) == target(earlier, moved(earlier, steps, at))
+    }
+
+    prove every block: Block {
+      if is_block(tags, block) { keeps_block(tags, targets_of(steps), block) }
+    } by {
+      reordering_keeps_block(tags, run.blocks, earlier, steps, block)
     }
   }
 
@@ -51,6 +64,7 @@ pub fn find_targets(tags: [Tag], before: fn(Size, Size) -> Bool) -> List<Int> {
     targets.push(at + distance)
   }
 
+  prove targets == targets_of(steps)
   targets
 }
 

@@ -22,7 +22,7 @@ pub spec fn is_safely_moved<T: Exact>(items: [T], tags: [Tag], output: [T]) -> B
 }
 
 pub spec fn is_safe(tags: [Tag], targets: [Int]) -> Bool {
-  is_placement(targets) and respects_barriers(tags, targets)
+  is_placement(targets) and respects_barriers(tags, targets) and respects_blocks(tags, targets)
 }
 
 pub spec fn is_placed<T: Exact>(items: [T], targets: [Int], output: [T]) -> Bool {
@@ -68,4 +68,31 @@ pub spec fn is_block(tags: [Tag], block: Block) -> Bool {
     and (block.end == block.entry + 1 or belongs_to(tags, block.end - 1, block.entry))
     and (every at in 0..block.start { not leads_to(tags, at, block.entry) })
     and every at in block.end..tags.size { not belongs_to(tags, at, block.entry) }
+}
+
+// Whether the item at `at` is a continuation of `entry` itself, and not of a descendant.
+pub spec fn continues(tags: [Tag], at: Int, entry: Int) -> Bool {
+  belongs_to(tags, at, entry) and tags[at].kind is :continuation and every child in entry + 1..at {
+    tags[child].kind is not :entry or not belongs_to(tags, at, child)
+  }
+}
+
+// Each block stays in one piece, so no child leaves its parent and nothing else gets in. Its notes
+// and its continuations stay at the same distance from its entry.
+pub spec fn respects_blocks(tags: [Tag], targets: [Int]) -> Bool {
+  every block: Block {
+    if is_block(tags, block) { keeps_block(tags, targets, block) }
+  }
+}
+
+pub spec fn keeps_block(tags: [Tag], targets: [Int], block: Block) -> Bool {
+  if block.end > targets.size { return false }
+  distance = targets[block.entry] - block.entry
+  every at in block.start..block.end {
+    if at < block.entry or continues(tags, at, block.entry) {
+      targets[at] == at + distance
+    } else {
+      block.entry + distance <= targets[at] < block.end + distance
+    }
+  }
 }

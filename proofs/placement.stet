@@ -52,3 +52,127 @@ proof fn placing_permutes<T: Exact>(items: [T], targets: [Int], output: [T]) {
   prove identical(positions.map(to => output[to]), output)
   prove identical(targets.map(to => output[to]), items)
 }
+
+spec fn targets_of(steps: [Int]) -> [Int] {
+  opaque
+
+  claim result.size == max(steps.size - 1, 0)
+  claim every at in 0..result.size { result[at] == target(steps, at) }
+
+  range_list(0, steps.size - 1).map(at => target(steps, at))
+}
+
+spec fn is_uncut(blocks: [Block], outer: Block) -> Bool {
+  every at in outer.start + 1..outer.end { not is_cut(blocks, at) }
+}
+
+// Two blocks are apart, or one is inside the other.
+proof fn blocks_nest(tags: [Tag], outer: Block, inner: Block) {
+  require is_block(tags, outer), is_block(tags, inner)
+  claim if outer.start < inner.start < outer.end or outer.start < inner.end < outer.end {
+    belongs_to(tags, inner.entry, outer.entry)
+  }
+}
+
+// Nothing in a run ends a block that's shallower than the run.
+proof fn run_is_deep(tags: [Tag], blocks: [Block], at: Int) {
+  require is_run(tags, blocks), are_siblings(tags, blocks), start_of(blocks) <= at < end_of(blocks)
+  claim not ends_block(tags[at], depth_at(tags, blocks[0].entry) - 1)
+  claim if tags[at].kind is :continuation {
+    any block in blocks { belongs_to(tags, at, block.entry) }
+  }
+
+  prove tags[at].kind is :spacer or is_covered(blocks, at)
+}
+
+// A run that cuts into a block is among its descendants.
+proof fn run_is_inside(tags: [Tag], blocks: [Block], outer: Block) {
+  require is_run(tags, blocks),
+    are_siblings(tags, blocks),
+    is_block(tags, outer),
+    not is_uncut(blocks, outer)
+  claim outer.entry < start_of(blocks) and end_of(blocks) <= outer.end
+  claim every at in start_of(blocks)..end_of(blocks) { not continues(tags, at, outer.entry) }
+
+  prove every inner in blocks {
+    if outer.start < inner.start < outer.end or outer.start < inner.end < outer.end {
+      belongs_to(tags, inner.entry, outer.entry)
+    }
+  } by {
+    blocks_nest(tags, outer, inner)
+  }
+
+  prove depth_at(tags, outer.entry) < depth_at(tags, blocks[0].entry)
+  prove every at in start_of(blocks)..end_of(blocks) {
+    not ends_block(tags[at], depth_at(tags, outer.entry))
+  } by {
+    run_is_deep(tags, blocks, at)
+  }
+
+  prove outer.entry < start_of(blocks)
+  prove belongs_to(tags, end_of(blocks) - 1, outer.entry)
+  prove every at in start_of(blocks)..end_of(blocks) { not continues(tags, at, outer.entry) } by {
+    run_is_deep(tags, blocks, at)
+  }
+}
+
+proof fn same_steps_move_as_one(earlier: [Int], steps: [Int], start: Int, at: Int) {
+  require earlier.size == steps.size, 0 <= start <= at < steps.size
+  require every between in start + 1..at + 1 { steps[between] == earlier[between] }
+  claim moved(earlier, steps, at) - at == moved(earlier, steps, start) - start
+}
+
+proof fn reordering_keeps_block(
+  tags: [Tag],
+  blocks: [Block],
+  earlier: [Int],
+  steps: [Int],
+  block: Block,
+) {
+  require is_run(tags, blocks), are_siblings(tags, blocks), is_block(tags, block)
+  require earlier.size == tags.size + 1, steps.size == earlier.size
+  require every at in 0..steps.size { is_cut(blocks, at) or steps[at] == earlier[at] }
+  require every at in 0..tags.size {
+    target(steps, at) == target(earlier, moved(earlier, steps, at))
+  }
+
+  require every at in 0..tags.size {
+    if start_of(blocks) <= at < end_of(blocks) {
+      start_of(blocks) <= moved(earlier, steps, at) < end_of(blocks)
+    } else {
+      moved(earlier, steps, at) == at
+    }
+  }
+
+  require keeps_block(tags, targets_of(earlier), block)
+  claim keeps_block(tags, targets_of(steps), block)
+
+  if is_uncut(blocks, block) {
+    prove every at in block.start..block.end {
+      moved(earlier, steps, at) - at == moved(earlier, steps, block.start) - block.start
+    } by {
+      same_steps_move_as_one(earlier, steps, block.start, at)
+    }
+  } else {
+    run_is_inside(tags, blocks, block)
+    prove target(steps, block.entry) == target(earlier, block.entry)
+    distance = target(earlier, block.entry) - block.entry
+    prove every at in block.entry..block.end {
+      block.entry + distance <= target(earlier, at) < block.end + distance
+    }
+
+    prove every at in block.entry..block.end {
+      block.entry <= moved(earlier, steps, at) < block.end
+    }
+
+    prove every at in block.entry..block.end {
+      block.entry + distance <= target(steps, at) < block.end + distance
+    }
+
+    prove every at in block.start..block.end {
+      if at < block.entry or continues(tags, at, block.entry) {
+        target(steps, at) == target(earlier, at)
+      }
+    }
+  }
+}

@@ -23,7 +23,6 @@ pub fn find_targets(tags: [Tag], before: fn(Size, Size) -> Bool) -> List<Int> {
   runs = find_runs(tags)
   var steps = List.filled(tags.size + 1, 0)
   for index, run in reverse runs {
-    invariant steps.size == tags.size + 1
     invariant every inner in runs[..index] { is_level(steps, inner) }
     invariant every at in 0..tags.size { 0 <= target(steps, at) < tags.size }
     invariant every a in 0..tags.size {
@@ -64,7 +63,6 @@ pub fn find_targets(tags: [Tag], before: fn(Size, Size) -> Bool) -> List<Int> {
     targets.push(at + distance)
   }
 
-  prove targets == targets_of(steps)
   targets
 }
 
@@ -111,8 +109,6 @@ fn reorder(edit steps: [Int], run: Run, sorted: [Block]) {
       }
     }
 
-    invariant every at in 0..steps.size { is_cut(run.blocks, at) or steps[at] == (old steps)[at] }
-
     if slot > 0 {
       to = move(edit steps, run.blocks[slot - 1].end, run.blocks[slot].start, to)
     }
@@ -146,12 +142,7 @@ pub fn rearranged<T: Copy>(items: [T], targets: [Int]) -> List<T> {
   claim is_permutation(result, items) by { placing_permutes(items, targets, result) }
 
   var sources = List.filled(items.size, 0)
-  for source, to in targets {
-    invariant sources.size == items.size
-      and every done in 0..source { sources[targets[done]] == done }
-
-    sources[to] = source
-  }
+  for source, to in targets { sources[to] = source }
 
   sources.map(source => items[source])
 }

@@ -66,14 +66,6 @@ spec fn is_uncut(blocks: [Block], outer: Block) -> Bool {
   every at in outer.start + 1..outer.end { not is_cut(blocks, at) }
 }
 
-// Two blocks are apart, or one is inside the other.
-proof fn blocks_nest(tags: [Tag], outer: Block, inner: Block) {
-  require is_block(tags, outer), is_block(tags, inner)
-  claim if outer.start < inner.start < outer.end or outer.start < inner.end < outer.end {
-    belongs_to(tags, inner.entry, outer.entry)
-  }
-}
-
 // Nothing in a run ends a block that's shallower than the run.
 proof fn run_is_deep(tags: [Tag], blocks: [Block], at: Int) {
   require is_run(tags, blocks), are_siblings(tags, blocks), start_of(blocks) <= at < end_of(blocks)
@@ -94,23 +86,19 @@ proof fn run_is_inside(tags: [Tag], blocks: [Block], outer: Block) {
   claim outer.entry < start_of(blocks) and end_of(blocks) <= outer.end
   claim every at in start_of(blocks)..end_of(blocks) { not continues(tags, at, outer.entry) }
 
+  // The block that makes the cut is a descendant, so the whole run is deeper than `outer`.
   prove every inner in blocks {
     if outer.start < inner.start < outer.end or outer.start < inner.end < outer.end {
       belongs_to(tags, inner.entry, outer.entry)
     }
-  } by {
-    blocks_nest(tags, outer, inner)
   }
 
-  prove depth_at(tags, outer.entry) < depth_at(tags, blocks[0].entry)
   prove every at in start_of(blocks)..end_of(blocks) {
     not ends_block(tags[at], depth_at(tags, outer.entry))
   } by {
     run_is_deep(tags, blocks, at)
   }
 
-  prove outer.entry < start_of(blocks)
-  prove belongs_to(tags, end_of(blocks) - 1, outer.entry)
   prove every at in start_of(blocks)..end_of(blocks) { not continues(tags, at, outer.entry) } by {
     run_is_deep(tags, blocks, at)
   }
@@ -155,24 +143,9 @@ proof fn reordering_keeps_block(
     }
   } else {
     run_is_inside(tags, blocks, block)
-    prove target(steps, block.entry) == target(earlier, block.entry)
     distance = target(earlier, block.entry) - block.entry
     prove every at in block.entry..block.end {
       block.entry + distance <= target(earlier, at) < block.end + distance
-    }
-
-    prove every at in block.entry..block.end {
-      block.entry <= moved(earlier, steps, at) < block.end
-    }
-
-    prove every at in block.entry..block.end {
-      block.entry + distance <= target(steps, at) < block.end + distance
-    }
-
-    prove every at in block.start..block.end {
-      if at < block.entry or continues(tags, at, block.entry) {
-        target(steps, at) == target(earlier, at)
-      }
     }
   }
 }

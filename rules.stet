@@ -3,6 +3,21 @@
 
 import ./blocksort { Block, Tag }
 
+// Whether `output` is `items`, moved in a way that keeps all of the rules here.
+pub spec fn is_safely_moved<T: Exact>(items: [T], tags: [Tag], output: [T]) -> Bool {
+  any targets: List<Int> { is_placed(items, targets, output) and is_safe(tags, targets) }
+}
+
+pub spec fn is_placed<T: Exact>(items: [T], targets: [Int], output: [T]) -> Bool {
+  output.size == items.size
+    and targets.size == items.size
+    and every at, to in targets { 0 <= to < output.size and identical(output[to], items[at]) }
+}
+
+pub spec fn is_safe(tags: [Tag], targets: [Int]) -> Bool {
+  is_placement(targets) and respects_barriers(tags, targets) and respects_blocks(tags, targets)
+}
+
 // Each item has a position of its own.
 pub spec fn is_placement(targets: [Int]) -> Bool {
   (every to in targets { 0 <= to < targets.size }) and targets.all_distinct(to => to)
@@ -13,67 +28,6 @@ pub spec fn respects_barriers(tags: [Tag], targets: [Int]) -> Bool {
     if tag.kind is :barrier {
       targets[barrier] == barrier and every at, to in targets { (to < barrier) == (at < barrier) }
     }
-  }
-}
-
-// Whether `output` is `items`, moved in a way that keeps all of the rules here.
-pub spec fn is_safely_moved<T: Exact>(items: [T], tags: [Tag], output: [T]) -> Bool {
-  any targets: List<Int> { is_placed(items, targets, output) and is_safe(tags, targets) }
-}
-
-pub spec fn is_safe(tags: [Tag], targets: [Int]) -> Bool {
-  is_placement(targets) and respects_barriers(tags, targets) and respects_blocks(tags, targets)
-}
-
-pub spec fn is_placed<T: Exact>(items: [T], targets: [Int], output: [T]) -> Bool {
-  output.size == items.size
-    and targets.size == items.size
-    and every at, to in targets { 0 <= to < output.size and identical(output[to], items[at]) }
-}
-
-// Whether an item leaves it to later ones to say where a block ends.
-pub spec fn is_neutral(tag: Tag) -> Bool {
-  tag.kind is :note | :spacer or (tag.kind is :barrier and tag.depth is none)
-}
-
-pub spec fn ends_block(tag: Tag, depth: Int) -> Bool {
-  match tag.depth {
-    none => tag.kind is :entry and 0 <= depth
-    some(own) => (tag.kind is :entry | :barrier and own <= depth)
-      or (tag.kind is :continuation and own < depth)
-  }
-}
-
-pub spec fn depth_at(tags: [Tag], entry: Int) -> Int { tags.get(entry)?.depth else 0 }
-
-// Whether `note` is a note that has only notes and spacers between it and position `at`.
-pub spec fn leads_to(tags: [Tag], note: Int, at: Int) -> Bool {
-  0 <= note < at <= tags.size
-    and tags[note].kind is :note
-    and every between in note..at { tags[between].kind is :note | :spacer }
-}
-
-// Whether the item at `at` is a continuation, a descendant or an inner barrier of `entry`.
-pub spec fn belongs_to(tags: [Tag], at: Int, entry: Int) -> Bool {
-  0 <= entry < at < tags.size
-    and not is_neutral(tags[at])
-    and every between in entry + 1..at + 1 { not ends_block(tags[between], depth_at(tags, entry)) }
-}
-
-// Whether a block is an entry with all of its notes and all that belongs to it, and no more.
-pub spec fn is_block(tags: [Tag], block: Block) -> Bool {
-  block.end <= tags.size
-    and tags[block.entry].kind is :entry
-    and (block.start == block.entry or leads_to(tags, block.start, block.entry))
-    and (block.end == block.entry + 1 or belongs_to(tags, block.end - 1, block.entry))
-    and (every at in 0..block.start { not leads_to(tags, at, block.entry) })
-    and every at in block.end..tags.size { not belongs_to(tags, at, block.entry) }
-}
-
-// Whether the item at `at` is a continuation of `entry` itself, and not of a descendant.
-pub spec fn continues(tags: [Tag], at: Int, entry: Int) -> Bool {
-  belongs_to(tags, at, entry) and tags[at].kind is :continuation and every child in entry + 1..at {
-    tags[child].kind is not :entry or not belongs_to(tags, at, child)
   }
 }
 
@@ -96,3 +50,49 @@ pub spec fn keeps_block(tags: [Tag], targets: [Int], block: Block) -> Bool {
     }
   }
 }
+
+// Whether a block is an entry with all of its notes and all that belongs to it, and no more.
+pub spec fn is_block(tags: [Tag], block: Block) -> Bool {
+  block.end <= tags.size
+    and tags[block.entry].kind is :entry
+    and (block.start == block.entry or leads_to(tags, block.start, block.entry))
+    and (block.end == block.entry + 1 or belongs_to(tags, block.end - 1, block.entry))
+    and (every at in 0..block.start { not leads_to(tags, at, block.entry) })
+    and every at in block.end..tags.size { not belongs_to(tags, at, block.entry) }
+}
+
+// Whether `note` is a note that has only notes and spacers between it and position `at`.
+pub spec fn leads_to(tags: [Tag], note: Int, at: Int) -> Bool {
+  0 <= note < at <= tags.size
+    and tags[note].kind is :note
+    and every between in note..at { tags[between].kind is :note | :spacer }
+}
+
+// Whether the item at `at` is a continuation, a descendant or an inner barrier of `entry`.
+pub spec fn belongs_to(tags: [Tag], at: Int, entry: Int) -> Bool {
+  0 <= entry < at < tags.size
+    and not is_neutral(tags[at])
+    and every between in entry + 1..at + 1 { not ends_block(tags[between], depth_at(tags, entry)) }
+}
+
+// Whether the item at `at` is a continuation of `entry` itself, and not of a descendant.
+pub spec fn continues(tags: [Tag], at: Int, entry: Int) -> Bool {
+  belongs_to(tags, at, entry) and tags[at].kind is :continuation and every child in entry + 1..at {
+    tags[child].kind is not :entry or not belongs_to(tags, at, child)
+  }
+}
+
+pub spec fn ends_block(tag: Tag, depth: Int) -> Bool {
+  match tag.depth {
+    none => tag.kind is :entry and 0 <= depth
+    some(own) => (tag.kind is :entry | :barrier and own <= depth)
+      or (tag.kind is :continuation and own < depth)
+  }
+}
+
+// Whether an item leaves it to later ones to say where a block ends.
+pub spec fn is_neutral(tag: Tag) -> Bool {
+  tag.kind is :note | :spacer or (tag.kind is :barrier and tag.depth is none)
+}
+
+pub spec fn depth_at(tags: [Tag], entry: Int) -> Int { tags.get(entry)?.depth else 0 }

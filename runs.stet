@@ -26,14 +26,11 @@ pub fn find_runs(tags: [Tag]) -> List<Run> {
   var barriers: Size = 0        // The number so far.
   for at, tag in tags {
     invariant end <= at and section <= barriers
-    invariant if first_note is some(note) { end <= note < at and has_no_barrier(tags, note, at) }
-    invariant if section == barriers { has_no_barrier(tags, end, at) }
-    invariant is_sound(tags, runs, open, end)
+    invariant is_sound(tags, runs, open, end) and is_read(tags, runs, open, end)
     invariant every between in end..at { is_neutral(tags[between]) }
-    invariant if first_note is some(note) { leads_to(tags, note, at) }
+    invariant if first_note is some(note) { end <= note and leads_to(tags, note, at) }
     invariant every note in 0..(first_note else at) { not leads_to(tags, note, at) }
     invariant if section == barriers { are_spacers(tags, end, first_note else at) }
-    invariant is_read(tags, runs, open, end)
 
     match tag.kind {
       :spacer => continue

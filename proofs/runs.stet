@@ -12,6 +12,7 @@ spec fn OpenBlock.is_sound(self, tags: [Tag], runs: [Run], end: Int) -> Bool {
     and every run in runs { leaves_whole(@earlier, run) and not splits(@start, run) }
 }
 
+// The runs and the open blocks hold no barrier, and nest inside each other.
 spec fn is_sound(tags: [Tag], runs: [Run], open: [OpenBlock], end: Int) -> Bool {
   are_nested(runs)
     and (every run in runs { is_run(tags, run.blocks) and end_of(run.blocks) <= end })
@@ -34,6 +35,7 @@ spec fn OpenBlock.is_read(self, tags: [Tag], end: Int) -> Bool {
         and are_spacers(tags, end_of(@earlier), @start)))
 }
 
+// The runs are made of whole blocks, and each open block is whole as far as `end`.
 spec fn is_read(tags: [Tag], runs: [Run], open: [OpenBlock], end: Int) -> Bool {
   (every run in runs { are_siblings(tags, run.blocks) })
     and (every block in open { block.is_read(tags, end) })

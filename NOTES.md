@@ -16,3 +16,13 @@ SPEC.md is silent on these. Each has the answer that the package gives today.
 5. Siblings come out in order, ties keep their order, and the spacing between siblings stays where it was.
 6. Sorting again changes nothing.
 7. Checking reports the first pair out of order in each section, and reports nothing exactly when sorting would move nothing.
+
+## Other rules
+- A note with no entry after it in its section stays where it is.
+- A note that comes just before a continuation stays just before it, and doesn't go with the next entry.
+- A continuation with no open block to extend stays where it is, and no entry crosses it.
+- Children don't cross a continuation of their parent, such as `} else {`. Those on each side are sorted on their own.
+- A spacer after a parent's last child is in the gap after the parent, so it doesn't travel with the child.
+- An entry with no parent is still only sorted among the neighbors that have its depth.
+- Blocks that aren't allowed to trade places are never reported as out of order.
+- A key that is or holds a NaN sorts last.

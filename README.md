@@ -1,2 +1,78 @@
 # blocksort
-Sorts the entries in a flat list while carrying their leading notes and trailing continuations along, leaving section barriers and spacing where they were.
+Sorts the entries in a flat list while carrying their leading notes and trailing continuations along, leaving section barriers and spacing where they were. Use it to alphabetize settings or imports without stranding the comments that explain them.
+
+Add it to a project with `stet add PATH/TO/blocksort local/blocksort`. You say what each item is and what to sort by, and the items can be of any type.
+
+```stet
+import local/blocksort { Tag }
+
+fn classify(line: Str) -> Tag {
+  if line.is_blank() { return Tag { kind: :spacer } }
+  if line.starts_with("[") { return Tag { kind: :barrier } }
+  if line.starts_with("#") { return Tag { kind: :note } }
+  if line.starts_with(" ") { return Tag { kind: :continuation } }
+  Tag { kind: :entry }
+}
+
+fn main() {
+  lines = "[server]\n# In seconds.\ntimeout = 30\nhosts = alpha,\n  beta".lines()
+  for found in blocksort.check(lines, classify, line => line) {
+    Console.print("line {found.second.entry + 1} should come before line {found.first.entry + 1}")
+  }
+
+  for line in blocksort.sort(lines, classify, line => line) { Console.print(line) }
+}
+```
+```text
+line 4 should come before line 3
+[server]
+hosts = alpha,
+  beta
+# In seconds.
+timeout = 30
+```
+demo/main.stet does the same for a file with nested settings.
+
+## Calls
+| Call | What it returns |
+|-|-|
+| `sort(items, classify, key)` | A new list, with sibling blocks in ascending order of their entries' keys. Ties keep their order. |
+| `check(items, classify, key)` | A `Misorder` for the first pair of blocks out of order in each section. It's empty if `sort` would move nothing. |
+| `sort_with(items, classify, before)` | The same as `sort`, where `before(a, b)` says whether entry `a` has to come before entry `b`. |
+| `check_with(items, classify, before)` | The same as `check`, for that order. |
+
+A `Misorder` has its `section`, which is the number of barriers above it, and two neighboring blocks, `first` and `second`. Each `Block` has the position of its `entry`, and covers `start..end` of the input. All of these count from 0.
+
+`classify` is called once for each item, from first to last, so it can keep state such as a count of open brackets. No list is refused, and there's no limit on depth. The time is O(n log n), and a million lines take about a second.
+
+Sorting again changes nothing, provided that `classify` gives each item the same tag after it has moved, and that `before` is a consistent order that uses `<` or `>`, and not `<=`.
+
+## Kinds and depths
+`classify` returns a `Tag`, which has a `kind` and may have a `depth`, as in `Tag { kind: :entry, depth: 2 }`. Depths are only compared, so they may be levels or columns. A *block* is an entry with its notes, continuations and children.
+
+| Kind | Where it goes | Its depth |
+|-|-|-|
+| `:entry` | It's sorted among its siblings, which have the same parent and the same depth. | Makes it a child of the nearest shallower entry whose block is still open. With none, it's at depth 0. |
+| `:note` | With the entry that follows it, even across spacers. Tag a file's header as a barrier to keep it at the top. | Is ignored. |
+| `:continuation` | With an entry above it. | Ends any deeper blocks first, so a closing bracket can follow its entry's children. With none, it extends the innermost open block. |
+| `:spacer` | It keeps its gap: one after the second sibling stays after the second sibling. One inside a block travels with it. | Is ignored. |
+| `:barrier` | It stays at its position, and nothing crosses it. Tag blank lines as barriers to sort each paragraph on its own. | Ends the blocks at that depth or deeper. With none, it ends no block, so children and continuations may follow it. |
+
+A block that has a barrier inside it stays where it is, and its siblings are sorted on each side of it. NOTES.md has the other odd cases.
+
+## What's proved
+These hold for `sort` and `sort_with` whenever they return, for any list of tags and any comparison, even one that isn't an order. rules.stet states them.
+- The output holds exactly the input items.
+- Every barrier keeps its position, and no item crosses one.
+- Every block stays in one piece. So children stay after their parent and inside its block, and nothing else gets in.
+- Notes and continuations stay at the same distance from their entry, and so in their own order.
+
+The package is generic, and the proofs are checked for the item types and closures in proved.stet and the demo.
+
+## What's only tested
+- Siblings come out in order, ties keep their order, and spacers keep their gaps.
+- Reading the output afresh gives each item the same parent or entry, and sorting it again changes nothing.
+- All that `check` and `check_with` report.
+- No call panics.
+
+The tests compare the package with a slow model, on every list of up to six items made from nine different tags, and on longer generated and random ones. Others run a million items, flat, nested and in sections.

@@ -23,9 +23,9 @@ pub fn find_targets(tags: [Tag], before: fn(Size, Size) -> Bool) -> List<Int> {
   // The order doesn't change the sums, but the proof needs a run to come before those inside it.
   for index, run in reverse runs {
     invariant every inner in runs[..index] { has_no_steps(steps, inner) }
-    invariant is_placement(targets_of(steps))
-    invariant respects_barriers(tags, targets_of(steps))
-    invariant respects_blocks(tags, targets_of(steps))
+
+    // The rules hold after each run, and not only at the end.
+    invariant is_safe(tags, targets_of(steps))
 
     var sorted = copy run.blocks
     sorted.sort_with((a, b) => before(a.entry, b.entry))

@@ -149,12 +149,6 @@ proof fn run_is_inside(tags: [Tag], blocks: [Block], outer: Block) {
   }
 }
 
-proof fn same_steps_move_as_one(earlier: [Int], steps: [Int], start: Int, at: Int) {
-  require earlier.size == steps.size, 0 <= start <= at < steps.size
-  require every between in start + 1..at + 1 { steps[between] == earlier[between] }
-  claim moved(earlier, steps, at) - at == moved(earlier, steps, start) - start
-}
-
 proof fn reordering_keeps_block(
   tags: [Tag],
   blocks: [Block],
@@ -174,8 +168,6 @@ proof fn reordering_keeps_block(
   if is_uncut(blocks, block) {
     prove every at in block.start..block.end {
       moved(earlier, steps, at) - at == moved(earlier, steps, block.start) - block.start
-    } by {
-      same_steps_move_as_one(earlier, steps, block.start, at)
     }
   } else {
     run_is_inside(tags, blocks, block)
@@ -219,7 +211,4 @@ proof fn next_are_unlaid(blocks: [Block], sorted: [Block], slot: Int) {
         + Int(frontier(blocks, slot) <= at < blocks[slot].start)
         + Int(sorted[slot].start <= at < sorted[slot].end)
   }
-
-  permutation_has_same_items(sorted, blocks)
-  permutation_distinct(sorted, blocks, block => block.start)
 }

@@ -16,30 +16,63 @@ test "the rules hold for generated lists" (drawn: List<(Kind, Small?, Small)>) {
   expect_rules(items)
 }
 
-test "the rules hold for every list of up to six items" {
-  set_time_limit(120s)
-  tags: List<Tag> = [
-    Tag { kind: :entry },
-    Tag { kind: :entry, depth: 1 },
-    Tag { kind: :entry, depth: 2 },
-    Tag { kind: :note },
-    Tag { kind: :spacer },
-    Tag { kind: :continuation },
-    Tag { kind: :continuation, depth: 0 },
-    Tag { kind: :barrier },
-    Tag { kind: :barrier, depth: 1 },
-  ]
+const small_tags: List<Tag> = [
+  Tag { kind: :entry },
+  Tag { kind: :entry, depth: 1 },
+  Tag { kind: :entry, depth: 2 },
+  Tag { kind: :note },
+  Tag { kind: :spacer },
+  Tag { kind: :continuation },
+  Tag { kind: :continuation, depth: 0 },
+  Tag { kind: :barrier },
+  Tag { kind: :barrier, depth: 1 },
+]
 
-  for size in 0..=6 {
-    for number in 0..tags.size.pow(size) {
-      // The keys fall, so everything that may move does.
+test "the rules hold for every list of up to five items, with its keys in every order" {
+  set_time_limit(120s)
+  for size in 0..=5 { expect_rules_for_every_list(size, rankings) }
+}
+
+test "the rules hold for every list of six items whose keys fall" {
+  set_time_limit(120s)
+
+  // Everything that may move does.
+  expect_rules_for_every_list(6, entries => [List.filled_by(entries, at => -at)])
+}
+
+test "the rules hold for every list of six items that has two different keys or one" {
+  set_time_limit(300s)
+  expect_rules_for_every_list(6, entries => rankings(entries).filter(keys => not keys.has(2)))
+}
+
+// `keys_for` returns the lists of keys to try, for that many entries.
+fn expect_rules_for_every_list(size: Size, keys_for: fn(Size) -> List<List<Int>>) {
+  choices = List.filled_by(size + 1, keys_for)
+  for number in 0..small_tags.size.pow(size) {
+    tags = digits(number, small_tags.size, size).map(digit => small_tags[digit])
+    for keys in choices[tags.count(is_entry)] {
       expect_rules(List.filled_by(size, id => Item {
         id,
-        tag: tags[number / tags.size.pow(id) % tags.size],
-        key: -id,
+        tag: tags[id],
+        key: if is_entry(tags[id]) { keys[tags[..id].count(is_entry)] } else { -id },
       }))
     }
   }
+}
+
+fn is_entry(tag: Tag) -> Bool { tag.kind == :entry }
+
+// Every way to rank some entries from 0 up, with or without ties.
+fn rankings(entries: Size) -> List<List<Int>> {
+  List
+    .filled_by(entries.pow(entries), number => digits(number, entries, entries))
+    .filter(keys => keys.all(key => key == 0 or keys.has(key - 1)))
+}
+
+expect rankings(0) == [[]] and rankings(2) == [[0, 0], [1, 0], [0, 1]] and rankings(5).size == 541
+
+fn digits(number: Int, base: Int, count: Size) -> List<Int> {
+  List.filled_by(count, place => number / base.pow(place) % base)
 }
 
 // Generated lists have so many barriers that their runs are short and shallow.

@@ -61,6 +61,37 @@ pub spec fn is_block(tags: [Tag], block: Block) -> Bool {
     and every at in block.end..tags.size { not belongs_to(tags, at, block.entry) }
 }
 
+// Whether two blocks, in this order, are siblings that are allowed to trade places.
+pub spec fn may_trade(tags: [Tag], first: Block, second: Block) -> Bool {
+  is_block(tags, first)
+    and is_block(tags, second)
+    and first.end <= second.start
+    and depth_at(tags, first.entry) == depth_at(tags, second.entry)
+    and is_unparted(tags, first.start, second.end, depth_at(tags, first.entry))
+}
+
+// Whether nothing in `start..end` keeps siblings at this depth apart.
+pub spec fn is_unparted(tags: [Tag], start: Int, end: Int, depth: Int) -> Bool {
+  every at in 0..tags.size {
+    if start <= at < end { not parts(tags[at], depth) }
+  }
+}
+
+// Whether an item keeps the siblings on each side of it apart, if they're at this depth.
+pub spec fn parts(tag: Tag, depth: Int) -> Bool {
+  match tag.kind {
+    :barrier => true
+    :entry => (tag.depth else 0) < depth
+    :continuation => tag.depth is some(own) and own < depth
+    :note | :spacer => false
+  }
+}
+
+// The number of barriers above position `at`.
+pub spec fn section_at(tags: [Tag], at: Int) -> Int {
+  tags[..at.clamp(0, tags.size)].count(tag => tag.kind is :barrier)
+}
+
 // Whether `note` is a note that has only notes and spacers between it and position `at`.
 pub spec fn leads_to(tags: [Tag], note: Int, at: Int) -> Bool {
   0 <= note < at <= tags.size

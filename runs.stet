@@ -4,7 +4,10 @@
 part proofs/runs
 
 import ./blocksort { Block, Tag }
-import ./rules { belongs_to, depth_at, ends_block, is_block, is_neutral, leads_to }
+import ./rules {
+  belongs_to, depth_at, ends_block, is_block, is_neutral, is_unparted, leads_to, may_trade,
+  section_at,
+}
 
 // Two or more blocks that may trade places, in their input order. Only spacers lie between them.
 pub data Run { section: Size, blocks: List<Block> }
@@ -17,6 +20,8 @@ pub fn find_runs(tags: [Tag]) -> List<Run> {
   claim every run in result { is_run(tags, run.blocks) }
   claim every run in result { are_siblings(tags, run.blocks) }
   claim are_nested(result)
+  claim are_complete(tags, result)
+  claim are_numbered(tags, result)
 
   var runs = List<Run>()
   var open = List<OpenBlock>()  // The innermost is last.
@@ -27,6 +32,9 @@ pub fn find_runs(tags: [Tag]) -> List<Run> {
   for at, tag in tags {
     invariant end <= at and section <= barriers
     invariant is_sound(tags, runs, open, end) and is_read(tags, runs, open, end)
+    invariant misses_none(tags, runs, open, end) and awaits_siblings(tags, open, end, end)
+    invariant section == section_at(tags, end) and barriers == section_at(tags, at)
+    invariant are_numbered(tags, runs) and every run in runs { run.section <= section }
     invariant every between in end..at { is_neutral(tags[between]) }
     invariant if first_note is some(note) { end <= note and leads_to(tags, note, at) }
     invariant every note in 0..(first_note else at) { not leads_to(tags, note, at) }
@@ -53,6 +61,8 @@ pub fn find_runs(tags: [Tag]) -> List<Run> {
     while open.last() is some(top) and (is_past_barrier or not is_inside(tag, top.depth)) {
       invariant is_sound(tags, runs, open, end) and earlier.is_empty()
       invariant is_read(tags, runs, open, end)
+      invariant misses_none(tags, runs, open, end) and awaits_siblings(tags, open, end, at + 1)
+      invariant are_numbered(tags, runs) and every run in runs { run.section <= section }
 
       block = open.remove(open.size - 1)
       if is_inside(tag, block.depth) {
@@ -82,6 +92,8 @@ pub fn find_runs(tags: [Tag]) -> List<Run> {
 
   while open.pop() is some(block) {
     invariant is_sound(tags, runs, open, end) and is_read(tags, runs, open, end)
+    invariant misses_none(tags, runs, open, end)
+    invariant are_numbered(tags, runs) and every run in runs { run.section <= section }
 
     add_run(edit runs, section, block.close(end))
   }
@@ -131,7 +143,7 @@ pub spec fn has_no_barrier(tags: [Tag], start: Int, end: Int) -> Bool {
 }
 
 pub spec fn is_run(tags: [Tag], blocks: [Block]) -> Bool {
-  blocks.size > 0
+  blocks.size > 1
     and are_apart(blocks)
     and end_of(blocks) <= tags.size
     and has_no_barrier(tags, start_of(blocks), end_of(blocks))
@@ -163,4 +175,31 @@ pub spec fn are_siblings(tags: [Tag], blocks: [Block]) -> Bool {
     is_block(tags, block) and depth_at(tags, block.entry) == depth_at(tags, blocks[0].entry)
   })
     and every slot in 1..blocks.size { are_spacers(tags, blocks[slot - 1].end, blocks[slot].start) }
+}
+
+pub spec fn has_entry(blocks: [Block], entry: Int) -> Bool {
+  any block in blocks { block.entry == entry }
+}
+
+pub spec fn has_pair(runs: [Run], first: Int, second: Int) -> Bool {
+  any run in runs {
+    has_entry(run.blocks, first) and has_entry(run.blocks, second)
+  }
+}
+
+// Any two blocks that may trade places are in one run.
+pub spec fn are_complete(tags: [Tag], runs: [Run]) -> Bool {
+  every first: Block {
+    every second: Block {
+      if may_trade(tags, first, second) { has_pair(runs, first.entry, second.entry) }
+    }
+  }
+}
+
+// Each run has the right section, and the sections are in order.
+pub spec fn are_numbered(tags: [Tag], runs: [Run]) -> Bool {
+  (every run in runs { run.section == section_at(tags, start_of(run.blocks)) })
+    and every j in 0..runs.size {
+      every i in 0..j { runs[i].section <= runs[j].section }
+    }
 }

@@ -43,3 +43,31 @@ spec fn is_read(tags: [Tag], runs: [Run], open: [OpenBlock], end: Int) -> Bool {
       every i in 0..j { open[i].depth < open[j].depth }
     }
 }
+
+spec fn OpenBlock.has_entry(self, entry: Int) -> Bool {
+  @entry == entry or has_entry(@earlier, entry)
+}
+
+// Any two siblings before `end` are together, either in a run or in one that's still open.
+spec fn misses_none(tags: [Tag], runs: [Run], open: [OpenBlock], end: Int) -> Bool {
+  every first: Block {
+    every second: Block {
+      if may_trade(tags, first, second) and second.entry < end {
+        has_pair(runs, first.entry, second.entry) or any block in open {
+          has_entry(block.earlier, first.entry) and block.has_entry(second.entry)
+        }
+      }
+    }
+  }
+}
+
+// Each entry before `end` is still open, unless something before `next` parts it from later ones.
+spec fn awaits_siblings(tags: [Tag], open: [OpenBlock], end: Int, next: Int) -> Bool {
+  every entry in 0..tags.size {
+    if entry < end
+        and tags[entry].kind is :entry
+        and is_unparted(tags, entry, next, depth_at(tags, entry)) {
+      any block in open { block.has_entry(entry) }
+    }
+  }
+}

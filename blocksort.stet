@@ -4,7 +4,7 @@
 pub module
 
 import ./checking { find_misorders }
-import ./rules { is_safely_moved }
+import ./rules { goes_before, has_lower_key, is_report, is_safely_moved }
 import ./placement { find_targets, rearranged }
 
 pub type Kind =
@@ -55,6 +55,8 @@ pub fn sort_with<T: Copy>(items: [T], classify: fn(T) -> Tag, before: fn(T, T) -
 // Returns the first pair of blocks out of order in each section, and so nothing if `sort` would
 // leave the items as they are.
 pub fn check<T, K: Ordered>(items: [T], classify: fn(T) -> Tag, key: fn(T) -> K) -> List<Misorder> {
+  claim is_report(items.map(classify), (a, b) => has_lower_key(items, key, a, b), result)
+
   tags = items.map(classify)
   keys = keys_of(items, tags, key)
   find_misorders(tags, (a, b) => key_is_before(keys, a, b))
@@ -66,6 +68,8 @@ pub fn check_with<T>(
   classify: fn(T) -> Tag,
   before: fn(T, T) -> Bool,
 ) -> List<Misorder> {
+  claim is_report(items.map(classify), (a, b) => goes_before(items, before, a, b), result)
+
   tags = items.map(classify)
   find_misorders(tags, (a, b) => before(items[a], items[b]))
 }

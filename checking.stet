@@ -1,13 +1,33 @@
 // Finds the first pair of blocks out of order in each section.
 
-import ./blocksort { Misorder, Tag }
-import ./runs { find_runs }
+part proofs/checking
+
+import ./blocksort { Block, Misorder, Tag }
+import ./rules { is_misordered, is_report, section_at }
+import ./runs {
+  Run, are_complete, are_siblings, find_runs, is_run, neighbors_are_in_a_run, run_is_of_neighbors,
+}
 
 // `before` is given the positions of two entries.
 pub fn find_misorders(tags: [Tag], before: fn(Size, Size) -> Bool) -> List<Misorder> {
+  claim is_report(tags, before, result)
+
+  runs = find_runs(tags)
   var found = List<Misorder>()
-  for run in find_runs(tags) {
+  for index, run in runs {
+    invariant are_real(tags, before, found)
+    invariant every pair in found {
+      every later in runs[index..] { pair.section <= later.section }
+    }
+
+    invariant every done in runs[..index] { is_covered(before, found, done) }
+
+    proof run_is_of_neighbors(tags, run.blocks)
+    spec earlier = found
     for slot in 1..run.blocks.size {
+      invariant found == earlier
+      invariant every at in 1..slot { not before(run.blocks[at].entry, run.blocks[at - 1].entry) }
+
       (first, second) = (run.blocks[slot - 1], run.blocks[slot])
       if before(second.entry, first.entry) {
         keep_earliest(edit found, Misorder { section: run.section, first, second })
@@ -16,6 +36,7 @@ pub fn find_misorders(tags: [Tag], before: fn(Size, Size) -> Bool) -> List<Misor
     }
   }
 
+  proof every_misorder_is_covered(tags, before, runs, found)
   found
 }
 

@@ -1,7 +1,7 @@
 // A function that takes closures is only proved for the calls that the package makes. These calls
 // stand for any items, any tags and any comparison, even one that isn't an order.
 
-import ./blocksort { Block, Tag }
+import ./blocksort { Block, Misorder, Tag }
 import ./rules { belongs_to, is_block, leads_to }
 
 pub data Item { id: Int, tag: Tag, key: Text }
@@ -12,6 +12,14 @@ pub fn sort_by_any_keys(items: [Item]) -> List<Item> {
 
 pub fn sort_by_any_comparison(items: [Item], ordered_ids: Set<(Int, Int)>) -> List<Item> {
   blocksort.sort_with(items, item => item.tag, (a, b) => ordered_ids.has((a.id, b.id)))
+}
+
+pub fn check_by_any_keys(items: [Item]) -> List<Misorder> {
+  blocksort.check(items, item => item.tag, item => item.key)
+}
+
+pub fn check_by_any_comparison(items: [Item], ordered_ids: Set<(Int, Int)>) -> List<Misorder> {
+  blocksort.check_with(items, item => item.tag, (a, b) => ordered_ids.has((a.id, b.id)))
 }
 
 // The rule about blocks would say nothing of an entry that had none.

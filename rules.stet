@@ -1,7 +1,7 @@
 // The rules that the package is proved to keep. They speak of `targets`, which gives each input
 // item's position in the output. They share no code with what they judge.
 
-import ./blocksort { Block, Tag }
+import ./blocksort { Block, Misorder, Tag }
 
 // Whether `output` is `items`, moved in a way that keeps all of the rules here.
 pub spec fn is_safely_moved<T: Exact>(items: [T], tags: [Tag], output: [T]) -> Bool {
@@ -49,6 +49,41 @@ pub spec fn keeps_block(tags: [Tag], targets: [Int], block: Block) -> Bool {
       block.entry + distance <= targets[at] < block.end + distance
     }
   }
+}
+
+// Whether `found` is exactly the first pair out of order in each section that has one.
+pub spec fn is_report(tags: [Tag], before: fn(Size, Size) -> Bool, found: [Misorder]) -> Bool {
+  (every pair in found {
+    is_misordered(tags, before, pair.first, pair.second)
+      and pair.section == section_at(tags, pair.first.start)
+  })
+    and (every j in 0..found.size {
+      every i in 0..j { found[i].section < found[j].section }
+    })
+    and every first: Block {
+      every second: Block {
+        if is_misordered(tags, before, first, second) {
+          any pair in found {
+            pair.section == section_at(tags, first.start) and pair.second.start <= second.start
+          }
+        }
+      }
+    }
+}
+
+pub spec fn is_misordered(
+  tags: [Tag],
+  before: fn(Size, Size) -> Bool,
+  first: Block,
+  second: Block,
+) -> Bool {
+  are_neighbors(tags, first, second) and before(second.entry, first.entry)
+}
+
+// Whether two siblings have only spacers between them.
+pub spec fn are_neighbors(tags: [Tag], first: Block, second: Block) -> Bool {
+  may_trade(tags, first, second)
+    and every at in first.end..second.start { tags[at].kind is :spacer }
 }
 
 // Whether a block is an entry with all of its notes and all that belongs to it, and no more.
@@ -127,3 +162,15 @@ pub spec fn is_neutral(tag: Tag) -> Bool {
 }
 
 pub spec fn depth_at(tags: [Tag], entry: Int) -> Int { tags.get(entry)?.depth else 0 }
+
+// The caller's comparison, of the items at two positions.
+pub spec fn goes_before<T>(items: [T], before: fn(T, T) -> Bool, a: Int, b: Int) -> Bool {
+  0 <= a < items.size and 0 <= b < items.size and before(items[a], items[b])
+}
+
+// The order of the keys at two positions. A key that isn't equal to itself has a NaN, and is last.
+pub spec fn has_lower_key<T, K: Ordered>(items: [T], key: fn(T) -> K, a: Int, b: Int) -> Bool {
+  if not (0 <= a < items.size and 0 <= b < items.size) { return false }
+  (left, right) = (key(items[a]), key(items[b]))
+  if left != left { false } else if right != right { true } else { left < right }
+}

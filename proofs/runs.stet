@@ -71,3 +71,58 @@ spec fn awaits_siblings(tags: [Tag], open: [OpenBlock], end: Int, next: Int) -> 
     }
   }
 }
+
+pub proof fn blocks_are_unique(tags: [Tag], a: Block, b: Block) {
+  require is_block(tags, a), is_block(tags, b), a.entry == b.entry
+  claim a == b
+}
+
+// Whether an item is in one of the blocks.
+pub spec fn is_in(blocks: [Block], at: Int) -> Bool {
+  any block in blocks { block.start <= at < block.end }
+}
+
+pub proof fn run_is_unparted(tags: [Tag], blocks: [Block]) {
+  require is_run(tags, blocks), are_siblings(tags, blocks)
+  claim every at in start_of(blocks)..end_of(blocks) {
+    tags[at].kind is :spacer or is_in(blocks, at)
+  }
+
+  claim is_unparted(tags, start_of(blocks), end_of(blocks), depth_at(tags, blocks[0].entry))
+}
+
+pub proof fn run_is_of_neighbors(tags: [Tag], blocks: [Block]) {
+  require is_run(tags, blocks), are_siblings(tags, blocks)
+  claim every j in 0..blocks.size {
+    every i in 0..j { may_trade(tags, blocks[i], blocks[j]) }
+  }
+
+  claim every slot in 1..blocks.size { are_neighbors(tags, blocks[slot - 1], blocks[slot]) }
+  claim every block in blocks {
+    section_at(tags, block.start) == section_at(tags, start_of(blocks))
+  }
+
+  run_is_unparted(tags, blocks)
+}
+
+pub proof fn neighbors_are_in_a_run(tags: [Tag], runs: [Run], first: Block, second: Block) {
+  require are_complete(tags, runs), are_neighbors(tags, first, second)
+  require every run in runs { is_run(tags, run.blocks) and are_siblings(tags, run.blocks) }
+  claim any run in runs {
+    any slot in 1..run.blocks.size { run.blocks[slot - 1] == first and run.blocks[slot] == second }
+  }
+
+  prove has_pair(runs, first.entry, second.entry)
+
+  if runs.first_where(
+    run => has_entry(run.blocks, first.entry) and has_entry(run.blocks, second.entry)
+  ) is some(run) {
+    i = run.blocks.find_where(block => block.entry == first.entry) else 0
+    j = run.blocks.find_where(block => block.entry == second.entry) else 0
+    blocks_are_unique(tags, run.blocks[i], first)
+    blocks_are_unique(tags, run.blocks[j], second)
+    prove i < j
+    prove tags[run.blocks[i + 1].entry].kind is :entry
+    prove j == i + 1
+  }
+}

@@ -1,0 +1,59 @@
+// Definitions and lemmas for the proofs in checking.stet.
+
+part of checking
+
+// Each pair is out of order, and is in a later section than the one before.
+spec fn are_real(tags: [Tag], before: fn(Size, Size) -> Bool, found: [Misorder]) -> Bool {
+  (every pair in found {
+    is_misordered(tags, before, pair.first, pair.second)
+      and pair.section == section_at(tags, pair.first.start)
+  })
+    and every j in 0..found.size {
+      every i in 0..j { found[i].section < found[j].section }
+    }
+}
+
+// Whether each pair that's out of order in a run has been found, or else an earlier one has.
+spec fn is_covered(before: fn(Size, Size) -> Bool, found: [Misorder], run: Run) -> Bool {
+  every slot in 1..run.blocks.size {
+    if before(run.blocks[slot].entry, run.blocks[slot - 1].entry) {
+      any pair in found {
+        pair.section == run.section and pair.second.start <= run.blocks[slot].start
+      }
+    }
+  }
+}
+
+proof fn every_misorder_is_covered(
+  tags: [Tag],
+  before: fn(Size, Size) -> Bool,
+  runs: [Run],
+  found: [Misorder],
+) {
+  require are_complete(tags, runs), are_real(tags, before, found)
+  require every run in runs {
+    is_run(tags, run.blocks)
+      and are_siblings(tags, run.blocks)
+      and run.section == section_at(tags, run.blocks[0].start)
+  }
+
+  require every run in runs { is_covered(before, found, run) }
+  claim is_report(tags, before, found)
+
+  prove every first: Block {
+    every second: Block {
+      if is_misordered(tags, before, first, second) {
+        any pair in found {
+          pair.section == section_at(tags, first.start) and pair.second.start <= second.start
+        }
+      }
+    }
+  } by {
+    neighbors_are_in_a_run(tags, runs, first, second)
+    prove every run in runs {
+      every block in run.blocks { section_at(tags, block.start) == run.section }
+    } by {
+      run_is_of_neighbors(tags, run.blocks)
+    }
+  }
+}

@@ -4,14 +4,18 @@
 // at each block's two ends, in a list of steps, and added up in one pass. So the work doesn't grow
 // with the depth.
 
-part proofs/placement
+part proofs/placement, proofs/shuffles
 
 import ./blocksort { Block, Tag }
 import ./rules {
-  belongs_to, continues, depth_at, ends_block, is_block, is_placed, is_placement, is_safe,
-  keeps_block, respects_barriers, respects_blocks,
+  are_in_siblings, is_tied_to_next, belongs_to, continues, depth_at, ends_block, is_block,
+  is_placed, is_placement, is_safe, is_among_siblings, keeps_next_items, leaves_the_rest, may_trade,
+  only_siblings_cross, keeps_block, respects_barriers, respects_blocks,
 }
-import ./runs { Run, are_apart, are_siblings, end_of, find_runs, is_run, splits, start_of }
+import ./runs {
+  Run, are_apart, are_siblings, end_of, find_runs, is_in, is_run, run_is_of_neighbors,
+  run_is_unparted, slot_of, splits, start_of,
+}
 
 // Returns each item's position in the output. `before` is given the positions of two entries.
 pub fn find_targets(tags: [Tag], before: fn(Size, Size) -> Bool) -> List<Int> {
@@ -31,7 +35,8 @@ pub fn find_targets(tags: [Tag], before: fn(Size, Size) -> Bool) -> List<Int> {
     sorted.sort_with((a, b) => before(a.entry, b.entry))
     spec earlier = steps
     reorder(edit steps, run, sorted)
-    proof reordering_is_safe(tags, run, earlier, steps)
+    proof reordering_is_a_shuffle(run, earlier, steps)
+    proof shuffle_is_safe(tags, run.blocks, targets_of(earlier), targets_of(steps))
   }
 
   add_up(steps)

@@ -15,7 +15,12 @@ pub spec fn is_placed<T: Exact>(items: [T], targets: [Int], output: [T]) -> Bool
 }
 
 pub spec fn is_safe(tags: [Tag], targets: [Int]) -> Bool {
-  is_placement(targets) and respects_barriers(tags, targets) and respects_blocks(tags, targets)
+  is_placement(targets)
+    and respects_barriers(tags, targets)
+    and respects_blocks(tags, targets)
+    and only_siblings_cross(tags, targets)
+    and leaves_the_rest(tags, targets)
+    and keeps_next_items(tags, targets)
 }
 
 // Each item has a position of its own.
@@ -31,8 +36,6 @@ pub spec fn respects_barriers(tags: [Tag], targets: [Int]) -> Bool {
   }
 }
 
-// Each block stays in one piece, so no child leaves its parent and nothing else gets in. Its notes
-// and its continuations stay at the same distance from its entry.
 pub spec fn respects_blocks(tags: [Tag], targets: [Int]) -> Bool {
   every block: Block {
     if is_block(tags, block) { keeps_block(tags, targets, block) }
@@ -42,14 +45,88 @@ pub spec fn respects_blocks(tags: [Tag], targets: [Int]) -> Bool {
 pub spec fn keeps_block(tags: [Tag], targets: [Int], block: Block) -> Bool {
   if block.end > targets.size { return false }
   distance = targets[block.entry] - block.entry
-  every at in block.start..block.end {
-    if at < block.entry or continues(tags, at, block.entry) {
+
+  // The block stays in one piece, so no child leaves its parent and nothing else gets in.
+  is_whole = every at, to in targets {
+    (block.start <= at < block.end) == (block.start <= to - distance < block.end)
+  }
+
+  // Only its descendants move within it, and the spacers between those.
+  is_rigid = every at in block.start..block.end {
+    if at < block.entry
+        or continues(tags, at, block.entry)
+        or not is_among_siblings(tags, at, block.entry) {
       targets[at] == at + distance
     } else {
-      block.entry + distance <= targets[at] < block.end + distance
+      block.entry + distance < targets[at]
+    }
+  }
+
+  // Nothing crosses one of its continuations, such as `} else {`.
+  is_uncrossed = every at in block.entry..block.end {
+    if continues(tags, at, block.entry) {
+      every other in block.start..block.end { (targets[other] < targets[at]) == (other < at) }
+    }
+  }
+
+  is_whole and is_rigid and is_uncrossed
+}
+
+// Apart from spacers, two items only change their order if they're in two blocks that may trade.
+pub spec fn only_siblings_cross(tags: [Tag], targets: [Int]) -> Bool {
+  tags.size == targets.size and every b in 0..tags.size {
+    every a in 0..b {
+      if targets[b] < targets[a] and tags[a].kind is not :spacer and tags[b].kind is not :spacer {
+        are_in_siblings(tags, a, b)
+      }
     }
   }
 }
+
+// An item keeps its position if it isn't among siblings, or is a note or a continuation that has no
+// entry.
+pub spec fn leaves_the_rest(tags: [Tag], targets: [Int]) -> Bool {
+  tags.size == targets.size and every at, to in targets {
+    if is_stray(tags, at) or not is_among_siblings(tags, at, -1) { to == at }
+  }
+}
+
+pub spec fn keeps_next_items(tags: [Tag], targets: [Int]) -> Bool {
+  tags.size == targets.size and every at in 0..tags.size - 1 {
+    if is_tied_to_next(tags, at) { targets[at + 1] == targets[at] + 1 }
+  }
+}
+
+// A note stays just before the item that follows it, and a row of spacers stays in one piece.
+pub spec fn is_tied_to_next(tags: [Tag], at: Int) -> Bool {
+  0 <= at < tags.size - 1
+    and (tags[at].kind is :note or (tags[at].kind is :spacer and tags[at + 1].kind is :spacer))
+}
+
+pub spec fn are_in_siblings(tags: [Tag], a: Int, b: Int) -> Bool {
+  any first: Block {
+    any second: Block {
+      may_trade(tags, first, second) and holds(first, a) and holds(second, b)
+    }
+  }
+}
+
+// Whether an item is in or between two blocks that may trade places, and that start after `after`.
+pub spec fn is_among_siblings(tags: [Tag], at: Int, after: Int) -> Bool {
+  any first: Block {
+    any second: Block {
+      may_trade(tags, first, second) and after < first.start <= at < second.end
+    }
+  }
+}
+
+// Whether an item is a note or a continuation that's in no block.
+pub spec fn is_stray(tags: [Tag], at: Int) -> Bool {
+  tags.get(at)?.kind is some(:note | :continuation)
+    and every block: Block { not (is_block(tags, block) and holds(block, at)) }
+}
+
+pub spec fn holds(block: Block, at: Int) -> Bool { block.start <= at < block.end }
 
 // Whether `found` is exactly the first pair out of order in each section that has one.
 pub spec fn is_report(tags: [Tag], before: fn(Size, Size) -> Bool, found: [Misorder]) -> Bool {

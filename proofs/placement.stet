@@ -28,10 +28,6 @@ spec fn is_cut(blocks: [Block], at: Int) -> Bool {
   any block in blocks { at == block.start or at == block.end }
 }
 
-spec fn is_covered(blocks: [Block], at: Int) -> Bool {
-  any block in blocks { block.start <= at < block.end }
-}
-
 // Where the first `slot` blocks end.
 spec fn frontier(blocks: [Block], slot: Int) -> Int {
   if 0 < slot <= blocks.size { blocks[slot - 1].end } else { start_of(blocks) }
@@ -40,8 +36,8 @@ spec fn frontier(blocks: [Block], slot: Int) -> Int {
 // Whether `reorder` has dealt with an item once it has filled `slot` slots.
 spec fn is_laid(blocks: [Block], sorted: [Block], slot: Int, at: Int) -> Bool {
   0 <= slot <= sorted.size
-    and (is_covered(sorted[..slot], at)
-      or (start_of(blocks) <= at < frontier(blocks, slot) and not is_covered(blocks, at)))
+    and (is_in(sorted[..slot], at)
+      or (start_of(blocks) <= at < frontier(blocks, slot) and not is_in(blocks, at)))
 }
 
 // The total size of the gaps between the first `slot` blocks.
@@ -107,96 +103,47 @@ proof fn placing_permutes<T: Exact>(items: [T], targets: [Int], output: [T]) {
   prove identical(targets.map(to => output[to]), items)
 }
 
-spec fn is_uncut(blocks: [Block], outer: Block) -> Bool {
-  every at in outer.start + 1..outer.end { not is_cut(blocks, at) }
-}
+// The run has only moved as a whole so far, so its items now trade their targets.
+proof fn reordering_is_a_shuffle(run: Run, earlier: [Int], steps: [Int]) {
+  require run.blocks.size > 0, are_apart(run.blocks), end_of(run.blocks) < steps.size
+  require has_no_steps(earlier, run), shuffles(run.blocks, earlier, steps)
+  require is_placement(targets_of(earlier))
+  claim is_shuffle(run.blocks, targets_of(earlier), targets_of(steps))
 
-// Nothing in a run ends a block that's shallower than the run.
-proof fn run_is_deep(tags: [Tag], blocks: [Block], at: Int) {
-  require is_run(tags, blocks), are_siblings(tags, blocks), start_of(blocks) <= at < end_of(blocks)
-  claim not ends_block(tags[at], depth_at(tags, blocks[0].entry) - 1)
-  claim if tags[at].kind is :continuation {
-    any block in blocks { belongs_to(tags, at, block.entry) }
-  }
-
-  prove tags[at].kind is :spacer or is_covered(blocks, at)
-}
-
-// A run that cuts into a block is among its descendants.
-proof fn run_is_inside(tags: [Tag], blocks: [Block], outer: Block) {
-  require is_run(tags, blocks),
-    are_siblings(tags, blocks),
-    is_block(tags, outer),
-    not is_uncut(blocks, outer)
-  claim outer.entry < start_of(blocks) and end_of(blocks) <= outer.end
-  claim every at in start_of(blocks)..end_of(blocks) { not continues(tags, at, outer.entry) }
-
-  // The block that makes the cut is a descendant, so the whole run is deeper than `outer`.
-  prove every inner in blocks {
-    if outer.start < inner.start < outer.end or outer.start < inner.end < outer.end {
-      belongs_to(tags, inner.entry, outer.entry)
-    }
-  }
-
-  prove every at in start_of(blocks)..end_of(blocks) {
-    not ends_block(tags[at], depth_at(tags, outer.entry))
-  } by {
-    run_is_deep(tags, blocks, at)
-  }
-
-  prove every at in start_of(blocks)..end_of(blocks) { not continues(tags, at, outer.entry) } by {
-    run_is_deep(tags, blocks, at)
-  }
-}
-
-proof fn reordering_keeps_block(
-  tags: [Tag],
-  blocks: [Block],
-  earlier: [Int],
-  steps: [Int],
-  block: Block,
-) {
-  require is_run(tags, blocks), are_siblings(tags, blocks), is_block(tags, block)
-  require earlier.size == tags.size + 1, shuffles(blocks, earlier, steps)
-  require every at in 0..tags.size {
-    target(steps, at) == target(earlier, moved(earlier, steps, at))
-  }
-
-  require keeps_block(tags, targets_of(earlier), block)
-  claim keeps_block(tags, targets_of(steps), block)
-
-  if is_uncut(blocks, block) {
-    prove every at in block.start..block.end {
-      moved(earlier, steps, at) - at == moved(earlier, steps, block.start) - block.start
-    }
-  } else {
-    run_is_inside(tags, blocks, block)
-    distance = target(earlier, block.entry) - block.entry
-    prove every at in block.entry..block.end {
-      block.entry + distance <= target(earlier, at) < block.end + distance
-    }
-  }
-}
-
-proof fn reordering_is_safe(tags: [Tag], run: Run, earlier: [Int], steps: [Int]) {
-  require is_run(tags, run.blocks), are_siblings(tags, run.blocks), has_no_steps(earlier, run)
-  require earlier.size == tags.size + 1, shuffles(run.blocks, earlier, steps)
-  require is_safe(tags, targets_of(earlier))
-  claim is_placement(targets_of(steps))
-  claim respects_barriers(tags, targets_of(steps))
-  claim respects_blocks(tags, targets_of(steps))
-
-  // The run has only moved as a whole so far, so its items now trade their targets.
+  (start, end) = (start_of(run.blocks), end_of(run.blocks))
   run_moves_as_one(earlier, run)
-  prove every at in 0..tags.size {
+  prove every at in 0..steps.size - 1 {
     target(steps, at) == target(earlier, moved(earlier, steps, at))
   }
 
-  prove every block: Block {
-    if is_block(tags, block) { keeps_block(tags, targets_of(steps), block) }
+  prove is_placement(targets_of(steps))
+  prove moves_as_one(targets_of(earlier), start, end)
+  prove every at in 0..steps.size - 1 {
+    (start <= at < end) == (0 <= targets_of(earlier)[at] - targets_of(earlier)[start] < end - start)
   } by {
-    reordering_keeps_block(tags, run.blocks, earlier, steps, block)
+    piece_is_full(targets_of(earlier), start, end, at)
   }
+
+  prove every at in start..end {
+    0 <= targets_of(steps)[at] - targets_of(earlier)[start] < end - start
+  }
+
+  prove every block in run.blocks { moves_as_one(targets_of(steps), block.start, block.end) } by {
+    has_one_distance(steps, block.start, block.end)
+  }
+
+  prove every slot in 1..run.blocks.size {
+    moves_as_one(targets_of(steps), run.blocks[slot - 1].end, run.blocks[slot].start)
+  } by {
+    has_one_distance(steps, run.blocks[slot - 1].end, run.blocks[slot].start)
+  }
+}
+
+proof fn has_one_distance(steps: [Int], start: Int, end: Int) {
+  require 0 <= start <= end < steps.size, every at in start + 1..end { steps[at] == 0 }
+  claim moves_as_one(targets_of(steps), start, end)
+
+  prove every at in start..end { target(steps, at) - at == target(steps, start) - start }
 }
 
 // Filling a slot deals with one gap and one block, which hadn't been dealt with before.

@@ -126,3 +126,15 @@ pub proof fn neighbors_are_in_a_run(tags: [Tag], runs: [Run], first: Block, seco
     prove j == i + 1
   }
 }
+
+// Which of a run's blocks holds an item.
+pub spec fn slot_of(tags: [Tag], blocks: [Block], at: Int) -> Int {
+  opaque
+
+  require is_run(tags, blocks), are_siblings(tags, blocks)
+  require start_of(blocks) <= at < end_of(blocks), tags[at].kind is not :spacer
+  claim 0 <= result < blocks.size and blocks[result].start <= at < blocks[result].end
+
+  run_is_unparted(tags, blocks)
+  blocks.find_where(block => block.start <= at < block.end) else 0
+}

@@ -1,0 +1,211 @@
+// Shows that reordering one run keeps the rules, if the runs inside it haven't been reordered yet.
+
+part of placement
+
+spec fn moves_as_one(targets: [Int], start: Int, end: Int) -> Bool {
+  0 <= start <= end <= targets.size
+    and every at in start..end { targets[at] - at == targets[start] - start }
+}
+
+// Whether `targets` is `earlier`, except that the blocks and gaps of a run have traded places.
+spec fn is_shuffle(blocks: [Block], earlier: [Int], targets: [Int]) -> Bool {
+  (start, end) = (start_of(blocks), end_of(blocks))
+  start < end
+    and earlier.size == targets.size
+    and is_placement(targets)
+    and moves_as_one(earlier, start, end)
+    and (every at, to in targets {
+      (start <= at < end) == (0 <= to - earlier[start] < end - start)
+        and (start <= at < end or to == earlier[at])
+    })
+    and (every block in blocks { moves_as_one(targets, block.start, block.end) })
+    and every slot in 1..blocks.size {
+      moves_as_one(targets, blocks[slot - 1].end, blocks[slot].start)
+    }
+}
+
+// Two items keep their order, unless both are in the run.
+proof fn shuffle_keeps_order(blocks: [Block], earlier: [Int], targets: [Int], a: Int, b: Int) {
+  require is_shuffle(blocks, earlier, targets), 0 <= a < targets.size, 0 <= b < targets.size
+  require min(a, b) < start_of(blocks) or end_of(blocks) <= max(a, b)
+  claim (targets[a] < targets[b]) == (earlier[a] < earlier[b])
+}
+
+spec fn is_uncut(blocks: [Block], outer: Block) -> Bool {
+  every at in outer.start + 1..outer.end { not is_cut(blocks, at) }
+}
+
+// Nothing in a run ends a block that's shallower than the run.
+proof fn run_is_deep(tags: [Tag], blocks: [Block], at: Int) {
+  require is_run(tags, blocks), are_siblings(tags, blocks), start_of(blocks) <= at < end_of(blocks)
+  claim not ends_block(tags[at], depth_at(tags, blocks[0].entry) - 1)
+  claim if tags[at].kind is :continuation {
+    any block in blocks { belongs_to(tags, at, block.entry) }
+  }
+
+  run_is_unparted(tags, blocks)
+}
+
+// A run that cuts into a block is among its descendants.
+proof fn run_is_inside(tags: [Tag], blocks: [Block], outer: Block) {
+  require is_run(tags, blocks),
+    are_siblings(tags, blocks),
+    is_block(tags, outer),
+    not is_uncut(blocks, outer)
+  claim outer.entry < start_of(blocks) and end_of(blocks) <= outer.end
+  claim every at in start_of(blocks)..end_of(blocks) { not continues(tags, at, outer.entry) }
+
+  // The block that makes the cut is a descendant, so the whole run is deeper than `outer`.
+  prove every inner in blocks {
+    if outer.start < inner.start < outer.end or outer.start < inner.end < outer.end {
+      belongs_to(tags, inner.entry, outer.entry)
+    }
+  }
+
+  prove every at in start_of(blocks)..end_of(blocks) {
+    not ends_block(tags[at], depth_at(tags, outer.entry))
+  } by {
+    run_is_deep(tags, blocks, at)
+  }
+
+  prove every at in start_of(blocks)..end_of(blocks) { not continues(tags, at, outer.entry) } by {
+    run_is_deep(tags, blocks, at)
+  }
+}
+
+// Nothing else lands among items that move as one, since each of those positions is taken.
+proof fn piece_is_full(targets: [Int], start: Int, end: Int, at: Int) {
+  require is_placement(targets),
+    moves_as_one(targets, start, end),
+    start < end,
+    0 <= at < targets.size
+  claim (start <= at < end) == (0 <= targets[at] - targets[start] < end - start)
+
+  rival = start + targets[at] - targets[start]
+  prove if start <= rival < end { targets[rival] == targets[at] }
+}
+
+// A block that's in a run, but isn't cut by it, lies within one of the run's blocks.
+proof fn uncut_moves_as_one(
+  tags: [Tag],
+  blocks: [Block],
+  earlier: [Int],
+  targets: [Int],
+  block: Block,
+) {
+  require is_run(tags, blocks), are_siblings(tags, blocks), is_shuffle(blocks, earlier, targets)
+  require block.end <= tags.size, tags[block.entry].kind is :entry, is_uncut(blocks, block)
+  require start_of(blocks) < block.end, block.start < end_of(blocks)
+  claim moves_as_one(targets, block.start, block.end)
+
+  prove is_cut(blocks, start_of(blocks)) and is_cut(blocks, end_of(blocks))
+  prove start_of(blocks) <= block.start and block.end <= end_of(blocks)
+
+  outer = blocks[slot_of(tags, blocks, block.entry)]
+  prove is_cut(blocks, outer.start) and is_cut(blocks, outer.end)
+  prove outer.start <= block.start and block.end <= outer.end
+}
+
+proof fn shuffle_keeps_block(
+  tags: [Tag],
+  blocks: [Block],
+  earlier: [Int],
+  targets: [Int],
+  block: Block,
+) {
+  require is_run(tags, blocks), are_siblings(tags, blocks), is_block(tags, block)
+  require earlier.size == tags.size, is_shuffle(blocks, earlier, targets)
+  require keeps_block(tags, earlier, block)
+  claim keeps_block(tags, targets, block)
+
+  (start, end) = (start_of(blocks), end_of(blocks))
+  if block.end <= start or end <= block.start {
+    prove every at in 0..tags.size {
+      if start <= at < end { targets[at] == earlier[start + targets[at] - earlier[start]] }
+    }
+  } else if is_uncut(blocks, block) {
+    uncut_moves_as_one(tags, blocks, earlier, targets, block)
+    prove every at in 0..tags.size {
+      (block.start <= at < block.end)
+        == (0 <= targets[at] - targets[block.start] < block.end - block.start)
+    } by {
+      piece_is_full(targets, block.start, block.end, at)
+    }
+  } else {
+    run_is_inside(tags, blocks, block)
+    run_is_of_neighbors(tags, blocks)
+    prove may_trade(tags, blocks[0], blocks[blocks.size - 1])
+    prove every at in start..end { is_among_siblings(tags, at, block.entry) }
+    prove earlier[end - 1] == earlier[start] + end - 1 - start
+  }
+}
+
+proof fn only_siblings_are_shuffled(tags: [Tag], blocks: [Block], earlier: [Int], targets: [Int]) {
+  require is_run(tags, blocks), are_siblings(tags, blocks)
+  require only_siblings_cross(tags, earlier), is_shuffle(blocks, earlier, targets)
+  claim only_siblings_cross(tags, targets)
+
+  prove every b in 0..tags.size {
+    every a in 0..b {
+      if targets[b] < targets[a] and tags[a].kind is not :spacer and tags[b].kind is not :spacer {
+        are_in_siblings(tags, a, b)
+      }
+    }
+  } by {
+    if start_of(blocks) <= a and b < end_of(blocks) {
+      (i, j) = (slot_of(tags, blocks, a), slot_of(tags, blocks, b))
+      prove i < j
+      run_is_of_neighbors(tags, blocks)
+      prove may_trade(tags, blocks[i], blocks[j])
+    } else {
+      shuffle_keeps_order(blocks, earlier, targets, b, a)
+    }
+  }
+}
+
+proof fn shuffle_keeps_next_items(tags: [Tag], blocks: [Block], earlier: [Int], targets: [Int]) {
+  require is_run(tags, blocks), are_siblings(tags, blocks)
+  require keeps_next_items(tags, earlier), is_shuffle(blocks, earlier, targets)
+  claim keeps_next_items(tags, targets)
+
+  prove every at in 0..tags.size - 1 {
+    if is_tied_to_next(tags, at) { targets[at + 1] == targets[at] + 1 }
+  } by {
+    prove every block in blocks { block.start != at + 1 and block.end != at + 1 }
+    if start_of(blocks) <= at < end_of(blocks) {
+      slot = blocks.find_where(block => at < block.end) else 0
+      prove at < blocks[slot].end and (slot == 0 or blocks[slot - 1].end <= at)
+      if blocks[slot].start <= at {
+        prove moves_as_one(targets, blocks[slot].start, blocks[slot].end)
+      } else {
+        prove moves_as_one(targets, blocks[slot - 1].end, blocks[slot].start)
+      }
+    }
+  }
+}
+
+proof fn shuffle_is_safe(tags: [Tag], blocks: [Block], earlier: [Int], targets: [Int]) {
+  require is_run(tags, blocks), are_siblings(tags, blocks)
+  require is_safe(tags, earlier), is_shuffle(blocks, earlier, targets)
+  claim respects_barriers(tags, targets)
+  claim respects_blocks(tags, targets)
+  claim only_siblings_cross(tags, targets) by {
+    only_siblings_are_shuffled(tags, blocks, earlier, targets)
+  }
+
+  claim leaves_the_rest(tags, targets)
+  claim keeps_next_items(tags, targets) by {
+    shuffle_keeps_next_items(tags, blocks, earlier, targets)
+  }
+
+  (start, end) = (start_of(blocks), end_of(blocks))
+  run_is_unparted(tags, blocks)
+  run_is_of_neighbors(tags, blocks)
+  prove may_trade(tags, blocks[0], blocks[blocks.size - 1])
+  prove earlier[end - 1] == earlier[start] + end - 1 - start
+  prove every block: Block {
+    if is_block(tags, block) { keeps_block(tags, targets, block) }
+  } by {
+    shuffle_keeps_block(tags, blocks, earlier, targets, block)
+  }
+}

@@ -4,7 +4,7 @@
 pub module
 
 import ./checking { find_misorders }
-import ./rules { goes_before, has_lower_key, is_report, is_safely_moved }
+import ./rules { is_lower, is_report, is_sorted_from }
 import ./placement { find_targets, rearranged }
 
 pub type Kind =
@@ -35,31 +35,31 @@ pub data Misorder { section: Size, first: Block, second: Block }
 // `classify` is called once for each item, and then `key` once for each entry, from first to last.
 pub fn sort<T: Copy, K: Ordered>(items: [T], classify: fn(T) -> Tag, key: fn(T) -> K) -> List<T> {
   claim is_permutation(result, items)
-  claim is_safely_moved(items, items.map(classify), result)
+  claim is_sorted_from(items, items.map(classify), (a, b) => is_lower(key(a), key(b)), result)
 
   tags = items.map(classify)
   keys = keys_of(items, tags, key)
-  rearranged(items, find_targets(tags, (a, b) => key_is_before(keys, a, b)))
+  rearranged(items, find_targets(keys, tags, key_is_before))
 }
 
 // Like `sort`, but `before(a, b)` is given two entries, and says whether `a` has to come before
 // `b`. Compare with `<` or `>`, since `<=` would reorder ties on every call.
 pub fn sort_with<T: Copy>(items: [T], classify: fn(T) -> Tag, before: fn(T, T) -> Bool) -> List<T> {
   claim is_permutation(result, items)
-  claim is_safely_moved(items, items.map(classify), result)
+  claim is_sorted_from(items, items.map(classify), before, result)
 
   tags = items.map(classify)
-  rearranged(items, find_targets(tags, (a, b) => before(items[a], items[b])))
+  rearranged(items, find_targets(items, tags, before))
 }
 
 // Returns the first pair of blocks out of order in each section, and so nothing if `sort` would
 // leave the items as they are.
 pub fn check<T, K: Ordered>(items: [T], classify: fn(T) -> Tag, key: fn(T) -> K) -> List<Misorder> {
-  claim is_report(items.map(classify), (a, b) => has_lower_key(items, key, a, b), result)
+  claim is_report(items, items.map(classify), (a, b) => is_lower(key(a), key(b)), result)
 
   tags = items.map(classify)
   keys = keys_of(items, tags, key)
-  find_misorders(tags, (a, b) => key_is_before(keys, a, b))
+  find_misorders(keys, tags, key_is_before)
 }
 
 // Like `check`, but for the order of `sort_with`.
@@ -68,10 +68,10 @@ pub fn check_with<T>(
   classify: fn(T) -> Tag,
   before: fn(T, T) -> Bool,
 ) -> List<Misorder> {
-  claim is_report(items.map(classify), (a, b) => goes_before(items, before, a, b), result)
+  claim is_report(items, items.map(classify), before, result)
 
   tags = items.map(classify)
-  find_misorders(tags, (a, b) => before(items[a], items[b]))
+  find_misorders(items, tags, before)
 }
 
 fn keys_of<T, K>(items: [T], tags: [Tag], key: fn(T) -> K) -> List<K?> {
@@ -83,7 +83,7 @@ fn keys_of<T, K>(items: [T], tags: [Tag], key: fn(T) -> K) -> List<K?> {
 }
 
 // A NaN is unequal to itself, and `<` would tie it with everything, which isn't an order.
-fn key_is_before<K: Ordered>(keys: [K?], a: Size, b: Size) -> Bool {
-  (some(left), some(right)) = (keys[a], keys[b]) else panic("only entries are compared")
+fn key_is_before<K: Ordered>(a: K?, b: K?) -> Bool {
+  (some(left), some(right)) = (a, b) else return false  // Only entries have keys, or are compared.
   left == left and (right != right or left < right)
 }

@@ -8,35 +8,37 @@ import ./runs {
   Run, are_complete, are_siblings, find_runs, is_run, neighbors_are_in_a_run, run_is_of_neighbors,
 }
 
-// `before` is given the positions of two entries.
-pub fn find_misorders(tags: [Tag], before: fn(Size, Size) -> Bool) -> List<Misorder> {
-  claim is_report(tags, before, result)
+pub fn find_misorders<T>(items: [T], tags: [Tag], before: fn(T, T) -> Bool) -> List<Misorder> {
+  proved require items.size == tags.size
+  claim is_report(items, tags, before, result)
 
   runs = find_runs(tags)
   var found = List<Misorder>()
   for index, run in runs {
-    invariant are_real(tags, before, found)
+    invariant are_real(items, tags, before, found)
     invariant every pair in found {
       every later in runs[index..] { pair.section <= later.section }
     }
 
-    invariant every done in runs[..index] { is_covered(before, found, done) }
+    invariant every done in runs[..index] { is_covered(items, before, found, done) }
 
     proof run_is_of_neighbors(tags, run.blocks)
     spec earlier = found
     for slot in 1..run.blocks.size {
       invariant found == earlier
-      invariant every at in 1..slot { not before(run.blocks[at].entry, run.blocks[at - 1].entry) }
+      invariant every at in 1..slot {
+        not before(items[run.blocks[at].entry], items[run.blocks[at - 1].entry])
+      }
 
       (first, second) = (run.blocks[slot - 1], run.blocks[slot])
-      if before(second.entry, first.entry) {
+      if before(items[second.entry], items[first.entry]) {
         keep_earliest(edit found, Misorder { section: run.section, first, second })
         break
       }
     }
   }
 
-  proof every_misorder_is_covered(tags, before, runs, found)
+  proof every_misorder_is_covered(items, tags, before, runs, found)
   found
 }
 

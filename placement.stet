@@ -4,22 +4,25 @@
 // at each block's two ends, in a list of steps, and added up in one pass. So the work doesn't grow
 // with the depth.
 
-part proofs/placement, proofs/shuffles
+part proofs/placement, proofs/shuffles, proofs/ordering
 
 import ./blocksort { Block, Tag }
 import ./rules {
-  are_in_siblings, is_tied_to_next, belongs_to, continues, depth_at, ends_block, is_block,
-  is_placed, is_placement, is_safe, is_among_siblings, keeps_next_items, leaves_the_rest, may_trade,
-  only_siblings_cross, keeps_block, respects_barriers, respects_blocks,
+  is_entry, is_consistent, is_order, orders_siblings, are_in_siblings, is_tied_to_next, belongs_to,
+  continues, depth_at, ends_block, is_block, is_placed, is_placement, is_safe, is_among_siblings,
+  keeps_next_items, leaves_the_rest, may_trade, only_siblings_cross, keeps_block, respects_barriers,
+  respects_blocks,
 }
 import ./runs {
   Run, are_apart, are_siblings, end_of, find_runs, is_in, is_run, run_is_of_neighbors,
-  run_is_unparted, slot_of, splits, start_of,
+  run_is_unparted, are_complete, has_entry, has_pair, leaves_whole, slot_of, splits, start_of,
 }
 
-// Returns each item's position in the output. `before` is given the positions of two entries.
-pub fn find_targets(tags: [Tag], before: fn(Size, Size) -> Bool) -> List<Int> {
+// Returns each item's position in the output.
+pub fn find_targets<T>(items: [T], tags: [Tag], before: fn(T, T) -> Bool) -> List<Int> {
+  proved require items.size == tags.size
   claim is_safe(tags, result)
+  claim if is_order(items, tags, before) { orders_siblings(items, tags, before, result) }
 
   runs = find_runs(tags)
   var steps = List.filled(tags.size + 1, 0)
@@ -30,13 +33,39 @@ pub fn find_targets(tags: [Tag], before: fn(Size, Size) -> Bool) -> List<Int> {
 
     // The rules hold after each run, and not only at the end.
     invariant is_safe(tags, targets_of(steps))
+    invariant if is_order(items, tags, before) {
+      every done in runs[index..] { orders_run(items, done.blocks, before, targets_of(steps)) }
+    }
+
+    prove if is_order(items, tags, before) {
+      is_strict_weak_order(run.blocks, (a, b) => before(items[a.entry], items[b.entry]))
+    } by {
+      order_holds_in_run(items, tags, before, run.blocks)
+    }
 
     var sorted = copy run.blocks
-    sorted.sort_with((a, b) => before(a.entry, b.entry))
+    sorted.sort_with((a, b) => before(items[a.entry], items[b.entry]))
     spec earlier = steps
     reorder(edit steps, run, sorted)
-    proof reordering_is_a_shuffle(run, earlier, steps)
+    proof reordering_is_a_shuffle(run, sorted, earlier, steps)
     proof shuffle_is_safe(tags, run.blocks, targets_of(earlier), targets_of(steps))
+    prove if is_order(items, tags, before) {
+      orders_run(items, run.blocks, before, targets_of(steps))
+    } by {
+      sorting_orders_run(items, tags, before, run.blocks, sorted, targets_of(steps))
+    }
+
+    prove every done in runs[index + 1..] {
+      keeps_run(done.blocks, targets_of(earlier), targets_of(steps))
+    } by {
+      shuffle_keeps_outer_run(done.blocks, run, targets_of(earlier), targets_of(steps))
+    }
+  }
+
+  prove if is_order(items, tags, before) {
+    orders_siblings(items, tags, before, targets_of(steps))
+  } by {
+    runs_order_siblings(items, tags, before, runs, targets_of(steps))
   }
 
   add_up(steps)
@@ -47,6 +76,7 @@ fn reorder(edit steps: [Int], run: Run, sorted: [Block]) {
   proved require run.blocks.size > 0 and are_apart(run.blocks) and end_of(run.blocks) < steps.size
   proved require is_permutation(sorted, run.blocks)
   claim shuffles(run.blocks, old steps, steps)
+  claim follows(sorted, at => moved(old steps, steps, at))
 
   spec start = start_of(run.blocks)
   proof permutation_sum(sorted, run.blocks, size_of)
@@ -55,6 +85,7 @@ fn reorder(edit steps: [Int], run: Run, sorted: [Block]) {
     invariant start <= to
       and to == start + gaps_before(run.blocks, slot) + sorted[..slot].sum(size_of)
     invariant packs(old steps, steps, start, to, at => is_laid(run.blocks, sorted, slot, at))
+    invariant follows(sorted[..slot], at => moved(old steps, steps, at))
 
     // Nothing is moved twice.
     proof next_are_unlaid(run.blocks, sorted, slot)

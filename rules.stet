@@ -3,9 +3,19 @@
 
 import ./blocksort { Block, Misorder, Tag }
 
-// Whether `output` is `items`, moved in a way that keeps all of the rules here.
-pub spec fn is_safely_moved<T: Exact>(items: [T], tags: [Tag], output: [T]) -> Bool {
-  any targets: List<Int> { is_placed(items, targets, output) and is_safe(tags, targets) }
+// Whether `output` is `items`, moved in a way that keeps all of the rules here. Only one of them
+// needs the comparison to be an order.
+pub spec fn is_sorted_from<T>(
+  items: [T],
+  tags: [Tag],
+  before: fn(T, T) -> Bool,
+  output: [T],
+) -> Bool {
+  any targets: List<Int> {
+    is_placed(items, targets, output)
+      and is_safe(tags, targets)
+      and if is_order(items, tags, before) { orders_siblings(items, tags, before, targets) }
+  }
 }
 
 pub spec fn is_placed<T: Exact>(items: [T], targets: [Int], output: [T]) -> Bool {
@@ -128,10 +138,51 @@ pub spec fn is_stray(tags: [Tag], at: Int) -> Bool {
 
 pub spec fn holds(block: Block, at: Int) -> Bool { block.start <= at < block.end }
 
+// Siblings come out in order: two of them trade places exactly if the later one has to come before
+// the earlier one. So ties keep their order.
+pub spec fn orders_siblings<T>(
+  items: [T],
+  tags: [Tag],
+  before: fn(T, T) -> Bool,
+  targets: [Int],
+) -> Bool {
+  items.size == tags.size == targets.size and every first: Block {
+    every second: Block {
+      if may_trade(tags, first, second) {
+        (targets[second.entry] < targets[first.entry])
+          == before(items[second.entry], items[first.entry])
+      }
+    }
+  }
+}
+
+// Whether a comparison is a strict weak order on the entries, as `<` is on their keys.
+pub spec fn is_order<T>(items: [T], tags: [Tag], before: fn(T, T) -> Bool) -> Bool {
+  every a in 0..items.size {
+    every b in 0..items.size {
+      every c in 0..items.size {
+        if is_entry(tags, a) and is_entry(tags, b) and is_entry(tags, c) {
+          is_consistent(before, items[a], items[b], items[c])
+        }
+      }
+    }
+  }
+}
+
+// If `a` comes before `c`, then `c` doesn't come before `a`, and `b` can't tie with both.
+pub spec fn is_consistent<T>(before: fn(T, T) -> Bool, a: T, b: T, c: T) -> Bool {
+  if before(a, c) { not before(c, a) and (before(a, b) or before(b, c)) }
+}
+
 // Whether `found` is exactly the first pair out of order in each section that has one.
-pub spec fn is_report(tags: [Tag], before: fn(Size, Size) -> Bool, found: [Misorder]) -> Bool {
+pub spec fn is_report<T>(
+  items: [T],
+  tags: [Tag],
+  before: fn(T, T) -> Bool,
+  found: [Misorder],
+) -> Bool {
   (every pair in found {
-    is_misordered(tags, before, pair.first, pair.second)
+    is_misordered(items, tags, before, pair.first, pair.second)
       and pair.section == section_at(tags, pair.first.start)
   })
     and (every j in 0..found.size {
@@ -139,7 +190,7 @@ pub spec fn is_report(tags: [Tag], before: fn(Size, Size) -> Bool, found: [Misor
     })
     and every first: Block {
       every second: Block {
-        if is_misordered(tags, before, first, second) {
+        if is_misordered(items, tags, before, first, second) {
           any pair in found {
             pair.section == section_at(tags, first.start) and pair.second.start <= second.start
           }
@@ -148,13 +199,16 @@ pub spec fn is_report(tags: [Tag], before: fn(Size, Size) -> Bool, found: [Misor
     }
 }
 
-pub spec fn is_misordered(
+pub spec fn is_misordered<T>(
+  items: [T],
   tags: [Tag],
-  before: fn(Size, Size) -> Bool,
+  before: fn(T, T) -> Bool,
   first: Block,
   second: Block,
 ) -> Bool {
-  are_neighbors(tags, first, second) and before(second.entry, first.entry)
+  items.size == tags.size
+    and are_neighbors(tags, first, second)
+    and before(items[second.entry], items[first.entry])
 }
 
 // Whether two siblings have only spacers between them.
@@ -238,16 +292,13 @@ pub spec fn is_neutral(tag: Tag) -> Bool {
   tag.kind is :note | :spacer or (tag.kind is :barrier and tag.depth is none)
 }
 
-pub spec fn depth_at(tags: [Tag], entry: Int) -> Int { tags.get(entry)?.depth else 0 }
-
-// The caller's comparison, of the items at two positions.
-pub spec fn goes_before<T>(items: [T], before: fn(T, T) -> Bool, a: Int, b: Int) -> Bool {
-  0 <= a < items.size and 0 <= b < items.size and before(items[a], items[b])
+pub spec fn is_entry(tags: [Tag], at: Int) -> Bool {
+  0 <= at < tags.size and tags[at].kind is :entry
 }
 
-// The order of the keys at two positions. A key that isn't equal to itself has a NaN, and is last.
-pub spec fn has_lower_key<T, K: Ordered>(items: [T], key: fn(T) -> K, a: Int, b: Int) -> Bool {
-  if not (0 <= a < items.size and 0 <= b < items.size) { return false }
-  (left, right) = (key(items[a]), key(items[b]))
+pub spec fn depth_at(tags: [Tag], entry: Int) -> Int { tags.get(entry)?.depth else 0 }
+
+// The order of keys. One that isn't equal to itself has a NaN, and goes last.
+pub spec fn is_lower<K: Ordered>(left: K, right: K) -> Bool {
   if left != left { false } else if right != right { true } else { left < right }
 }

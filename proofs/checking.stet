@@ -3,9 +3,9 @@
 part of checking
 
 // Each pair is out of order, and is in a later section than the one before.
-spec fn are_real(tags: [Tag], before: fn(Size, Size) -> Bool, found: [Misorder]) -> Bool {
+spec fn are_real<T>(items: [T], tags: [Tag], before: fn(T, T) -> Bool, found: [Misorder]) -> Bool {
   (every pair in found {
-    is_misordered(tags, before, pair.first, pair.second)
+    is_misordered(items, tags, before, pair.first, pair.second)
       and pair.section == section_at(tags, pair.first.start)
   })
     and every j in 0..found.size {
@@ -14,9 +14,9 @@ spec fn are_real(tags: [Tag], before: fn(Size, Size) -> Bool, found: [Misorder])
 }
 
 // Whether each pair that's out of order in a run has been found, or else an earlier one has.
-spec fn is_covered(before: fn(Size, Size) -> Bool, found: [Misorder], run: Run) -> Bool {
-  every slot in 1..run.blocks.size {
-    if before(run.blocks[slot].entry, run.blocks[slot - 1].entry) {
+spec fn is_covered<T>(items: [T], before: fn(T, T) -> Bool, found: [Misorder], run: Run) -> Bool {
+  (every block in run.blocks { block.end <= items.size }) and every slot in 1..run.blocks.size {
+    if before(items[run.blocks[slot].entry], items[run.blocks[slot - 1].entry]) {
       any pair in found {
         pair.section == run.section and pair.second.start <= run.blocks[slot].start
       }
@@ -24,25 +24,26 @@ spec fn is_covered(before: fn(Size, Size) -> Bool, found: [Misorder], run: Run) 
   }
 }
 
-proof fn every_misorder_is_covered(
+proof fn every_misorder_is_covered<T>(
+  items: [T],
   tags: [Tag],
-  before: fn(Size, Size) -> Bool,
+  before: fn(T, T) -> Bool,
   runs: [Run],
   found: [Misorder],
 ) {
-  require are_complete(tags, runs), are_real(tags, before, found)
+  require items.size == tags.size, are_complete(tags, runs), are_real(items, tags, before, found)
   require every run in runs {
     is_run(tags, run.blocks)
       and are_siblings(tags, run.blocks)
       and run.section == section_at(tags, run.blocks[0].start)
   }
 
-  require every run in runs { is_covered(before, found, run) }
-  claim is_report(tags, before, found)
+  require every run in runs { is_covered(items, before, found, run) }
+  claim is_report(items, tags, before, found)
 
   prove every first: Block {
     every second: Block {
-      if is_misordered(tags, before, first, second) {
+      if is_misordered(items, tags, before, first, second) {
         any pair in found {
           pair.section == section_at(tags, first.start) and pair.second.start <= second.start
         }

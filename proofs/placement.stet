@@ -104,11 +104,13 @@ proof fn placing_permutes<T: Exact>(items: [T], targets: [Int], output: [T]) {
 }
 
 // The run has only moved as a whole so far, so its items now trade their targets.
-proof fn reordering_is_a_shuffle(run: Run, earlier: [Int], steps: [Int]) {
+proof fn reordering_is_a_shuffle(run: Run, sorted: [Block], earlier: [Int], steps: [Int]) {
   require run.blocks.size > 0, are_apart(run.blocks), end_of(run.blocks) < steps.size
   require has_no_steps(earlier, run), shuffles(run.blocks, earlier, steps)
   require is_placement(targets_of(earlier))
+  require is_permutation(sorted, run.blocks), follows(sorted, at => moved(earlier, steps, at))
   claim is_shuffle(run.blocks, targets_of(earlier), targets_of(steps))
+  claim follows(sorted, at => targets_of(steps).get(at) else 0)
 
   (start, end) = (start_of(run.blocks), end_of(run.blocks))
   run_moves_as_one(earlier, run)

@@ -1,0 +1,123 @@
+// Shows that each run comes out in order, and that the runs inside it leave it that way.
+
+part of placement
+
+// Whether `place` puts the blocks in this order.
+spec fn follows(sorted: [Block], place: fn(Int) -> Int) -> Bool {
+  every j in 0..sorted.size {
+    every i in 0..j { place(sorted[i].entry) < place(sorted[j].entry) }
+  }
+}
+
+spec fn orders_run<T>(
+  items: [T],
+  blocks: [Block],
+  before: fn(T, T) -> Bool,
+  targets: [Int],
+) -> Bool {
+  every j in 0..blocks.size {
+    every i in 0..j {
+      (first, second) = (blocks[i].entry, blocks[j].entry)
+      first < second < targets.size == items.size
+        and (targets[second] < targets[first]) == before(items[second], items[first])
+    }
+  }
+}
+
+proof fn order_holds_in_run<T>(items: [T], tags: [Tag], before: fn(T, T) -> Bool, blocks: [Block]) {
+  require items.size == tags.size, are_siblings(tags, blocks), is_order(items, tags, before)
+  claim is_strict_weak_order(blocks, (a, b) => before(items[a.entry], items[b.entry]))
+
+  prove every block in blocks { is_entry(tags, block.entry) }
+  prove every a in blocks {
+    every b in blocks {
+      every c in blocks {
+        is_consistent(before, items[a.entry], items[b.entry], items[c.entry])
+      }
+    }
+  }
+}
+
+proof fn sorting_orders_run<T>(
+  items: [T],
+  tags: [Tag],
+  before: fn(T, T) -> Bool,
+  blocks: [Block],
+  sorted: [Block],
+  targets: [Int],
+) {
+  require is_run(tags, blocks),
+    are_siblings(tags, blocks),
+    is_order(items, tags, before),
+    items.size == tags.size == targets.size
+  require is_permutation(sorted, blocks), every block in sorted { block.entry < items.size }
+  require sorted.sorted((a, b) => before(items[a.entry], items[b.entry]))
+  require keeps_ties(sorted, blocks, (a, b) => before(items[a.entry], items[b.entry]))
+  require follows(sorted, at => targets.get(at) else 0)
+  claim orders_run(items, blocks, before, targets)
+
+  permutation_has_same_items(sorted, blocks)
+  prove every j in 0..blocks.size {
+    every i in 0..j {
+      (targets[blocks[j].entry] < targets[blocks[i].entry])
+        == before(items[blocks[j].entry], items[blocks[i].entry])
+    }
+  } by {
+    (p, q) = (sorted.find(blocks[i]) else 0, sorted.find(blocks[j]) else 0)
+    prove sorted[p] == blocks[i] and sorted[q] == blocks[j]
+    prove is_entry(tags, blocks[i].entry) and is_entry(tags, blocks[j].entry)
+    prove is_consistent(
+      before,
+      items[blocks[i].entry],
+      items[blocks[i].entry],
+      items[blocks[j].entry],
+    )
+    prove p != q and (p < q) == (targets[blocks[i].entry] < targets[blocks[j].entry])
+    prove if p < q { not before(items[sorted[q].entry], items[sorted[p].entry]) }
+    if q < p {
+      tied_items_kept_order(sorted, blocks, q, p, (a, b) => before(items[a.entry], items[b.entry]))
+    }
+  }
+}
+
+// Whether a run's entries are in the same order in `targets` as in `earlier`.
+spec fn keeps_run(blocks: [Block], earlier: [Int], targets: [Int]) -> Bool {
+  end_of(blocks) <= targets.size and earlier.size == targets.size and every a in blocks {
+    every b in blocks {
+      a.entry < targets.size
+        and b.entry < targets.size
+        and (targets[a.entry] < targets[b.entry]) == (earlier[a.entry] < earlier[b.entry])
+    }
+  }
+}
+
+proof fn shuffle_keeps_outer_run(outer: [Block], run: Run, earlier: [Int], targets: [Int]) {
+  require are_apart(outer), end_of(outer) <= targets.size, leaves_whole(outer, run)
+  require is_shuffle(run.blocks, earlier, targets)
+  claim keeps_run(outer, earlier, targets)
+
+  prove every a in outer {
+    every b in outer {
+      (targets[a.entry] < targets[b.entry]) == (earlier[a.entry] < earlier[b.entry])
+    }
+  } by {
+    if a != b {
+      shuffle_keeps_order(run.blocks, earlier, targets, a.entry, b.entry)
+    }
+  }
+}
+
+proof fn runs_order_siblings<T>(
+  items: [T],
+  tags: [Tag],
+  before: fn(T, T) -> Bool,
+  runs: [Run],
+  targets: [Int],
+) {
+  require are_complete(tags, runs), items.size == tags.size == targets.size
+  require every run in runs {
+    are_apart(run.blocks) and orders_run(items, run.blocks, before, targets)
+  }
+
+  claim orders_siblings(items, tags, before, targets)
+}

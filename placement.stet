@@ -4,24 +4,26 @@
 // at each block's two ends, in a list of steps, and added up in one pass. So the work doesn't grow
 // with the depth.
 
-part proofs/placement, proofs/shuffles, proofs/ordering
+part proofs/placement, proofs/shuffles, proofs/ordering, proofs/gaps
 
 import ./blocksort { Block, Tag }
 import ./rules {
-  is_entry, is_consistent, is_order, orders_siblings, are_in_siblings, is_tied_to_next, belongs_to,
-  continues, depth_at, ends_block, is_block, is_placed, is_placement, is_safe, is_among_siblings,
-  keeps_next_items, leaves_the_rest, may_trade, only_siblings_cross, keeps_block, respects_barriers,
-  respects_blocks,
+  are_in_siblings, are_neighbors, belongs_to, continues, depth_at, ends_block, is_among_siblings,
+  is_block, is_consistent, is_entry, is_order, is_placed, is_placement, is_safe, is_tied_to_next,
+  keeps_block, keeps_gap, keeps_gaps, keeps_next_items, lands_before, leaves_the_rest, may_trade,
+  only_siblings_cross, orders_siblings, respects_barriers, respects_blocks,
 }
 import ./runs {
-  Run, are_apart, are_siblings, end_of, find_runs, is_in, is_run, run_is_of_neighbors,
-  run_is_unparted, are_complete, has_entry, has_pair, leaves_whole, slot_of, splits, start_of,
+  Run, are_apart, are_complete, are_nested, are_siblings, end_of, find_runs, is_in, is_run,
+  leaves_whole, neighbors_are_in_a_run, run_has_all_siblings, run_is_of_neighbors, run_is_unparted,
+  slot_of, splits, start_of,
 }
 
 // Returns each item's position in the output.
 pub fn find_targets<T>(items: [T], tags: [Tag], before: fn(T, T) -> Bool) -> List<Int> {
   proved require items.size == tags.size
   claim is_safe(tags, result)
+  claim keeps_gaps(tags, result)
   claim if is_order(items, tags, before) { orders_siblings(items, tags, before, result) }
 
   runs = find_runs(tags)
@@ -33,6 +35,7 @@ pub fn find_targets<T>(items: [T], tags: [Tag], before: fn(T, T) -> Bool) -> Lis
 
     // The rules hold after each run, and not only at the end.
     invariant is_safe(tags, targets_of(steps))
+    invariant every done in runs[index..] { spaces_run(done.blocks, targets_of(steps)) }
     invariant if is_order(items, tags, before) {
       every done in runs[index..] { orders_run(items, done.blocks, before, targets_of(steps)) }
     }
@@ -55,6 +58,11 @@ pub fn find_targets<T>(items: [T], tags: [Tag], before: fn(T, T) -> Bool) -> Lis
       sorting_orders_run(items, tags, before, run.blocks, sorted, targets_of(steps))
     }
 
+    proof sorting_spaces_run(run.blocks, sorted, targets_of(steps))
+    prove every done in runs[index + 1..] { spaces_run(done.blocks, targets_of(steps)) } by {
+      shuffle_keeps_outer_gaps(done.blocks, run, targets_of(earlier), targets_of(steps))
+    }
+
     prove every done in runs[index + 1..] {
       keeps_run(done.blocks, targets_of(earlier), targets_of(steps))
     } by {
@@ -68,6 +76,7 @@ pub fn find_targets<T>(items: [T], tags: [Tag], before: fn(T, T) -> Bool) -> Lis
     runs_order_siblings(items, tags, before, runs, targets_of(steps))
   }
 
+  proof runs_keep_gaps(tags, runs, targets_of(steps))
   add_up(steps)
 }
 
@@ -77,6 +86,7 @@ fn reorder(edit steps: [Int], run: Run, sorted: [Block]) {
   proved require is_permutation(sorted, run.blocks)
   claim shuffles(run.blocks, old steps, steps)
   claim follows(sorted, at => moved(old steps, steps, at))
+  claim alternates(run.blocks, sorted, at => moved(old steps, steps, at))
 
   spec start = start_of(run.blocks)
   proof permutation_sum(sorted, run.blocks, size_of)
@@ -86,6 +96,7 @@ fn reorder(edit steps: [Int], run: Run, sorted: [Block]) {
       and to == start + gaps_before(run.blocks, slot) + sorted[..slot].sum(size_of)
     invariant packs(old steps, steps, start, to, at => is_laid(run.blocks, sorted, slot, at))
     invariant follows(sorted[..slot], at => moved(old steps, steps, at))
+    invariant alternates(run.blocks, sorted[..slot], at => moved(old steps, steps, at))
 
     // Nothing is moved twice.
     proof next_are_unlaid(run.blocks, sorted, slot)

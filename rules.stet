@@ -14,6 +14,7 @@ pub spec fn is_sorted_from<T>(
   any targets: List<Int> {
     is_placed(items, targets, output)
       and is_safe(tags, targets)
+      and keeps_gaps(tags, targets)
       and if is_order(items, tags, before) { orders_siblings(items, tags, before, targets) }
   }
 }
@@ -137,6 +138,36 @@ pub spec fn is_stray(tags: [Tag], at: Int) -> Bool {
 }
 
 pub spec fn holds(block: Block, at: Int) -> Bool { block.start <= at < block.end }
+
+// A spacer between siblings has as many of them before it as it had.
+pub spec fn keeps_gaps(tags: [Tag], targets: [Int]) -> Bool {
+  every first: Block {
+    every second: Block {
+      if are_neighbors(tags, first, second) { keeps_gap(tags, targets, first, second) }
+    }
+  }
+}
+
+pub spec fn keeps_gap(tags: [Tag], targets: [Int], first: Block, second: Block) -> Bool {
+  second.start <= tags.size == targets.size and any siblings: List<Block> {
+    are_all_siblings(tags, first, siblings) and every spacer in first.end..second.start {
+      siblings.count(block => lands_before(targets, block.entry, spacer))
+        == siblings.count(block => block.entry < spacer)
+    }
+  }
+}
+
+pub spec fn lands_before(targets: [Int], a: Int, b: Int) -> Bool {
+  0 <= a < targets.size and 0 <= b < targets.size and targets[a] < targets[b]
+}
+
+// Whether a list has a block and all those that it may trade places with, once each.
+pub spec fn are_all_siblings(tags: [Tag], block: Block, siblings: [Block]) -> Bool {
+  siblings.all_distinct(sibling => sibling.entry) and every other: Block {
+    siblings.has(other)
+      == (other == block or may_trade(tags, block, other) or may_trade(tags, other, block))
+  }
+}
 
 // Siblings come out in order: two of them trade places exactly if the later one has to come before
 // the earlier one. So ties keep their order.

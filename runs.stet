@@ -5,8 +5,8 @@ part proofs/runs
 
 import ./blocksort { Block, Tag }
 import ./rules {
-  are_neighbors, belongs_to, depth_at, ends_block, is_block, is_neutral, is_unparted, leads_to,
-  may_trade, section_at,
+  are_all_siblings, are_neighbors, belongs_to, depth_at, is_block, is_neutral, is_unparted,
+  leads_to, may_trade, section_at,
 }
 
 // Two or more blocks that may trade places, in their input order. Only spacers lie between them.

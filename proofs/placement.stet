@@ -109,6 +109,8 @@ proof fn reordering_is_a_shuffle(run: Run, sorted: [Block], earlier: [Int], step
   require has_no_steps(earlier, run), shuffles(run.blocks, earlier, steps)
   require is_placement(targets_of(earlier))
   require is_permutation(sorted, run.blocks), follows(sorted, at => moved(earlier, steps, at))
+  require alternates(run.blocks, sorted, at => moved(earlier, steps, at))
+  claim alternates(run.blocks, sorted, at => targets_of(steps).get(at) else 0)
   claim is_shuffle(run.blocks, targets_of(earlier), targets_of(steps))
   claim follows(sorted, at => targets_of(steps).get(at) else 0)
 

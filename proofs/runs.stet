@@ -138,3 +138,58 @@ pub spec fn slot_of(tags: [Tag], blocks: [Block], at: Int) -> Int {
   run_is_unparted(tags, blocks)
   blocks.find_where(block => block.start <= at < block.end) else 0
 }
+
+// A run that has one of two siblings has the other, since no block is in two runs.
+proof fn run_has_sibling(tags: [Tag], runs: [Run], index: Int, first: Block, second: Block) {
+  require are_complete(tags, runs),
+    are_nested(runs),
+    0 <= index < runs.size,
+    may_trade(tags, first, second)
+  require every run in runs { is_run(tags, run.blocks) and are_siblings(tags, run.blocks) }
+  claim runs[index].blocks.has(first) == runs[index].blocks.has(second)
+
+  prove has_pair(runs, first.entry, second.entry)
+
+  both = runs.find_where(
+    run => has_entry(run.blocks, first.entry) and has_entry(run.blocks, second.entry)
+  ) else 0
+  prove every block in runs[both].blocks {
+    if block.entry == first.entry { block == first }
+  } by {
+    blocks_are_unique(tags, block, first)
+  }
+
+  prove every block in runs[both].blocks {
+    if block.entry == second.entry { block == second }
+  } by {
+    blocks_are_unique(tags, block, second)
+  }
+
+  prove runs[both].blocks.has(first) and runs[both].blocks.has(second)
+  prove every run in runs {
+    every block in run.blocks { splits(block.start, run) or splits(block.end, run) }
+  }
+}
+
+pub proof fn run_has_all_siblings(tags: [Tag], runs: [Run], index: Int, block: Block) {
+  require are_complete(tags, runs),
+    are_nested(runs),
+    0 <= index < runs.size,
+    runs[index].blocks.has(block)
+  require every run in runs { is_run(tags, run.blocks) and are_siblings(tags, run.blocks) }
+  claim are_all_siblings(tags, block, runs[index].blocks)
+
+  blocks = runs[index].blocks
+  run_is_of_neighbors(tags, blocks)
+  prove every other: Block {
+    if may_trade(tags, block, other) { blocks.has(other) }
+  } by {
+    run_has_sibling(tags, runs, index, block, other)
+  }
+
+  prove every other: Block {
+    if may_trade(tags, other, block) { blocks.has(other) }
+  } by {
+    run_has_sibling(tags, runs, index, other, block)
+  }
+}

@@ -7,11 +7,12 @@
 part proofs/placement, proofs/shuffles, proofs/ordering, proofs/gaps
 
 import ./blocksort { Block, Tag }
+import ./proofs/rereading { safe_moves_keep_owners }
 import ./rules {
   are_in_siblings, are_neighbors, belongs_to, continues, depth_at, ends_block, is_among_siblings,
-  is_block, is_consistent, is_entry, is_order, is_placed, is_placement, is_safe, is_tied_to_next,
-  keeps_block, keeps_gap, keeps_gaps, keeps_next_items, lands_before, leaves_the_rest, may_trade,
-  only_siblings_cross, orders_siblings, respects_barriers, respects_blocks,
+  is_block, is_consistent, is_entry, is_order, is_placed, is_placement, is_row, is_safe,
+  keeps_block, keeps_gap, keeps_gaps, keeps_owners, keeps_rows, lands_before, leaves_the_rest,
+  may_trade, only_siblings_cross, orders_siblings, respects_barriers, respects_blocks,
 }
 import ./runs {
   Run, are_apart, are_complete, are_nested, are_siblings, end_of, find_runs, is_in, is_run,
@@ -24,6 +25,7 @@ pub fn find_targets<T>(items: [T], tags: [Tag], before: fn(T, T) -> Bool) -> Lis
   proved require items.size == tags.size
   claim is_safe(tags, result)
   claim keeps_gaps(tags, result)
+  claim keeps_owners(tags, result) by { safe_moves_keep_owners(tags, result) }
   claim if is_order(items, tags, before) { orders_siblings(items, tags, before, result) }
 
   runs = find_runs(tags)

@@ -15,6 +15,7 @@ pub spec fn is_sorted_from<T>(
     is_placed(items, targets, output)
       and is_safe(tags, targets)
       and keeps_gaps(tags, targets)
+      and keeps_owners(tags, targets)
       and if is_order(items, tags, before) { orders_siblings(items, tags, before, targets) }
   }
 }
@@ -31,7 +32,7 @@ pub spec fn is_safe(tags: [Tag], targets: [Int]) -> Bool {
     and respects_blocks(tags, targets)
     and only_siblings_cross(tags, targets)
     and leaves_the_rest(tags, targets)
-    and keeps_next_items(tags, targets)
+    and keeps_rows(tags, targets)
 }
 
 // Each item has a position of its own.
@@ -102,16 +103,18 @@ pub spec fn leaves_the_rest(tags: [Tag], targets: [Int]) -> Bool {
   }
 }
 
-pub spec fn keeps_next_items(tags: [Tag], targets: [Int]) -> Bool {
-  tags.size == targets.size and every at in 0..tags.size - 1 {
-    if is_tied_to_next(tags, at) { targets[at + 1] == targets[at] + 1 }
+pub spec fn keeps_rows(tags: [Tag], targets: [Int]) -> Bool {
+  tags.size == targets.size and every b in 0..tags.size {
+    every a in 0..b {
+      if is_row(tags, a, b) { targets[b] - targets[a] == b - a }
+    }
   }
 }
 
-// A note stays just before the item that follows it, and a row of spacers stays in one piece.
-pub spec fn is_tied_to_next(tags: [Tag], at: Int) -> Bool {
-  0 <= at < tags.size - 1
-    and (tags[at].kind is :note or (tags[at].kind is :spacer and tags[at + 1].kind is :spacer))
+// Whether `a..=b` is all spacers, or runs from a note as far as the item that it's written above.
+pub spec fn is_row(tags: [Tag], a: Int, b: Int) -> Bool {
+  0 <= a < b < tags.size
+    and (leads_to(tags, a, b) or every at in a..b + 1 { tags[at].kind is :spacer })
 }
 
 pub spec fn are_in_siblings(tags: [Tag], a: Int, b: Int) -> Bool {
@@ -138,6 +141,25 @@ pub spec fn is_stray(tags: [Tag], at: Int) -> Bool {
 }
 
 pub spec fn holds(block: Block, at: Int) -> Bool { block.start <= at < block.end }
+
+// Someone who reads the output afresh gives each item the same ancestors, parent or entry.
+pub spec fn keeps_owners(tags: [Tag], targets: [Int]) -> Bool {
+  every output: List<Tag> {
+    if is_placed(tags, targets, output) { is_read_alike(tags, targets, output) }
+  }
+}
+
+pub spec fn is_read_alike(tags: [Tag], targets: [Int], output: [Tag]) -> Bool {
+  every entry, entry_to in targets {
+    every at, to in targets {
+      if is_entry(tags, entry) {
+        belongs_to(output, to, entry_to) == belongs_to(tags, at, entry)
+          and is_owned_by(output, to, entry_to) == is_owned_by(tags, at, entry)
+          and leads_to(output, to, entry_to) == leads_to(tags, at, entry)
+      }
+    }
+  }
+}
 
 // A spacer between siblings has as many of them before it as it had.
 pub spec fn keeps_gaps(tags: [Tag], targets: [Int]) -> Bool {
@@ -303,11 +325,15 @@ pub spec fn belongs_to(tags: [Tag], at: Int, entry: Int) -> Bool {
     and every between in entry + 1..at + 1 { not ends_block(tags[between], depth_at(tags, entry)) }
 }
 
-// Whether the item at `at` is a continuation of `entry` itself, and not of a descendant.
-pub spec fn continues(tags: [Tag], at: Int, entry: Int) -> Bool {
-  belongs_to(tags, at, entry) and tags[at].kind is :continuation and every child in entry + 1..at {
+// Whether the item at `at` belongs to `entry` itself, and not to a descendant.
+pub spec fn is_owned_by(tags: [Tag], at: Int, entry: Int) -> Bool {
+  belongs_to(tags, at, entry) and every child in entry + 1..at {
     tags[child].kind is not :entry or not belongs_to(tags, at, child)
   }
+}
+
+pub spec fn continues(tags: [Tag], at: Int, entry: Int) -> Bool {
+  is_owned_by(tags, at, entry) and tags[at].kind is :continuation
 }
 
 pub spec fn ends_block(tag: Tag, depth: Int) -> Bool {

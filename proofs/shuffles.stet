@@ -163,19 +163,21 @@ proof fn only_siblings_are_shuffled(tags: [Tag], blocks: [Block], earlier: [Int]
   }
 }
 
-proof fn shuffle_keeps_next_items(tags: [Tag], blocks: [Block], earlier: [Int], targets: [Int]) {
+proof fn shuffle_keeps_rows(tags: [Tag], blocks: [Block], earlier: [Int], targets: [Int]) {
   require is_run(tags, blocks), are_siblings(tags, blocks)
-  require keeps_next_items(tags, earlier), is_shuffle(blocks, earlier, targets)
-  claim keeps_next_items(tags, targets)
+  require keeps_rows(tags, earlier), is_shuffle(blocks, earlier, targets)
+  claim keeps_rows(tags, targets)
 
-  prove every at in 0..tags.size - 1 {
-    if is_tied_to_next(tags, at) { targets[at + 1] == targets[at] + 1 }
+  prove every b in 0..tags.size {
+    every a in 0..b {
+      if is_row(tags, a, b) { targets[b] - targets[a] == b - a }
+    }
   } by {
-    prove every block in blocks { block.start != at + 1 and block.end != at + 1 }
-    if start_of(blocks) <= at < end_of(blocks) {
-      slot = blocks.find_where(block => at < block.end) else 0
-      prove at < blocks[slot].end and (slot == 0 or blocks[slot - 1].end <= at)
-      if blocks[slot].start <= at {
+    prove every block in blocks { not (a < block.start <= b) and not (a < block.end <= b) }
+    if start_of(blocks) <= a < end_of(blocks) {
+      slot = blocks.find_where(block => a < block.end) else 0
+      prove a < blocks[slot].end and (slot == 0 or blocks[slot - 1].end <= a)
+      if blocks[slot].start <= a {
         prove moves_as_one(targets, blocks[slot].start, blocks[slot].end)
       } else {
         prove moves_as_one(targets, blocks[slot - 1].end, blocks[slot].start)
@@ -194,9 +196,7 @@ proof fn shuffle_is_safe(tags: [Tag], blocks: [Block], earlier: [Int], targets: 
   }
 
   claim leaves_the_rest(tags, targets)
-  claim keeps_next_items(tags, targets) by {
-    shuffle_keeps_next_items(tags, blocks, earlier, targets)
-  }
+  claim keeps_rows(tags, targets) by { shuffle_keeps_rows(tags, blocks, earlier, targets) }
 
   (start, end) = (start_of(blocks), end_of(blocks))
   run_is_unparted(tags, blocks)

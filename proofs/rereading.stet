@@ -1,0 +1,288 @@
+// Shows what the output looks like to someone who reads it afresh. This follows from the rules
+// alone, and doesn't depend on the code.
+
+import ../blocksort { Block, Tag }
+import ../rules {
+  are_in_siblings, belongs_to, depth_at, ends_block, holds, is_among_siblings, is_block, is_entry,
+  is_neutral, is_owned_by, is_placed, is_placement, is_read_alike, is_row, is_safe, keeps_block,
+  keeps_owners, leads_to, may_trade, parts,
+}
+
+spec fn is_safe_move(tags: [Tag], targets: [Int], output: [Tag]) -> Bool {
+  tags.size <= Size.largest() and is_safe(tags, targets) and is_placed(tags, targets, output)
+}
+
+// The block of an entry. Every entry has one, so the rules about blocks leave none out.
+pub spec fn block_of(tags: [Tag], entry: Int) -> Block {
+  opaque
+
+  require tags.size <= Size.largest(), is_entry(tags, entry)
+  claim result.entry == entry and is_block(tags, result)
+
+  positions = range_list(0, tags.size)
+  start = positions.find_where(at => leads_to(tags, at, entry)) else entry
+  last = positions.find_last_where(at => belongs_to(tags, at, entry)) else entry
+  Block { start, entry, end: last + 1 }
+}
+
+// The item that lands at a position.
+spec fn source_of(targets: [Int], to: Int) -> Int {
+  opaque
+
+  require is_placement(targets), 0 <= to < targets.size
+  claim 0 <= result < targets.size and targets[result] == to
+
+  pigeonhole_in_range(targets, each => each, 0, targets.size)
+  targets.find(to) else 0
+}
+
+// If two items cross, then so do the whole of their blocks.
+spec fn have_traded(tags: [Tag], targets: [Int], first: Block, second: Block) -> Bool {
+  may_trade(tags, first, second)
+    and second.end <= targets.size
+    and every a in first.start..first.end {
+      every b in second.start..second.end { targets[b] < targets[a] }
+    }
+}
+
+proof fn blocks_cross_whole(
+  tags: [Tag],
+  targets: [Int],
+  first: Block,
+  second: Block,
+  a: Int,
+  b: Int,
+) {
+  require targets.size == tags.size,
+    keeps_block(tags, targets, first),
+    keeps_block(tags, targets, second)
+  require may_trade(tags, first, second), holds(first, a), holds(second, b), targets[b] < targets[a]
+  claim have_traded(tags, targets, first, second)
+  claim if not is_neutral(tags[a]) { first.entry <= a and targets[first.entry] <= targets[a] }
+  claim if not is_neutral(tags[b]) { second.entry <= b and targets[second.entry] <= targets[b] }
+
+  prove targets[first.start] - first.start == targets[first.entry] - first.entry
+  prove targets[second.start] - second.start == targets[second.entry] - second.entry
+  prove targets[second.start] + second.end - second.start <= targets[first.start]
+}
+
+proof fn crossing_items_have_traded(tags: [Tag], targets: [Int], a: Int, b: Int) {
+  require is_safe(tags, targets), 0 <= a < b < tags.size, targets[b] < targets[a]
+  require not is_neutral(tags[a]), not is_neutral(tags[b])
+  claim any first: Block {
+    any second: Block { cross_in(tags, targets, first, second, a, b) }
+  }
+
+  prove are_in_siblings(tags, a, b)
+  prove every first: Block {
+    every second: Block {
+      if may_trade(tags, first, second) and holds(first, a) and holds(second, b) {
+        cross_in(tags, targets, first, second, a, b)
+      }
+    }
+  } by {
+    blocks_cross_whole(tags, targets, first, second, a, b)
+  }
+}
+
+spec fn cross_in(tags: [Tag], targets: [Int], first: Block, second: Block, a: Int, b: Int) -> Bool {
+  have_traded(tags, targets, first, second)
+    and first.entry <= a < first.end
+    and second.entry <= b < second.end
+    and targets[first.entry] <= targets[a]
+    and targets[second.entry] <= targets[b]
+}
+
+// A wall is an item that ends blocks at `depth`, or with `is_parting`, one that parts siblings
+// there.
+spec fn is_wall(tag: Tag, depth: Int, is_parting: Bool) -> Bool {
+  if is_parting { parts(tag, depth) } else { ends_block(tag, depth) }
+}
+
+// If two items keep their order, the last wall between them is still between them.
+proof fn a_wall_stays_between(
+  tags: [Tag],
+  targets: [Int],
+  a: Int,
+  b: Int,
+  wall: Int,
+  depth: Int,
+  is_parting: Bool,
+) {
+  require is_safe(tags, targets), 0 <= a < wall <= b < tags.size, targets[a] < targets[b]
+  require not is_neutral(tags[a]), not is_neutral(tags[b]), is_wall(tags[wall], depth, is_parting)
+  require every at in wall + 1..b + 1 { not is_wall(tags[at], depth, is_parting) }
+  claim targets[a] < targets[wall] <= targets[b]
+
+  if tags[wall].kind is not :barrier {
+    if targets[b] < targets[wall] {
+      crossing_items_have_traded(tags, targets, wall, b)
+      prove every first: Block {
+        every second: Block { not cross_in(tags, targets, first, second, wall, b) }
+      } by {
+        prove is_wall(tags[second.entry], depth, is_parting)
+      }
+    }
+
+    if targets[wall] < targets[a] {
+      crossing_items_have_traded(tags, targets, a, wall)
+      prove every first: Block {
+        every second: Block { not cross_in(tags, targets, first, second, a, wall) }
+      } by {
+        prove second.end <= b
+        prove belongs_to(tags, b, second.entry)
+      }
+    }
+  }
+}
+
+spec fn last_wall(tags: [Tag], b: Int, depth: Int, is_parting: Bool) -> Int {
+  opaque
+
+  require 0 <= b < tags.size
+  claim -1 <= result <= b and (result < 0 or is_wall(tags[result], depth, is_parting))
+  claim every at in result + 1..b + 1 { not is_wall(tags[at], depth, is_parting) }
+
+  range_list(0, b + 1).find_last_where(at => is_wall(tags[at], depth, is_parting)) else -1
+}
+
+proof fn belonging_is_kept(tags: [Tag], targets: [Int], output: [Tag], at: Int, entry: Int) {
+  require is_safe_move(tags, targets, output), is_entry(tags, entry), 0 <= at < tags.size
+  claim belongs_to(output, targets[at], targets[entry]) == belongs_to(tags, at, entry)
+
+  depth = depth_at(tags, entry)
+  if belongs_to(tags, at, entry) {
+    block = block_of(tags, entry)
+    prove keeps_block(tags, targets, block)
+    prove targets[entry] < targets[at]
+    prove every to in targets[entry] + 1..targets[at] + 1 { not ends_block(output[to], depth) } by {
+      prove entry < source_of(targets, to) < block.end
+    }
+  } else if not is_neutral(tags[at]) and targets[entry] < targets[at] {
+    if at < entry {
+      // The entry of the block that crossed it now ends its block.
+      crossing_items_have_traded(tags, targets, at, entry)
+      prove every first: Block {
+        every second: Block {
+          if cross_in(tags, targets, first, second, at, entry) {
+            not belongs_to(output, targets[at], targets[entry])
+          }
+        }
+      } by {
+        prove ends_block(output[targets[first.entry]], depth)
+      }
+    } else {
+      wall = last_wall(tags, at, depth, false)
+      a_wall_stays_between(tags, targets, entry, at, wall, depth, false)
+      prove ends_block(output[targets[wall]], depth)
+    }
+  }
+}
+
+proof fn leading_is_kept(tags: [Tag], targets: [Int], output: [Tag], note: Int, entry: Int) {
+  require is_safe_move(tags, targets, output), is_entry(tags, entry), 0 <= note < tags.size
+  claim leads_to(output, targets[note], targets[entry]) == leads_to(tags, note, entry)
+
+  if tags[note].kind is :note {
+    // The note moves as one with all that follows it, up to the item that it's written above.
+    next = range_list(0, tags.size)
+        .find_where(at => note < at and tags[at].kind is not :note | :spacer)
+      else tags.size
+    prove leads_to(tags, note, next)
+    distance = targets[note] - note
+    prove every at in note..min(next + 1, tags.size) { targets[at] == at + distance } by {
+      if note < at { prove is_row(tags, note, at) }
+    }
+
+    if next == tags.size {
+      prove not is_among_siblings(tags, note, -1)
+      prove distance == 0
+    } else {
+      prove output[targets[next]].kind is not :note | :spacer
+    }
+
+    prove every to in targets[note]..next + distance { output[to].kind is :note | :spacer } by {
+      prove targets[to - distance] == to
+    }
+  }
+}
+
+// An item's owner is the one of its ancestors that belongs to all of the others.
+proof fn owning_is_kept(tags: [Tag], targets: [Int], output: [Tag], at: Int, entry: Int) {
+  require is_placement(targets),
+    is_placed(tags, targets, output),
+    is_entry(tags, entry),
+    0 <= at < tags.size
+  require keeps_ancestors(tags, targets, output)
+  claim is_owned_by(output, targets[at], targets[entry]) == is_owned_by(tags, at, entry)
+
+  if belongs_to(tags, at, entry) {
+    prove every child in entry + 1..at {
+      if is_entry(tags, child) and belongs_to(tags, at, child) {
+        not is_owned_by(output, targets[at], targets[entry])
+      }
+    } by {
+      prove belongs_to(tags, child, entry)
+      prove belongs_to(output, targets[child], targets[entry])
+        and belongs_to(output, targets[at], targets[child])
+    }
+
+    prove every to in targets[entry] + 1..targets[at] {
+      if is_entry(output, to) and belongs_to(output, targets[at], to) {
+        not is_owned_by(tags, at, entry)
+      }
+    } by {
+      child = source_of(targets, to)
+      prove belongs_to(output, to, targets[entry])
+      prove belongs_to(tags, child, entry) and belongs_to(tags, at, child)
+    }
+  }
+}
+
+spec fn keeps_ancestors(tags: [Tag], targets: [Int], output: [Tag]) -> Bool {
+  every entry, entry_to in targets {
+    every at, to in targets {
+      if is_entry(tags, entry) {
+        belongs_to(output, to, entry_to) == belongs_to(tags, at, entry)
+      }
+    }
+  }
+}
+
+proof fn output_is_read_alike(tags: [Tag], targets: [Int], output: [Tag]) {
+  require is_safe_move(tags, targets, output)
+  claim is_read_alike(tags, targets, output)
+
+  prove every entry, entry_to in targets {
+    every at, to in targets {
+      if is_entry(tags, entry) {
+        belongs_to(output, to, entry_to) == belongs_to(tags, at, entry)
+          and leads_to(output, to, entry_to) == leads_to(tags, at, entry)
+      }
+    }
+  } by {
+    belonging_is_kept(tags, targets, output, at, entry)
+    leading_is_kept(tags, targets, output, at, entry)
+  }
+
+  prove every entry, entry_to in targets {
+    every at, to in targets {
+      if is_entry(tags, entry) {
+        is_owned_by(output, to, entry_to) == is_owned_by(tags, at, entry)
+      }
+    }
+  } by {
+    owning_is_kept(tags, targets, output, at, entry)
+  }
+}
+
+pub proof fn safe_moves_keep_owners(tags: [Tag], targets: [Int]) {
+  require tags.size <= Size.largest(), is_safe(tags, targets)
+  claim keeps_owners(tags, targets)
+
+  prove every output: List<Tag> {
+    if is_placed(tags, targets, output) { is_read_alike(tags, targets, output) }
+  } by {
+    output_is_read_alike(tags, targets, output)
+  }
+}

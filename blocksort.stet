@@ -4,7 +4,8 @@
 pub module
 
 import ./checking { find_misorders }
-import ./rules { is_lower, is_report, is_sorted_from }
+import ./proofs/rereading { output_is_settled }
+import ./rules { is_in_order, is_lower, is_report, is_settled, is_sorted_from }
 import ./placement { find_targets, rearranged }
 
 pub type Kind =
@@ -36,10 +37,14 @@ pub data Misorder { section: Size, first: Block, second: Block }
 pub fn sort<T: Copy, K: Ordered>(items: [T], classify: fn(T) -> Tag, key: fn(T) -> K) -> List<T> {
   claim is_permutation(result, items)
   claim is_sorted_from(items, items.map(classify), (a, b) => is_lower(key(a), key(b)), result)
+  claim is_settled(items, classify, (a, b) => is_lower(key(a), key(b)), result)
 
   tags = items.map(classify)
   keys = keys_of(items, tags, key)
-  rearranged(items, find_targets(keys, tags, key_is_before))
+  targets = find_targets(keys, tags, key_is_before)
+  output = rearranged(items, targets)
+  proof output_is_settled(items, classify, (a, b) => is_lower(key(a), key(b)), targets, output)
+  output
 }
 
 // Like `sort`, but `before(a, b)` is given two entries, and says whether `a` has to come before
@@ -47,15 +52,20 @@ pub fn sort<T: Copy, K: Ordered>(items: [T], classify: fn(T) -> Tag, key: fn(T) 
 pub fn sort_with<T: Copy>(items: [T], classify: fn(T) -> Tag, before: fn(T, T) -> Bool) -> List<T> {
   claim is_permutation(result, items)
   claim is_sorted_from(items, items.map(classify), before, result)
+  claim is_settled(items, classify, before, result)
 
-  tags = items.map(classify)
-  rearranged(items, find_targets(items, tags, before))
+  targets = find_targets(items, items.map(classify), before)
+  output = rearranged(items, targets)
+  proof output_is_settled(items, classify, before, targets, output)
+  output
 }
 
 // Returns the first pair of blocks out of order in each section, and so nothing if `sort` would
 // leave the items as they are.
 pub fn check<T, K: Ordered>(items: [T], classify: fn(T) -> Tag, key: fn(T) -> K) -> List<Misorder> {
   claim is_report(items, items.map(classify), (a, b) => is_lower(key(a), key(b)), result)
+  claim result.is_empty()
+    == is_in_order(items, items.map(classify), (a, b) => is_lower(key(a), key(b)))
 
   tags = items.map(classify)
   keys = keys_of(items, tags, key)
@@ -69,6 +79,7 @@ pub fn check_with<T>(
   before: fn(T, T) -> Bool,
 ) -> List<Misorder> {
   claim is_report(items, items.map(classify), before, result)
+  claim result.is_empty() == is_in_order(items, items.map(classify), before)
 
   tags = items.map(classify)
   find_misorders(items, tags, before)

@@ -3,7 +3,7 @@
 part proofs/checking
 
 import ./blocksort { Block, Misorder, Tag }
-import ./rules { is_misordered, is_report, section_at }
+import ./rules { is_in_order, is_misordered, is_report, section_at }
 import ./runs {
   Run, are_complete, are_siblings, find_runs, is_run, neighbors_are_in_a_run, run_is_of_neighbors,
 }
@@ -11,6 +11,7 @@ import ./runs {
 pub fn find_misorders<T>(items: [T], tags: [Tag], before: fn(T, T) -> Bool) -> List<Misorder> {
   proved require items.size == tags.size
   claim is_report(items, tags, before, result)
+  claim result.is_empty() == is_in_order(items, tags, before)
 
   runs = find_runs(tags)
   var found = List<Misorder>()

@@ -1,34 +1,74 @@
 // A function that takes closures is only proved for the calls that the package makes. These calls
-// stand for any items, any tags and any comparison, even one that isn't an order.
+// stand for any items, any tags and any comparison, even one that isn't an order. The laws below
+// them compare one call with another.
 
 import ./blocksort { Block, Misorder, Tag }
-import ./rules { belongs_to, is_block, leads_to }
+import ./proofs/rereading { block_of }
+import ./rules { is_block, is_lower, is_order }
 
 pub data Item { id: Int, tag: Tag, key: Text }
 
+// The pairs of ids whose first item has to come before their second.
+pub type Comparison = Set<(Int, Int)>
+
 pub fn sort_by_any_keys(items: [Item]) -> List<Item> {
   blocksort.sort(items, item => item.tag, item => item.key)
-}
-
-pub fn sort_by_any_comparison(items: [Item], ordered_ids: Set<(Int, Int)>) -> List<Item> {
-  blocksort.sort_with(items, item => item.tag, (a, b) => ordered_ids.has((a.id, b.id)))
 }
 
 pub fn check_by_any_keys(items: [Item]) -> List<Misorder> {
   blocksort.check(items, item => item.tag, item => item.key)
 }
 
-pub fn check_by_any_comparison(items: [Item], ordered_ids: Set<(Int, Int)>) -> List<Misorder> {
-  blocksort.check_with(items, item => item.tag, (a, b) => ordered_ids.has((a.id, b.id)))
+pub fn sort_by_any_comparison(items: [Item], comparison: Comparison) -> List<Item> {
+  blocksort.sort_with(items, item => item.tag, (a, b) => comparison.has((a.id, b.id)))
 }
 
-// The rule about blocks would say nothing of an entry that had none.
+pub fn check_by_any_comparison(items: [Item], comparison: Comparison) -> List<Misorder> {
+  blocksort.check_with(items, item => item.tag, (a, b) => comparison.has((a.id, b.id)))
+}
+
+// Text keys are always an order, so for them the rules have no condition.
+pub proof fn keys_are_an_order(items: [Item]) {
+  claim is_order(items, items.map(item => item.tag), (a, b) => is_lower(a.key, b.key))
+}
+
+pub fn sorting_by_keys_again_changes_nothing(items: [Item]) -> Bool {
+  claim result
+
+  proof keys_are_an_order(items)
+  once = sort_by_any_keys(items)
+  sort_by_any_keys(once) == once
+}
+
+pub fn checking_by_keys_agrees_with_sorting(items: [Item]) -> Bool {
+  claim result
+
+  proof keys_are_an_order(items)
+  check_by_any_keys(items).is_empty() == (sort_by_any_keys(items) == items)
+}
+
+spec fn orders(comparison: Comparison, items: [Item]) -> Bool {
+  is_order(items, items.map(item => item.tag), (a, b) => comparison.has((a.id, b.id)))
+}
+
+pub fn sorting_again_changes_nothing(items: [Item], comparison: Comparison) -> Bool {
+  claim if orders(comparison, items) { result }
+
+  once = sort_by_any_comparison(items, comparison)
+  sort_by_any_comparison(once, comparison) == once
+}
+
+pub fn checking_agrees_with_sorting(items: [Item], comparison: Comparison) -> Bool {
+  claim if orders(comparison, items) { result }
+
+  check_by_any_comparison(items, comparison).is_empty()
+    == (sort_by_any_comparison(items, comparison) == items)
+}
+
+// The rules about blocks would say nothing of an entry that had none.
 pub proof fn every_entry_has_a_block(tags: [Tag], entry: Size) {
-  require entry < tags.size, tags[entry].kind is :entry
+  require tags.size <= Size.largest(), entry < tags.size, tags[entry].kind is :entry
   claim any block: Block { block.entry == entry and is_block(tags, block) }
 
-  positions = range_list(0, tags.size)
-  start = positions.find_where(at => leads_to(tags, at, entry)) else entry
-  last = positions.find_last_where(at => belongs_to(tags, at, entry)) else entry
-  prove is_block(tags, Block { start, entry, end: last + 1 })
+  prove is_block(tags, block_of(tags, entry))
 }

@@ -20,6 +20,20 @@ pub spec fn is_sorted_from<T>(
   }
 }
 
+// Whether `output` is in order when it's read afresh, and is `items` if those were in order too.
+pub spec fn is_settled<T>(
+  items: [T],
+  classify: fn(T) -> Tag,
+  before: fn(T, T) -> Bool,
+  output: [T],
+) -> Bool {
+  if is_order(items, items.map(classify), before) {
+    is_order(output, output.map(classify), before)
+      and is_in_order(output, output.map(classify), before)
+      and if is_in_order(items, items.map(classify), before) { identical(output, items) }
+  }
+}
+
 pub spec fn is_placed<T: Exact>(items: [T], targets: [Int], output: [T]) -> Bool {
   output.size == items.size
     and targets.size == items.size
@@ -250,6 +264,13 @@ pub spec fn is_report<T>(
         }
       }
     }
+}
+
+// Whether no two neighboring siblings are out of order.
+pub spec fn is_in_order<T>(items: [T], tags: [Tag], before: fn(T, T) -> Bool) -> Bool {
+  every first: Block {
+    every second: Block { not is_misordered(items, tags, before, first, second) }
+  }
 }
 
 pub spec fn is_misordered<T>(

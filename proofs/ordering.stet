@@ -25,8 +25,12 @@ spec fn orders_run<T>(
 }
 
 proof fn order_holds_in_run<T>(items: [T], tags: [Tag], before: fn(T, T) -> Bool, blocks: [Block]) {
-  require items.size == tags.size, are_siblings(tags, blocks), is_order(items, tags, before)
-  claim is_strict_weak_order(blocks, (a, b) => before(items[a.entry], items[b.entry]))
+  require items.size == tags.size, are_siblings(tags, blocks)
+  claim if is_order(items, tags, before) {
+    is_strict_weak_order(blocks, (a, b) => before(items[a.entry], items[b.entry]))
+  }
+
+  if not is_order(items, tags, before) { return }
 
   prove every block in blocks { is_entry(tags, block.entry) }
   prove every a in blocks {
@@ -120,4 +124,35 @@ proof fn runs_order_siblings<T>(
   }
 
   claim orders_siblings(items, tags, before, targets)
+}
+
+// If no neighbors are out of order, then no two blocks of a run are, so sorting leaves it as it is.
+proof fn sorting_leaves_ordered_run<T>(
+  items: [T],
+  tags: [Tag],
+  before: fn(T, T) -> Bool,
+  blocks: [Block],
+  sorted: [Block],
+  targets: [Int],
+) {
+  require items.size == tags.size == targets.size, is_run(tags, blocks), are_siblings(tags, blocks)
+  require is_in_order(items, tags, before)
+  require is_permutation(sorted, blocks), follows(sorted, at => targets.get(at) else 0)
+  require is_placement(targets), orders_run(items, blocks, before, targets)
+  claim sorted == blocks
+
+  run_is_of_neighbors(tags, blocks)
+  prove every slot in 1..blocks.size {
+    not before(items[blocks[slot].entry], items[blocks[slot - 1].entry])
+  }
+
+  prove every slot in 1..blocks.size {
+    (targets.get(blocks[slot - 1].entry) else 0) < (targets.get(blocks[slot].entry) else 0)
+  }
+
+  permutation_sorted(
+    sorted,
+    blocks,
+    (a, b) => (targets.get(a.entry) else 0) < (targets.get(b.entry) else 0),
+  )
 }

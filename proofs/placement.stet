@@ -16,70 +16,6 @@ spec fn targets_of(steps: [Int]) -> [Int] {
   range_list(0, steps.size - 1).map(at => target(steps, at))
 }
 
-// Where an item would go if only the change from `earlier` to `steps` were made.
-spec fn moved(earlier: [Int], steps: [Int], at: Int) -> Int {
-  at + target(steps, at) - target(earlier, at)
-}
-
-spec fn size_of(block: Block) -> Int { block.end - block.start }
-
-// Whether one of the blocks starts or ends at this position.
-spec fn is_cut(blocks: [Block], at: Int) -> Bool {
-  any block in blocks { at == block.start or at == block.end }
-}
-
-// Where the first `slot` blocks end.
-spec fn frontier(blocks: [Block], slot: Int) -> Int {
-  if 0 < slot <= blocks.size { blocks[slot - 1].end } else { start_of(blocks) }
-}
-
-// Whether `reorder` has dealt with an item once it has filled `slot` slots.
-spec fn is_laid(blocks: [Block], sorted: [Block], slot: Int, at: Int) -> Bool {
-  0 <= slot <= sorted.size
-    and (is_in(sorted[..slot], at)
-      or (start_of(blocks) <= at < frontier(blocks, slot) and not is_in(blocks, at)))
-}
-
-// The total size of the gaps between the first `slot` blocks.
-spec fn gaps_before(blocks: [Block], slot: Int) -> Int {
-  if 0 <= slot <= blocks.size {
-    frontier(blocks, slot) - start_of(blocks) - blocks[..slot].sum(size_of)
-  } else {
-    0
-  }
-}
-
-// Whether a change gives each chosen item a position of its own in `start..end`, and moves no
-// other.
-spec fn packs(
-  earlier: [Int],
-  steps: [Int],
-  start: Int,
-  end: Int,
-  is_chosen: fn(Int) -> Bool,
-) -> Bool {
-  (every at in 0..steps.size {
-    if is_chosen(at) {
-      start <= moved(earlier, steps, at) < end
-    } else {
-      moved(earlier, steps, at) == at
-    }
-  })
-    and every a in 0..steps.size {
-      every b in 0..a {
-        if is_chosen(a) and is_chosen(b) { moved(earlier, steps, a) != moved(earlier, steps, b) }
-      }
-    }
-}
-
-// Whether a change only reorders the items of a run, and splits none of its blocks.
-spec fn shuffles(blocks: [Block], earlier: [Int], steps: [Int]) -> Bool {
-  (start, end) = (start_of(blocks), end_of(blocks))
-  earlier.size == steps.size
-    and packs(earlier, steps, start, end, at => start <= at < end)
-    and every at in 0..steps.size { is_cut(blocks, at) or steps[at] == earlier[at] }
-}
-
 spec fn has_no_steps(steps: [Int], run: Run) -> Bool {
   every at, step in steps { step == 0 or not splits(at, run) }
 }
@@ -150,16 +86,101 @@ proof fn has_one_distance(steps: [Int], start: Int, end: Int) {
   prove every at in start..end { target(steps, at) - at == target(steps, start) - start }
 }
 
-// Filling a slot deals with one gap and one block, which hadn't been dealt with before.
-proof fn next_are_unlaid(blocks: [Block], sorted: [Block], slot: Int) {
-  require are_apart(blocks),
-    is_permutation(sorted, blocks),
-    0 <= slot < sorted.size,
-    slot < blocks.size
-  claim every at: Int {
-    Int(is_laid(blocks, sorted, slot + 1, at))
-      == Int(is_laid(blocks, sorted, slot, at))
-        + Int(frontier(blocks, slot) <= at < blocks[slot].start)
-        + Int(sorted[slot].start <= at < sorted[slot].end)
+// What `find_runs` claims.
+spec fn are_all_runs(tags: [Tag], runs: [Run]) -> Bool {
+  are_nested(runs)
+    and are_complete(tags, runs)
+    and every run in runs { is_run(tags, run.blocks) and are_siblings(tags, run.blocks) }
+}
+
+// What `find_targets` has done once it has sorted the runs from `index` on.
+spec fn has_sorted<T>(
+  items: [T],
+  tags: [Tag],
+  before: fn(T, T) -> Bool,
+  runs: [Run],
+  index: Int,
+  steps: [Int],
+) -> Bool {
+  targets = targets_of(steps)
+  0 <= index <= runs.size
+    and steps.size == tags.size + 1
+    and is_safe(tags, targets)
+    and (every inner in runs[..index] { has_no_steps(steps, inner) })
+    and (every done in runs[index..] { spaces_run(done.blocks, targets) })
+    and if is_order(items, tags, before) {
+      (every done in runs[index..] { orders_run(items, done.blocks, before, targets) })
+        and if is_in_order(items, tags, before) {
+          every at, to in targets { to == at }
+        }
+    }
+}
+
+proof fn next_run_is_sorted<T>(
+  items: [T],
+  tags: [Tag],
+  before: fn(T, T) -> Bool,
+  runs: [Run],
+  index: Int,
+  sorted: [Block],
+  earlier: [Int],
+  steps: [Int],
+) {
+  require items.size == tags.size, are_all_runs(tags, runs), 0 <= index < runs.size
+  require has_sorted(items, tags, before, runs, index + 1, earlier)
+
+  run = runs[index]
+
+  require is_permutation(sorted, run.blocks), every block in sorted { block.entry < items.size }
+  require if is_order(items, tags, before) {
+    sorted.sorted((a, b) => before(items[a.entry], items[b.entry]))
+      and keeps_ties(sorted, run.blocks, (a, b) => before(items[a.entry], items[b.entry]))
+  }
+
+  require earlier.size == steps.size,
+    has_laid(run.blocks, sorted, sorted.size, earlier, steps, end_of(run.blocks))
+
+  claim has_sorted(items, tags, before, runs, index, steps)
+
+  (last, targets) = (targets_of(earlier), targets_of(steps))
+  all_are_laid(run.blocks, sorted, earlier, steps, end_of(run.blocks))
+  prove every inner in runs[..index] { has_no_steps(steps, inner) }
+  reordering_is_a_shuffle(run, sorted, earlier, steps)
+  shuffle_is_safe(tags, run.blocks, last, targets)
+  sorting_spaces_run(run.blocks, sorted, targets)
+  prove every done in runs[index + 1..] { spaces_run(done.blocks, targets) } by {
+    shuffle_keeps_outer_gaps(done.blocks, run, last, targets)
+  }
+
+  if is_order(items, tags, before) {
+    sorting_orders_run(items, tags, before, run.blocks, sorted, targets)
+    prove every done in runs[index + 1..] { keeps_run(done.blocks, last, targets) } by {
+      shuffle_keeps_outer_run(done.blocks, run, last, targets)
+    }
+
+    prove every done in runs[index..] { orders_run(items, done.blocks, before, targets) }
+    if is_in_order(items, tags, before) {
+      sorting_leaves_ordered_run(items, tags, before, run.blocks, sorted, targets)
+      prove every at, to in targets { to == at }
+    }
+  }
+}
+
+proof fn all_runs_are_sorted<T>(
+  items: [T],
+  tags: [Tag],
+  before: fn(T, T) -> Bool,
+  runs: [Run],
+  steps: [Int],
+) {
+  require items.size == tags.size,
+    are_all_runs(tags, runs),
+    has_sorted(items, tags, before, runs, 0, steps)
+  claim keeps_gaps(tags, targets_of(steps))
+  claim if is_order(items, tags, before) { orders_siblings(items, tags, before, targets_of(steps)) }
+
+  runs_keep_gaps(tags, runs, targets_of(steps))
+  if is_order(items, tags, before) {
+    runs_order_siblings(items, tags, before, runs, targets_of(steps))
   }
 }

@@ -2,10 +2,12 @@
 // alone, and doesn't depend on the code.
 
 import ../blocksort { Block, Tag }
+import ../runs { blocks_are_unique }
 import ../rules {
-  are_in_siblings, belongs_to, depth_at, ends_block, holds, is_among_siblings, is_block, is_entry,
-  is_neutral, is_owned_by, is_placed, is_placement, is_read_alike, is_row, is_safe, keeps_block,
-  keeps_owners, leads_to, may_trade, parts,
+  are_in_siblings, belongs_to, depth_at, ends_block, holds, is_among_siblings, is_block,
+  is_consistent, is_entry, is_in_order, is_neutral, is_order, is_owned_by, is_placed, is_placement,
+  is_read_alike, is_row, is_safe, is_settled, is_unparted, keeps_block, keeps_owners, leads_to,
+  may_trade, orders_siblings, parts,
 }
 
 spec fn is_safe_move(tags: [Tag], targets: [Int], output: [Tag]) -> Bool {
@@ -284,5 +286,146 @@ pub proof fn safe_moves_keep_owners(tags: [Tag], targets: [Int]) {
     if is_placed(tags, targets, output) { is_read_alike(tags, targets, output) }
   } by {
     output_is_read_alike(tags, targets, output)
+  }
+}
+
+// Two entries that are siblings in the output, and that crossed, were siblings in the input.
+proof fn crossed_siblings_were_siblings(
+  tags: [Tag],
+  targets: [Int],
+  output: [Tag],
+  a: Int,
+  b: Int,
+) {
+  require is_safe_move(tags, targets, output), is_entry(tags, a), is_entry(tags, b), a < b
+  require depth_at(tags, a) == depth_at(tags, b), targets[b] < targets[a]
+  require is_unparted(output, targets[b], targets[a] + 1, depth_at(tags, a))
+  claim may_trade(tags, block_of(tags, a), block_of(tags, b))
+
+  crossing_items_have_traded(tags, targets, a, b)
+  prove every first: Block {
+    every second: Block {
+      if cross_in(tags, targets, first, second, a, b) {
+        may_trade(tags, block_of(tags, a), block_of(tags, b))
+      }
+    }
+  } by {
+    prove not parts(output[targets[first.entry]], depth_at(tags, a))
+    prove depth_at(tags, first.entry) == depth_at(tags, a)
+    prove first.entry == a and second.entry == b
+    blocks_are_unique(tags, first, block_of(tags, a))
+    blocks_are_unique(tags, second, block_of(tags, b))
+  }
+}
+
+// So were two that didn't cross.
+proof fn uncrossed_siblings_were_siblings(
+  tags: [Tag],
+  targets: [Int],
+  output: [Tag],
+  a: Int,
+  b: Int,
+  second: Block,
+) {
+  require is_safe_move(tags, targets, output), is_entry(tags, a), is_entry(tags, b), a < b
+  require depth_at(tags, a) == depth_at(tags, b), targets[a] < targets[b]
+  require is_block(output, second), second.entry == targets[b]
+  require is_unparted(output, targets[a], second.end, depth_at(tags, a))
+  claim may_trade(tags, block_of(tags, a), block_of(tags, b))
+
+  depth = depth_at(tags, a)
+  wall = last_wall(tags, b, depth, true)
+  if a < wall {
+    a_wall_stays_between(tags, targets, a, b, wall, depth, true)
+    prove parts(output[targets[wall]], depth)
+  }
+
+  prove is_unparted(tags, a, b + 1, depth)
+
+  // A barrier in the second block would still be in it.
+  block = block_of(tags, b)
+  belonging_is_kept(tags, targets, output, block.end - 1, b)
+  prove targets[block.end - 1] < second.end
+  prove every at in b..block.end { tags[at].kind is not :barrier } by {
+    prove targets[at] == at and targets[b] < at <= targets[block.end - 1]
+    prove parts(output[at], depth)
+  }
+
+  prove block_of(tags, a).end <= block.start
+}
+
+proof fn output_is_in_order<T>(
+  items: [T],
+  tags: [Tag],
+  before: fn(T, T) -> Bool,
+  targets: [Int],
+  output: [T],
+  output_tags: [Tag],
+) {
+  require is_safe_move(tags, targets, output_tags), is_placed(items, targets, output)
+  require is_order(items, tags, before), orders_siblings(items, tags, before, targets)
+  claim is_in_order(output, output_tags, before)
+
+  prove every first: Block {
+    every second: Block {
+      if may_trade(output_tags, first, second) {
+        not before(output[second.entry], output[first.entry])
+      }
+    }
+  } by {
+    (a, b) = (source_of(targets, first.entry), source_of(targets, second.entry))
+    prove is_entry(tags, a) and is_entry(tags, b) and depth_at(tags, a) == depth_at(tags, b)
+    prove identical(output[first.entry], items[a]) and identical(output[second.entry], items[b])
+    if a < b {
+      uncrossed_siblings_were_siblings(tags, targets, output_tags, a, b, second)
+    } else {
+      crossed_siblings_were_siblings(tags, targets, output_tags, b, a)
+      prove before(items[a], items[b]) and is_consistent(before, items[a], items[a], items[b])
+    }
+  }
+}
+
+// The comparison is still an order, since the output has the same entries.
+proof fn output_has_an_order<T>(
+  items: [T],
+  tags: [Tag],
+  before: fn(T, T) -> Bool,
+  targets: [Int],
+  output: [T],
+  output_tags: [Tag],
+) {
+  require is_placement(targets),
+    is_placed(tags, targets, output_tags),
+    is_placed(items, targets, output)
+  require is_order(items, tags, before)
+  claim is_order(output, output_tags, before)
+
+  prove every to in 0..output.size {
+    identical(output[to], items[source_of(targets, to)])
+      and is_entry(output_tags, to) == is_entry(tags, source_of(targets, to))
+  }
+}
+
+pub proof fn output_is_settled<T>(
+  items: [T],
+  classify: fn(T) -> Tag,
+  before: fn(T, T) -> Bool,
+  targets: [Int],
+  output: [T],
+) {
+  tags = items.map(classify)
+
+  require items.size <= Size.largest(), is_safe(tags, targets), is_placed(items, targets, output)
+  require if is_order(items, tags, before) { orders_siblings(items, tags, before, targets) }
+  require if is_order(items, tags, before) and is_in_order(items, tags, before) {
+    every at, to in targets { to == at }
+  }
+
+  claim is_settled(items, classify, before, output)
+
+  if is_order(items, tags, before) {
+    prove is_placed(tags, targets, output.map(classify))
+    output_has_an_order(items, tags, before, targets, output, output.map(classify))
+    output_is_in_order(items, tags, before, targets, output, output.map(classify))
   }
 }

@@ -55,7 +55,7 @@ pub fn find_targets<T>(items: [T], tags: [Tag], before: fn(T, T) -> Bool) -> Lis
 
 // Lays a run's blocks out in their sorted order, with its gaps in their old order between them.
 fn reorder(edit steps: [Int], run: Run, sorted: [Block]) {
-  proved require can_lay(run.blocks, sorted, steps)
+  proved require can_lay(run.blocks, sorted, steps) and stays_within(steps, steps.size)
   claim has_laid(run.blocks, sorted, sorted.size, old steps, steps, end_of(run.blocks))
 
   var to = run.blocks[0].start
@@ -63,6 +63,7 @@ fn reorder(edit steps: [Int], run: Run, sorted: [Block]) {
   for slot, block in sorted {
     invariant has_laid(run.blocks, sorted, slot, old steps, steps, to)
 
+    proof laying_stays_within(run.blocks, sorted, slot, old steps, steps, to)
     spec (last_steps, last_to) = (steps, to)
     if slot > 0 {
       to = move(edit steps, run.blocks[slot - 1].end, run.blocks[slot].start, to)
@@ -78,6 +79,9 @@ fn reorder(edit steps: [Int], run: Run, sorted: [Block]) {
 // Moves the items in `start..end` so that they start at `to`, and returns where they then end.
 fn move(edit steps: [Int], start: Size, end: Size, to: Size) -> Size {
   proved require start <= end < steps.size
+
+  // Nothing overflows, since no item is ever sent further than a few times the list's length.
+  proved require to <= 3 * steps.size and stays_within(steps, 8 * steps.size)
   claim result == to + end - start
   claim every at in 0..steps.size {
     target(steps, at) == target(old steps, at) + if start <= at < end { to - start } else { 0 }
@@ -85,6 +89,7 @@ fn move(edit steps: [Int], start: Size, end: Size, to: Size) -> Size {
 
   claim every at in 0..steps.size { at == start or at == end or steps[at] == (old steps)[at] }
 
+  proof steps_are_small(steps, 8 * steps.size)
   distance = to - start
   steps[start] += distance
   steps[end] -= distance
@@ -92,12 +97,14 @@ fn move(edit steps: [Int], start: Size, end: Size, to: Size) -> Size {
 }
 
 fn add_up(steps: [Int]) -> List<Int> {
+  proved require stays_within(steps, steps.size)
   claim result == targets_of(steps)
 
   var targets = List<Int>(), distance = 0
   for at in 0..steps.size - 1 {
     invariant distance == steps[..at].sum() and targets == targets_of(steps)[..at]
 
+    prove target(steps, at) == at + distance + steps[at]
     distance += steps[at]
     targets.push(at + distance)
   }

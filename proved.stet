@@ -12,18 +12,30 @@ pub data Item { id: Int, tag: Tag, key: Text }
 pub type Comparison = Set<(Int, Int)>
 
 pub fn sort_by_any_keys(items: [Item]) -> List<Item> {
+  claim never panics
+  claim terminates
+
   blocksort.sort(items, item => item.tag, item => item.key)
 }
 
 pub fn check_by_any_keys(items: [Item]) -> List<Misorder> {
+  claim never panics
+  claim terminates
+
   blocksort.check(items, item => item.tag, item => item.key)
 }
 
 pub fn sort_by_any_comparison(items: [Item], comparison: Comparison) -> List<Item> {
+  claim never panics
+  claim terminates
+
   blocksort.sort_with(items, item => item.tag, (a, b) => comparison.has((a.id, b.id)))
 }
 
 pub fn check_by_any_comparison(items: [Item], comparison: Comparison) -> List<Misorder> {
+  claim never panics
+  claim terminates
+
   blocksort.check_with(items, item => item.tag, (a, b) => comparison.has((a.id, b.id)))
 }
 

@@ -115,6 +115,8 @@ fn is_sibling(tag: Tag, depth: Int) -> Bool { tag.kind is :entry and (tag.depth 
 
 // Returns the blocks of the run so far, with this one last.
 fn OpenBlock.close(take self, end: Size) -> List<Block> {
+  proved require @start <= @entry < end
+
   var blocks = take @earlier
   blocks.push(Block { start: @start, entry: @entry, end })
   blocks

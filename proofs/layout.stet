@@ -206,6 +206,28 @@ proof fn next_slot_is_laid(
   prove alternates(blocks, sorted[..slot + 1], at => moved(earlier, steps, at))
 }
 
+proof fn laying_stays_within(
+  blocks: [Block],
+  sorted: [Block],
+  slot: Int,
+  earlier: [Int],
+  steps: [Int],
+  to: Int,
+) {
+  require can_lay(blocks, sorted, earlier), 0 <= slot < sorted.size
+  require has_laid(blocks, sorted, slot, earlier, steps, to), stays_within(earlier, earlier.size)
+  claim steps.size == earlier.size and to <= 2 * steps.size and stays_within(steps, 3 * steps.size)
+
+  unfold has_laid(blocks, sorted, slot, earlier, steps, to)
+  permutation_sum(sorted, blocks, size_of)
+  prove every count in 0..blocks.size + 1 {
+    0 <= blocks[..count].sum(size_of) <= frontier(blocks, count) - start_of(blocks)
+  }
+
+  prove sorted[..slot].sum(size_of) <= sorted.sum(size_of) <= end_of(blocks)
+  prove to <= 2 * steps.size
+}
+
 proof fn all_are_laid(blocks: [Block], sorted: [Block], earlier: [Int], steps: [Int], to: Int) {
   require can_lay(blocks, sorted, steps), has_laid(blocks, sorted, sorted.size, earlier, steps, to)
   claim to == end_of(blocks)

@@ -16,6 +16,18 @@ spec fn targets_of(steps: [Int]) -> [Int] {
   range_list(0, steps.size - 1).map(at => target(steps, at))
 }
 
+// Whether no item moves further than `limit`.
+spec fn stays_within(steps: [Int], limit: Int) -> Bool {
+  every at in 0..steps.size { -limit <= target(steps, at) - at <= limit }
+}
+
+proof fn steps_are_small(steps: [Int], limit: Int) {
+  require stays_within(steps, limit)
+  claim every step in steps { -2 * limit <= step <= 2 * limit }
+
+  prove every at in 0..steps.size { steps[at] == target(steps, at) - target(steps, at - 1) - 1 }
+}
+
 spec fn has_no_steps(steps: [Int], run: Run) -> Bool {
   every at, step in steps { step == 0 or not splits(at, run) }
 }
@@ -105,6 +117,8 @@ spec fn has_sorted<T>(
   targets = targets_of(steps)
   0 <= index <= runs.size
     and steps.size == tags.size + 1
+    and target(steps, tags.size) == tags.size
+    and stays_within(steps, steps.size)
     and is_safe(tags, targets)
     and (every inner in runs[..index] { has_no_steps(steps, inner) })
     and (every done in runs[index..] { spaces_run(done.blocks, targets) })
@@ -147,6 +161,11 @@ proof fn next_run_is_sorted<T>(
   prove every inner in runs[..index] { has_no_steps(steps, inner) }
   reordering_is_a_shuffle(run, sorted, earlier, steps)
   shuffle_is_safe(tags, run.blocks, last, targets)
+  prove target(steps, tags.size) == tags.size
+  prove every at in 0..tags.size {
+    target(steps, at) == targets[at] and 0 <= targets[at] < tags.size
+  }
+
   sorting_spaces_run(run.blocks, sorted, targets)
   prove every done in runs[index + 1..] { spaces_run(done.blocks, targets) } by {
     shuffle_keeps_outer_gaps(done.blocks, run, last, targets)

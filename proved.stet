@@ -4,7 +4,7 @@
 
 import ./blocksort { Block, Misorder, Tag }
 import ./proofs/rereading { block_of }
-import ./rules { is_block, is_lower, is_order }
+import ./rules { is_block, is_in_order, is_lower, is_order }
 
 pub data Item { id: Int, tag: Tag, key: Text }
 
@@ -75,6 +75,14 @@ pub fn checking_agrees_with_sorting(items: [Item], comparison: Comparison) -> Bo
 
   check_by_any_comparison(items, comparison).is_empty()
     == (sort_by_any_comparison(items, comparison) == items)
+}
+
+// Floats are an order too, once a NaN is put last.
+pub fn sort_by_floats(items: [(Tag, F64)]) -> List<(Tag, F64)> {
+  claim is_in_order(result, result.map(item => item.0), (a, b) => is_lower(a.1, b.1))
+
+  prove is_order(items, items.map(item => item.0), (a, b) => is_lower(a.1, b.1))
+  blocksort.sort(items, item => item.0, item => item.1)
 }
 
 // The rules about blocks would say nothing of an entry that had none.

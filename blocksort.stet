@@ -5,7 +5,7 @@ pub module
 
 import ./checking { find_misorders }
 import ./proofs/rereading { output_is_settled }
-import ./rules { is_in_order, is_lower, is_report, is_settled, is_sorted_from }
+import ./rules { is_in_order, is_lower, is_report, is_safely_moved, is_settled, is_sorted_from }
 import ./placement { find_targets, rearranged }
 
 pub type Kind =
@@ -36,6 +36,7 @@ pub data Misorder { section: Size, first: Block, second: Block }
 // `classify` is called once for each item, and then `key` once for each entry, from first to last.
 pub fn sort<T: Copy, K: Ordered>(items: [T], classify: fn(T) -> Tag, key: fn(T) -> K) -> List<T> {
   claim is_permutation(result, items)
+  claim is_safely_moved(items, items.map(classify), result)
   claim is_sorted_from(items, items.map(classify), (a, b) => is_lower(key(a), key(b)), result)
   claim is_settled(items, classify, (a, b) => is_lower(key(a), key(b)), result)
 
@@ -51,6 +52,7 @@ pub fn sort<T: Copy, K: Ordered>(items: [T], classify: fn(T) -> Tag, key: fn(T) 
 // `b`. Compare with `<` or `>`, since `<=` would reorder ties on every call.
 pub fn sort_with<T: Copy>(items: [T], classify: fn(T) -> Tag, before: fn(T, T) -> Bool) -> List<T> {
   claim is_permutation(result, items)
+  claim is_safely_moved(items, items.map(classify), result)
   claim is_sorted_from(items, items.map(classify), before, result)
   claim is_settled(items, classify, before, result)
 

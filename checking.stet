@@ -9,7 +9,7 @@ import ./runs {
 }
 
 pub fn find_misorders<T>(items: [T], tags: [Tag], before: fn(T, T) -> Bool) -> List<Misorder> {
-  proved require items.size == tags.size
+  require items.size == tags.size
   claim is_report(items, tags, before, result)
   claim result.is_empty() == is_in_order(items, tags, before)
 

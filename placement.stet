@@ -23,7 +23,7 @@ import ./runs {
 
 // Returns each item's position in the output.
 pub fn find_targets<T>(items: [T], tags: [Tag], before: fn(T, T) -> Bool) -> List<Int> {
-  proved require items.size == tags.size
+  require items.size == tags.size
   claim is_safe(tags, result)
   claim keeps_gaps(tags, result)
   claim keeps_owners(tags, result) by { safe_moves_keep_owners(tags, result) }
@@ -38,6 +38,7 @@ pub fn find_targets<T>(items: [T], tags: [Tag], before: fn(T, T) -> Bool) -> Lis
   // The order doesn't change the sums, but the proof needs a run to come before those inside it.
   for index, run in reverse runs {
     // The rules hold after each run, and not only at the end.
+    invariant has_moved(tags, runs, index, steps)
     invariant has_sorted(items, tags, before, runs, index, steps)
 
     proof order_holds_in_run(items, tags, before, run.blocks)
@@ -46,10 +47,12 @@ pub fn find_targets<T>(items: [T], tags: [Tag], before: fn(T, T) -> Bool) -> Lis
 
     spec earlier = steps
     reorder(edit steps, run, sorted)
+    proof next_run_is_moved(tags, runs, index, sorted, earlier, steps)
     proof next_run_is_sorted(items, tags, before, runs, index, sorted, earlier, steps)
   }
 
-  proof all_runs_are_sorted(items, tags, before, runs, steps)
+  proof runs_keep_gaps(tags, runs, targets_of(steps))
+  proof runs_order_siblings(items, tags, before, runs, targets_of(steps))
   add_up(steps)
 }
 
@@ -114,9 +117,11 @@ fn add_up(steps: [Int]) -> List<Int> {
 
 // Returns copies of the items, each at its target.
 pub fn rearranged<T: Copy>(items: [T], targets: [Int]) -> List<T> {
-  proved require targets.size == items.size and is_placement(targets)
-  claim is_placed(items, targets, result)
-  claim is_permutation(result, items) by { placing_permutes(items, targets, result) }
+  // This isn't a `proved require`, which each importer would have to prove for its own closures.
+  spec fits = targets.size == items.size and is_placement(targets)
+
+  claim if fits { is_placed(items, targets, result) }
+  claim if fits { is_permutation(result, items) } by { placing_permutes(items, targets, result) }
 
   var sources = List.filled(items.size, 0)
   for source, to in targets { sources[to] = source }

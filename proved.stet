@@ -4,7 +4,7 @@
 
 import ./blocksort { Block, Misorder, Tag }
 import ./proofs/rereading { block_of }
-import ./rules { is_block, is_in_order, is_lower, is_order }
+import ./rules { is_block, is_in_order, is_lower, is_order, is_safely_moved }
 
 pub data Item { id: Int, tag: Tag, key: Text }
 
@@ -37,6 +37,16 @@ pub fn check_by_any_comparison(items: [Item], comparison: Comparison) -> List<Mi
   claim terminates
 
   blocksort.check_with(items, item => item.tag, (a, b) => comparison.has((a.id, b.id)))
+}
+
+// A comparison may even change its mind, as this one does by reading out any list of answers.
+pub fn sort_by_any_answers(items: [Item], take answers: List<Bool>) -> List<Item> {
+  claim never panics
+  claim terminates
+  claim is_permutation(result, items)
+  claim is_safely_moved(items, items.map(item => item.tag), result)
+
+  blocksort.sort_with(items, item => item.tag, (_, _) => answers.pop() else false)
 }
 
 // Text keys are always an order, so for them the rules have no condition.

@@ -3,8 +3,14 @@
 
 import ./blocksort { Block, Misorder, Tag }
 
-// Whether `output` is `items`, moved in a way that keeps all of the rules here. Only one of them
-// needs the comparison to be an order.
+// Whether `output` is `items`, moved in a way that keeps the rules that hold for any comparison.
+pub spec fn is_safely_moved<T: Exact>(items: [T], tags: [Tag], output: [T]) -> Bool {
+  any targets: List<Int> {
+    is_placed(items, targets, output) and does_no_harm(tags, targets)
+  }
+}
+
+// The same, and the siblings are sorted if the comparison is an order.
 pub spec fn is_sorted_from<T>(
   items: [T],
   tags: [Tag],
@@ -13,9 +19,7 @@ pub spec fn is_sorted_from<T>(
 ) -> Bool {
   any targets: List<Int> {
     is_placed(items, targets, output)
-      and is_safe(tags, targets)
-      and keeps_gaps(tags, targets)
-      and keeps_owners(tags, targets)
+      and does_no_harm(tags, targets)
       and if is_order(items, tags, before) { orders_siblings(items, tags, before, targets) }
   }
 }
@@ -38,6 +42,10 @@ pub spec fn is_placed<T: Exact>(items: [T], targets: [Int], output: [T]) -> Bool
   output.size == items.size
     and targets.size == items.size
     and every at, to in targets { 0 <= to < output.size and identical(output[to], items[at]) }
+}
+
+pub spec fn does_no_harm(tags: [Tag], targets: [Int]) -> Bool {
+  is_safe(tags, targets) and keeps_gaps(tags, targets) and keeps_owners(tags, targets)
 }
 
 pub spec fn is_safe(tags: [Tag], targets: [Int]) -> Bool {

@@ -118,12 +118,10 @@ proof fn runs_order_siblings<T>(
   runs: [Run],
   targets: [Int],
 ) {
-  require are_complete(tags, runs), items.size == tags.size == targets.size
-  require every run in runs {
-    are_apart(run.blocks) and orders_run(items, run.blocks, before, targets)
+  require are_all_runs(tags, runs), items.size == tags.size == targets.size
+  claim if every run in runs { orders_run(items, run.blocks, before, targets) } {
+    orders_siblings(items, tags, before, targets)
   }
-
-  claim orders_siblings(items, tags, before, targets)
 }
 
 // If no neighbors are out of order, then no two blocks of a run are, so sorting leaves it as it is.

@@ -105,7 +105,55 @@ spec fn are_all_runs(tags: [Tag], runs: [Run]) -> Bool {
     and every run in runs { is_run(tags, run.blocks) and are_siblings(tags, run.blocks) }
 }
 
-// What `find_targets` has done once it has sorted the runs from `index` on.
+// What `find_targets` has done once it has reordered the runs from `index` on. This is kept apart
+// from `has_sorted`, so that it's also proved for a comparison that a claim can't call.
+spec fn has_moved(tags: [Tag], runs: [Run], index: Int, steps: [Int]) -> Bool {
+  0 <= index <= runs.size
+    and steps.size == tags.size + 1
+    and target(steps, tags.size) == tags.size
+    and stays_within(steps, steps.size)
+    and is_safe(tags, targets_of(steps))
+    and (every inner in runs[..index] { has_no_steps(steps, inner) })
+    and every done in runs[index..] { spaces_run(done.blocks, targets_of(steps)) }
+}
+
+// Whether the change from `earlier` to `steps` is what `reorder` does to a run.
+spec fn has_reordered(run: Run, sorted: [Block], earlier: [Int], steps: [Int]) -> Bool {
+  is_permutation(sorted, run.blocks)
+    and earlier.size == steps.size
+    and has_laid(run.blocks, sorted, sorted.size, earlier, steps, end_of(run.blocks))
+}
+
+proof fn next_run_is_moved(
+  tags: [Tag],
+  runs: [Run],
+  index: Int,
+  sorted: [Block],
+  earlier: [Int],
+  steps: [Int],
+) {
+  require are_all_runs(tags, runs), 0 <= index < runs.size
+  require has_moved(tags, runs, index + 1, earlier),
+    has_reordered(runs[index], sorted, earlier, steps)
+  claim has_moved(tags, runs, index, steps)
+
+  (run, last, targets) = (runs[index], targets_of(earlier), targets_of(steps))
+  all_are_laid(run.blocks, sorted, earlier, steps, end_of(run.blocks))
+  prove every inner in runs[..index] { has_no_steps(steps, inner) }
+  reordering_is_a_shuffle(run, sorted, earlier, steps)
+  shuffle_is_safe(tags, run.blocks, last, targets)
+  prove target(steps, tags.size) == tags.size
+  prove every at in 0..tags.size {
+    target(steps, at) == targets[at] and 0 <= targets[at] < tags.size
+  }
+
+  sorting_spaces_run(run.blocks, sorted, targets)
+  prove every done in runs[index + 1..] { spaces_run(done.blocks, targets) } by {
+    shuffle_keeps_outer_gaps(done.blocks, run, last, targets)
+  }
+}
+
+// The runs from `index` on are in order, and nothing has moved if they all were already.
 spec fn has_sorted<T>(
   items: [T],
   tags: [Tag],
@@ -114,18 +162,11 @@ spec fn has_sorted<T>(
   index: Int,
   steps: [Int],
 ) -> Bool {
-  targets = targets_of(steps)
   0 <= index <= runs.size
-    and steps.size == tags.size + 1
-    and target(steps, tags.size) == tags.size
-    and stays_within(steps, steps.size)
-    and is_safe(tags, targets)
-    and (every inner in runs[..index] { has_no_steps(steps, inner) })
-    and (every done in runs[index..] { spaces_run(done.blocks, targets) })
     and if is_order(items, tags, before) {
-      (every done in runs[index..] { orders_run(items, done.blocks, before, targets) })
+      (every done in runs[index..] { orders_run(items, done.blocks, before, targets_of(steps)) })
         and if is_in_order(items, tags, before) {
-          every at, to in targets { to == at }
+          every at, to in targets_of(steps) { to == at }
         }
     }
 }
@@ -141,65 +182,29 @@ proof fn next_run_is_sorted<T>(
   steps: [Int],
 ) {
   require items.size == tags.size, are_all_runs(tags, runs), 0 <= index < runs.size
+  require has_moved(tags, runs, index + 1, earlier),
+    has_reordered(runs[index], sorted, earlier, steps)
   require has_sorted(items, tags, before, runs, index + 1, earlier)
-
-  run = runs[index]
-
-  require is_permutation(sorted, run.blocks), every block in sorted { block.entry < items.size }
+  require every block in sorted { block.entry < items.size }
   require if is_order(items, tags, before) {
     sorted.sorted((a, b) => before(items[a.entry], items[b.entry]))
-      and keeps_ties(sorted, run.blocks, (a, b) => before(items[a.entry], items[b.entry]))
+      and keeps_ties(sorted, runs[index].blocks, (a, b) => before(items[a.entry], items[b.entry]))
   }
-
-  require earlier.size == steps.size,
-    has_laid(run.blocks, sorted, sorted.size, earlier, steps, end_of(run.blocks))
 
   claim has_sorted(items, tags, before, runs, index, steps)
 
-  (last, targets) = (targets_of(earlier), targets_of(steps))
+  if not is_order(items, tags, before) { return }
+  (run, last, targets) = (runs[index], targets_of(earlier), targets_of(steps))
   all_are_laid(run.blocks, sorted, earlier, steps, end_of(run.blocks))
-  prove every inner in runs[..index] { has_no_steps(steps, inner) }
   reordering_is_a_shuffle(run, sorted, earlier, steps)
-  shuffle_is_safe(tags, run.blocks, last, targets)
-  prove target(steps, tags.size) == tags.size
-  prove every at in 0..tags.size {
-    target(steps, at) == targets[at] and 0 <= targets[at] < tags.size
+  sorting_orders_run(items, tags, before, run.blocks, sorted, targets)
+  prove every done in runs[index + 1..] { keeps_run(done.blocks, last, targets) } by {
+    shuffle_keeps_outer_run(done.blocks, run, last, targets)
   }
 
-  sorting_spaces_run(run.blocks, sorted, targets)
-  prove every done in runs[index + 1..] { spaces_run(done.blocks, targets) } by {
-    shuffle_keeps_outer_gaps(done.blocks, run, last, targets)
-  }
-
-  if is_order(items, tags, before) {
-    sorting_orders_run(items, tags, before, run.blocks, sorted, targets)
-    prove every done in runs[index + 1..] { keeps_run(done.blocks, last, targets) } by {
-      shuffle_keeps_outer_run(done.blocks, run, last, targets)
-    }
-
-    prove every done in runs[index..] { orders_run(items, done.blocks, before, targets) }
-    if is_in_order(items, tags, before) {
-      sorting_leaves_ordered_run(items, tags, before, run.blocks, sorted, targets)
-      prove every at, to in targets { to == at }
-    }
-  }
-}
-
-proof fn all_runs_are_sorted<T>(
-  items: [T],
-  tags: [Tag],
-  before: fn(T, T) -> Bool,
-  runs: [Run],
-  steps: [Int],
-) {
-  require items.size == tags.size,
-    are_all_runs(tags, runs),
-    has_sorted(items, tags, before, runs, 0, steps)
-  claim keeps_gaps(tags, targets_of(steps))
-  claim if is_order(items, tags, before) { orders_siblings(items, tags, before, targets_of(steps)) }
-
-  runs_keep_gaps(tags, runs, targets_of(steps))
-  if is_order(items, tags, before) {
-    runs_order_siblings(items, tags, before, runs, targets_of(steps))
+  prove every done in runs[index..] { orders_run(items, done.blocks, before, targets) }
+  if is_in_order(items, tags, before) {
+    sorting_leaves_ordered_run(items, tags, before, run.blocks, sorted, targets)
+    prove every at, to in targets { to == at }
   }
 }

@@ -1,0 +1,35 @@
+#!/bin/sh
+# A program that adds the package is released without having to prove the package's claims for its
+# own closures. These ones keep state and may panic, so most of the claims can't even call them.
+set -eu
+
+package=$PWD
+folder=$(mktemp -d)
+trap 'rm -rf "$folder"' EXIT
+
+stet new "$folder/app" tool empty
+cd "$folder/app"
+rm -f src/main.tests
+stet add "$package" local/blocksort
+cat > src/main.stet <<'END'
+import local/blocksort { Tag }
+
+fn classify(word: Str) -> Tag { Tag { kind: if word[0] == '#' { :note } else { :entry } } }
+
+fn main() {
+  words = "#c xc ya zb".words().list()
+  var comparisons = 0
+  sorted = blocksort.sort_with(words, classify, (a, b) => {
+    comparisons += 1
+    a[1] < b[1]
+  })
+
+  is_same = sorted == blocksort.sort(words, classify, word => word[1])
+  found = blocksort.check(words, classify, word => word[1]).size
+  left = blocksort.check_with(sorted, classify, (a, b) => a[1] < b[1]).size
+  Console.print("{sorted.join(" ")} {is_same} {found} {left} {comparisons > 0}")
+}
+END
+
+stet release
+test "$(out/main)" = "ya zb #c xc true 1 0 true"

@@ -16,12 +16,12 @@ pub fn find_misorders<T>(items: [T], tags: [Tag], before: fn(T, T) -> Bool) -> L
   runs = find_runs(tags)
   var found = List<Misorder>()
   for index, run in runs {
+    // Nothing false has been reported, and nothing in the runs so far has been missed.
     invariant are_real(items, tags, before, found)
+    invariant every done in runs[..index] { is_covered(items, before, found, done) }
     invariant every pair in found {
       every later in runs[index..] { pair.section <= later.section }
     }
-
-    invariant every done in runs[..index] { is_covered(items, before, found, done) }
 
     proof run_is_of_neighbors(tags, run.blocks)
     spec earlier = found

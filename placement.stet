@@ -9,11 +9,10 @@ part proofs/placement, proofs/layout, proofs/shuffles, proofs/ordering, proofs/g
 import ./blocksort { Block, Tag }
 import ./proofs/rereading { safe_moves_keep_owners }
 import ./rules {
-  are_in_siblings, are_neighbors, belongs_to, continues, depth_at, ends_block, is_among_siblings,
-  is_block, is_consistent, is_entry, is_in_order, is_order, is_placed, is_placement, is_row,
-  is_safe, keeps_block, keeps_gap, keeps_gaps, keeps_owners, keeps_rows, lands_before,
-  leaves_the_rest, may_trade, only_siblings_cross, orders_siblings, respects_barriers,
-  respects_blocks,
+  are_in_siblings, are_neighbors, belongs_to, continues, depth_at, ends_block, is_block,
+  is_in_order, is_order, is_placed, is_placement, is_row, is_safe, keeps_block, keeps_gap,
+  keeps_gaps, keeps_owners, keeps_rows, lands_before, leaves_the_rest, may_trade,
+  only_siblings_cross, orders_siblings, respects_barriers, respects_blocks,
 }
 import ./runs {
   Run, are_apart, are_complete, are_nested, are_siblings, end_of, find_runs, is_in, is_run,
@@ -62,8 +61,8 @@ fn reorder(edit steps: [Int], run: Run, sorted: [Block]) {
   claim has_laid(run.blocks, sorted, sorted.size, old steps, steps, end_of(run.blocks))
 
   var to = run.blocks[0].start
-  proof none_are_laid(run.blocks, sorted, steps)
   for slot, block in sorted {
+    // The blocks and gaps so far lie one after another, and end at `to`.
     invariant has_laid(run.blocks, sorted, slot, old steps, steps, to)
 
     proof laying_stays_within(run.blocks, sorted, slot, old steps, steps, to)
@@ -75,8 +74,6 @@ fn reorder(edit steps: [Int], run: Run, sorted: [Block]) {
     to = move(edit steps, block.start, block.end, to)
     proof next_slot_is_laid(run.blocks, sorted, slot, old steps, last_steps, last_to, steps)
   }
-
-  proof all_are_laid(run.blocks, sorted, old steps, steps, to)
 }
 
 // Moves the items in `start..end` so that they start at `to`, and returns where they then end.

@@ -57,7 +57,6 @@ pub proof fn keys_are_an_order(items: [Item]) {
 pub fn sorting_by_keys_again_changes_nothing(items: [Item]) -> Bool {
   claim result
 
-  proof keys_are_an_order(items)
   once = sort_by_any_keys(items)
   sort_by_any_keys(once) == once
 }
@@ -65,7 +64,6 @@ pub fn sorting_by_keys_again_changes_nothing(items: [Item]) -> Bool {
 pub fn checking_by_keys_agrees_with_sorting(items: [Item]) -> Bool {
   claim result
 
-  proof keys_are_an_order(items)
   check_by_any_keys(items).is_empty() == (sort_by_any_keys(items) == items)
 }
 
@@ -91,7 +89,6 @@ pub fn checking_agrees_with_sorting(items: [Item], comparison: Comparison) -> Bo
 pub fn sort_by_floats(items: [(Tag, F64)]) -> List<(Tag, F64)> {
   claim is_in_order(result, result.map(item => item.0), (a, b) => is_lower(a.1, b.1))
 
-  prove is_order(items, items.map(item => item.0), (a, b) => is_lower(a.1, b.1))
   blocksort.sort(items, item => item.0, item => item.1)
 }
 

@@ -22,8 +22,6 @@ spec fn spaces_run(blocks: [Block], targets: [Int]) -> Bool {
 proof fn counts_a_prefix(blocks: [Block], size: Int, is_counted: fn(Block) -> Bool) {
   require 0 <= size <= blocks.size, every i, block in blocks { is_counted(block) == (i < size) }
   claim blocks.count(is_counted) == size
-
-  prove blocks[..size].count(is_counted) == size and blocks[size..].count(is_counted) == 0
 }
 
 proof fn sorting_spaces_run(blocks: [Block], sorted: [Block], targets: [Int]) {
@@ -31,7 +29,6 @@ proof fn sorting_spaces_run(blocks: [Block], sorted: [Block], targets: [Int]) {
   require alternates(blocks, sorted, at => targets.get(at) else 0)
   claim spaces_run(blocks, targets)
 
-  prove every block in sorted { block.entry < targets.size }
   prove every slot in 1..blocks.size {
     every spacer in blocks[slot - 1].end..blocks[slot].start {
       blocks.count(block => lands_before(targets, block.entry, spacer)) == slot
@@ -51,12 +48,6 @@ proof fn shuffle_keeps_outer_gaps(outer: [Block], run: Run, earlier: [Int], targ
       outer.count(block => lands_before(targets, block.entry, spacer)) == slot
     }
   } by {
-    prove every block in outer {
-      lands_before(targets, block.entry, spacer) == lands_before(earlier, block.entry, spacer)
-    } by {
-      shuffle_keeps_order(run.blocks, earlier, targets, block.entry, spacer)
-    }
-
     count_same(
       outer,
       block => lands_before(targets, block.entry, spacer),

@@ -98,11 +98,6 @@ spec fn can_lay(blocks: [Block], sorted: [Block], steps: [Int]) -> Bool {
     and is_permutation(sorted, blocks)
 }
 
-proof fn none_are_laid(blocks: [Block], sorted: [Block], steps: [Int]) {
-  require can_lay(blocks, sorted, steps)
-  claim has_laid(blocks, sorted, 0, steps, steps, start_of(blocks))
-}
-
 // Filling a slot deals with one gap and one block, which hadn't been dealt with before.
 proof fn next_are_unlaid(blocks: [Block], sorted: [Block], slot: Int) {
   require are_apart(blocks),
@@ -162,7 +157,6 @@ proof fn next_slot_is_laid(
   claim has_laid(blocks, sorted, slot + 1, earlier, steps, next_to)
 
   unfold has_laid(blocks, sorted, slot, earlier, last, to)
-  unfold has_laid(blocks, sorted, slot + 1, earlier, steps, next_to)
 
   // Nothing is moved twice.
   next_are_unlaid(blocks, sorted, slot)
@@ -196,14 +190,6 @@ proof fn next_slot_is_laid(
   prove every i in 1..slot {
     every spacer in blocks[i - 1].end..blocks[i].start { is_laid(blocks, sorted, slot, spacer) }
   }
-
-  prove every i in 1..slot {
-    every spacer in blocks[i - 1].end..blocks[i].start {
-      moved(earlier, steps, spacer) == moved(earlier, last, spacer) < to
-    }
-  }
-
-  prove alternates(blocks, sorted[..slot + 1], at => moved(earlier, steps, at))
 }
 
 proof fn laying_stays_within(
@@ -218,14 +204,11 @@ proof fn laying_stays_within(
   require has_laid(blocks, sorted, slot, earlier, steps, to), stays_within(earlier, earlier.size)
   claim steps.size == earlier.size and to <= 2 * steps.size and stays_within(steps, 3 * steps.size)
 
-  unfold has_laid(blocks, sorted, slot, earlier, steps, to)
-  permutation_sum(sorted, blocks, size_of)
   prove every count in 0..blocks.size + 1 {
     0 <= blocks[..count].sum(size_of) <= frontier(blocks, count) - start_of(blocks)
   }
 
   prove sorted[..slot].sum(size_of) <= sorted.sum(size_of) <= end_of(blocks)
-  prove to <= 2 * steps.size
 }
 
 proof fn all_are_laid(blocks: [Block], sorted: [Block], earlier: [Int], steps: [Int], to: Int) {

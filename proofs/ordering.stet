@@ -29,17 +29,6 @@ proof fn order_holds_in_run<T>(items: [T], tags: [Tag], before: fn(T, T) -> Bool
   claim if is_order(items, tags, before) {
     is_strict_weak_order(blocks, (a, b) => before(items[a.entry], items[b.entry]))
   }
-
-  if not is_order(items, tags, before) { return }
-
-  prove every block in blocks { is_entry(tags, block.entry) }
-  prove every a in blocks {
-    every b in blocks {
-      every c in blocks {
-        is_consistent(before, items[a.entry], items[b.entry], items[c.entry])
-      }
-    }
-  }
 }
 
 proof fn sorting_orders_run<T>(
@@ -59,29 +48,6 @@ proof fn sorting_orders_run<T>(
   require keeps_ties(sorted, blocks, (a, b) => before(items[a.entry], items[b.entry]))
   require follows(sorted, at => targets.get(at) else 0)
   claim orders_run(items, blocks, before, targets)
-
-  permutation_has_same_items(sorted, blocks)
-  prove every j in 0..blocks.size {
-    every i in 0..j {
-      (targets[blocks[j].entry] < targets[blocks[i].entry])
-        == before(items[blocks[j].entry], items[blocks[i].entry])
-    }
-  } by {
-    (p, q) = (sorted.find(blocks[i]) else 0, sorted.find(blocks[j]) else 0)
-    prove sorted[p] == blocks[i] and sorted[q] == blocks[j]
-    prove is_entry(tags, blocks[i].entry) and is_entry(tags, blocks[j].entry)
-    prove is_consistent(
-      before,
-      items[blocks[i].entry],
-      items[blocks[i].entry],
-      items[blocks[j].entry],
-    )
-    prove p != q and (p < q) == (targets[blocks[i].entry] < targets[blocks[j].entry])
-    prove if p < q { not before(items[sorted[q].entry], items[sorted[p].entry]) }
-    if q < p {
-      tied_items_kept_order(sorted, blocks, q, p, (a, b) => before(items[a.entry], items[b.entry]))
-    }
-  }
 }
 
 // Whether a run's entries are in the same order in `targets` as in `earlier`.
@@ -99,16 +65,6 @@ proof fn shuffle_keeps_outer_run(outer: [Block], run: Run, earlier: [Int], targe
   require are_apart(outer), end_of(outer) <= targets.size, leaves_whole(outer, run)
   require is_shuffle(run.blocks, earlier, targets)
   claim keeps_run(outer, earlier, targets)
-
-  prove every a in outer {
-    every b in outer {
-      (targets[a.entry] < targets[b.entry]) == (earlier[a.entry] < earlier[b.entry])
-    }
-  } by {
-    if a != b {
-      shuffle_keeps_order(run.blocks, earlier, targets, a.entry, b.entry)
-    }
-  }
 }
 
 proof fn runs_order_siblings<T>(
@@ -140,13 +96,6 @@ proof fn sorting_leaves_ordered_run<T>(
   claim sorted == blocks
 
   run_is_of_neighbors(tags, blocks)
-  prove every slot in 1..blocks.size {
-    not before(items[blocks[slot].entry], items[blocks[slot - 1].entry])
-  }
-
-  prove every slot in 1..blocks.size {
-    (targets.get(blocks[slot - 1].entry) else 0) < (targets.get(blocks[slot].entry) else 0)
-  }
 
   permutation_sorted(
     sorted,

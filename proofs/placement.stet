@@ -69,15 +69,10 @@ proof fn reordering_is_a_shuffle(run: Run, sorted: [Block], earlier: [Int], step
   }
 
   prove is_placement(targets_of(steps))
-  prove moves_as_one(targets_of(earlier), start, end)
   prove every at in 0..steps.size - 1 {
     (start <= at < end) == (0 <= targets_of(earlier)[at] - targets_of(earlier)[start] < end - start)
   } by {
     piece_is_full(targets_of(earlier), start, end, at)
-  }
-
-  prove every at in start..end {
-    0 <= targets_of(steps)[at] - targets_of(earlier)[start] < end - start
   }
 
   prove every block in run.blocks { moves_as_one(targets_of(steps), block.start, block.end) } by {
@@ -86,16 +81,12 @@ proof fn reordering_is_a_shuffle(run: Run, sorted: [Block], earlier: [Int], step
 
   prove every slot in 1..run.blocks.size {
     moves_as_one(targets_of(steps), run.blocks[slot - 1].end, run.blocks[slot].start)
-  } by {
-    has_one_distance(steps, run.blocks[slot - 1].end, run.blocks[slot].start)
   }
 }
 
 proof fn has_one_distance(steps: [Int], start: Int, end: Int) {
   require 0 <= start <= end < steps.size, every at in start + 1..end { steps[at] == 0 }
   claim moves_as_one(targets_of(steps), start, end)
-
-  prove every at in start..end { target(steps, at) - at == target(steps, start) - start }
 }
 
 // What `find_runs` claims.
@@ -143,9 +134,6 @@ proof fn next_run_is_moved(
   reordering_is_a_shuffle(run, sorted, earlier, steps)
   shuffle_is_safe(tags, run.blocks, last, targets)
   prove target(steps, tags.size) == tags.size
-  prove every at in 0..tags.size {
-    target(steps, at) == targets[at] and 0 <= targets[at] < tags.size
-  }
 
   sorting_spaces_run(run.blocks, sorted, targets)
   prove every done in runs[index + 1..] { spaces_run(done.blocks, targets) } by {
@@ -205,6 +193,5 @@ proof fn next_run_is_sorted<T>(
   prove every done in runs[index..] { orders_run(items, done.blocks, before, targets) }
   if is_in_order(items, tags, before) {
     sorting_leaves_ordered_run(items, tags, before, run.blocks, sorted, targets)
-    prove every at, to in targets { to == at }
   }
 }

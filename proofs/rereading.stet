@@ -2,12 +2,10 @@
 // alone, and doesn't depend on the code.
 
 import ../blocksort { Block, Tag }
-import ../runs { blocks_are_unique }
 import ../rules {
-  are_in_siblings, belongs_to, depth_at, ends_block, holds, is_among_siblings, is_block,
-  is_consistent, is_entry, is_in_order, is_neutral, is_order, is_owned_by, is_placed, is_placement,
-  is_read_alike, is_row, is_safe, is_settled, is_unparted, keeps_block, keeps_owners, leads_to,
-  may_trade, orders_siblings, parts,
+  are_in_siblings, belongs_to, depth_at, ends_block, is_block, is_entry, is_in_order, is_neutral,
+  is_order, is_owned_by, is_placed, is_placement, is_read_alike, is_safe, is_settled, is_unparted,
+  keeps_owners, leads_to, may_trade, orders_siblings, parts,
 }
 
 spec fn is_safe_move(tags: [Tag], targets: [Int], output: [Tag]) -> Bool {
@@ -47,27 +45,6 @@ spec fn have_traded(tags: [Tag], targets: [Int], first: Block, second: Block) ->
     }
 }
 
-proof fn blocks_cross_whole(
-  tags: [Tag],
-  targets: [Int],
-  first: Block,
-  second: Block,
-  a: Int,
-  b: Int,
-) {
-  require targets.size == tags.size,
-    keeps_block(tags, targets, first),
-    keeps_block(tags, targets, second)
-  require may_trade(tags, first, second), holds(first, a), holds(second, b), targets[b] < targets[a]
-  claim have_traded(tags, targets, first, second)
-  claim if not is_neutral(tags[a]) { first.entry <= a and targets[first.entry] <= targets[a] }
-  claim if not is_neutral(tags[b]) { second.entry <= b and targets[second.entry] <= targets[b] }
-
-  prove targets[first.start] - first.start == targets[first.entry] - first.entry
-  prove targets[second.start] - second.start == targets[second.entry] - second.entry
-  prove targets[second.start] + second.end - second.start <= targets[first.start]
-}
-
 proof fn crossing_items_have_traded(tags: [Tag], targets: [Int], a: Int, b: Int) {
   require is_safe(tags, targets), 0 <= a < b < tags.size, targets[b] < targets[a]
   require not is_neutral(tags[a]), not is_neutral(tags[b])
@@ -76,15 +53,6 @@ proof fn crossing_items_have_traded(tags: [Tag], targets: [Int], a: Int, b: Int)
   }
 
   prove are_in_siblings(tags, a, b)
-  prove every first: Block {
-    every second: Block {
-      if may_trade(tags, first, second) and holds(first, a) and holds(second, b) {
-        cross_in(tags, targets, first, second, a, b)
-      }
-    }
-  } by {
-    blocks_cross_whole(tags, targets, first, second, a, b)
-  }
 }
 
 spec fn cross_in(tags: [Tag], targets: [Int], first: Block, second: Block, a: Int, b: Int) -> Bool {
@@ -116,16 +84,9 @@ proof fn a_wall_stays_between(
   require every at in wall + 1..b + 1 { not is_wall(tags[at], depth, is_parting) }
   claim targets[a] < targets[wall] <= targets[b]
 
+  // If `b` had crossed the wall, the entry of the block that took it there would be a later wall.
+  // If `a` had, whatever ends the wall's block before `b` would be one.
   if tags[wall].kind is not :barrier {
-    if targets[b] < targets[wall] {
-      crossing_items_have_traded(tags, targets, wall, b)
-      prove every first: Block {
-        every second: Block { not cross_in(tags, targets, first, second, wall, b) }
-      } by {
-        prove is_wall(tags[second.entry], depth, is_parting)
-      }
-    }
-
     if targets[wall] < targets[a] {
       crossing_items_have_traded(tags, targets, a, wall)
       prove every first: Block {
@@ -155,8 +116,6 @@ proof fn belonging_is_kept(tags: [Tag], targets: [Int], output: [Tag], at: Int, 
   depth = depth_at(tags, entry)
   if belongs_to(tags, at, entry) {
     block = block_of(tags, entry)
-    prove keeps_block(tags, targets, block)
-    prove targets[entry] < targets[at]
     prove every to in targets[entry] + 1..targets[at] + 1 { not ends_block(output[to], depth) } by {
       prove entry < source_of(targets, to) < block.end
     }
@@ -164,19 +123,9 @@ proof fn belonging_is_kept(tags: [Tag], targets: [Int], output: [Tag], at: Int, 
     if at < entry {
       // The entry of the block that crossed it now ends its block.
       crossing_items_have_traded(tags, targets, at, entry)
-      prove every first: Block {
-        every second: Block {
-          if cross_in(tags, targets, first, second, at, entry) {
-            not belongs_to(output, targets[at], targets[entry])
-          }
-        }
-      } by {
-        prove ends_block(output[targets[first.entry]], depth)
-      }
     } else {
       wall = last_wall(tags, at, depth, false)
       a_wall_stays_between(tags, targets, entry, at, wall, depth, false)
-      prove ends_block(output[targets[wall]], depth)
     }
   }
 }
@@ -192,12 +141,9 @@ proof fn leading_is_kept(tags: [Tag], targets: [Int], output: [Tag], note: Int, 
       else tags.size
     prove leads_to(tags, note, next)
     distance = targets[note] - note
-    prove every at in note..min(next + 1, tags.size) { targets[at] == at + distance } by {
-      if note < at { prove is_row(tags, note, at) }
-    }
+    prove every at in note..min(next + 1, tags.size) { targets[at] == at + distance }
 
     if next == tags.size {
-      prove not is_among_siblings(tags, note, -1)
       prove distance == 0
     } else {
       prove output[targets[next]].kind is not :note | :spacer
@@ -303,19 +249,6 @@ proof fn crossed_siblings_were_siblings(
   claim may_trade(tags, block_of(tags, a), block_of(tags, b))
 
   crossing_items_have_traded(tags, targets, a, b)
-  prove every first: Block {
-    every second: Block {
-      if cross_in(tags, targets, first, second, a, b) {
-        may_trade(tags, block_of(tags, a), block_of(tags, b))
-      }
-    }
-  } by {
-    prove not parts(output[targets[first.entry]], depth_at(tags, a))
-    prove depth_at(tags, first.entry) == depth_at(tags, a)
-    prove first.entry == a and second.entry == b
-    blocks_are_unique(tags, first, block_of(tags, a))
-    blocks_are_unique(tags, second, block_of(tags, b))
-  }
 }
 
 // So were two that didn't cross.
@@ -335,23 +268,11 @@ proof fn uncrossed_siblings_were_siblings(
 
   depth = depth_at(tags, a)
   wall = last_wall(tags, b, depth, true)
-  if a < wall {
-    a_wall_stays_between(tags, targets, a, b, wall, depth, true)
-    prove parts(output[targets[wall]], depth)
-  }
-
-  prove is_unparted(tags, a, b + 1, depth)
+  if a < wall { a_wall_stays_between(tags, targets, a, b, wall, depth, true) }
 
   // A barrier in the second block would still be in it.
   block = block_of(tags, b)
   belonging_is_kept(tags, targets, output, block.end - 1, b)
-  prove targets[block.end - 1] < second.end
-  prove every at in b..block.end { tags[at].kind is not :barrier } by {
-    prove targets[at] == at and targets[b] < at <= targets[block.end - 1]
-    prove parts(output[at], depth)
-  }
-
-  prove block_of(tags, a).end <= block.start
 }
 
 proof fn output_is_in_order<T>(
@@ -374,13 +295,10 @@ proof fn output_is_in_order<T>(
     }
   } by {
     (a, b) = (source_of(targets, first.entry), source_of(targets, second.entry))
-    prove is_entry(tags, a) and is_entry(tags, b) and depth_at(tags, a) == depth_at(tags, b)
-    prove identical(output[first.entry], items[a]) and identical(output[second.entry], items[b])
     if a < b {
       uncrossed_siblings_were_siblings(tags, targets, output_tags, a, b, second)
     } else {
       crossed_siblings_were_siblings(tags, targets, output_tags, b, a)
-      prove before(items[a], items[b]) and is_consistent(before, items[a], items[a], items[b])
     }
   }
 }

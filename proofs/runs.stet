@@ -112,8 +112,6 @@ pub proof fn neighbors_are_in_a_run(tags: [Tag], runs: [Run], first: Block, seco
     any slot in 1..run.blocks.size { run.blocks[slot - 1] == first and run.blocks[slot] == second }
   }
 
-  prove has_pair(runs, first.entry, second.entry)
-
   if runs.first_where(
     run => has_entry(run.blocks, first.entry) and has_entry(run.blocks, second.entry)
   ) is some(run) {
@@ -121,9 +119,7 @@ pub proof fn neighbors_are_in_a_run(tags: [Tag], runs: [Run], first: Block, seco
     j = run.blocks.find_where(block => block.entry == second.entry) else 0
     blocks_are_unique(tags, run.blocks[i], first)
     blocks_are_unique(tags, run.blocks[j], second)
-    prove i < j
     prove tags[run.blocks[i + 1].entry].kind is :entry
-    prove j == i + 1
   }
 }
 
@@ -155,14 +151,10 @@ proof fn run_has_sibling(tags: [Tag], runs: [Run], index: Int, first: Block, sec
   ) else 0
   prove every block in runs[both].blocks {
     if block.entry == first.entry { block == first }
-  } by {
-    blocks_are_unique(tags, block, first)
   }
 
   prove every block in runs[both].blocks {
     if block.entry == second.entry { block == second }
-  } by {
-    blocks_are_unique(tags, block, second)
   }
 
   prove runs[both].blocks.has(first) and runs[both].blocks.has(second)
@@ -185,11 +177,5 @@ pub proof fn run_has_all_siblings(tags: [Tag], runs: [Run], index: Int, block: B
     if may_trade(tags, block, other) { blocks.has(other) }
   } by {
     run_has_sibling(tags, runs, index, block, other)
-  }
-
-  prove every other: Block {
-    if may_trade(tags, other, block) { blocks.has(other) }
-  } by {
-    run_has_sibling(tags, runs, index, other, block)
   }
 }

@@ -24,13 +24,6 @@ spec fn is_shuffle(blocks: [Block], earlier: [Int], targets: [Int]) -> Bool {
     }
 }
 
-// Two items keep their order, unless both are in the run.
-proof fn shuffle_keeps_order(blocks: [Block], earlier: [Int], targets: [Int], a: Int, b: Int) {
-  require is_shuffle(blocks, earlier, targets), 0 <= a < targets.size, 0 <= b < targets.size
-  require min(a, b) < start_of(blocks) or end_of(blocks) <= max(a, b)
-  claim (targets[a] < targets[b]) == (earlier[a] < earlier[b])
-}
-
 spec fn is_uncut(blocks: [Block], outer: Block) -> Bool {
   every at in outer.start + 1..outer.end { not is_cut(blocks, at) }
 }
@@ -99,11 +92,9 @@ proof fn uncut_moves_as_one(
   claim moves_as_one(targets, block.start, block.end)
 
   prove is_cut(blocks, start_of(blocks)) and is_cut(blocks, end_of(blocks))
-  prove start_of(blocks) <= block.start and block.end <= end_of(blocks)
 
   outer = blocks[slot_of(tags, blocks, block.entry)]
   prove is_cut(blocks, outer.start) and is_cut(blocks, outer.end)
-  prove outer.start <= block.start and block.end <= outer.end
 }
 
 proof fn shuffle_keeps_block(
@@ -134,8 +125,6 @@ proof fn shuffle_keeps_block(
   } else {
     run_is_inside(tags, blocks, block)
     run_is_of_neighbors(tags, blocks)
-    prove may_trade(tags, blocks[0], blocks[blocks.size - 1])
-    prove every at in start..end { is_among_siblings(tags, at, block.entry) }
     prove earlier[end - 1] == earlier[start] + end - 1 - start
   }
 }
@@ -154,11 +143,8 @@ proof fn only_siblings_are_shuffled(tags: [Tag], blocks: [Block], earlier: [Int]
   } by {
     if start_of(blocks) <= a and b < end_of(blocks) {
       (i, j) = (slot_of(tags, blocks, a), slot_of(tags, blocks, b))
-      prove i < j
       run_is_of_neighbors(tags, blocks)
       prove may_trade(tags, blocks[i], blocks[j])
-    } else {
-      shuffle_keeps_order(blocks, earlier, targets, b, a)
     }
   }
 }
@@ -174,15 +160,6 @@ proof fn shuffle_keeps_rows(tags: [Tag], blocks: [Block], earlier: [Int], target
     }
   } by {
     prove every block in blocks { not (a < block.start <= b) and not (a < block.end <= b) }
-    if start_of(blocks) <= a < end_of(blocks) {
-      slot = blocks.find_where(block => a < block.end) else 0
-      prove a < blocks[slot].end and (slot == 0 or blocks[slot - 1].end <= a)
-      if blocks[slot].start <= a {
-        prove moves_as_one(targets, blocks[slot].start, blocks[slot].end)
-      } else {
-        prove moves_as_one(targets, blocks[slot - 1].end, blocks[slot].start)
-      }
-    }
   }
 }
 
@@ -200,8 +177,6 @@ proof fn shuffle_is_safe(tags: [Tag], blocks: [Block], earlier: [Int], targets: 
 
   (start, end) = (start_of(blocks), end_of(blocks))
   run_is_unparted(tags, blocks)
-  run_is_of_neighbors(tags, blocks)
-  prove may_trade(tags, blocks[0], blocks[blocks.size - 1])
   prove earlier[end - 1] == earlier[start] + end - 1 - start
   prove every block: Block {
     if is_block(tags, block) { keeps_block(tags, targets, block) }

@@ -3,7 +3,8 @@
 part proofs/checking
 
 import ./blocksort { Block, Misorder, Tag }
-import ./rules { is_in_order, is_misordered, is_report, section_at }
+import ./reading { section_at }
+import ./rules { is_in_order, is_misordered, is_report }
 import ./runs {
   Run, are_complete, are_siblings, find_runs, is_run, neighbors_are_in_a_run, run_is_of_neighbors,
 }

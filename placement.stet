@@ -8,11 +8,14 @@ part proofs/placement, proofs/layout, proofs/shuffles, proofs/ordering, proofs/g
 
 import ./blocksort { Block, Tag }
 import ./proofs/rereading { safe_moves_keep_owners }
+import ./reading {
+  are_in_siblings, are_neighbors, belongs_to, continues, depth_at, ends_block, is_block, is_row,
+  may_trade,
+}
 import ./rules {
-  are_in_siblings, are_neighbors, belongs_to, continues, depth_at, ends_block, is_block,
-  is_in_order, is_order, is_placed, is_placement, is_row, is_safe, keeps_block, keeps_gap,
-  keeps_gaps, keeps_owners, keeps_rows, lands_before, leaves_the_rest, may_trade,
-  only_siblings_cross, orders_siblings, respects_barriers, respects_blocks,
+  is_in_order, is_order, is_placed, is_placement, is_safe, keeps_block, keeps_gap, keeps_gaps,
+  keeps_owners, keeps_rows, lands_before, leaves_the_rest, only_siblings_cross, orders_siblings,
+  respects_barriers, respects_blocks,
 }
 import ./runs {
   Run, are_apart, are_complete, are_nested, are_siblings, end_of, find_runs, is_in, is_run,

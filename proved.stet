@@ -4,7 +4,8 @@
 
 import ./blocksort { Block, Misorder, Tag }
 import ./proofs/rereading { block_of }
-import ./rules { is_block, is_in_order, is_lower, is_order, is_safely_moved }
+import ./reading { is_block }
+import ./rules { is_in_order, is_lower, is_order, is_safely_moved }
 
 pub data Item { id: Int, tag: Tag, key: Text }
 

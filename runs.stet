@@ -4,7 +4,7 @@
 part proofs/runs
 
 import ./blocksort { Block, Tag }
-import ./rules {
+import ./reading {
   are_all_siblings, are_neighbors, belongs_to, depth_at, is_block, is_neutral, is_unparted,
   leads_to, may_trade, section_at,
 }

@@ -2,10 +2,13 @@
 // alone, and doesn't depend on the code.
 
 import ../blocksort { Block, Tag }
+import ../reading {
+  are_in_siblings, belongs_to, depth_at, ends_block, is_block, is_entry, is_neutral, is_owned_by,
+  is_unparted, leads_to, may_trade, parts,
+}
 import ../rules {
-  are_in_siblings, belongs_to, depth_at, ends_block, is_block, is_entry, is_in_order, is_neutral,
-  is_order, is_owned_by, is_placed, is_placement, is_read_alike, is_safe, is_settled, is_unparted,
-  keeps_owners, leads_to, may_trade, orders_siblings, parts,
+  is_in_order, is_order, is_placed, is_placement, is_read_alike, is_safe, is_settled, keeps_owners,
+  orders_siblings,
 }
 
 spec fn is_safe_move(tags: [Tag], targets: [Int], output: [Tag]) -> Bool {

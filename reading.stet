@@ -1,0 +1,134 @@
+// Says what a list of tags means: its blocks, which of them are siblings, and its sections. The
+// rules are written in these terms, which share no code with runs.stet.
+
+import ./blocksort { Block, Tag }
+
+// Whether a block is an entry with all of its notes and all that belongs to it, and no more.
+pub spec fn is_block(tags: [Tag], block: Block) -> Bool {
+  block.end <= tags.size
+    and tags[block.entry].kind is :entry
+    and (block.start == block.entry or leads_to(tags, block.start, block.entry))
+    and (block.end == block.entry + 1 or belongs_to(tags, block.end - 1, block.entry))
+    and (every at in 0..block.start { not leads_to(tags, at, block.entry) })
+    and every at in block.end..tags.size { not belongs_to(tags, at, block.entry) }
+}
+
+// Whether `note` is a note that has only notes and spacers between it and position `at`.
+pub spec fn leads_to(tags: [Tag], note: Int, at: Int) -> Bool {
+  0 <= note < at <= tags.size
+    and tags[note].kind is :note
+    and every between in note..at { tags[between].kind is :note | :spacer }
+}
+
+// Whether the item at `at` is a continuation, a descendant or an inner barrier of `entry`.
+pub spec fn belongs_to(tags: [Tag], at: Int, entry: Int) -> Bool {
+  0 <= entry < at < tags.size
+    and not is_neutral(tags[at])
+    and every between in entry + 1..at + 1 { not ends_block(tags[between], depth_at(tags, entry)) }
+}
+
+// Whether the item at `at` belongs to `entry` itself, and not to a descendant.
+pub spec fn is_owned_by(tags: [Tag], at: Int, entry: Int) -> Bool {
+  belongs_to(tags, at, entry) and every child in entry + 1..at {
+    tags[child].kind is not :entry or not belongs_to(tags, at, child)
+  }
+}
+
+pub spec fn continues(tags: [Tag], at: Int, entry: Int) -> Bool {
+  is_owned_by(tags, at, entry) and tags[at].kind is :continuation
+}
+
+pub spec fn ends_block(tag: Tag, depth: Int) -> Bool {
+  match tag.depth {
+    none => tag.kind is :entry and 0 <= depth
+    some(own) => (tag.kind is :entry | :barrier and own <= depth)
+      or (tag.kind is :continuation and own < depth)
+  }
+}
+
+// Whether an item leaves it to later ones to say where a block ends.
+pub spec fn is_neutral(tag: Tag) -> Bool {
+  tag.kind is :note | :spacer or (tag.kind is :barrier and tag.depth is none)
+}
+
+// Whether two blocks, in this order, are siblings that are allowed to trade places.
+pub spec fn may_trade(tags: [Tag], first: Block, second: Block) -> Bool {
+  is_block(tags, first)
+    and is_block(tags, second)
+    and first.end <= second.start
+    and depth_at(tags, first.entry) == depth_at(tags, second.entry)
+    and is_unparted(tags, first.start, second.end, depth_at(tags, first.entry))
+}
+
+// Whether nothing in `start..end` keeps siblings at this depth apart.
+pub spec fn is_unparted(tags: [Tag], start: Int, end: Int, depth: Int) -> Bool {
+  every at in 0..tags.size {
+    if start <= at < end { not parts(tags[at], depth) }
+  }
+}
+
+// Whether an item keeps the siblings on each side of it apart, if they're at this depth.
+pub spec fn parts(tag: Tag, depth: Int) -> Bool {
+  match tag.kind {
+    :barrier => true
+    :entry => (tag.depth else 0) < depth
+    :continuation => tag.depth is some(own) and own < depth
+    :note | :spacer => false
+  }
+}
+
+// Whether two siblings have only spacers between them.
+pub spec fn are_neighbors(tags: [Tag], first: Block, second: Block) -> Bool {
+  may_trade(tags, first, second)
+    and every at in first.end..second.start { tags[at].kind is :spacer }
+}
+
+// Whether a list has a block and all those that it may trade places with, once each.
+pub spec fn are_all_siblings(tags: [Tag], block: Block, siblings: [Block]) -> Bool {
+  siblings.all_distinct(sibling => sibling.entry) and every other: Block {
+    siblings.has(other)
+      == (other == block or may_trade(tags, block, other) or may_trade(tags, other, block))
+  }
+}
+
+pub spec fn are_in_siblings(tags: [Tag], a: Int, b: Int) -> Bool {
+  any first: Block {
+    any second: Block {
+      may_trade(tags, first, second) and holds(first, a) and holds(second, b)
+    }
+  }
+}
+
+// Whether an item is in or between two blocks that may trade places, and that start after `after`.
+pub spec fn is_among_siblings(tags: [Tag], at: Int, after: Int) -> Bool {
+  any first: Block {
+    any second: Block {
+      may_trade(tags, first, second) and after < first.start <= at < second.end
+    }
+  }
+}
+
+// Whether an item is a note or a continuation that's in no block.
+pub spec fn is_stray(tags: [Tag], at: Int) -> Bool {
+  tags.get(at)?.kind is some(:note | :continuation)
+    and every block: Block { not (is_block(tags, block) and holds(block, at)) }
+}
+
+// Whether `a..=b` is all spacers, or runs from a note as far as the item that it's written above.
+pub spec fn is_row(tags: [Tag], a: Int, b: Int) -> Bool {
+  0 <= a < b < tags.size
+    and (leads_to(tags, a, b) or every at in a..b + 1 { tags[at].kind is :spacer })
+}
+
+// The number of barriers above position `at`.
+pub spec fn section_at(tags: [Tag], at: Int) -> Int {
+  tags[..at.clamp(0, tags.size)].count(tag => tag.kind is :barrier)
+}
+
+pub spec fn is_entry(tags: [Tag], at: Int) -> Bool {
+  0 <= at < tags.size and tags[at].kind is :entry
+}
+
+pub spec fn depth_at(tags: [Tag], entry: Int) -> Int { tags.get(entry)?.depth else 0 }
+
+pub spec fn holds(block: Block, at: Int) -> Bool { block.start <= at < block.end }

@@ -61,18 +61,35 @@ Sorting again changes nothing, provided that `classify` gives each item the same
 A block that has a barrier inside it stays where it is, and its siblings are sorted on each side of it. NOTES.md has the other odd cases.
 
 ## What's proved
-These hold for `sort` and `sort_with` whenever they return, for any list of tags and any comparison, even one that isn't an order. rules.stet states them.
+These hold for every list of tags, well formed or not. reading.stet says what a block and a sibling are, and rules.stet states the rules. Here, *siblings* are blocks that are allowed to trade places, so no barrier is in or between them, and no continuation of their parent is between them.
+
+**Sorting, with any comparison,** even one that isn't an order or that changes its mind:
 - The output holds exactly the input items.
 - Every barrier keeps its position, and no item crosses one.
-- Every block stays in one piece. So children stay after their parent and inside its block, and nothing else gets in.
-- Notes and continuations stay at the same distance from their entry, and so in their own order.
+- Every block stays in one piece. Its notes and continuations stay at the same distance from its entry, and so in their own order.
+- Apart from spacers, two items only change their order when siblings that hold them trade places. So no child crosses its parent's `} else {`.
+- Reading the output afresh gives each entry the same parent, and each note and continuation the same entry.
+- A spacer between siblings has as many of them before it as it had, and a row of spacers stays together. Any other spacer keeps its place in its block, or in the list.
+- A note or a continuation that's in no block keeps its position.
 
-The package is generic, and the proofs are checked for the item types and closures in proved.stet and the demo.
+**Sorting, with a consistent order,** which means a strict weak order on the entries. Text and float keys are proved to be one, with a NaN last.
+- Siblings come out in order, and ties keep their order.
+- Sorting again changes nothing.
+- Checking reports nothing exactly when sorting would change nothing.
+
+**Checking** reports one pair for each section that has neighboring siblings out of order, and none for any other. It's the pair whose second block comes earliest, with the right section and blocks, and the sections are in order.
+
+**No call panics, and every call ends,** unless a closure of yours does otherwise or memory runs out. The run-time guards are still in the build, so `stet add` counts them.
+
+### Where the proofs stop
+- The package is generic, and a proof covers only the types and closures that it's given. The calls in proved.stet stand for any tags, any Text keys and any comparison, and one sorts by floats. The demo's calls are covered too. That nothing panics, and the laws that compare two calls, are proved for Text keys and for comparisons.
+- The claims take `classify` and `key` to depend on the item alone. So does each claim about order or checking, for `before`.
+- The proofs rely on std's claims, such as those of its stable sort. std assumes, and doesn't prove, that its sort only compares items of the list.
 
 ## What's only tested
-- Siblings come out in order, ties keep their order, and spacers keep their gaps.
-- Reading the output afresh gives each item the same parent or entry, and sorting it again changes nothing.
-- All that `check` and `check_with` report.
-- No call panics.
+- That `classify` and `key` are called once each, in order, and that only entries are compared.
+- Other types of key, such as a tuple that holds a NaN.
+- The time that a call takes, on a million items, flat, nested and in sections.
+- That a program can add the package and be released, with closures that keep state or may panic.
 
-The tests compare the package with a slow model, on every list of up to six items made from nine different tags, and on longer generated and random ones. Others run a million items, flat, nested and in sections.
+The tests also compare the package with a slow model, which would notice if the code and the rules had the same wrong idea. They try every list of up to five items made from nine different tags, with its keys in every order, ties included. They try every list of six with falling keys and with every choice of two keys, and longer generated and random ones.

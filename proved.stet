@@ -87,8 +87,11 @@ pub fn checking_agrees_with_sorting(items: [Item], comparison: Comparison) -> Bo
 }
 
 // Floats are an order too, once a NaN is put last.
-pub fn sort_by_floats(items: [(Tag, F64)]) -> List<(Tag, F64)> {
+pub proof fn floats_are_an_order(items: [(Tag, F64)]) {
   claim is_order(items, items.map(item => item.0), (a, b) => is_lower(a.1, b.1))
+}
+
+pub fn sort_by_floats(items: [(Tag, F64)]) -> List<(Tag, F64)> {
   claim is_permutation(result, items)
   claim is_in_order(result, result.map(item => item.0), (a, b) => is_lower(a.1, b.1))
 

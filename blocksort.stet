@@ -87,16 +87,26 @@ pub fn check_with<T>(
   find_misorders(items, tags, before)
 }
 
-fn keys_of<T, K>(items: [T], tags: [Tag], key: fn(T) -> K) -> List<K?> {
+// Returns each entry's key, or none for one with a NaN, which `<` would tie with everything.
+// Looking for a NaN reads the whole key, so it's done here, and not at each comparison.
+fn keys_of<T, K: Ordered>(items: [T], tags: [Tag], key: fn(T) -> K) -> List<K?> {
   List.filled_by(items.size, at => if tags[at].kind is :entry {
-    some(key(items[at]))
+    unless_nan(key(items[at]))
   } else {
     none
   })
 }
 
-// A NaN is unequal to itself, and `<` would tie it with everything, which isn't an order.
+// Only a key that is or holds a NaN is unequal to itself.
+fn unless_nan<K: Ordered>(take key: K) -> K? {
+  if key == key { some(key) } else { none }
+}
+
+// An entry with no key goes last.
 fn key_is_before<K: Ordered>(a: K?, b: K?) -> Bool {
-  (some(left), some(right)) = (a, b) else return false  // Only entries have keys, or are compared.
-  left == left and (right != right or left < right)
+  match (a, b) {
+    (some(left), some(right)) => left < right
+    (some(_), none) => true
+    (none, _) => false
+  }
 }

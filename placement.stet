@@ -118,10 +118,11 @@ fn add_up(steps: [Int]) -> List<Int> {
 // Returns copies of the items, each at its target.
 pub fn rearranged<T: Copy>(items: [T], targets: [Int]) -> List<T> {
   // This isn't a `proved require`, which each importer would have to prove for its own closures.
-  spec fits = targets.size == items.size and is_placement(targets)
-
-  claim if fits { is_placed(items, targets, result) }
-  claim if fits { is_permutation(result, items) } by { placing_permutes(items, targets, result) }
+  require targets.size == items.size, targets.all(to => 0 <= to < items.size)
+  claim if is_placement(targets) { is_placed(items, targets, result) }
+  claim if is_placement(targets) { is_permutation(result, items) } by {
+    placing_permutes(items, targets, result)
+  }
 
   var sources = List.filled(items.size, 0)
   for source, to in targets { sources[to] = source }

@@ -1,0 +1,63 @@
+// The claims take the closures to have no state, so only these tests say how they're called.
+
+import blocksort { Tag }
+import ./notation { tag_of }
+
+const words: List<Text> = ["#b", "b", "+b", "_", "c", "a", "|"]
+
+fn logged(edit log: List<Text>, word: Text) -> Text {
+  log.push(word)
+  word
+}
+
+test "sort and check classify each item once, and make each entry's key once, in order" {
+  var classified = List<Text>(), keyed = List<Text>()
+  if each(true, false) {
+    _ = blocksort.sort(
+      words,
+      word => tag_of(logged(edit classified, word)),
+      word => logged(edit keyed, word),
+    )
+  } else {
+    _ = blocksort.check(
+      words,
+      word => tag_of(logged(edit classified, word)),
+      word => logged(edit keyed, word),
+    )
+  }
+
+  expect classified == words
+  expect keyed == ["b", "c", "a"]
+}
+
+test "check_with classifies each item once, in order, and only compares entries" {
+  var classified = List<Text>(), compared = List<Text>()
+  _ = blocksort.check_with(
+    words,
+    word => tag_of(logged(edit classified, word)),
+    (a, b) => logged(edit compared, a) < logged(edit compared, b),
+  )
+
+  expect classified == words
+  expect compared.all(word => tag_of(word).kind == :entry)
+}
+
+// Anything inside brackets continues the entry that opened them, whatever it looks like.
+fn tag_by_brackets(edit open: Int, word: Str) -> Tag {
+  tag = if open > 0 { Tag { kind: :continuation } } else { tag_of(word) }
+  open += word.count("[") - word.count("]")
+  tag
+}
+
+fn sorted_by_brackets(text: Str) -> Text {
+  var open = 0
+  blocksort
+    .sort(text.words().list(), word => tag_by_brackets(edit open, word), word => word)
+    .join(" ")
+}
+
+test "classify may count open brackets" {
+  output = "#a a[ | #x ] b[ z [ y ]] _ c"
+  expect sorted_by_brackets("b[ z [ y ]] #a a[ | #x ] _ c") == output
+  expect sorted_by_brackets(output) == output
+}

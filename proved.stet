@@ -5,7 +5,7 @@
 import ./blocksort { Block, Misorder, Tag }
 import ./proofs/rereading { block_of }
 import ./reading { is_block }
-import ./rules { is_in_order, is_lower, is_order, is_safely_moved }
+import ./rules { is_in_order, is_lower, is_order, is_report, is_safely_moved }
 
 pub data Item { id: Int, tag: Tag, key: Text }
 
@@ -96,6 +96,12 @@ pub fn sort_by_floats(items: [(Tag, F64)]) -> List<(Tag, F64)> {
   claim is_in_order(result, result.map(item => item.0), (a, b) => is_lower(a.1, b.1))
 
   blocksort.sort(items, item => item.0, item => item.1)
+}
+
+pub fn check_by_floats(items: [(Tag, F64)]) -> List<Misorder> {
+  claim is_report(items, items.map(item => item.0), (a, b) => is_lower(a.1, b.1), result)
+
+  blocksort.check(items, item => item.0, item => item.1)
 }
 
 // The rules about blocks would say nothing of an entry that had none.

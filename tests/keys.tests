@@ -26,3 +26,10 @@ test "keys with a NaN go last, in their own order" {
   expect output == [2, 4, 0, 1, 3]
   expect blocksort.check(output, _ => Tag { kind: :entry }, at => keys[at]) == []
 }
+
+test "checking reports a key with a NaN that isn't last" {
+  nan = 0.0 / 0.0
+  keys: List<List<F64>> = [[1.0], [0.0, nan], [nan], [F64.infinity()]]
+  found = blocksort.check(keys, _ => Tag { kind: :entry }, key => key)
+  expect found.map(pair => (pair.first.entry, pair.second.entry)) == [(2, 3)]
+}

@@ -3,9 +3,10 @@
 ## Open questions
 SPEC.md is silent on these. Each has the answer that the package gives today.
 
-- **What if a barrier falls inside a block,** between a parent and its child, or an entry and its continuation? Moving that block would either break it up or take things across the barrier. So it stays where it is, and its siblings are sorted on each side of it.
+- **What if a barrier falls inside a block,** between a parent and its child, or an entry and its continuation? Moving that block would either break it up or take things across the barrier. So it stays where it is, and its siblings are sorted on each side of it. This includes the last entry above a heading that has no depth, if an indented line comes next: in `z`, `a`, `[core]`, `  x`, nothing moves and checking reports nothing. The alternative is that a barrier with no depth ends every block, as one at depth 0 does here.
 - **Where is a spacer "left", when blocks differ in size?** It keeps its gap and not its index: one that followed the second sibling still follows the second sibling. One inside a block, as between a note and its entry, travels with the block.
 - **Are children of one parent siblings if their depths differ?** No. Putting the shallower one first would make it the other's parent.
+- **Whose is an indented note after a parent's last child?** It goes with the next entry, even a shallower one, since a note's depth is ignored. So a commented-out child can leave its parent. The alternative is that a note deeper than the next entry stays in the block above it.
 - **Which pair is "first" in a section with nested blocks?** The one whose second block comes earliest, at any depth, which is the first that a reader going down the list could notice.
 
 ## Rules that must always hold

@@ -79,17 +79,18 @@ These hold for every list of tags, well formed or not. reading.stet says what a 
 
 **Checking** reports one pair for each section that has neighboring siblings out of order, and none for any other. It's the pair whose second block comes earliest, with the right section and blocks, and the sections are in order.
 
-**No call panics, and every call ends,** unless a closure of yours does otherwise or memory runs out. The run-time guards are still in the build, so `stet add` counts them.
+**No call panics, and every call ends,** unless a closure of yours does otherwise or memory runs out. The run-time guards are still in the build, so `stet add` counts them. A program under `must not panic` can use the package, and its release proves them.
 
 ### Where the proofs stop
-- The package is generic, and a proof covers only the types and closures that it's given. The calls in proved.stet stand for any tags, any Text keys and any comparison, and one sorts by floats. The demo's calls are covered too. That nothing panics, and the laws that compare two calls, are proved for Text keys and for comparisons.
+- The package is generic, and a proof covers only the types and closures that it's given. The calls in proved.stet stand for any tags, any Text keys and any comparison, and two sort and check by floats. The demo's calls are covered too. That nothing panics, and the laws that compare two calls, are proved for Text keys and for comparisons.
 - The claims take `classify` and `key` to depend on the item alone. So does each claim about order or checking, for `before`.
 - The proofs rely on std's claims, such as those of its stable sort. std assumes, and doesn't prove, that its sort only compares items of the list.
 
 ## What's only tested
 - That `classify` and `key` are called once each, in order, and that only entries are compared.
+- A `classify` that keeps state, such as a count of open brackets.
 - Other types of key, such as a tuple that holds a NaN.
-- The time that a call takes, on a million items, flat, nested and in sections.
-- That a program can add the package and be released, with closures that keep state or may panic.
+- The time that a call takes, on a million items, flat, nested and in sections, and that one long key doesn't slow the comparing of the others.
+- That a program can add the package and be released, with a comparison that keeps state, with closures that may panic, or under `must not panic`.
 
 The tests also compare the package with a slow model, which would notice if the code and the rules had the same wrong idea. They try every list of up to five items made from nine different tags, with its keys in every order, ties included. They try every list of six with falling keys and with every choice of two keys, and longer generated and random ones.

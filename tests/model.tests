@@ -72,7 +72,7 @@ fn start_of(items: [Item], entry: Int) -> Int {
   var start = entry
   for at in reverse 0..entry {
     match items[at].tag.kind {
-      :note => start = at
+      :note => if not is_deeper(items[at], items[entry]) { start = at }
       :spacer => {}
       else => break
     }
@@ -95,5 +95,17 @@ fn end_of(items: [Item], entry: Int) -> Int {
     end = at + 1
   }
 
+  for at in end..items.size {
+    match items[at].tag.kind {
+      :note if is_deeper(items[at], items[entry]) => end = at + 1
+      :spacer => {}
+      else => break
+    }
+  }
+
   end
+}
+
+fn is_deeper(note: Item, entry: Item) -> Bool {
+  note.tag.depth is some(depth) and depth > depth_of(entry)
 }

@@ -4,8 +4,9 @@ test "children stay under their parent, and are sorted there" {
   expect sorted("b z@1 y@1 q@2 p@2 a x@1") == "a x@1 b y@1 p@2 q@2 z@1"
 }
 
-test "a note goes with the next entry, whatever its own depth" {
-  expect sorted("b #z z@1 y@1 #a@1 a") == "#a@1 a b y@1 #z z@1"
+test "a note goes with the next entry, unless it's deeper" {
+  expect sorted("b #z z@1 y@1 #a@0 a") == "#a@0 a b y@1 #z z@1"
+  expect sorted("b #z z@1 y@1 #b@1 a") == "a b y@1 #z z@1 #b@1"
 }
 
 test "a continuation with no depth extends the innermost block" {

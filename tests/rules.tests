@@ -30,26 +30,43 @@ const small_tags: List<Tag> = [
 
 test "the rules hold for every list of up to five items, with its keys in every order" {
   set_time_limit(120s)
-  for size in 0..=5 { expect_rules_for_every_list(size, rankings) }
+  for size in 0..=5 { expect_rules_for_every_list(small_tags, size, rankings) }
 }
 
 test "the rules hold for every list of six items whose keys fall" {
   set_time_limit(120s)
-
-  // Everything that may move does.
-  expect_rules_for_every_list(6, entries => [List.filled_by(entries, at => -at)])
+  expect_rules_for_every_list(small_tags, 6, falling)
 }
 
 test "the rules hold for every list of six items that has two different keys or one" {
   set_time_limit(300s)
-  expect_rules_for_every_list(6, entries => rankings(entries).filter(keys => not keys.has(2)))
+  expect_rules_for_every_list(
+    small_tags,
+    6,
+    entries => rankings(entries).filter(keys => not keys.has(2)),
+  )
+}
+
+const tags_with_deep_notes: List<Tag> = small_tags
+  + [Tag { kind: :note, depth: 0 }, Tag { kind: :note, depth: 1 }, Tag { kind: :note, depth: 2 }]
+
+test "the rules hold for every list of up to five items whose notes have depths" {
+  set_time_limit(120s)
+  for size in 0..=5 {
+    expect_rules_for_every_list(tags_with_deep_notes, size, rankings)
+  }
+}
+
+test "the rules hold for every list of six items whose notes have depths, and whose keys fall" {
+  set_time_limit(300s)
+  expect_rules_for_every_list(tags_with_deep_notes, 6, falling)
 }
 
 // `keys_for` returns the lists of keys to try, for that many entries.
-fn expect_rules_for_every_list(size: Size, keys_for: fn(Size) -> List<List<Int>>) {
+fn expect_rules_for_every_list(alphabet: [Tag], size: Size, keys_for: fn(Size) -> List<List<Int>>) {
   choices = List.filled_by(size + 1, keys_for)
-  for number in 0..small_tags.size.pow(size) {
-    tags = digits(number, small_tags.size, size).map(digit => small_tags[digit])
+  for number in 0..alphabet.size.pow(size) {
+    tags = digits(number, alphabet.size, size).map(digit => alphabet[digit])
     for keys in choices[tags.count(is_entry)] {
       expect_rules(List.filled_by(size, id => Item {
         id,
@@ -61,6 +78,9 @@ fn expect_rules_for_every_list(size: Size, keys_for: fn(Size) -> List<List<Int>>
 }
 
 fn is_entry(tag: Tag) -> Bool { tag.kind == :entry }
+
+// With these keys, everything that may move does.
+fn falling(entries: Size) -> List<List<Int>> { [List.filled_by(entries, at => -at)] }
 
 // Every way to rank some entries from 0 up, with or without ties.
 fn rankings(entries: Size) -> List<List<Int>> {
@@ -97,6 +117,28 @@ test "the rules hold for long lists that are mostly entries" {
         tag: Tag { kind, depth: if is_given { depth } else { none } },
         key: rng.below(5),
       })
+    }
+
+    expect_rules(items)
+  }
+}
+
+test "the rules hold for long lists with rows of notes at many depths" {
+  set_time_limit(120s)
+  var rng = random.new(2)
+  for _ in 0..2000 {
+    var items = List<Item>()
+    for id in 0..30 {
+      kind: Kind = match rng.below(40) {
+        0 => :barrier
+        1..=2 => :continuation
+        3..=7 => :spacer
+        8..=22 => :note
+        else => :entry
+      }
+
+      depth: Int? = if rng.below(8) == 0 { none } else { rng.below(5) - 1 }
+      items.push(Item { id, tag: Tag { kind, depth }, key: rng.below(5) })
     }
 
     expect_rules(items)
@@ -140,7 +182,11 @@ fn expect_no_harm(items: [Item], output: [Item]) {
       expect at == item.id and output[..at].all(other => other.id < at)
     }
 
-    if item.tag.kind == :note { expect output.get(at + 1)?.id == items.get(item.id + 1)?.id }
+    if item.tag.kind == :note {
+      expect note_owner_id(output, at) == note_owner_id(items, item.id)
+      if item.tag.depth is none { expect output.get(at + 1)?.id == items.get(item.id + 1)?.id }
+    }
+
     if item.tag.kind == :continuation {
       expect output[..at].all(
         other => other.id < item.id
@@ -151,18 +197,20 @@ fn expect_no_harm(items: [Item], output: [Item]) {
   }
 }
 
+fn owner_id(items: [Item], at: Int) -> Int? { owner_of(items, at).map(owner => items[owner].id) }
+
 // The entry that a reader would take as an entry's parent, or as the one that a continuation
 // extends.
-fn owner_id(items: [Item], at: Int) -> Int? {
+fn owner_of(items: [Item], at: Int) -> Int? {
   var deepest = match items[at].tag.kind {
     :entry => i128(depth_of(items[at])) - 1
     :continuation => i128(items[at].tag.depth else Int.max_value())
     else => return none
   }
 
-  for _, item in reverse items[..at] {
+  for above, item in reverse items[..at] {
     match (item.tag.kind, item.tag.depth) {
-      (:entry, _) if depth_of(item) <= deepest => return item.id
+      (:entry, _) if depth_of(item) <= deepest => return above
       (:continuation, some(depth)) => deepest = min(deepest, i128(depth))
       (:barrier, some(depth)) => deepest = min(deepest, i128(depth) - 1)
       else => {}
@@ -170,4 +218,37 @@ fn owner_id(items: [Item], at: Int) -> Int? {
   }
 
   none
+}
+
+// The entry that a reader would give a note to, going by the items above and below its row.
+fn note_owner_id(items: [Item], at: Int) -> Int? {
+  above = items[..at].find_last_where(ends_row) else -1
+  below = at + (items[at..].find_where(ends_row) else items.size - at)
+  notes = items[above + 1..at + 1].filter(item => item.tag.kind == :note)
+  if items.get(below) is some(next) and is_entry(next.tag) and not are_under(notes, next) {
+    return next.id
+  }
+
+  // It's in the innermost block that either goes on below it, or is shallower than its row so far.
+  around = if below < items.size { owner_of(items, below) } else { none }
+  var owner: Int? = if above < 0 {
+    none
+  } else if is_entry(items[above].tag) {
+    above
+  } else {
+    owner_of(items, above)
+  }
+
+  while owner is some(entry) {
+    if owner == around or are_under(notes, items[entry]) { return items[entry].id }
+    owner = owner_of(items, entry)
+  }
+
+  around.map(entry => items[entry].id)
+}
+
+fn ends_row(item: Item) -> Bool { item.tag.kind is not :note | :spacer }
+
+fn are_under(notes: [Item], entry: Item) -> Bool {
+  notes.all(note => note.tag.depth is some(depth) and depth > depth_of(entry))
 }

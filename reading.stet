@@ -7,17 +7,56 @@ import ./blocksort { Block, Tag }
 pub spec fn is_block(tags: [Tag], block: Block) -> Bool {
   block.end <= tags.size
     and tags[block.entry].kind is :entry
-    and (block.start == block.entry or leads_to(tags, block.start, block.entry))
-    and (block.end == block.entry + 1 or belongs_to(tags, block.end - 1, block.entry))
-    and (every at in 0..block.start { not leads_to(tags, at, block.entry) })
-    and every at in block.end..tags.size { not belongs_to(tags, at, block.entry) }
+    and (block.start == block.entry or may_begin(tags, block.start, block.entry))
+    and (block.end == block.entry + 1 or extends(tags, block.end - 1, block.entry))
+    and (every at in 0..block.start { not may_begin(tags, at, block.entry) })
+    and every at in block.end..tags.size { not extends(tags, at, block.entry) }
 }
 
 // Whether `note` is a note that has only notes and spacers between it and position `at`.
-pub spec fn leads_to(tags: [Tag], note: Int, at: Int) -> Bool {
+pub spec fn is_above(tags: [Tag], note: Int, at: Int) -> Bool {
   0 <= note < at <= tags.size
     and tags[note].kind is :note
     and every between in note..at { tags[between].kind is :note | :spacer }
+}
+
+// Whether a note is above an entry, and no deeper. Its leading notes begin at the first such note.
+pub spec fn may_begin(tags: [Tag], note: Int, entry: Int) -> Bool {
+  is_above(tags, note, entry) and not is_deeper_note(tags[note], depth_at(tags, entry))
+}
+
+// Whether `note` is one of an entry's leading notes.
+pub spec fn leads_to(tags: [Tag], note: Int, entry: Int) -> Bool {
+  is_above(tags, note, entry) and any first in 0..note + 1 { may_begin(tags, first, entry) }
+}
+
+// Whether the block of `entry` reaches at least as far as the item at `at`.
+pub spec fn extends(tags: [Tag], at: Int, entry: Int) -> Bool {
+  belongs_to(tags, at, entry) or is_kept_by(tags, at, entry)
+}
+
+// Whether `note` is one of the deeper notes that directly follow an entry, or an item that belongs
+// to it. Only spacers may come before or among them.
+pub spec fn is_kept_by(tags: [Tag], note: Int, entry: Int) -> Bool {
+  0 <= entry < note < tags.size and tags[note].kind is :note and any last in entry..note {
+    (last == entry or belongs_to(tags, last, entry))
+      and every at in last + 1..note + 1 { may_trail(tags[at], depth_at(tags, entry)) }
+  }
+}
+
+pub spec fn may_trail(tag: Tag, depth: Int) -> Bool {
+  tag.kind is :spacer or is_deeper_note(tag, depth)
+}
+
+pub spec fn is_deeper_note(tag: Tag, depth: Int) -> Bool {
+  tag.kind is :note and tag.depth is some(own) and own > depth
+}
+
+// Whether `note` is a note anywhere in the block of `entry`.
+pub spec fn is_note_in(tags: [Tag], note: Int, entry: Int) -> Bool {
+  tags.get(note)?.kind is some(:note) and any block: Block {
+    block.entry == entry and is_block(tags, block) and holds(block, note)
+  }
 }
 
 // Whether the item at `at` is a continuation, a descendant or an inner barrier of `entry`.
@@ -46,7 +85,7 @@ pub spec fn ends_block(tag: Tag, depth: Int) -> Bool {
   }
 }
 
-// Whether an item leaves it to later ones to say where a block ends.
+// Whether an item has no say in which block the entries and continuations after it are in.
 pub spec fn is_neutral(tag: Tag) -> Bool {
   tag.kind is :note | :spacer or (tag.kind is :barrier and tag.depth is none)
 }
@@ -114,10 +153,18 @@ pub spec fn is_stray(tags: [Tag], at: Int) -> Bool {
     and every block: Block { not (is_block(tags, block) and holds(block, at)) }
 }
 
-// Whether `a..=b` is all spacers, or runs from a note as far as the item that it's written above.
+// Whether `a..=b` is all spacers, or runs from a note towards the item that it's written above, and
+// no block starts or ends on the way. None can after a note that has no depth.
 pub spec fn is_row(tags: [Tag], a: Int, b: Int) -> Bool {
   0 <= a < b < tags.size
-    and (leads_to(tags, a, b) or every at in a..b + 1 { tags[at].kind is :spacer })
+    and ((is_above(tags, a, b) and is_in_same_blocks(tags, a, b))
+      or every at in a..b + 1 { tags[at].kind is :spacer })
+}
+
+pub spec fn is_in_same_blocks(tags: [Tag], a: Int, b: Int) -> Bool {
+  every block: Block {
+    if is_block(tags, block) { not (a < block.start <= b) and not (a < block.end <= b) }
+  }
 }
 
 // The number of barriers above position `at`.

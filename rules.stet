@@ -4,7 +4,7 @@
 import ./blocksort { Block, Misorder, Tag }
 import ./reading {
   are_all_siblings, are_in_siblings, are_neighbors, belongs_to, continues, is_among_siblings,
-  is_block, is_entry, is_owned_by, is_row, is_stray, leads_to, may_trade, section_at,
+  is_block, is_entry, is_note_in, is_owned_by, is_row, is_stray, leads_to, may_trade, section_at,
 }
 
 // Whether `output` is `items`, moved in a way that keeps the rules that hold for any comparison.
@@ -157,7 +157,8 @@ pub spec fn leaves_the_rest(tags: [Tag], targets: [Int]) -> Bool {
   }
 }
 
-// A note stays just above the item that follows it, and a row of spacers stays in one piece.
+// A note stays just above the item that follows it, unless a block starts or ends between them. A
+// row of spacers stays in one piece.
 pub spec fn keeps_rows(tags: [Tag], targets: [Int]) -> Bool {
   tags.size == targets.size and every b in 0..tags.size {
     every a in 0..b {
@@ -188,7 +189,8 @@ pub spec fn lands_before(targets: [Int], a: Int, b: Int) -> Bool {
   0 <= a < targets.size and 0 <= b < targets.size and targets[a] < targets[b]
 }
 
-// Someone who reads the output afresh gives each item the same ancestors, parent or entry.
+// Someone who reads the output afresh gives each item the same ancestors, parent or entry, and
+// finds each note in the same blocks.
 pub spec fn keeps_owners(tags: [Tag], targets: [Int]) -> Bool {
   every output: List<Tag> {
     if is_placed(tags, targets, output) { is_read_alike(tags, targets, output) }
@@ -202,6 +204,7 @@ pub spec fn is_read_alike(tags: [Tag], targets: [Int], output: [Tag]) -> Bool {
         belongs_to(output, to, entry_to) == belongs_to(tags, at, entry)
           and is_owned_by(output, to, entry_to) == is_owned_by(tags, at, entry)
           and leads_to(output, to, entry_to) == leads_to(tags, at, entry)
+          and is_note_in(output, to, entry_to) == is_note_in(tags, at, entry)
       }
     }
   }

@@ -10,7 +10,7 @@ import ./placement { find_targets, rearranged }
 
 pub type Kind =
   | entry         // What is sorted, such as a setting or an import.
-  | note          // Belongs to the entry that follows it, as a comment does.
+  | note          // Belongs to the entry that follows it, as a comment does, unless it's deeper.
   | continuation  // Belongs to an entry before it, as a wrapped line does.
   | spacer        // Keeps its place between blocks, as a blank line does.
   | barrier       // Ends a section, as a heading does. Nothing crosses it.
@@ -20,7 +20,9 @@ pub type Kind =
 // - A continuation belongs to the nearest entry above it that isn't deeper, so a closing bracket
 //   can follow that entry's children. With no depth, it extends the innermost open block.
 // - A barrier ends the blocks at its depth or deeper. With no depth, it ends none by itself.
-// - A note's or a spacer's depth is ignored.
+// - A block keeps the notes that follow it, for as long as each is deeper than its entry. The next
+//   entry's notes begin at the first one that has no depth, or is no deeper than that entry.
+// - A spacer's depth is ignored.
 pub data Tag { kind: Kind, depth: Int? = none }
 
 // An entry with its notes, continuations and children, as positions in the input. It covers

@@ -26,7 +26,8 @@ pub fn find_runs(tags: [Tag]) -> List<Run> {
   var runs = List<Run>()
   var open = List<OpenBlock>()  // The innermost is last.
   var end: Size = 0             // Where the open blocks end, unless something more belongs in them.
-  var first_note: Size? = none  // Of the notes that are waiting for an entry.
+  var unkept: Size = 0          // Only spacers lie between `end` and here.
+  var first_note: Size? = none  // Of those since the last item that's neither a note nor a spacer.
   var section: Size = 0         // The number of barriers before `end`.
   var barriers: Size = 0        // The number so far.
   for at, tag in tags {
@@ -65,6 +66,7 @@ pub fn find_runs(tags: [Tag]) -> List<Run> {
       invariant are_numbered(tags, runs) and every run in runs { run.section <= section }
 
       block = open.remove(open.size - 1)
+      keep_notes(tags, block.depth, edit end, edit unkept)
       if is_inside(tag, block.depth) {
         // This block holds a barrier, so it can't move, and is left out of its run.
         add_run(edit runs, section, block.earlier)
@@ -79,13 +81,14 @@ pub fn find_runs(tags: [Tag]) -> List<Run> {
     if tag.kind is :entry {
       open.push(OpenBlock {
         depth: tag.depth else 0,
-        start: first_note else at,
+        start: block_start(tags, first_note else at, at),
         entry: at,
         earlier,
       })
     }
 
     end = at + 1
+    unkept = end
     first_note = none
     section = barriers
   }
@@ -95,10 +98,34 @@ pub fn find_runs(tags: [Tag]) -> List<Run> {
     invariant misses_none(tags, runs, open, end)
     invariant are_numbered(tags, runs) and every run in runs { run.section <= section }
 
+    keep_notes(tags, block.depth, edit end, edit unkept)
     add_run(edit runs, section, block.close(end))
   }
 
   runs
+}
+
+// Moves `end` past the notes that a block at `depth` keeps. Its parent keeps those too, and goes on
+// from `unkept`, so no spacer is read again however many blocks end here.
+fn keep_notes(tags: [Tag], depth: Int, edit end: Size, edit unkept: Size) {
+  while unkept < tags.size {
+    match tags[unkept].kind {
+      :spacer => {}
+      :note if is_inside(tags[unkept], depth) => end = unkept + 1
+      else => break
+    }
+
+    unkept += 1
+  }
+}
+
+// Returns where an entry's block starts, given that only notes and spacers lie in `from..entry`.
+fn block_start(tags: [Tag], from: Size, entry: Size) -> Size {
+  for at in from..entry {
+    if tags[at].kind is :note and not is_inside(tags[at], tags[entry].depth else 0) { return at }
+  }
+
+  entry
 }
 
 // Whether an item belongs in an open block whose entry is at `depth`.
@@ -106,8 +133,8 @@ fn is_inside(tag: Tag, depth: Int) -> Bool {
   match tag.kind {
     :entry => (tag.depth else 0) > depth
     :continuation => (tag.depth else depth) >= depth
-    :barrier => tag.depth is some(own) and own > depth
-    :note | :spacer => false
+    :note | :barrier => tag.depth is some(own) and own > depth
+    :spacer => false
   }
 }
 

@@ -27,6 +27,23 @@ test "half a million levels that are all out of order" {
   }
 }
 
+// The blocks all end at one row of spacers, and only the outermost keeps the notes after it.
+test "a quarter of a million levels that end together, before many spacers and notes" {
+  last = size - 1
+  output = blocksort.sort(
+    positions(),
+    at => if at < size / 4 or at == last {
+      Tag { kind: :entry, depth: at % last }
+    } else if at < size / 2 {
+      Tag { kind: :spacer }
+    } else {
+      Tag { kind: :note, depth: 1 }
+    },
+    at => -at,
+  )
+  expect output == [last] + positions()[..last]
+}
+
 test "a quarter of a million sections that are all out of order" {
   found = blocksort.check(
     positions(),

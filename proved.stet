@@ -4,7 +4,7 @@
 
 import ./blocksort { Block, Misorder, Tag }
 import ./proofs/rereading { block_of }
-import ./reading { is_block }
+import ./reading { is_above, is_block, is_row }
 import ./rules { is_in_order, is_lower, is_order, is_report, is_safely_moved }
 
 pub data Item { id: Int, tag: Tag, key: Text }
@@ -110,4 +110,10 @@ pub proof fn every_entry_has_a_block(tags: [Tag], entry: Size) {
   claim any block: Block { block.entry == entry and is_block(tags, block) }
 
   prove is_block(tags, block_of(tags, entry))
+}
+
+// So that the rule about rows keeps a note with no depth just above the item that follows it.
+pub proof fn a_note_with_no_depth_starts_a_row(tags: [Tag], note: Int, at: Int) {
+  require is_above(tags, note, at), at < tags.size, tags[note].depth is none
+  claim is_row(tags, note, at)
 }

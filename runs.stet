@@ -5,8 +5,8 @@ part proofs/runs
 
 import ./blocksort { Block, Tag }
 import ./reading {
-  are_all_siblings, are_neighbors, belongs_to, depth_at, is_block, is_neutral, is_unparted,
-  leads_to, may_trade, section_at,
+  are_all_siblings, are_neighbors, belongs_to, depth_at, ends_block, extends, is_kept_by, parts,
+  is_above, is_block, is_neutral, is_unparted, may_begin, may_trade, may_trail, section_at,
 }
 
 // Two or more blocks that may trade places, in their input order. Only spacers lie between them.
@@ -31,14 +31,14 @@ pub fn find_runs(tags: [Tag]) -> List<Run> {
   var section: Size = 0         // The number of barriers before `end`.
   var barriers: Size = 0        // The number so far.
   for at, tag in tags {
-    invariant end <= at and section <= barriers
+    invariant end == unkept <= at and section <= barriers
     invariant is_sound(tags, runs, open, end) and is_read(tags, runs, open, end)
     invariant misses_none(tags, runs, open, end) and awaits_siblings(tags, open, end, end)
     invariant section == section_at(tags, end) and barriers == section_at(tags, at)
     invariant are_numbered(tags, runs) and every run in runs { run.section <= section }
     invariant every between in end..at { is_neutral(tags[between]) }
-    invariant if first_note is some(note) { end <= note and leads_to(tags, note, at) }
-    invariant every note in 0..(first_note else at) { not leads_to(tags, note, at) }
+    invariant if first_note is some(note) { end <= note and is_above(tags, note, at) }
+    invariant every note in 0..(first_note else at) { not is_above(tags, note, at) }
     invariant if section == barriers { are_spacers(tags, end, first_note else at) }
 
     match tag.kind {
@@ -59,23 +59,39 @@ pub fn find_runs(tags: [Tag]) -> List<Run> {
 
     is_past_barrier = barriers > section
     var earlier = List<Block>()
+    spec last_end = end
     while open.last() is some(top) and (is_past_barrier or not is_inside(tag, top.depth)) {
+      invariant last_end <= end <= unkept <= at and are_spacers(tags, end, unkept)
+      invariant has_no_barrier(tags, last_end, end) and section == section_at(tags, end)
+      invariant if tag.kind is :entry {
+        every note in 0..end { not may_begin(tags, note, at) }
+      }
+
       invariant is_sound(tags, runs, open, end) and earlier.is_empty()
       invariant is_read(tags, runs, open, end)
       invariant misses_none(tags, runs, open, end) and awaits_siblings(tags, open, end, at + 1)
       invariant are_numbered(tags, runs) and every run in runs { run.section <= section }
 
+      spec (kept, last_runs, last_open) = (end, runs, open)
+      keep_notes(tags, top.depth, edit end, edit unkept)
+      proof open_blocks_keep_notes(tags, runs, open, kept, end, unkept)
       block = open.remove(open.size - 1)
-      keep_notes(tags, block.depth, edit end, edit unkept)
       if is_inside(tag, block.depth) {
         // This block holds a barrier, so it can't move, and is left out of its run.
+        proof block_holds_barrier(tags, block, end, at)
         add_run(edit runs, section, block.earlier)
+        proof run_is_closed(tags, last_runs, last_open, end, section, false, runs, open)
       } else if is_sibling(tag, block.depth) and not is_past_barrier {
+        proof block_is_whole(tags, block, end, unkept, at)
         earlier = block.close(end)
         break
       } else {
+        proof block_is_whole(tags, block, end, unkept, at)
         add_run(edit runs, section, block.close(end))
+        proof run_is_closed(tags, last_runs, last_open, end, section, true, runs, open)
       }
+
+      proof closed_run_awaits_none(tags, last_runs, last_open, kept, end, at, open)
     }
 
     if tag.kind is :entry {
@@ -93,13 +109,21 @@ pub fn find_runs(tags: [Tag]) -> List<Run> {
     section = barriers
   }
 
-  while open.pop() is some(block) {
+  while open.last() is some(top) {
+    invariant end <= unkept <= tags.size and are_spacers(tags, end, unkept)
+    invariant section == section_at(tags, end)
+    invariant every between in end..tags.size { is_neutral(tags[between]) }
     invariant is_sound(tags, runs, open, end) and is_read(tags, runs, open, end)
     invariant misses_none(tags, runs, open, end)
     invariant are_numbered(tags, runs) and every run in runs { run.section <= section }
 
-    keep_notes(tags, block.depth, edit end, edit unkept)
+    spec (kept, last_runs, last_open) = (end, runs, open)
+    keep_notes(tags, top.depth, edit end, edit unkept)
+    proof open_blocks_keep_notes(tags, runs, open, kept, end, unkept)
+    block = open.remove(open.size - 1)
+    proof block_is_whole(tags, block, end, unkept, tags.size)
     add_run(edit runs, section, block.close(end))
+    proof run_is_closed(tags, last_runs, last_open, end, section, true, runs, open)
   }
 
   runs
@@ -108,7 +132,13 @@ pub fn find_runs(tags: [Tag]) -> List<Run> {
 // Moves `end` past the notes that a block at `depth` keeps. Its parent keeps those too, and goes on
 // from `unkept`, so no spacer is read again however many blocks end here.
 fn keep_notes(tags: [Tag], depth: Int, edit end: Size, edit unkept: Size) {
+  proved require end <= unkept <= tags.size and are_spacers(tags, end, unkept)
+  claim has_kept(tags, depth, old end, end, unkept)
+  claim unkept == tags.size or not may_trail(tags[unkept], depth)
+
   while unkept < tags.size {
+    invariant has_kept(tags, depth, old end, end, unkept)
+
     match tags[unkept].kind {
       :spacer => {}
       :note if is_inside(tags[unkept], depth) => end = unkept + 1
@@ -121,7 +151,13 @@ fn keep_notes(tags: [Tag], depth: Int, edit end: Size, edit unkept: Size) {
 
 // Returns where an entry's block starts, given that only notes and spacers lie in `from..entry`.
 fn block_start(tags: [Tag], from: Size, entry: Size) -> Size {
+  proved require from <= entry < tags.size and (from == entry or is_above(tags, from, entry))
+  claim from <= result <= entry and (result == entry or may_begin(tags, result, entry))
+  claim every note in from..result { not may_begin(tags, note, entry) }
+
   for at in from..entry {
+    invariant every note in from..at { not may_begin(tags, note, entry) }
+
     if tags[at].kind is :note and not is_inside(tags[at], tags[entry].depth else 0) { return at }
   }
 
@@ -196,6 +232,15 @@ pub spec fn are_spacers(tags: [Tag], start: Int, end: Int) -> Bool {
   every at in 0..tags.size {
     if start <= at < end { tags[at].kind is :spacer }
   }
+}
+
+// Whether `from..unkept` is only spacers and notes deeper than `depth`, and those notes end at
+// `end`.
+spec fn has_kept(tags: [Tag], depth: Int, from: Int, end: Int, unkept: Int) -> Bool {
+  0 <= from <= end <= unkept <= tags.size
+    and (every at in from..unkept { may_trail(tags[at], depth) })
+    and (end == from or tags[end - 1].kind is :note)
+    and are_spacers(tags, end, unkept)
 }
 
 // Whether these are whole blocks at one depth, with only spacers between them.

@@ -1,14 +1,17 @@
 // Shows what the output looks like to someone who reads it afresh. This follows from the rules
 // alone, and doesn't depend on the code.
 
+part notes
+
 import ../blocksort { Block, Tag }
 import ../reading {
-  are_in_siblings, belongs_to, depth_at, ends_block, is_block, is_entry, is_neutral, is_owned_by,
+  are_in_siblings, holds, is_above, is_deeper_note, is_kept_by, is_note_in, may_trail, belongs_to,
+  depth_at, ends_block, extends, may_begin, is_block, is_entry, is_neutral, is_owned_by,
   is_unparted, leads_to, may_trade, parts,
 }
 import ../rules {
-  is_in_order, is_order, is_placed, is_placement, is_read_alike, is_safe, is_settled, keeps_owners,
-  orders_siblings,
+  is_in_order, is_order, is_placed, is_placement, is_read_alike, is_safe, is_settled, keeps_block,
+  keeps_owners, orders_siblings,
 }
 
 spec fn is_safe_move(tags: [Tag], targets: [Int], output: [Tag]) -> Bool {
@@ -23,8 +26,8 @@ pub spec fn block_of(tags: [Tag], entry: Int) -> Block {
   claim result.entry == entry and is_block(tags, result)
 
   positions = range_list(0, tags.size)
-  start = positions.find_where(at => leads_to(tags, at, entry)) else entry
-  last = positions.find_last_where(at => belongs_to(tags, at, entry)) else entry
+  start = positions.find_where(at => may_begin(tags, at, entry)) else entry
+  last = positions.find_last_where(at => extends(tags, at, entry)) else entry
   Block { start, entry, end: last + 1 }
 }
 
@@ -133,31 +136,6 @@ proof fn belonging_is_kept(tags: [Tag], targets: [Int], output: [Tag], at: Int, 
   }
 }
 
-proof fn leading_is_kept(tags: [Tag], targets: [Int], output: [Tag], note: Int, entry: Int) {
-  require is_safe_move(tags, targets, output), is_entry(tags, entry), 0 <= note < tags.size
-  claim leads_to(output, targets[note], targets[entry]) == leads_to(tags, note, entry)
-
-  if tags[note].kind is :note {
-    // The note moves as one with all that follows it, up to the item that it's written above.
-    next = range_list(0, tags.size)
-        .find_where(at => note < at and tags[at].kind is not :note | :spacer)
-      else tags.size
-    prove leads_to(tags, note, next)
-    distance = targets[note] - note
-    prove every at in note..min(next + 1, tags.size) { targets[at] == at + distance }
-
-    if next == tags.size {
-      prove distance == 0
-    } else {
-      prove output[targets[next]].kind is not :note | :spacer
-    }
-
-    prove every to in targets[note]..next + distance { output[to].kind is :note | :spacer } by {
-      prove targets[to - distance] == to
-    }
-  }
-}
-
 // An item's owner is the one of its ancestors that belongs to all of the others.
 proof fn owning_is_kept(tags: [Tag], targets: [Int], output: [Tag], at: Int, entry: Int) {
   require is_placement(targets),
@@ -209,11 +187,12 @@ proof fn output_is_read_alike(tags: [Tag], targets: [Int], output: [Tag]) {
       if is_entry(tags, entry) {
         belongs_to(output, to, entry_to) == belongs_to(tags, at, entry)
           and leads_to(output, to, entry_to) == leads_to(tags, at, entry)
+          and is_note_in(output, to, entry_to) == is_note_in(tags, at, entry)
       }
     }
   } by {
     belonging_is_kept(tags, targets, output, at, entry)
-    leading_is_kept(tags, targets, output, at, entry)
+    note_keeps_its_blocks(tags, targets, output, at, entry)
   }
 
   prove every entry, entry_to in targets {

@@ -26,9 +26,9 @@ spec fn OpenBlock.is_read(self, tags: [Tag], end: Int) -> Bool {
   @entry < tags.size
     and tags[@entry].kind is :entry
     and @depth == depth_at(tags, @entry)
-    and (@start == @entry or leads_to(tags, @start, @entry))
-    and (end == @entry + 1 or belongs_to(tags, end - 1, @entry))
-    and (every at in 0..@start { not leads_to(tags, at, @entry) })
+    and (@start == @entry or may_begin(tags, @start, @entry))
+    and (end == @entry + 1 or extends(tags, end - 1, @entry))
+    and (every at in 0..@start { not may_begin(tags, at, @entry) })
     and are_siblings(tags, @earlier)
     and (@earlier.is_empty()
       or (depth_at(tags, @earlier[0].entry) == @depth
@@ -68,6 +68,141 @@ spec fn awaits_siblings(tags: [Tag], open: [OpenBlock], end: Int, next: Int) -> 
         and tags[entry].kind is :entry
         and is_unparted(tags, entry, next, depth_at(tags, entry)) {
       any block in open { block.has_entry(entry) }
+    }
+  }
+}
+
+// The notes that the innermost open block keeps are kept by the others too.
+proof fn open_blocks_keep_notes(
+  tags: [Tag],
+  runs: [Run],
+  open: [OpenBlock],
+  from: Int,
+  end: Int,
+  unkept: Int,
+) {
+  require open.size > 0, has_kept(tags, open[open.size - 1].depth, from, end, unkept)
+  require is_sound(tags, runs, open, from), is_read(tags, runs, open, from)
+  require misses_none(tags, runs, open, from)
+  claim is_sound(tags, runs, open, end) and is_read(tags, runs, open, end)
+  claim misses_none(tags, runs, open, end)
+  claim section_at(tags, end) == section_at(tags, from)
+}
+
+// A block ends with the notes that it keeps, if the next item that has a say ends it.
+proof fn block_is_whole(tags: [Tag], block: OpenBlock, end: Size, unkept: Int, next: Int) {
+  require block.start <= block.entry < end <= unkept <= next <= tags.size, block.is_read(tags, end)
+  require are_spacers(tags, end, unkept), every at in end..next { is_neutral(tags[at]) }
+  require unkept == tags.size or not may_trail(tags[unkept], block.depth)
+  require next == tags.size or ends_block(tags[next], block.depth)
+  claim is_block(tags, Block { start: block.start, entry: block.entry, end })
+
+  prove every at in end..tags.size { not belongs_to(tags, at, block.entry) }
+  prove every at in end..tags.size { not is_kept_by(tags, at, block.entry) }
+}
+
+spec fn cannot_trade(tags: [Tag], entry: Int) -> Bool {
+  every first: Block {
+    every second: Block {
+      if may_trade(tags, first, second) { second.entry != entry }
+    }
+  }
+}
+
+// A block that goes on after a barrier has no sibling to trade places with.
+proof fn block_holds_barrier(tags: [Tag], block: OpenBlock, end: Int, next: Int) {
+  require block.entry < end <= next < tags.size, block.is_read(tags, end)
+  require every at in end..next { is_neutral(tags[at]) }
+  require not is_neutral(tags[next]), not ends_block(tags[next], block.depth)
+  require section_at(tags, end) < section_at(tags, next + 1)
+  claim cannot_trade(tags, block.entry)
+
+  prove belongs_to(tags, next, block.entry)
+  prove any at in end..next + 1 { tags[at].kind is :barrier }
+}
+
+// Whether `runs` is what `add_run` makes of `earlier`.
+spec fn has_added(earlier: [Run], section: Int, blocks: [Block], runs: [Run]) -> Bool {
+  if blocks.size <= 1 { return runs == earlier }
+  runs.size == earlier.size + 1
+    and runs[..earlier.size] == earlier
+    and runs[earlier.size].section == section
+    and runs[earlier.size].blocks == blocks
+}
+
+// The innermost open block's run is finished, with that block if it can move.
+proof fn run_is_closed(
+  tags: [Tag],
+  last_runs: [Run],
+  last_open: [OpenBlock],
+  end: Size,
+  section: Int,
+  can_move: Bool,
+  runs: [Run],
+  open: [OpenBlock],
+) {
+  require last_open.size > 0, open == last_open[..last_open.size - 1], end <= tags.size
+  require is_sound(tags, last_runs, last_open, end), is_read(tags, last_runs, last_open, end)
+  require misses_none(tags, last_runs, last_open, end), section == section_at(tags, end)
+  require are_numbered(tags, last_runs), every run in last_runs { run.section <= section }
+
+  top = last_open[last_open.size - 1]
+  block = Block { start: top.start, entry: top.entry, end }
+  blocks = if can_move { top.earlier + [block] } else { top.earlier }
+
+  require if can_move { is_block(tags, block) } else { cannot_trade(tags, top.entry) }
+  require has_added(last_runs, section, blocks, runs)
+
+  claim is_sound(tags, runs, open, end) and is_read(tags, runs, open, end)
+  claim misses_none(tags, runs, open, end)
+  claim are_numbered(tags, runs) and every run in runs { run.section <= section }
+
+  prove every first: Block {
+    every second: Block {
+      if may_trade(tags, first, second)
+          and has_entry(top.earlier, first.entry)
+          and top.has_entry(second.entry) {
+        has_pair(runs, first.entry, second.entry)
+      }
+    }
+  } by {
+    prove has_entry(blocks, first.entry) and has_entry(blocks, second.entry) and blocks.size > 1
+  }
+
+  prove every first: Int {
+    every second: Int {
+      if has_pair(last_runs, first, second) { has_pair(runs, first, second) }
+    }
+  }
+}
+
+// Whatever finished that run parts its entries from all later ones.
+proof fn closed_run_awaits_none(
+  tags: [Tag],
+  last_runs: [Run],
+  last_open: [OpenBlock],
+  from: Int,
+  end: Int,
+  next: Int,
+  open: [OpenBlock],
+) {
+  require last_open.size > 0,
+    open == last_open[..last_open.size - 1],
+    0 <= from <= end <= next < tags.size
+  require is_sound(tags, last_runs, last_open, end), is_read(tags, last_runs, last_open, end)
+  require awaits_siblings(tags, last_open, from, next + 1),
+    every at in from..end { is_neutral(tags[at]) }
+
+  top = last_open[last_open.size - 1]
+
+  require section_at(tags, end) < section_at(tags, next + 1) or parts(tags[next], top.depth)
+
+  claim awaits_siblings(tags, open, end, next + 1)
+
+  prove any at in end..next + 1 { parts(tags[at], top.depth) }
+  prove every entry in 0..end {
+    if top.has_entry(entry) {
+      not is_unparted(tags, entry, next + 1, depth_at(tags, entry))
     }
   }
 }

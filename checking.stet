@@ -25,9 +25,7 @@ pub fn find_misorders<T>(items: [T], tags: [Tag], before: fn(T, T) -> Bool) -> L
     }
 
     proof run_is_of_neighbors(tags, run.blocks)
-    spec earlier = found
     for slot in 1..run.blocks.size {
-      invariant found == earlier
       invariant every at in 1..slot {
         not before(items[run.blocks[at].entry], items[run.blocks[at - 1].entry])
       }

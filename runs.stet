@@ -35,6 +35,8 @@ pub fn find_runs(tags: [Tag]) -> List<Run> {
     invariant is_sound(tags, runs, open, end) and is_read(tags, runs, open, end)
     invariant misses_none(tags, runs, open, end) and awaits_siblings(tags, open, end, end)
     invariant section == section_at(tags, end) and barriers == section_at(tags, at)
+
+    // Sections only go up, so each new run may be added last.
     invariant are_numbered(tags, runs) and every run in runs { run.section <= section }
     invariant every between in end..at { is_neutral(tags[between]) }
     invariant if first_note is some(note) { end <= note and is_above(tags, note, at) }
@@ -110,11 +112,10 @@ pub fn find_runs(tags: [Tag]) -> List<Run> {
   }
 
   while open.last() is some(top) {
-    invariant end <= unkept <= tags.size and are_spacers(tags, end, unkept)
-    invariant section == section_at(tags, end)
-    invariant every between in end..tags.size { is_neutral(tags[between]) }
+    // The end of the list closes each block as an item would, and the same facts hold.
     invariant is_sound(tags, runs, open, end) and is_read(tags, runs, open, end)
     invariant misses_none(tags, runs, open, end)
+    invariant section == section_at(tags, end)
     invariant are_numbered(tags, runs) and every run in runs { run.section <= section }
 
     spec (kept, last_runs, last_open) = (end, runs, open)
@@ -137,8 +138,6 @@ fn keep_notes(tags: [Tag], depth: Int, edit end: Size, edit unkept: Size) {
   claim unkept == tags.size or not may_trail(tags[unkept], depth)
 
   while unkept < tags.size {
-    invariant has_kept(tags, depth, old end, end, unkept)
-
     match tags[unkept].kind {
       :spacer => {}
       :note if is_inside(tags[unkept], depth) => end = unkept + 1
@@ -156,8 +155,6 @@ fn block_start(tags: [Tag], from: Size, entry: Size) -> Size {
   claim every note in from..result { not may_begin(tags, note, entry) }
 
   for at in from..entry {
-    invariant every note in from..at { not may_begin(tags, note, entry) }
-
     if tags[at].kind is :note and not is_inside(tags[at], tags[entry].depth else 0) { return at }
   }
 

@@ -11,8 +11,6 @@ spec fn encloses(outer: Block, inner: Block) -> Bool {
 proof fn descendant_is_enclosed(tags: [Tag], outer: Block, inner: Block) {
   require is_block(tags, outer), is_block(tags, inner), belongs_to(tags, inner.entry, outer.entry)
   claim encloses(outer, inner) and depth_at(tags, outer.entry) < depth_at(tags, inner.entry)
-
-  prove extends(tags, inner.end - 1, outer.entry)
 }
 
 // No note is both kept by one block and a leading note of the next.
@@ -56,11 +54,6 @@ proof fn stop_stays_inside(tags: [Tag], targets: [Int], block: Block, stop: Int)
     if is_block(tags, first) and holds(first, stop) and first.end <= next {
       not is_note(tags, stop)
     }
-  } by {
-    overlapping_blocks_nest(tags, block, first)
-    if belongs_to(tags, block.entry, first.entry) { descendant_is_enclosed(tags, first, block) }
-    prove belongs_to(tags, first.entry, block.entry)
-    prove first.entry < stop and is_kept_by(tags, first.end - 1, first.entry)
   }
 
   prove targets[stop] <= targets[next]
@@ -81,11 +74,8 @@ proof fn note_stays_in(tags: [Tag], targets: [Int], output: [Tag], block: Block,
     } by {
       prove targets[to - distance] == to
     }
-
-    prove may_begin(output, targets[block.start], moved.entry)
   } else if moved.end <= targets[note] {
     stop = source_of(targets, last_stop(output, moved, targets[note]))
-    prove block.entry < stop < block.end
     stop_stays_inside(tags, targets, block, stop)
     prove every at in stop..block.end {
       if belongs_to(tags, at, block.entry) { targets[at] < moved.end }
@@ -127,8 +117,6 @@ proof fn joined_block_is_inner(
     belonging_is_kept(tags, targets, output, block.entry, other.entry)
     belonging_is_kept(tags, targets, output, other.entry, block.entry)
     if belongs_to(tags, other.entry, block.entry) { descendant_is_enclosed(tags, block, other) }
-    prove block.entry != other.entry
-    descendant_is_enclosed(tags, other, block)
   }
 }
 
@@ -140,8 +128,6 @@ proof fn outer_note_crosses_nothing(tags: [Tag], targets: [Int], block: Block, n
     is_only_around(tags, note, block)
   require note < at <= block.entry or block.entry <= at < note, tags[at].kind is not :spacer
   claim (targets[at] < targets[note]) == (at < note)
-
-  prove not are_in_siblings(tags, at, note) and not are_in_siblings(tags, note, at)
 }
 
 proof fn outer_note_does_not_lead(
@@ -167,8 +153,6 @@ proof fn outer_note_does_not_lead(
     and is_above(tags, note, next)
     and tags[next].kind is not :note | :spacer
   outer_note_crosses_nothing(tags, targets, block, note, next)
-  prove targets[block.entry] < targets[next]
-  prove are_in_siblings(tags, next, block.entry)
   prove every first: Block {
     every second: Block {
       if may_trade(tags, first, second) and holds(first, next) { not holds(second, block.entry) }
@@ -205,19 +189,13 @@ proof fn outer_note_is_not_kept(
       if may_trade(tags, first, second) and holds(first, block.entry) { not holds(second, stop) }
     }
   } by {
-    prove not holds(second, note)
-    prove depth_at(tags, second.entry) <= depth_at(tags, block.entry)
     if holds(second, stop) { prove stop < last_stop(tags, second, note) }
   }
 
-  prove not are_in_siblings(tags, block.entry, stop)
-  prove targets[block.entry] < targets[stop] < targets[note]
-  prove keeps_block(tags, targets, block)
   prove every to in targets[stop]..targets[note] {
     not belongs_to(output, to, targets[block.entry])
   } by {
     belonging_is_kept(tags, targets, output, source_of(targets, to), block.entry)
-    prove not holds(block, source_of(targets, to))
   }
 }
 
@@ -246,21 +224,11 @@ proof fn note_keeps_its_blocks(tags: [Tag], targets: [Int], output: [Tag], note:
 
   if not is_note(tags, note) { return }
   (block, moved) = (block_of(tags, entry), block_of(output, targets[entry]))
-  block_says_whose(tags, block, note)
-  block_says_whose(output, moved, targets[note])
   prove keeps_block(tags, targets, block)
   if holds(block, note) {
     note_stays_in(tags, targets, output, block, note)
-    prove (targets[note] < moved.entry) == (note < entry)
   } else {
     ends_stay_in(tags, targets, output, block, source_of(targets, moved.start))
     ends_stay_in(tags, targets, output, block, source_of(targets, moved.end - 1))
-    prove not holds(moved, targets[note])
   }
-}
-
-proof fn block_says_whose(tags: [Tag], block: Block, note: Int) {
-  require is_block(tags, block), is_note(tags, note)
-  claim is_note_in(tags, note, block.entry) == holds(block, note)
-  claim leads_to(tags, note, block.entry) == (block.start <= note < block.entry)
 }

@@ -96,9 +96,6 @@ proof fn block_is_whole(tags: [Tag], block: OpenBlock, end: Size, unkept: Int, n
   require unkept == tags.size or not may_trail(tags[unkept], block.depth)
   require next == tags.size or ends_block(tags[next], block.depth)
   claim is_block(tags, Block { start: block.start, entry: block.entry, end })
-
-  prove every at in end..tags.size { not belongs_to(tags, at, block.entry) }
-  prove every at in end..tags.size { not is_kept_by(tags, at, block.entry) }
 }
 
 spec fn cannot_trade(tags: [Tag], entry: Int) -> Bool {
@@ -118,7 +115,6 @@ proof fn block_holds_barrier(tags: [Tag], block: OpenBlock, end: Int, next: Int)
   claim cannot_trade(tags, block.entry)
 
   prove belongs_to(tags, next, block.entry)
-  prove any at in end..next + 1 { tags[at].kind is :barrier }
 }
 
 // Whether `runs` is what `add_run` makes of `earlier`.
@@ -156,24 +152,6 @@ proof fn run_is_closed(
   claim is_sound(tags, runs, open, end) and is_read(tags, runs, open, end)
   claim misses_none(tags, runs, open, end)
   claim are_numbered(tags, runs) and every run in runs { run.section <= section }
-
-  prove every first: Block {
-    every second: Block {
-      if may_trade(tags, first, second)
-          and has_entry(top.earlier, first.entry)
-          and top.has_entry(second.entry) {
-        has_pair(runs, first.entry, second.entry)
-      }
-    }
-  } by {
-    prove has_entry(blocks, first.entry) and has_entry(blocks, second.entry) and blocks.size > 1
-  }
-
-  prove every first: Int {
-    every second: Int {
-      if has_pair(last_runs, first, second) { has_pair(runs, first, second) }
-    }
-  }
 }
 
 // Whatever finished that run parts its entries from all later ones.
@@ -198,13 +176,6 @@ proof fn closed_run_awaits_none(
   require section_at(tags, end) < section_at(tags, next + 1) or parts(tags[next], top.depth)
 
   claim awaits_siblings(tags, open, end, next + 1)
-
-  prove any at in end..next + 1 { parts(tags[at], top.depth) }
-  prove every entry in 0..end {
-    if top.has_entry(entry) {
-      not is_unparted(tags, entry, next + 1, depth_at(tags, entry))
-    }
-  }
 }
 
 pub proof fn blocks_are_unique(tags: [Tag], a: Block, b: Block) {

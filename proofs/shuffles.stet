@@ -175,9 +175,7 @@ proof fn shuffle_is_safe(tags: [Tag], blocks: [Block], earlier: [Int], targets: 
   claim leaves_the_rest(tags, targets)
   claim keeps_rows(tags, targets) by { shuffle_keeps_rows(tags, blocks, earlier, targets) }
 
-  (start, end) = (start_of(blocks), end_of(blocks))
   run_is_unparted(tags, blocks)
-  prove earlier[end - 1] == earlier[start] + end - 1 - start
   prove every block: Block {
     if is_block(tags, block) { keeps_block(tags, targets, block) }
   } by {

@@ -1,29 +1,34 @@
 # Notes
 
 ## Open questions
-SPEC.md is silent on these. Each has the answer that the package gives today.
-
-- **What if a barrier falls inside a block,** between a parent and its child, or an entry and its continuation? Moving that block would either break it up or take things across the barrier. So it stays where it is, and its siblings are sorted on each side of it. This includes the last entry above a heading that has no depth, if an indented line comes next: in `z`, `a`, `[core]`, `  x`, nothing moves and checking reports nothing. The alternative is that a barrier with no depth ends every block, as one at depth 0 does here.
-- **Where is a spacer "left", when blocks differ in size?** It keeps its gap and not its index: one that followed the second sibling still follows the second sibling. One inside a block, as between a note and its entry, travels with the block.
-- **Are children of one parent siblings if their depths differ?** No. Putting the shallower one first would make it the other's parent.
-- **Whose is an indented note after a parent's last child?** It goes with the next entry, even a shallower one, since a note's depth is ignored. So a commented-out child can leave its parent. The alternative is that a note deeper than the next entry stays in the block above it.
-- **Which pair is "first" in a section with nested blocks?** The one whose second block comes earliest, at any depth, which is the first that a reader going down the list could notice.
+None.
 
 ## Rules that must always hold
 1. The output holds exactly the input items. None is lost, repeated or changed.
 2. Nothing crosses a barrier, and every barrier stays where it was.
-3. Notes and continuations stay with their entry, in their own order.
+3. Notes and continuations stay with their entry, in their own order. Someone who reads the output afresh gives every note to the same block as before, or to none if it had none.
 4. Children stay under their parent.
 5. Siblings come out in order, ties keep their order, and the spacing between siblings stays where it was.
 6. Sorting again changes nothing.
 7. Checking reports the first pair out of order in each section, and reports nothing exactly when sorting would move nothing.
 
 ## Other rules
-- A note with no entry after it in its section stays where it is.
-- A note that comes just before a continuation stays just before it, and doesn't go with the next entry.
+- A block keeps the notes that follow its last item, for as long as each is deeper than its entry. Spacers may come before or among them, but a barrier may not. It doesn't matter what comes next.
+- A spacer before a kept note is inside the block. One after the last of them is in the gap.
+- A note that a parent keeps, and its last child doesn't, stays at the end of the parent while the children are sorted above it.
+- An entry's leading notes begin at the first remaining note that has no depth, or is no deeper than the entry. All the notes from there to the entry go with it, however deep.
+- A note that no block keeps and no entry takes stays where it is. If that's inside a block, as above a first child or a continuation, it keeps its place in that block.
+- A block that checking reports covers the notes that it keeps.
+- Notes have no say in who an entry's parent is, in whose a continuation is, or in the order of the entries.
+- A file's header goes with the first entry, unless the caller puts a barrier there.
+- A barrier with no depth ends no block, since a blank line that's tagged as a barrier mustn't part children from their parent.
+- A block that has a barrier inside it stays where it is, and its siblings are sorted on each side of it.
+- Children at different depths aren't siblings, since putting the shallower one first would make it the other's parent.
+- A spacer keeps its gap, not its index. One inside a block travels with the block.
+- The first pair in a section is the one whose second block comes earliest, at any depth.
 - A continuation with no open block to extend stays where it is, and no entry crosses it.
 - Children don't cross a continuation of their parent, such as `} else {`. Those on each side are sorted on their own.
-- A spacer after a parent's last child is in the gap after the parent, so it doesn't travel with the child.
+- A spacer after a parent's last child, with no kept note after it, is in the gap after the parent, so it doesn't travel with the child.
 - An entry with no parent is still only sorted among the neighbors that have its depth.
 - Blocks that aren't allowed to trade places are never reported as out of order.
 - A key that is or holds a NaN sorts last.

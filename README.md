@@ -8,7 +8,7 @@ import local/blocksort { Tag }
 
 fn classify(line: Str) -> Tag {
   if line.is_blank() { return Tag { kind: :spacer } }
-  if line.starts_with("[") { return Tag { kind: :barrier } }
+  if line.starts_with("[") { return Tag { kind: :barrier, depth: 0 } }
   if line.starts_with("#") { return Tag { kind: :note } }
   if line.starts_with(" ") { return Tag { kind: :continuation } }
   Tag { kind: :entry }
@@ -31,6 +31,8 @@ hosts = alpha,
 # In seconds.
 timeout = 30
 ```
+A heading has depth 0, so that it ends every block above it. With no depth it would end none, and an indented line just below it would belong to the last entry of the section before, which then couldn't move.
+
 demo/main.stet does the same for a file with nested settings.
 
 ## Calls
@@ -53,10 +55,12 @@ Sorting again changes nothing, provided that `classify` gives each item the same
 | Kind | Where it goes | Its depth |
 |-|-|-|
 | `:entry` | It's sorted among its siblings, which have the same parent and the same depth. | Makes it a child of the nearest shallower entry whose block is still open. With none, it's at depth 0. |
-| `:note` | With the entry that follows it, even across spacers. Tag a file's header as a barrier to keep it at the top. | Is ignored. |
+| `:note` | With the entry that follows it, even across spacers, unless it's deeper. Tag a file's header as a barrier to keep it at the top. | Keeps it with the block above, if it's deeper than that block's entry. With none, it's never deeper. |
 | `:continuation` | With an entry above it. | Ends any deeper blocks first, so a closing bracket can follow its entry's children. With none, it extends the innermost open block. |
 | `:spacer` | It keeps its gap: one after the second sibling stays after the second sibling. One inside a block travels with it. | Is ignored. |
 | `:barrier` | It stays at its position, and nothing crosses it. Tag blank lines as barriers to sort each paragraph on its own. | Ends the blocks at that depth or deeper. With none, it ends no block, so children and continuations may follow it. |
+
+A block keeps the notes that follow it for as long as each is deeper than its entry, across spacers but not across a barrier. So a commented-out last child stays under its parent. The next entry's notes begin at the first one that's no deeper than it, and all from there go with it. A deeper note before those, which no block keeps, stays where it is.
 
 A block that has a barrier inside it stays where it is, and its siblings are sorted on each side of it. NOTES.md has the other odd cases.
 
@@ -66,9 +70,10 @@ These hold for every list of tags, well formed or not. reading.stet says what a 
 **Sorting, with any comparison,** even one that isn't an order or that changes its mind:
 - The output holds exactly the input items.
 - Every barrier keeps its position, and no item crosses one.
-- Every block stays in one piece. Its notes and continuations stay at the same distance from its entry, and so in their own order.
+- Every block stays in one piece. Its own notes and continuations, including the deeper notes that it keeps and no child does, stay at the same distance from its entry, and so in their own order.
 - Apart from spacers, two items only change their order when siblings that hold them trade places. So no child crosses its parent's `} else {`.
-- Reading the output afresh gives each entry the same parent, and each note and continuation the same entry.
+- Reading the output afresh gives each entry the same parent, and each continuation the same entry. It finds each note in the same blocks as before, or in none if it was in none.
+- A note with no depth stays just above the item that follows it.
 - A spacer between siblings has as many of them before it as it had, and a row of spacers stays together. Any other spacer keeps its place in its block, or in the list.
 - A note or a continuation that's in no block keeps its position.
 
@@ -77,7 +82,7 @@ These hold for every list of tags, well formed or not. reading.stet says what a 
 - Sorting again changes nothing.
 - Checking reports nothing exactly when sorting would change nothing.
 
-**Checking** reports one pair for each section that has neighboring siblings out of order, and none for any other. It's the pair whose second block comes earliest, with the right section and blocks, and the sections are in order.
+**Checking** reports one pair for each section that has neighboring siblings out of order, and none for any other. It's the pair whose second block comes earliest, with the right section and blocks, which cover the notes that they keep, and the sections are in order.
 
 **No call panics, and every call ends,** unless a closure of yours does otherwise or memory runs out. The run-time guards are still in the build, so `stet add` counts them. A program under `must not panic` can use the package, and its release proves them.
 
@@ -90,7 +95,7 @@ These hold for every list of tags, well formed or not. reading.stet says what a 
 - That `classify` and `key` are called once each, in order, and that only entries are compared.
 - A `classify` that keeps state, such as a count of open brackets.
 - Other types of key, such as a tuple that holds a NaN.
-- The time that a call takes, on a million items, flat, nested and in sections, and that one long key doesn't slow the comparing of the others.
+- The time that a call takes, on a million items, flat, nested, in sections and with many blocks that end above one row of notes, and that one long key doesn't slow the comparing of the others.
 - That a program can add the package and be released, with a comparison that keeps state, with closures that may panic, or under `must not panic`.
 
-The tests also compare the package with a slow model, which would notice if the code and the rules had the same wrong idea. They try every list of up to five items made from nine different tags, with its keys in every order, ties included. They try every list of six with falling keys and with every choice of two keys, and longer generated and random ones.
+The tests also compare the package with a slow model, which would notice if the code and the rules had the same wrong idea. They try every list of up to five items made from twelve different tags, which include notes at three depths, with its keys in every order, ties included. They try every list of six with falling keys, and with every choice of two keys if its notes have no depth, and longer generated and random ones.

@@ -50,3 +50,8 @@ test "a barrier after a block is inside it only if it's deeper" {
 test "a barrier with a depth parts an entry from the deeper ones that follow" {
   expect sorted("b a |@0 z@1 y@1") == "a b |@0 y@1 z@1"
 }
+
+test "a heading needs depth 0 to end the block above it" {
+  expect sorted("z a |@0 x@1") == "a z |@0 x@1"
+  expect sorted("z a | x@1") == "z a | x@1"
+}

@@ -9,8 +9,8 @@ part proofs/placement, proofs/layout, proofs/shuffles, proofs/ordering, proofs/g
 import ./blocksort { Block, Tag }
 import ./proofs/rereading { safe_moves_keep_owners }
 import ./reading {
-  are_in_siblings, are_neighbors, belongs_to, continues, depth_at, ends_block, is_block, is_row,
-  may_trade,
+  are_in_siblings, are_neighbors, belongs_to, continues, depth_at, ends_block, is_block,
+  is_own_note, is_row, may_trade,
 }
 import ./rules {
   is_in_order, is_order, is_placed, is_placement, is_safe, keeps_block, keeps_gap, keeps_gaps,

@@ -59,6 +59,13 @@ pub spec fn is_note_in(tags: [Tag], note: Int, entry: Int) -> Bool {
   }
 }
 
+// Whether the item at `at` is a note that's in the block of no entry after `entry`.
+pub spec fn is_own_note(tags: [Tag], at: Int, entry: Int) -> Bool {
+  tags.get(at)?.kind is some(:note) and every block: Block {
+    if is_block(tags, block) and holds(block, at) { block.entry <= entry }
+  }
+}
+
 // Whether the item at `at` is a continuation, a descendant or an inner barrier of `entry`.
 pub spec fn belongs_to(tags: [Tag], at: Int, entry: Int) -> Bool {
   0 <= entry < at < tags.size

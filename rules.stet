@@ -4,7 +4,8 @@
 import ./blocksort { Block, Misorder, Tag }
 import ./reading {
   are_all_siblings, are_in_siblings, are_neighbors, belongs_to, continues, is_among_siblings,
-  is_block, is_entry, is_note_in, is_owned_by, is_row, is_stray, leads_to, may_trade, section_at,
+  is_block, is_entry, is_note_in, is_own_note, is_owned_by, is_row, is_stray, leads_to, may_trade,
+  section_at,
 }
 
 // Whether `output` is `items`, moved in a way that keeps the rules that hold for any comparison.
@@ -121,6 +122,7 @@ pub spec fn keeps_block(tags: [Tag], targets: [Int], block: Block) -> Bool {
   is_rigid = every at in block.start..block.end {
     if at < block.entry
         or continues(tags, at, block.entry)
+        or is_own_note(tags, at, block.entry)
         or not is_among_siblings(tags, at, block.entry) {
       targets[at] == at + distance
     } else {

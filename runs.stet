@@ -35,13 +35,13 @@ pub fn find_runs(tags: [Tag]) -> List<Run> {
     invariant is_sound(tags, runs, open, end) and is_read(tags, runs, open, end)
     invariant misses_none(tags, runs, open, end) and awaits_siblings(tags, open, end, end)
     invariant section == section_at(tags, end) and barriers == section_at(tags, at)
-
-    // Sections only go up, so each new run may be added last.
-    invariant are_numbered(tags, runs) and every run in runs { run.section <= section }
     invariant every between in end..at { is_neutral(tags[between]) }
     invariant if first_note is some(note) { end <= note and is_above(tags, note, at) }
     invariant every note in 0..(first_note else at) { not is_above(tags, note, at) }
     invariant if section == barriers { are_spacers(tags, end, first_note else at) }
+
+    // Sections only go up, so each new run may be added last.
+    invariant are_numbered(tags, runs) and every run in runs { run.section <= section }
 
     match tag.kind {
       :spacer => continue

@@ -47,6 +47,9 @@ proof fn run_is_inside(tags: [Tag], blocks: [Block], outer: Block) {
     not is_uncut(blocks, outer)
   claim outer.entry < start_of(blocks) and end_of(blocks) <= outer.end
   claim every at in start_of(blocks)..end_of(blocks) { not continues(tags, at, outer.entry) }
+  claim every at in start_of(blocks)..end_of(blocks) { not is_own_note(tags, at, outer.entry) } by {
+    run_is_unparted(tags, blocks)
+  }
 
   // The block that makes the cut is a descendant, so the whole run is deeper than `outer`.
   prove every inner in blocks {

@@ -64,7 +64,6 @@ pub fn find_runs(tags: [Tag]) -> List<Run> {
     spec last_end = end
     while open.last() is some(top) and (is_past_barrier or not is_inside(tag, top.depth)) {
       invariant last_end <= end <= unkept <= at and are_spacers(tags, end, unkept)
-      invariant has_no_barrier(tags, last_end, end) and section == section_at(tags, end)
       invariant if tag.kind is :entry {
         every note in 0..end { not may_begin(tags, note, at) }
       }
@@ -72,6 +71,9 @@ pub fn find_runs(tags: [Tag]) -> List<Run> {
       invariant is_sound(tags, runs, open, end) and earlier.is_empty()
       invariant is_read(tags, runs, open, end)
       invariant misses_none(tags, runs, open, end) and awaits_siblings(tags, open, end, at + 1)
+
+      // Kept notes never take `end` past a barrier, so these runs are all in one section.
+      invariant has_no_barrier(tags, last_end, end) and section == section_at(tags, end)
       invariant are_numbered(tags, runs) and every run in runs { run.section <= section }
 
       spec (kept, last_runs, last_open) = (end, runs, open)
@@ -88,6 +90,7 @@ pub fn find_runs(tags: [Tag]) -> List<Run> {
         earlier = block.close(end)
         break
       } else {
+        // This block is the last of its run.
         proof block_is_whole(tags, block, end, unkept, at)
         add_run(edit runs, section, block.close(end))
         proof run_is_closed(tags, last_runs, last_open, end, section, true, runs, open)

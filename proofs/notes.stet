@@ -157,11 +157,6 @@ proof fn outer_note_does_not_lead(
     every second: Block {
       if may_trade(tags, first, second) and holds(first, next) { not holds(second, block.entry) }
     }
-  } by {
-    prove note < first.start and first.entry == next
-    prove is_deeper_note(tags[note], depth_at(tags, second.entry))
-    outer_note_crosses_nothing(tags, targets, block, note, min(second.entry, block.entry))
-    prove keeps_block(tags, targets, second)
   }
 }
 

@@ -8,9 +8,10 @@ None.
 2. Nothing crosses a barrier, and every barrier stays where it was.
 3. Notes and continuations stay with their entry, in their own order. Someone who reads the output afresh gives every note to the same block as before, or to none if it had none.
 4. Children stay under their parent.
-5. Siblings come out in order, ties keep their order, and the spacing between siblings stays where it was.
+5. Siblings come out in order, as far as their links allow. Ties keep their order, and the spacing between siblings stays where it was.
 6. Sorting again changes nothing.
 7. Checking reports the first pair out of order in each section, and reports nothing exactly when sorting would move nothing.
+8. Sorting with links never changes the order of two linked items, even if the comparison isn't a consistent order. So each use has the same settings of its name above it as before.
 
 ## Other rules
 - A block keeps the notes that follow its last item, for as long as each is deeper than its entry. Spacers may come before or among them, but a barrier may not. It doesn't matter what comes next.
@@ -32,3 +33,10 @@ None.
 - An entry with no parent is still only sorted among the neighbors that have its depth.
 - Blocks that aren't allowed to trade places are never reported as out of order.
 - A key that is or holds a NaN sorts last.
+- Two items are linked if one sets a name that the other sets or uses, at whatever depths. Only entries and continuations have names, and a repeated name counts once.
+- A use above the setting of its name stays above it. A name that's never set links nothing, and two items may use each other's names.
+- Two siblings are linked if any item in one is linked to any item in the other. A link within a block doesn't hold that block back.
+- With links, the next sibling placed is the one that sorts first among those that are ready. A block is ready once every earlier sibling that it's linked to, or ties with, has been placed.
+- With links, two siblings are out of order if the second sorts before the first, isn't linked to it, and is neither linked to nor tied with any sibling between them. Of several blocks that could be a pair's first, the nearest is reported.
+- Keys with a NaN tie with each other, and a block that's linked to an earlier one with a NaN waits for it.
+- If no items are linked, the calls with links give the same answers as those without, for any consistent order.

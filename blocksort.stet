@@ -25,6 +25,10 @@ pub type Kind =
 // - A spacer's depth is ignored.
 pub data Tag { kind: Kind, depth: Int? = none }
 
+// The names that an entry or a continuation sets and uses, which are compared exactly. Two items
+// are linked if one sets a name that the other sets or uses.
+pub data Names { sets: List<Text> = [], uses: List<Text> = [] }
+
 // An entry with its notes, continuations and children, as positions in the input. It covers
 // `start..end`.
 pub data Block { start: Size, entry: Size, end: Size } where start <= entry < end

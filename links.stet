@@ -1,7 +1,8 @@
-// Finds the links between items. One name can link every item to every other, so only the nearest
-// links are listed, and the rest follow from those.
+// Finds the links between items, and then between siblings. One name can link every item to every
+// other, so only the nearest links are listed, and the rest follow from those.
 
 import ./blocksort { Names }
+import ./runs { Run }
 
 // For each position, some earlier ones that it's linked to.
 pub type Links = List<List<Size>>
@@ -41,4 +42,47 @@ fn Mentions.add_setting(edit self, at: Size, edit earlier: List<Size>) {
 
   @setter = at
   @users.clear()
+}
+
+// Where a block starts, if it isn't the first of its run.
+type Cut { at: Size, run: Size, slot: Size }
+
+// Returns the links between each run's blocks, given those between items.
+//
+// Two items are in different blocks of at most one run. It's the outermost of the runs that have a
+// cut between them, and so the last in `runs`. A binary search finds it, however deep they are.
+pub fn link_siblings(runs: [Run], item_links: [List<Size>]) -> List<Links> {
+  cuts = find_cuts(runs, item_links.size)
+  var links = runs.map(run => List.filled(run.blocks.size, List<Size>()))
+  var outermost = List<Cut>()  // The cuts so far whose runs are later than those of all cuts since.
+  for at, earlier in item_links {
+    if cuts[at] is some(cut) { add_cut(edit outermost, cut) }
+    for other in earlier {
+      cut = outermost.get(outermost.partition_point(each => each.at <= other)) else continue
+      blocks = runs[cut.run].blocks
+      if blocks[0].start <= other and at < blocks[cut.slot].end {
+        links[cut.run][cut.slot].push(blocks.partition_point(block => block.end <= other))
+      }
+    }
+  }
+
+  links
+}
+
+// Returns the cut at each position, if there is one.
+fn find_cuts(runs: [Run], size: Size) -> List<Cut?> {
+  var cuts = List<Cut?>.filled(size, none)
+  for index, run in runs {
+    for slot in 1..run.blocks.size {
+      at = run.blocks[slot].start
+      cuts[at] = Cut { at, run: index, slot }
+    }
+  }
+
+  cuts
+}
+
+fn add_cut(edit outermost: List<Cut>, cut: Cut) {
+  while outermost.last() is some(last) and last.run <= cut.run { _ = outermost.pop() }
+  outermost.push(cut)
 }

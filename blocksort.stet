@@ -6,7 +6,7 @@ pub module
 import ./checking { find_misorders }
 import ./proofs/rereading { output_is_settled }
 import ./rules { is_in_order, is_lower, is_report, is_safely_moved, is_settled, is_sorted_from }
-import ./placement { find_targets, rearranged }
+import ./placement { find_linked_targets, find_targets, rearranged }
 
 pub type Kind =
   | entry         // What is sorted, such as a setting or an import.
@@ -91,6 +91,43 @@ pub fn check_with<T>(
 
   tags = items.map(classify)
   find_misorders(items, tags, before)
+}
+
+// Like `sort`, but linked items keep their order, so each use of a name has the same settings of it
+// above it as before. A block waits for the earlier siblings that it's linked to or ties with, and
+// the next one placed is the first by key of those that aren't waiting.
+// `names` is called once for each entry and continuation, from first to last.
+pub fn sort_linked<T: Copy, K: Ordered>(
+  items: [T],
+  classify: fn(T) -> Tag,
+  names: fn(T) -> Names,
+  key: fn(T) -> K,
+) -> List<T> {
+  tags = items.map(classify)
+  named = names_of(items, tags, names)
+  keys = keys_of(items, tags, key)
+  rearranged(items, find_linked_targets(keys, tags, named, key_is_before))
+}
+
+// Like `sort_linked`, but for the order of `sort_with`. Linked items keep their order whatever
+// `before` says.
+pub fn sort_linked_with<T: Copy>(
+  items: [T],
+  classify: fn(T) -> Tag,
+  names: fn(T) -> Names,
+  before: fn(T, T) -> Bool,
+) -> List<T> {
+  tags = items.map(classify)
+  rearranged(items, find_linked_targets(items, tags, names_of(items, tags, names), before))
+}
+
+// Returns each item's names. Notes, spacers and barriers have none.
+fn names_of<T>(items: [T], tags: [Tag], names: fn(T) -> Names) -> List<Names> {
+  List.filled_by(items.size, at => if tags[at].kind is :entry | :continuation {
+    names(items[at])
+  } else {
+    Names {}
+  })
 }
 
 // Returns each entry's key, or none for one with a NaN, which `<` would tie with everything.

@@ -6,7 +6,8 @@
 
 part proofs/placement, proofs/layout, proofs/shuffles, proofs/ordering, proofs/gaps
 
-import ./blocksort { Block, Tag }
+import ./blocksort { Block, Names, Tag }
+import ./links { link_items, link_siblings }
 import ./proofs/rereading { safe_moves_keep_owners }
 import ./reading {
   are_in_siblings, are_neighbors, belongs_to, continues, depth_at, ends_block, is_block,
@@ -22,6 +23,7 @@ import ./runs {
   leaves_whole, neighbors_are_in_a_run, run_has_all_siblings, run_is_of_neighbors, run_is_unparted,
   slot_of, splits, start_of,
 }
+import ./turns { order_linked }
 
 // Returns each item's position in the output.
 pub fn find_targets<T>(items: [T], tags: [Tag], before: fn(T, T) -> Bool) -> List<Int> {
@@ -55,6 +57,25 @@ pub fn find_targets<T>(items: [T], tags: [Tag], before: fn(T, T) -> Bool) -> Lis
 
   proof runs_keep_gaps(tags, runs, targets_of(steps))
   proof runs_order_siblings(items, tags, before, runs, targets_of(steps))
+  add_up(steps)
+}
+
+// Like `find_targets`, but linked items keep their order.
+pub fn find_linked_targets<T>(
+  items: [T],
+  tags: [Tag],
+  names: [Names],
+  before: fn(T, T) -> Bool,
+) -> List<Int> {
+  require items.size == tags.size == names.size
+
+  runs = find_runs(tags)
+  links = link_siblings(runs, link_items(names))
+  var steps = List.filled(tags.size + 1, 0)
+  for index, run in reverse runs {
+    reorder(edit steps, run, order_linked(items, run.blocks, links[index], before))
+  }
+
   add_up(steps)
 }
 

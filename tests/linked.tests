@@ -1,0 +1,83 @@
+import blocksort { Names, Tag }
+import ./notation { names_of, tag_of }
+
+fn sorted(text: Str) -> Text {
+  words = text.words().list()
+  output = blocksort.sort_linked(words, tag_of, names_of, word => word[0])
+  expect blocksort.sort_linked_with(words, tag_of, names_of, (a, b) => a[0] < b[0]) == output
+  expect blocksort.sort_linked(output, tag_of, names_of, word => word[0]) == output
+  output.join(" ")
+}
+
+test "a setting stays below those that it uses" {
+  expect sorted("port=P host=H #read db$H$P log app") == "app host=H log port=P #read db$H$P"
+}
+
+test "a block waits for what it needs, and doesn't pull that up" {
+  expect sorted("c=X a$X b") == "b c=X a$X"
+}
+
+test "the uses between two settings are sorted, and stay between them" {
+  expect sorted("d$X c=X b$X a$X e=X$X a=X") == "d$X c=X a$X b$X e=X$X a=X"
+}
+
+test "a link between children holds their parents in order" {
+  expect sorted("web@0 port@1 env@1=E api@0 env@1$E cache@0")
+    == "cache@0 web@0 env@1=E port@1 api@0 env@1$E"
+}
+
+test "a link within a block doesn't hold that block back" {
+  expect sorted("web@0=W z@1=X$W b@1$X c@1 #x@1 api@0") == "api@0 web@0=W c@1 z@1=X$W b@1$X #x@1"
+}
+
+test "a continuation has names, and a note has none" {
+  expect sorted("z=X _ b +more$X _ _ m=Y #n$Y a") == "#n$Y a _ m=Y _ _ z=X b +more$X"
+}
+
+test "a name may be set in another section or never, and two items may use each other's" {
+  expect sorted("z=X y | b$X a$Q | d=Y$Z c=Z$Y") == "y z=X | a$Q b$X | d=Y$Z c=Z$Y"
+}
+
+test "a block waits for an earlier one that it ties with" {
+  expect sorted("c=X b1$X b2") == "c=X b1$X b2"
+  expect sorted("c=X b1$X b2 a") == "a c=X b1$X b2"
+}
+
+test "a spacer and a barrier have no names" {
+  expect sorted("c _=X +c b$X |=Y e$Y d$Y") == "b$X c _=X +c |=Y d$Y e$Y"
+}
+
+test "a repeated name counts once" { expect sorted("c=X=X$X b$X$X a$X") == "c=X=X$X a$X b$X$X" }
+
+test "siblings with equal keys keep their order, as a command's arguments have to" {
+  words = "run@0 z@1 y@1$X x@1 env@0 b@1 a@1".words().list()
+  var command: Text = ""
+  output = blocksort.sort_linked(words, tag_of, names_of, word => {
+    if word.ends_with("@0") { command = word }
+    if command == "run@0" { "run" } else { word }
+  })
+
+  expect output.join(" ") == "env@0 a@1 b@1 run@0 z@1 y@1$X x@1"
+}
+
+test "keys with a NaN go last and tie, and what's linked to one waits for it" {
+  nan = 0.0 / 0.0
+  items: List<(Text, F64)> = [("p", nan), ("q=X", nan), ("r$X", 1.0), ("s", nan), ("t", 2.0)]
+  output = blocksort.sort_linked(
+    items,
+    _ => Tag { kind: :entry },
+    item => names_of(item.0),
+    item => item.1,
+  )
+  expect output.map(item => item.0).join(" ") == "t p q=X r$X s"
+}
+
+test "linked items keep their order, though the comparison always says otherwise" {
+  words = "a=X b$X c=X d$X".words().list()
+  answer = each(true, false)
+  expect blocksort.sort_linked_with(words, tag_of, names_of, (_, _) => answer) == words
+}
+
+test "an empty list is sorted" {
+  expect blocksort.sort_linked(List<Int>(), _ => Tag { kind: :entry }, _ => Names {}, n => n) == []
+}

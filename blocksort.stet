@@ -3,7 +3,7 @@
 
 pub module
 
-import ./checking { find_misorders }
+import ./checking { find_linked_misorders, find_misorders }
 import ./proofs/rereading { output_is_settled }
 import ./rules { is_in_order, is_lower, is_report, is_safely_moved, is_settled, is_sorted_from }
 import ./placement { find_linked_targets, find_targets, rearranged }
@@ -33,8 +33,8 @@ pub data Names { sets: List<Text> = [], uses: List<Text> = [] }
 // `start..end`.
 pub data Block { start: Size, entry: Size, end: Size } where start <= entry < end
 
-// Two neighboring siblings, of which `second` should come before `first`. `section` is the number
-// of barriers above them.
+// Two siblings, of which `second` should come before `first`. Without links, they're neighbors.
+// `section` is the number of barriers above them.
 pub data Misorder { section: Size, first: Block, second: Block }
 
 // Returns the items with the sibling blocks of each section in ascending order of their entries'
@@ -119,6 +119,32 @@ pub fn sort_linked_with<T: Copy>(
 ) -> List<T> {
   tags = items.map(classify)
   rearranged(items, find_linked_targets(items, tags, names_of(items, tags, names), before))
+}
+
+// Like `check`, but for `sort_linked`. Two siblings are out of order if the second sorts before the
+// first, isn't linked to it, and is neither linked to nor tied with any sibling between them. If
+// several blocks could be a pair's first, it's the nearest.
+pub fn check_linked<T, K: Ordered>(
+  items: [T],
+  classify: fn(T) -> Tag,
+  names: fn(T) -> Names,
+  key: fn(T) -> K,
+) -> List<Misorder> {
+  tags = items.map(classify)
+  named = names_of(items, tags, names)
+  keys = keys_of(items, tags, key)
+  find_linked_misorders(keys, tags, named, key_is_before)
+}
+
+// Like `check_linked`, but for the order of `sort_with`.
+pub fn check_linked_with<T>(
+  items: [T],
+  classify: fn(T) -> Tag,
+  names: fn(T) -> Names,
+  before: fn(T, T) -> Bool,
+) -> List<Misorder> {
+  tags = items.map(classify)
+  find_linked_misorders(items, tags, names_of(items, tags, names), before)
 }
 
 // Returns each item's names. Notes, spacers and barriers have none.

@@ -2,7 +2,8 @@
 
 part proofs/checking
 
-import ./blocksort { Block, Misorder, Tag }
+import ./blocksort { Block, Misorder, Names, Tag }
+import ./links { link_items, link_siblings }
 import ./reading { section_at }
 import ./rules { is_in_order, is_misordered, is_report }
 import ./runs {
@@ -40,6 +41,57 @@ pub fn find_misorders<T>(items: [T], tags: [Tag], before: fn(T, T) -> Bool) -> L
 
   proof every_misorder_is_covered(items, tags, before, runs, found)
   found
+}
+
+// Like `find_misorders`, but a block is only out of order with one that it could move above.
+pub fn find_linked_misorders<T>(
+  items: [T],
+  tags: [Tag],
+  names: [Names],
+  before: fn(T, T) -> Bool,
+) -> List<Misorder> {
+  require items.size == tags.size == names.size
+
+  runs = find_runs(tags)
+  links = link_siblings(runs, link_items(names))
+  var found = List<Misorder>()
+  for index, run in runs {
+    if first_linked_pair(items, run.blocks, links[index], before) is some((first, second)) {
+      keep_earliest(edit found, Misorder {
+        section: run.section,
+        first: run.blocks[first],
+        second: run.blocks[second],
+      })
+    }
+  }
+
+  found
+}
+
+// Returns the slots of a run's first pair out of order. A block only has to be tried with the
+// nearest one above it that doesn't sort before it. If it can't pass that one, it can pass no more.
+fn first_linked_pair<T>(
+  items: [T],
+  blocks: [Block],
+  links: [List<Size>],
+  before: fn(T, T) -> Bool,
+) -> (Size, Size)? {
+  var peaks = List<Size>()  // The slots so far whose blocks sort before none that came since.
+  for second, block in blocks {
+    while peaks.last() is some(last) and before(items[blocks[last].entry], items[block.entry]) {
+      _ = peaks.pop()
+    }
+
+    if peaks.last() is some(first)
+        and links[second].all(linked => linked < first)
+        and before(items[block.entry], items[blocks[first].entry]) {
+      return (first, second)
+    }
+
+    peaks.push(second)
+  }
+
+  none
 }
 
 // A run comes after the runs inside it, so a later run may have the earlier pair.

@@ -1,6 +1,6 @@
 // The claims take the closures to have no state, so only these tests say how they're called.
 
-import blocksort { Tag }
+import blocksort { Names, Tag }
 import ./notation { tag_of }
 
 const words: List<Text> = ["#b", "b", "+b", "_", "c", "a", "|"]
@@ -39,6 +39,54 @@ test "check_with classifies each item once, in order, and only compares entries"
   )
 
   expect classified == words
+  expect compared.all(word => tag_of(word).kind == :entry)
+}
+
+fn no_names(_word: Text) -> Names { Names {} }
+
+test "the calls with links ask once for the names of each entry and continuation, in order" {
+  var classified = List<Text>(), named = List<Text>(), keyed = List<Text>()
+  if each(true, false) {
+    _ = blocksort.sort_linked(
+      words,
+      word => tag_of(logged(edit classified, word)),
+      word => no_names(logged(edit named, word)),
+      word => logged(edit keyed, word),
+    )
+  } else {
+    _ = blocksort.check_linked(
+      words,
+      word => tag_of(logged(edit classified, word)),
+      word => no_names(logged(edit named, word)),
+      word => logged(edit keyed, word),
+    )
+  }
+
+  expect classified == words
+  expect named == ["b", "+b", "c", "a"]
+  expect keyed == ["b", "c", "a"]
+}
+
+test "with a comparison they ask the same, and only compare entries" {
+  var classified = List<Text>(), named = List<Text>(), compared = List<Text>()
+  if each(true, false) {
+    _ = blocksort.sort_linked_with(
+      words,
+      word => tag_of(logged(edit classified, word)),
+      word => no_names(logged(edit named, word)),
+      (a, b) => logged(edit compared, a) < logged(edit compared, b),
+    )
+  } else {
+    _ = blocksort.check_linked_with(
+      words,
+      word => tag_of(logged(edit classified, word)),
+      word => no_names(logged(edit named, word)),
+      (a, b) => logged(edit compared, a) < logged(edit compared, b),
+    )
+  }
+
+  expect classified == words
+  expect named == ["b", "+b", "c", "a"]
   expect compared.all(word => tag_of(word).kind == :entry)
 }
 

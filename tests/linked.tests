@@ -1,4 +1,4 @@
-import blocksort { Names, Tag }
+import blocksort { Block, Names, Tag }
 import ./notation { names_of, tag_of }
 
 fn sorted(text: Str) -> Text {
@@ -6,41 +6,75 @@ fn sorted(text: Str) -> Text {
   output = blocksort.sort_linked(words, tag_of, names_of, word => word[0])
   expect blocksort.sort_linked_with(words, tag_of, names_of, (a, b) => a[0] < b[0]) == output
   expect blocksort.sort_linked(output, tag_of, names_of, word => word[0]) == output
+  expect checked(output.join(" ")) == ""
   output.join(" ")
 }
 
+// Describes each pair by its section, and by the start, entry and end of its blocks.
+fn checked(text: Str) -> Text {
+  words = text.words().list()
+  found = blocksort.check_linked(words, tag_of, names_of, word => word[0])
+  expect blocksort.check_linked_with(words, tag_of, names_of, (a, b) => a[0] < b[0]) == found
+  found.map(pair => "{pair.section}: {extent(pair.first)} {extent(pair.second)}").join("; ")
+}
+
+fn extent(block: Block) -> Text { "({block.start}, {block.entry}, {block.end})" }
+
 test "a setting stays below those that it uses" {
-  expect sorted("port=P host=H #read db$H$P log app") == "app host=H log port=P #read db$H$P"
+  text = "port=P host=H #read db$H$P log app"
+  expect sorted(text) == "app host=H log port=P #read db$H$P"
+  expect checked(text) == "0: (0, 0, 1) (1, 1, 2)"
 }
 
 test "a block waits for what it needs, and doesn't pull that up" {
-  expect sorted("c=X a$X b") == "b c=X a$X"
+  text = "c=X a$X b"
+  expect sorted(text) == "b c=X a$X"
+  expect checked(text) == "0: (0, 0, 1) (2, 2, 3)"
 }
 
 test "the uses between two settings are sorted, and stay between them" {
-  expect sorted("d$X c=X b$X a$X e=X$X a=X") == "d$X c=X a$X b$X e=X$X a=X"
+  text = "d$X c=X b$X a$X e=X$X a=X"
+  expect sorted(text) == "d$X c=X a$X b$X e=X$X a=X"
+  expect checked(text) == "0: (2, 2, 3) (3, 3, 4)"
 }
 
 test "a link between children holds their parents in order" {
-  expect sorted("web@0 port@1 env@1=E api@0 env@1$E cache@0")
-    == "cache@0 web@0 env@1=E port@1 api@0 env@1$E"
+  text = "web@0 port@1 env@1=E api@0 env@1$E cache@0"
+  expect sorted(text) == "cache@0 web@0 env@1=E port@1 api@0 env@1$E"
+  expect checked(text) == "0: (1, 1, 2) (2, 2, 3)"
 }
 
 test "a link within a block doesn't hold that block back" {
-  expect sorted("web@0=W z@1=X$W b@1$X c@1 #x@1 api@0") == "api@0 web@0=W c@1 z@1=X$W b@1$X #x@1"
+  text = "web@0=W z@1=X$W b@1$X c@1 #x@1 api@0"
+  expect sorted(text) == "api@0 web@0=W c@1 z@1=X$W b@1$X #x@1"
+  expect checked(text) == "0: (1, 1, 2) (3, 3, 4)"
 }
 
 test "a continuation has names, and a note has none" {
-  expect sorted("z=X _ b +more$X _ _ m=Y #n$Y a") == "#n$Y a _ m=Y _ _ z=X b +more$X"
+  text = "z=X _ b +more$X _ _ m=Y #n$Y a"
+  expect sorted(text) == "#n$Y a _ m=Y _ _ z=X b +more$X"
+  expect checked(text) == "0: (0, 0, 1) (6, 6, 7)"
 }
 
 test "a name may be set in another section or never, and two items may use each other's" {
-  expect sorted("z=X y | b$X a$Q | d=Y$Z c=Z$Y") == "y z=X | a$Q b$X | d=Y$Z c=Z$Y"
+  text = "z=X y | b$X a$Q | d=Y$Z c=Z$Y"
+  expect sorted(text) == "y z=X | a$Q b$X | d=Y$Z c=Z$Y"
+  expect checked(text) == "0: (0, 0, 1) (1, 1, 2); 1: (3, 3, 4) (4, 4, 5)"
 }
 
 test "a block waits for an earlier one that it ties with" {
   expect sorted("c=X b1$X b2") == "c=X b1$X b2"
+  expect checked("c=X b1$X b2") == ""
   expect sorted("c=X b1$X b2 a") == "a c=X b1$X b2"
+  expect checked("c=X b1$X b2 a") == "0: (2, 2, 3) (3, 3, 4)"
+}
+
+test "of the blocks that could be a pair's first, the nearest is reported" {
+  expect checked("e=X d=X a$X c") == "0: (1, 1, 2) (3, 3, 4)"
+}
+
+test "a block that's linked to one between isn't out of order with those above" {
+  expect checked("d=X a=Y$X b$Y") == ""
 }
 
 test "a spacer and a barrier have no names" {
@@ -70,6 +104,14 @@ test "keys with a NaN go last and tie, and what's linked to one waits for it" {
     item => item.1,
   )
   expect output.map(item => item.0).join(" ") == "t p q=X r$X s"
+
+  found = blocksort.check_linked(
+    items,
+    _ => Tag { kind: :entry },
+    item => names_of(item.0),
+    item => item.1,
+  )
+  expect found.map(pair => (pair.first.entry, pair.second.entry)) == [(3, 4)]
 }
 
 test "linked items keep their order, though the comparison always says otherwise" {
@@ -78,6 +120,7 @@ test "linked items keep their order, though the comparison always says otherwise
   expect blocksort.sort_linked_with(words, tag_of, names_of, (_, _) => answer) == words
 }
 
-test "an empty list is sorted" {
+test "an empty list is in order" {
+  expect checked("") == ""
   expect blocksort.sort_linked(List<Int>(), _ => Tag { kind: :entry }, _ => Names {}, n => n) == []
 }

@@ -50,14 +50,14 @@ pub fn is_barrier(item: Item) -> Bool { item.tag.kind == :barrier }
 
 pub fn depth_of(entry: Item) -> Int { entry.tag.depth else 0 }
 
-fn are_neighbors(items: [Item], a: Block, b: Block) -> Bool {
+pub fn are_neighbors(items: [Item], a: Block, b: Block) -> Bool {
   a.end <= b.start
     and depth_of(items[a.entry]) == depth_of(items[b.entry])
     and items[a.end..b.start].all(item => item.tag.kind == :spacer)
     and not items[a.start..b.end].any(is_barrier)
 }
 
-fn blocks_of(items: [Item]) -> List<Block> {
+pub fn blocks_of(items: [Item]) -> List<Block> {
   var blocks = List<Block>()
   for entry, item in items {
     if item.tag.kind == :entry {

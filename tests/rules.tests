@@ -83,7 +83,7 @@ fn is_entry(tag: Tag) -> Bool { tag.kind == :entry }
 fn falling(entries: Size) -> List<List<Int>> { [List.filled_by(entries, at => -at)] }
 
 // Every way to rank some entries from 0 up, with or without ties.
-fn rankings(entries: Size) -> List<List<Int>> {
+pub fn rankings(entries: Size) -> List<List<Int>> {
   List
     .filled_by(entries.pow(entries), number => digits(number, entries, entries))
     .filter(keys => keys.all(key => key == 0 or keys.has(key - 1)))
@@ -91,7 +91,7 @@ fn rankings(entries: Size) -> List<List<Int>> {
 
 expect rankings(0) == [[]] and rankings(2) == [[0, 0], [1, 0], [0, 1]] and rankings(5).size == 541
 
-fn digits(number: Int, base: Int, count: Size) -> List<Int> {
+pub fn digits(number: Int, base: Int, count: Size) -> List<Int> {
   List.filled_by(count, place => number / base.pow(place) % base)
 }
 
@@ -174,7 +174,7 @@ fn expect_rules(items: [Item]) {
 }
 
 // This doesn't use the model's blocks, so it would notice if both had the wrong idea of one.
-fn expect_no_harm(items: [Item], output: [Item]) {
+pub fn expect_no_harm(items: [Item], output: [Item]) {
   expect output.sorted_by(item => item.id) == items
   for at, item in output {
     expect owner_id(output, at) == owner_id(items, item.id)

@@ -42,8 +42,12 @@ demo/main.stet does the same for a file with nested settings.
 | `check(items, classify, key)` | A `Misorder` for the first pair of blocks out of order in each section. It's empty if `sort` would move nothing. |
 | `sort_with(items, classify, before)` | The same as `sort`, where `before(a, b)` says whether entry `a` has to come before entry `b`. |
 | `check_with(items, classify, before)` | The same as `check`, for that order. |
+| `sort_linked(items, classify, names, key)` | The same as `sort`, except that linked items keep their order. See [Links](#links). |
+| `check_linked(items, classify, names, key)` | The same as `check`, for that order. It's empty if `sort_linked` would move nothing. |
+| `sort_linked_with(items, classify, names, before)` | The same as `sort_linked`, by a comparison. |
+| `check_linked_with(items, classify, names, before)` | The same as `check_linked`, by a comparison. |
 
-A `Misorder` has its `section`, which is the number of barriers above it, and two neighboring blocks, `first` and `second`. Each `Block` has the position of its `entry`, and covers `start..end` of the input. All of these count from 0.
+A `Misorder` has its `section`, which is the number of barriers above it, and two sibling blocks, `first` and `second`. Without links, they're neighbors. Each `Block` has the position of its `entry`, and covers `start..end` of the input. All of these count from 0.
 
 `classify` is called once for each item, from first to last, so it can keep state such as a count of open brackets. No list is refused, and there's no limit on depth. The time is O(n log n), and a million lines take about a second.
 
@@ -63,6 +67,53 @@ Sorting again changes nothing, provided that `classify` gives each item the same
 A block keeps the notes that follow it for as long as each is deeper than its entry, across spacers but not across a barrier. So a commented-out last child stays under its parent. The next entry's notes begin at the first one that's no deeper than it, and all from there go with it. A deeper note before those, which no block keeps, stays where it is.
 
 A block that has a barrier inside it stays where it is, and its siblings are sorted on each side of it. NOTES.md has the other odd cases.
+
+## Links
+If a file is read from top to bottom, sorting it can change what it means. So say which names each line *sets* and *uses*, and the lines that depend on each other keep their order.
+
+```stet
+import local/blocksort { Names, Tag }
+
+fn classify(line: Str) -> Tag { Tag { kind: if line.starts_with("#") { :note } else { :entry } } }
+
+fn key(line: Str) -> Str { line.cut('=').0 }
+
+const name_characters = ascii_set_where(c => c.is_letter() or c.is_digit() or c == '_')
+
+fn names(line: Str) -> Names {
+  after_dollars = line.split('$').list()[1..]
+  Names {
+    sets: [key(line)],
+    uses: after_dollars.map(rest => copy rest[..rest.skip(0, name_characters)]),
+  }
+}
+
+fn main() {
+  lines = "PORT=5432\nHOST=db\nDB_URL=pg://$HOST:$PORT\nAPP=shop".lines()
+  for found in blocksort.check_linked(lines, classify, names, key) {
+    Console.print("line {found.second.entry + 1} should come before line {found.first.entry + 1}")
+  }
+
+  for line in blocksort.sort_linked(lines, classify, names, key) { Console.print(line) }
+}
+```
+```text
+line 2 should come before line 1
+APP=shop
+HOST=db
+PORT=5432
+DB_URL=pg://$HOST:$PORT
+```
+`names` is called once for each entry and continuation, from first to last, after all the calls of `classify`. Notes, spacers and barriers have no names, so a commented-out setting holds nothing back. Names are compared exactly, and an item may have any number of them.
+
+- Two items are *linked* if one sets a name that the other sets or uses, at whatever depths. They keep their order, so a use above the setting of its name stays above it. Two that only use the same name aren't linked.
+- Two siblings are linked if any item in one is linked to any item in the other. A link within a block doesn't hold that block back.
+- Siblings are placed one at a time. A block is *ready* once every earlier sibling that it's linked to, or ties with, has been placed, and the next one placed is the ready block that sorts first. So a block waits for what it needs, and doesn't pull that up.
+- Two siblings are out of order if the second sorts before the first, isn't linked to it, and is neither linked to nor tied with any sibling between them. If several blocks could be a pair's first, checking reports the nearest.
+
+No list is refused. The time is O(n log n), where n counts the items and their names, and a million lines with a few names each take a few seconds. Sorting again changes nothing, provided that `names` too gives each item the same answer after it has moved.
+
+**To keep siblings in order, give them equal keys.** That's what a command's list of arguments needs, and it works with links or without.
 
 ## What's proved
 These hold for every list of tags, well formed or not. reading.stet says what a block and a sibling are, and rules.stet states the rules. Here, *siblings* are blocks that are allowed to trade places, so no barrier is in or between them, and no continuation of their parent is between them.

@@ -1,7 +1,10 @@
 // Finds the links between items, and then between siblings. One name can link every item to every
 // other, so only the nearest links are listed, and the rest follow from those.
 
+part proofs/links
+
 import ./blocksort { Names }
+import ./reading { are_linked, mentions, sets }
 import ./runs { Run }
 
 // For each position, some earlier ones that it's linked to.
@@ -12,29 +15,54 @@ type Mentions { setter: Size? = none, users: List<Size> = [] }
 
 // Links each mention of a name to its last setting, and each setting to the uses since the last.
 pub fn link_items(names: [Names]) -> Links {
+  claim covers_items(names, result)
+
   var links = Links(), latest = Map<Text, Mentions>()
-  for at, own in names {
-    var earlier = List<Size>()
-    for name in own.uses {
-      latest.get_or_insert(name, Mentions {}).add_use(at, edit earlier)
-    }
+  for at in 0..names.size {
+    invariant links.size == at and is_up_to_date(names, latest, at, at)
+    invariant every b, earlier in links { covers(earlier, b, (x, y) => are_linked(names, x, y)) }
 
-    for name in own.sets {
-      latest.get_or_insert(name, Mentions {}).add_setting(at, edit earlier)
-    }
-
-    links.push(earlier)
+    links.push(link_item(names, at, edit latest))
   }
 
   links
 }
 
+fn link_item(names: [Names], at: Size, edit latest: Map<Text, Mentions>) -> List<Size> {
+  proved require at < names.size and is_up_to_date(names, latest, at, at)
+  claim is_up_to_date(names, latest, at + 1, at + 1)
+  claim covers(result, at, (a, b) => are_linked(names, a, b))
+
+  var earlier = List<Size>()
+  for done, name in names[at].uses {
+    invariant has_read_uses(names, at, done, latest, earlier)
+
+    spec (last, last_earlier) = (latest, earlier)
+    latest.get_or_insert(name, Mentions {}).add_use(at, edit earlier)
+    proof next_use_is_read(names, at, done, last, last_earlier, latest, earlier)
+  }
+
+  for done, name in names[at].sets {
+    invariant has_read_settings(names, at, done, latest, earlier)
+
+    spec (last, last_earlier) = (latest, earlier)
+    latest.get_or_insert(name, Mentions {}).add_setting(at, edit earlier)
+    proof next_setting_is_read(names, at, done, last, last_earlier, latest, earlier)
+  }
+
+  earlier
+}
+
 fn Mentions.add_use(edit self, at: Size, edit earlier: List<Size>) {
+  claim has_added_use(at, old self, old earlier, self, earlier)
+
   if @setter is some(setter) { earlier.push(setter) }
   @users.push(at)
 }
 
 fn Mentions.add_setting(edit self, at: Size, edit earlier: List<Size>) {
+  claim has_added_setting(at, old self, old earlier, self, earlier)
+
   if @setter is some(setter) and setter != at { earlier.push(setter) }
   for user in @users {
     if user != at { earlier.push(user) }
@@ -85,4 +113,23 @@ fn find_cuts(runs: [Run], size: Size) -> List<Cut?> {
 fn add_cut(edit outermost: List<Cut>, cut: Cut) {
   while outermost.last() is some(last) and last.run <= cut.run { _ = outermost.pop() }
   outermost.push(cut)
+}
+
+// The claims are written in terms of these definitions.
+
+// Whether `earlier` has only links of `b`, and enough that keeping them keeps all of its links.
+pub spec fn covers(earlier: [Size], b: Int, is_link: fn(Int, Int) -> Bool) -> Bool {
+  (every a in earlier { a < b and is_link(a, b) }) and every a in 0..b {
+    if is_link(a, b) { leads_back(earlier, a, is_link) }
+  }
+}
+
+// Whether `earlier` has `a`, or something later that's linked to it.
+pub spec fn leads_back(earlier: [Size], a: Int, is_link: fn(Int, Int) -> Bool) -> Bool {
+  any near in earlier { near == a or (a < near and is_link(a, near)) }
+}
+
+pub spec fn covers_items(names: [Names], links: [List<Size>]) -> Bool {
+  links.size == names.size
+    and every b, earlier in links { covers(earlier, b, (x, y) => are_linked(names, x, y)) }
 }

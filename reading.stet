@@ -1,7 +1,8 @@
-// Says what a list of tags means: its blocks, which of them are siblings, and its sections. The
-// rules are written in these terms, which share no code with runs.stet.
+// Says what a list of tags means: its blocks, which of them are siblings, and its sections. It also
+// says what's linked. The rules are written in these terms, which share no code with runs.stet or
+// links.stet.
 
-import ./blocksort { Block, Tag }
+import ./blocksort { Block, Names, Tag }
 
 // Whether a block is an entry with all of its notes and all that belongs to it, and no more.
 pub spec fn is_block(tags: [Tag], block: Block) -> Bool {
@@ -172,6 +173,28 @@ pub spec fn is_in_same_blocks(tags: [Tag], a: Int, b: Int) -> Bool {
   every block: Block {
     if is_block(tags, block) { not (a < block.start <= b) and not (a < block.end <= b) }
   }
+}
+
+// Whether one of two items sets a name that the other sets or uses.
+pub spec fn are_linked(names: [Names], a: Int, b: Int) -> Bool {
+  a != b and any name: Text {
+    (sets(names, a, name) and mentions(names, b, name))
+      or (sets(names, b, name) and mentions(names, a, name))
+  }
+}
+
+pub spec fn are_linked_blocks(names: [Names], first: Block, second: Block) -> Bool {
+  any a in first.start..first.end {
+    any b in second.start..second.end { are_linked(names, a, b) }
+  }
+}
+
+pub spec fn sets(names: [Names], at: Int, name: Text) -> Bool {
+  0 <= at < names.size and names[at].sets.has(name)
+}
+
+pub spec fn mentions(names: [Names], at: Int, name: Text) -> Bool {
+  0 <= at < names.size and (names[at].sets.has(name) or names[at].uses.has(name))
 }
 
 // The number of barriers above position `at`.

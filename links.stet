@@ -1,11 +1,13 @@
 // Finds the links between items, and then between siblings. One name can link every item to every
 // other, so only the nearest links are listed, and the rest follow from those.
 
-part proofs/links
+part proofs/links, proofs/sibling_links
 
-import ./blocksort { Names }
-import ./reading { are_linked, mentions, sets }
-import ./runs { Run }
+import ./blocksort { Block, Names, Tag }
+import ./reading { are_linked, are_linked_blocks, are_named, holds, mentions, sets }
+import ./runs {
+  Run, are_apart, are_nested, are_siblings, end_of, is_run, slot_of, splits, start_of,
+}
 
 // For each position, some earlier ones that it's linked to.
 pub type Links = List<List<Size>>
@@ -80,12 +82,29 @@ type Cut { at: Size, run: Size, slot: Size }
 // Two items are in different blocks of at most one run. It's the outermost of the runs that have a
 // cut between them, and so the last in `runs`. A binary search finds it, however deep they are.
 pub fn link_siblings(runs: [Run], item_links: [List<Size>]) -> List<Links> {
+  proved require are_within(runs, item_links.size)
+  claim has_joined(runs, item_links, item_links.size, result)
+
   cuts = find_cuts(runs, item_links.size)
   var links = runs.map(run => List.filled(run.blocks.size, List<Size>()))
   var outermost = List<Cut>()  // The cuts so far whose runs are later than those of all cuts since.
   for at, earlier in item_links {
+    invariant has_joined(runs, item_links, at, links) and are_outermost(runs, at, outermost)
+
+    spec last = outermost
     if cuts[at] is some(cut) { add_cut(edit outermost, cut) }
-    for other in earlier {
+    proof next_cut_is_added(runs, cuts, at, last, outermost)
+    for done, other in earlier {
+      invariant has_joined(runs, item_links, at, links)
+      invariant every seen in earlier[..done] { is_joined(runs, seen, at, links) }
+
+      proof search_finds_the_run(
+        runs,
+        outermost,
+        other,
+        at,
+        outermost.partition_point(each => each.at <= other),
+      )
       cut = outermost.get(outermost.partition_point(each => each.at <= other)) else continue
       blocks = runs[cut.run].blocks
       if blocks[0].start <= other and at < blocks[cut.slot].end {
@@ -99,9 +118,17 @@ pub fn link_siblings(runs: [Run], item_links: [List<Size>]) -> List<Links> {
 
 // Returns the cut at each position, if there is one.
 fn find_cuts(runs: [Run], size: Size) -> List<Cut?> {
+  proved require are_within(runs, size)
+  claim result.size == size and has_cuts(runs, runs.size, result)
+
   var cuts = List<Cut?>.filled(size, none)
   for index, run in runs {
+    invariant cuts.size == size and has_cuts(runs, index, cuts)
+
     for slot in 1..run.blocks.size {
+      invariant cuts.size == size and has_cuts(runs, index, cuts)
+      invariant every done in 1..slot { has_cut(runs, index, done, cuts) }
+
       at = run.blocks[slot].start
       cuts[at] = Cut { at, run: index, slot }
     }
@@ -111,7 +138,15 @@ fn find_cuts(runs: [Run], size: Size) -> List<Cut?> {
 }
 
 fn add_cut(edit outermost: List<Cut>, cut: Cut) {
-  while outermost.last() is some(last) and last.run <= cut.run { _ = outermost.pop() }
+  claim has_added_cut(old outermost, cut, outermost)
+
+  while outermost.last() is some(last) and last.run <= cut.run {
+    invariant outermost.is_prefix_of(old outermost)
+    invariant every gone in (old outermost)[outermost.size..] { gone.run <= cut.run }
+
+    _ = outermost.pop()
+  }
+
   outermost.push(cut)
 }
 
@@ -132,4 +167,14 @@ pub spec fn leads_back(earlier: [Size], a: Int, is_link: fn(Int, Int) -> Bool) -
 pub spec fn covers_items(names: [Names], links: [List<Size>]) -> Bool {
   links.size == names.size
     and every b, earlier in links { covers(earlier, b, (x, y) => are_linked(names, x, y)) }
+}
+
+pub spec fn covers_run(names: [Names], blocks: [Block], links: [List<Size>]) -> Bool {
+  links.size == blocks.size and every slot, earlier in links {
+    covers(earlier, slot, (i, j) => are_linked_slots(names, blocks, i, j))
+  }
+}
+
+pub spec fn are_linked_slots(names: [Names], blocks: [Block], i: Int, j: Int) -> Bool {
+  0 <= i < j < blocks.size and are_linked_blocks(names, blocks[i], blocks[j])
 }

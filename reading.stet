@@ -189,6 +189,13 @@ pub spec fn are_linked_blocks(names: [Names], first: Block, second: Block) -> Bo
   }
 }
 
+// Whether only entries and continuations have names.
+pub spec fn are_named(tags: [Tag], names: [Names]) -> Bool {
+  tags.size == names.size and every at, own in names {
+    tags[at].kind is :entry | :continuation or (own.sets.is_empty() and own.uses.is_empty())
+  }
+}
+
 pub spec fn sets(names: [Names], at: Int, name: Text) -> Bool {
   0 <= at < names.size and names[at].sets.has(name)
 }

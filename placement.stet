@@ -73,7 +73,11 @@ pub fn find_linked_targets<T>(
   links = link_siblings(runs, link_items(names))
   var steps = List.filled(tags.size + 1, 0)
   for index, run in reverse runs {
-    reorder(edit steps, run, order_linked(items, run.blocks, links[index], before))
+    reorder(
+      edit steps,
+      run,
+      order_linked(items, run.blocks, links[index], before).map(slot => run.blocks[slot]),
+    )
   }
 
   add_up(steps)

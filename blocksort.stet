@@ -5,7 +5,11 @@ pub module
 
 import ./checking { find_linked_misorders, find_misorders }
 import ./proofs/rereading { output_is_settled }
-import ./rules { is_in_order, is_lower, is_report, is_safely_moved, is_settled, is_sorted_from }
+import ./reading { are_named }
+import ./rules {
+  is_moved_with_links, names_in, is_in_order, is_lower, is_report, is_safely_moved, is_settled,
+  is_sorted_from,
+}
 import ./placement { find_linked_targets, find_targets, rearranged }
 
 pub type Kind =
@@ -103,6 +107,9 @@ pub fn sort_linked<T: Copy, K: Ordered>(
   names: fn(T) -> Names,
   key: fn(T) -> K,
 ) -> List<T> {
+  claim is_permutation(result, items)
+  claim is_moved_with_links(items, items.map(classify), names_in(items, classify, names), result)
+
   tags = items.map(classify)
   named = names_of(items, tags, names)
   keys = keys_of(items, tags, key)
@@ -117,6 +124,9 @@ pub fn sort_linked_with<T: Copy>(
   names: fn(T) -> Names,
   before: fn(T, T) -> Bool,
 ) -> List<T> {
+  claim is_permutation(result, items)
+  claim is_moved_with_links(items, items.map(classify), names_in(items, classify, names), result)
+
   tags = items.map(classify)
   rearranged(items, find_linked_targets(items, tags, names_of(items, tags, names), before))
 }
@@ -149,6 +159,8 @@ pub fn check_linked_with<T>(
 
 // Returns each item's names. Notes, spacers and barriers have none.
 fn names_of<T>(items: [T], tags: [Tag], names: fn(T) -> Names) -> List<Names> {
+  claim if tags.size == items.size { are_named(tags, result) }
+
   List.filled_by(items.size, at => if tags[at].kind is :entry | :continuation {
     names(items[at])
   } else {

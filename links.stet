@@ -81,7 +81,7 @@ type Cut { at: Size, run: Size, slot: Size }
 //
 // Two items are in different blocks of at most one run. It's the outermost of the runs that have a
 // cut between them, and so the last in `runs`. A binary search finds it, however deep they are.
-pub fn link_siblings(runs: [Run], item_links: [List<Size>]) -> List<Links> {
+internal fn link_siblings(runs: [Run], item_links: [List<Size>]) -> List<Links> {
   proved require are_within(runs, item_links.size)
   claim has_joined(runs, item_links, item_links.size, result)
 

@@ -4,26 +4,28 @@
 // at each block's two ends, in a list of steps, and added up in one pass. So the work doesn't grow
 // with the depth.
 
-part proofs/placement, proofs/layout, proofs/shuffles, proofs/ordering, proofs/gaps
+part proofs/placement, proofs/layout, proofs/shuffles, proofs/ordering, proofs/gaps, proofs/linked
 
 import ./blocksort { Block, Names, Tag }
-import ./links { link_items, link_siblings }
+import ./links {
+  Links, are_linked_slots, covers_run, leads_back, link_items, link_siblings, runs_are_covered,
+}
 import ./proofs/rereading { safe_moves_keep_owners }
 import ./reading {
-  are_in_siblings, are_neighbors, belongs_to, continues, depth_at, ends_block, is_block,
-  is_own_note, is_row, may_trade,
+  are_in_siblings, are_linked, are_named, holds, are_neighbors, belongs_to, continues, depth_at,
+  ends_block, is_block, is_own_note, is_row, may_trade,
 }
 import ./rules {
-  is_in_order, is_order, is_placed, is_placement, is_safe, keeps_block, keeps_gap, keeps_gaps,
-  keeps_owners, keeps_rows, lands_before, leaves_the_rest, only_siblings_cross, orders_siblings,
-  respects_barriers, respects_blocks,
+  does_no_harm, keeps_links, is_in_order, is_order, is_placed, is_placement, is_safe, keeps_block,
+  keeps_gap, keeps_gaps, keeps_owners, keeps_rows, lands_before, leaves_the_rest,
+  only_siblings_cross, orders_siblings, respects_barriers, respects_blocks,
 }
 import ./runs {
-  Run, are_apart, are_complete, are_nested, are_siblings, end_of, find_runs, is_in, is_run,
-  leaves_whole, neighbors_are_in_a_run, run_has_all_siblings, run_is_of_neighbors, run_is_unparted,
-  slot_of, splits, start_of,
+  Run, blocks_are_unique, has_entry, are_apart, are_complete, are_nested, are_siblings, end_of,
+  find_runs, is_in, is_run, leaves_whole, neighbors_are_in_a_run, run_has_all_siblings,
+  run_is_of_neighbors, run_is_unparted, slot_of, splits, start_of,
 }
-import ./turns { order_linked }
+import ./turns { follows_links, is_ordering, order_linked, position_in }
 
 // Returns each item's position in the output.
 pub fn find_targets<T>(items: [T], tags: [Tag], before: fn(T, T) -> Bool) -> List<Int> {
@@ -60,26 +62,56 @@ pub fn find_targets<T>(items: [T], tags: [Tag], before: fn(T, T) -> Bool) -> Lis
   add_up(steps)
 }
 
-// Like `find_targets`, but linked items keep their order.
-pub fn find_linked_targets<T>(
+// Like `find_targets`, but linked items keep their order. If this were `pub`, each importer would
+// have to prove its `proved require` for its own closures.
+internal fn find_linked_targets<T>(
   items: [T],
   tags: [Tag],
   names: [Names],
   before: fn(T, T) -> Bool,
 ) -> List<Int> {
   require items.size == tags.size == names.size
+  proved require are_named(tags, names)
+  claim does_no_harm(tags, result) and keeps_links(names, result)
 
   runs = find_runs(tags)
-  links = link_siblings(runs, link_items(names))
-  var steps = List.filled(tags.size + 1, 0)
-  for index, run in reverse runs {
-    reorder(
-      edit steps,
-      run,
-      order_linked(items, run.blocks, links[index], before).map(slot => run.blocks[slot]),
-    )
+  item_links = link_items(names)
+  links = link_siblings(runs, item_links)
+  proof runs_are_covered(tags, names, runs, item_links, links)
+  var orders = List<List<Size>>()
+  for index, run in runs {
+    invariant orders.size == index and are_orders(runs, links, orders)
+
+    orders.push(order_linked(items, run.blocks, links[index], before))
   }
 
+  targets = place_runs(tags, runs, orders)
+  proof runs_keep_links(tags, names, runs, links, orders, targets)
+  targets
+}
+
+// Returns each item's position in the output, given the order of each run's slots.
+fn place_runs(tags: [Tag], runs: [Run], orders: [List<Size>]) -> List<Int> {
+  proved require are_all_runs(tags, runs) and orders.size == runs.size
+  proved require every index, run in runs { is_ordering(orders[index], run.blocks.size) }
+  claim is_safe(tags, result) and keeps_gaps(tags, result)
+  claim keeps_owners(tags, result) by { safe_moves_keep_owners(tags, result) }
+  claim has_placed(runs, orders, 0, result)
+
+  var steps = List.filled(tags.size + 1, 0)
+  for index, run in reverse runs {
+    invariant has_moved(tags, runs, index, steps)
+    invariant has_placed(runs, orders, index, targets_of(steps))
+
+    sorted = orders[index].map(slot => run.blocks[slot])
+    proof ordering_permutes(run.blocks, orders[index], sorted)
+    spec earlier = steps
+    reorder(edit steps, run, sorted)
+    proof next_run_is_moved(tags, runs, index, sorted, earlier, steps)
+    proof next_run_is_placed(tags, runs, orders, index, sorted, earlier, steps)
+  }
+
+  proof runs_keep_gaps(tags, runs, targets_of(steps))
   add_up(steps)
 }
 

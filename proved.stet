@@ -2,10 +2,12 @@
 // stand for any items, any tags and any comparison, even one that isn't an order. The laws below
 // them compare one call with another.
 
-import ./blocksort { Block, Misorder, Tag }
+import ./blocksort { Block, Misorder, Names, Tag }
 import ./proofs/rereading { block_of }
 import ./reading { is_above, is_block, is_row }
-import ./rules { is_in_order, is_lower, is_order, is_report, is_safely_moved }
+import ./rules {
+  is_in_order, is_lower, is_moved_with_links, names_in, is_order, is_report, is_safely_moved,
+}
 
 pub data Item { id: Int, tag: Tag, key: Text }
 
@@ -116,4 +118,49 @@ pub proof fn every_entry_has_a_block(tags: [Tag], entry: Size) {
 pub proof fn a_note_with_no_depth_starts_a_row(tags: [Tag], note: Int, at: Int) {
   require is_above(tags, note, at), at < tags.size, tags[note].depth is none
   claim is_row(tags, note, at)
+}
+
+// The same for the calls with links, whose items may have any names.
+
+pub data NamedItem { id: Int, tag: Tag, names: Names, key: Text }
+
+pub fn sort_linked_by_any_keys(items: [NamedItem]) -> List<NamedItem> {
+  claim never panics
+  claim terminates
+
+  blocksort.sort_linked(items, item => item.tag, item => item.names, item => item.key)
+}
+
+pub fn sort_linked_by_any_comparison(
+  items: [NamedItem],
+  comparison: Comparison,
+) -> List<NamedItem> {
+  claim never panics
+  claim terminates
+
+  blocksort.sort_linked_with(
+    items,
+    item => item.tag,
+    item => item.names,
+    (a, b) => comparison.has((a.id, b.id)),
+  )
+}
+
+pub fn sort_linked_by_any_answers(items: [NamedItem], take answers: List<Bool>) -> List<NamedItem> {
+  claim never panics
+  claim terminates
+  claim is_permutation(result, items)
+  claim is_moved_with_links(
+    items,
+    items.map(item => item.tag),
+    names_in(items, item => item.tag, item => item.names),
+    result,
+  )
+
+  blocksort.sort_linked_with(
+    items,
+    item => item.tag,
+    item => item.names,
+    (_, _) => answers.pop() else false,
+  )
 }

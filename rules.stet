@@ -1,11 +1,11 @@
 // The rules that the package is proved to keep. They speak of `targets`, which gives each input
 // item's position in the output. They share no code with what they judge.
 
-import ./blocksort { Block, Misorder, Tag }
+import ./blocksort { Block, Misorder, Names, Tag }
 import ./reading {
-  are_all_siblings, are_in_siblings, are_neighbors, belongs_to, continues, is_among_siblings,
-  is_block, is_entry, is_note_in, is_own_note, is_owned_by, is_row, is_stray, leads_to, may_trade,
-  section_at,
+  are_all_siblings, are_in_siblings, are_linked, mentions, sets, are_neighbors, belongs_to,
+  continues, is_among_siblings, is_block, is_entry, is_note_in, is_own_note, is_owned_by, is_row,
+  is_stray, leads_to, may_trade, section_at,
 }
 
 // Whether `output` is `items`, moved in a way that keeps the rules that hold for any comparison.
@@ -272,4 +272,52 @@ pub spec fn is_consistent<T>(before: fn(T, T) -> Bool, a: T, b: T, c: T) -> Bool
 // The order of keys. One that isn't equal to itself has a NaN, and goes last.
 pub spec fn is_lower<K: Ordered>(left: K, right: K) -> Bool {
   if left != left { false } else if right != right { true } else { left < right }
+}
+
+// The rules about links.
+
+// The names that count, which are those of entries and continuations.
+pub spec fn names_in<T>(items: [T], classify: fn(T) -> Tag, names: fn(T) -> Names) -> [Names] {
+  items.map(item => if classify(item).kind is :entry | :continuation {
+    names(item)
+  } else {
+    Names {}
+  })
+}
+
+// Whether `output` is `items`, moved in a way that keeps the rules for any comparison, and the
+// links.
+pub spec fn is_moved_with_links<T: Exact>(
+  items: [T],
+  tags: [Tag],
+  names: [Names],
+  output: [T],
+) -> Bool {
+  any targets: List<Int> {
+    is_placed(items, targets, output)
+      and does_no_harm(tags, targets)
+      and keeps_links(names, targets)
+      and keeps_meaning(names, targets)
+  }
+}
+
+pub spec fn keeps_links(names: [Names], targets: [Int]) -> Bool {
+  names.size == targets.size and every b in 0..names.size {
+    every a in 0..b {
+      if are_linked(names, a, b) { targets[a] < targets[b] }
+    }
+  }
+}
+
+// Each mention of a name has the same settings of it above it as it had.
+pub spec fn keeps_meaning(names: [Names], targets: [Int]) -> Bool {
+  every name: Text {
+    every setter, setter_to in targets {
+      every at, to in targets {
+        if sets(names, setter, name) and mentions(names, at, name) {
+          (setter_to < to) == (setter < at)
+        }
+      }
+    }
+  }
 }

@@ -16,7 +16,7 @@ type Ranked = (Size, Size)
 
 // Returns the slots in the order of their turns. The next is always the block that sorts first, of
 // those that have no earlier block left that they're linked to or tie with.
-pub fn order_linked<T>(
+internal fn order_linked<T>(
   items: [T],
   blocks: [Block],
   links: [List<Size>],
@@ -45,6 +45,7 @@ pub fn order_linked<T>(
   var waits = Waits.of(links)
   for rank in 1..by_key.size {
     invariant waits.is_valid(blocks.size) and waits.has_links(links)
+    invariant every slot, count in waits.counts { count < links[slot].size + rank }
     invariant waits.has_ties(
       links,
       by_key,
@@ -87,6 +88,7 @@ fn ranks_of(by_key: [Size]) -> List<Size> {
 fn Waits.of(links: [List<Size>]) -> Waits {
   proved require point_back(links)
   claim result.is_valid(links.size) and result.has_links(links) and result.has_only(links)
+  claim every slot, count in result.counts { count == links[slot].size }
 
   var waits = Waits {
     followers: List.filled(links.size, List<Size>()),
@@ -94,11 +96,19 @@ fn Waits.of(links: [List<Size>]) -> Waits {
   }
 
   for second, earlier in links {
+    invariant waits.counts.size == links.size and every slot, count in waits.counts {
+      count == if slot < second { links[slot].size } else { 0 }
+    }
+
     invariant waits.is_valid(links.size)
       and waits.has_links(links[..second])
       and waits.has_only(links)
 
     for done, first in earlier {
+      invariant waits.counts.size == links.size and every slot, count in waits.counts {
+        count == if slot < second { links[slot].size } else if slot == second { done } else { 0 }
+      }
+
       invariant waits.is_valid(links.size)
         and waits.has_links(links[..second])
         and waits.has_only(links)
@@ -113,7 +123,9 @@ fn Waits.of(links: [List<Size>]) -> Waits {
 
 fn Waits.add(edit self, first: Size, second: Size) {
   proved require @is_valid(@counts.size) and first < second < @counts.size
+  proved require @counts[second] < Int.max_value()
   claim @is_valid(old @counts.size)
+  claim every slot, count in @counts { count == (old @counts)[slot] + Int(slot == second) }
   claim every a in 0..@counts.size {
     every b in 0..@counts.size {
       @has(a, b) == ((old self).has(a, b) or (a == first and b == second))

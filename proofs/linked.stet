@@ -1,0 +1,172 @@
+// Shows that `find_linked_targets` puts each run in the order of its turns, and so keeps every
+// link.
+
+part of placement
+
+// Whether these are orders for the first runs, which keep the links that are listed.
+spec fn are_orders(runs: [Run], links: [Links], orders: [List<Size>]) -> Bool {
+  orders.size <= runs.size == links.size and every index, order in orders {
+    is_ordering(order, runs[index].blocks.size) and follows_links(links[index], order)
+  }
+}
+
+spec fn places_run(blocks: [Block], order: [Size], targets: [Int]) -> Bool {
+  every i, a in blocks {
+    every j, b in blocks {
+      a.entry < targets.size
+        and b.entry < targets.size
+        and (targets[a.entry] < targets[b.entry]) == (position_in(order, i) < position_in(order, j))
+    }
+  }
+}
+
+spec fn is_unchanged(order: [Size]) -> Bool {
+  every at, slot in order { slot == at }
+}
+
+// The runs from `from` on are in their orders, and nothing has moved if those change nothing.
+spec fn has_placed(runs: [Run], orders: [List<Size>], from: Int, targets: [Int]) -> Bool {
+  orders.size == runs.size
+    and (every index, run in runs {
+      if from <= index { places_run(run.blocks, orders[index], targets) }
+    })
+    and if every order in orders { is_unchanged(order) } {
+      every at, to in targets { to == at }
+    }
+}
+
+proof fn ordering_permutes(blocks: [Block], order: [Size], sorted: [Block]) {
+  require is_ordering(order, blocks.size), sorted.size == blocks.size
+  require every at, slot in order { sorted[at] == blocks[slot] }
+  claim is_permutation(sorted, blocks)
+
+  placing_permutes(sorted, order.map(slot => Int(slot)), blocks)
+}
+
+proof fn next_run_is_placed(
+  tags: [Tag],
+  runs: [Run],
+  orders: [List<Size>],
+  index: Int,
+  sorted: [Block],
+  earlier: [Int],
+  steps: [Int],
+) {
+  require are_all_runs(tags, runs), 0 <= index < runs.size
+  require has_moved(tags, runs, index + 1, earlier),
+    has_reordered(runs[index], sorted, earlier, steps)
+  require has_placed(runs, orders, index + 1, targets_of(earlier))
+  require is_ordering(orders[index], runs[index].blocks.size),
+    sorted.size == runs[index].blocks.size
+  require every at, slot in orders[index] { sorted[at] == runs[index].blocks[slot] }
+  claim has_placed(runs, orders, index, targets_of(steps))
+
+  (run, last, targets) = (runs[index], targets_of(earlier), targets_of(steps))
+  all_are_laid(run.blocks, sorted, earlier, steps, end_of(run.blocks))
+  reordering_is_a_shuffle(run, sorted, earlier, steps)
+  prove every slot, block in run.blocks { sorted[position_in(orders[index], slot)] == block }
+  prove places_run(run.blocks, orders[index], targets)
+  prove every done in index + 1..runs.size {
+    places_run(runs[done].blocks, orders[done], targets)
+  } by {
+    shuffle_keeps_outer_run(runs[done].blocks, run, last, targets)
+  }
+
+  if is_unchanged(orders[index]) { prove sorted == run.blocks }
+}
+
+// An order that keeps the links that are listed keeps the others too.
+proof fn order_keeps_link(
+  names: [Names],
+  blocks: [Block],
+  links: [List<Size>],
+  order: [Size],
+  i: Int,
+  j: Int,
+) {
+  require covers_run(names, blocks, links),
+    follows_links(links, order),
+    are_linked_slots(names, blocks, i, j)
+  claim position_in(order, i) < position_in(order, j)
+  decreases j
+
+  prove leads_back(links[j], i, (a, b) => are_linked_slots(names, blocks, a, b))
+
+  if links[j].first_where(
+    near => near == i or (i < near and are_linked_slots(names, blocks, i, near))
+  ) is some(near) and near != i {
+    order_keeps_link(names, blocks, links, order, i, near)
+  }
+}
+
+// The run that holds two siblings, and their slots.
+spec fn locate(tags: [Tag], runs: [Run], first: Block, second: Block) -> (Int, Int, Int) {
+  opaque
+
+  require are_all_runs(tags, runs), may_trade(tags, first, second)
+  claim 0 <= result.0 < runs.size and 0 <= result.1 < result.2 < runs[result.0].blocks.size
+  claim runs[result.0].blocks[result.1] == first and runs[result.0].blocks[result.2] == second
+
+  index = runs.find_where(
+    run => has_entry(run.blocks, first.entry) and has_entry(run.blocks, second.entry)
+  ) else 0
+  blocks = runs[index].blocks
+  i = blocks.find_where(block => block.entry == first.entry) else 0
+  j = blocks.find_where(block => block.entry == second.entry) else 0
+  blocks_are_unique(tags, blocks[i], first)
+  blocks_are_unique(tags, blocks[j], second)
+  (index, i, j)
+}
+
+proof fn runs_keep_links(
+  tags: [Tag],
+  names: [Names],
+  runs: [Run],
+  links: [Links],
+  orders: [List<Size>],
+  targets: [Int],
+) {
+  require are_named(tags, names), are_all_runs(tags, runs), is_safe(tags, targets)
+  require are_orders(runs, links, orders), has_placed(runs, orders, 0, targets)
+  require every index, run in runs { covers_run(names, run.blocks, links[index]) }
+  claim keeps_links(names, targets)
+
+  prove every first: Block {
+    every second: Block {
+      every a in first.start..first.end {
+        every b in second.start..second.end {
+          if may_trade(tags, first, second) and are_linked(names, a, b) { targets[a] < targets[b] }
+        }
+      }
+    }
+  } by {
+    (index, i, j) = locate(tags, runs, first, second)
+    order_keeps_link(names, runs[index].blocks, links[index], orders[index], i, j)
+    prove targets[first.entry] < targets[second.entry]
+    blocks_stay_apart(tags, targets, first, second, a, b)
+  }
+
+  prove every b in 0..names.size {
+    every a in 0..b {
+      if are_linked(names, a, b) { targets[a] < targets[b] }
+    }
+  } by {
+    prove tags[a].kind is not :spacer and tags[b].kind is not :spacer
+    if targets[b] < targets[a] { prove are_in_siblings(tags, a, b) }
+  }
+}
+
+proof fn blocks_stay_apart(
+  tags: [Tag],
+  targets: [Int],
+  first: Block,
+  second: Block,
+  a: Int,
+  b: Int,
+) {
+  require is_safe(tags, targets), may_trade(tags, first, second), holds(first, a), holds(second, b)
+  require targets[first.entry] < targets[second.entry]
+  claim targets[a] < targets[b]
+
+  prove keeps_block(tags, targets, first) and keeps_block(tags, targets, second)
+}

@@ -7,8 +7,8 @@ import ./checking { find_linked_misorders, find_misorders }
 import ./proofs/rereading { output_is_settled }
 import ./reading { are_named }
 import ./rules {
-  is_moved_with_links, names_in, is_in_order, is_lower, is_report, is_safely_moved, is_settled,
-  is_sorted_from,
+  is_in_linked_order, is_linked_report, is_order, is_moved_with_links, names_in, is_in_order,
+  is_lower, is_report, is_safely_moved, is_settled, is_sorted_from,
 }
 import ./placement { find_linked_targets, find_targets, rearranged }
 
@@ -140,6 +140,22 @@ pub fn check_linked<T, K: Ordered>(
   names: fn(T) -> Names,
   key: fn(T) -> K,
 ) -> List<Misorder> {
+  claim if is_order(items, items.map(classify), (a, b) => is_lower(key(a), key(b))) {
+    is_linked_report(
+      items,
+      items.map(classify),
+      names_in(items, classify, names),
+      (a, b) => is_lower(key(a), key(b)),
+      result,
+    )
+      and result.is_empty() == is_in_linked_order(
+        items,
+        items.map(classify),
+        names_in(items, classify, names),
+        (a, b) => is_lower(key(a), key(b)),
+      )
+  }
+
   tags = items.map(classify)
   named = names_of(items, tags, names)
   keys = keys_of(items, tags, key)
@@ -153,6 +169,12 @@ pub fn check_linked_with<T>(
   names: fn(T) -> Names,
   before: fn(T, T) -> Bool,
 ) -> List<Misorder> {
+  claim if is_order(items, items.map(classify), before) {
+    is_linked_report(items, items.map(classify), names_in(items, classify, names), before, result)
+      and result.is_empty()
+        == is_in_linked_order(items, items.map(classify), names_in(items, classify, names), before)
+  }
+
   tags = items.map(classify)
   find_linked_misorders(items, tags, names_of(items, tags, names), before)
 }

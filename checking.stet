@@ -1,14 +1,21 @@
 // Finds the first pair of blocks out of order in each section.
 
-part proofs/checking
+part proofs/checking, proofs/linked_checking
 
 import ./blocksort { Block, Misorder, Names, Tag }
-import ./links { link_items, link_siblings }
-import ./reading { section_at }
-import ./rules { is_in_order, is_misordered, is_report }
-import ./runs {
-  Run, are_complete, are_siblings, find_runs, is_run, neighbors_are_in_a_run, run_is_of_neighbors,
+import ./links {
+  are_linked_slots, covers_run, leads_back, link_items, link_siblings, runs_are_covered,
 }
+import ./reading { are_named, may_trade, section_at }
+import ./rules {
+  could_rise, holds_back, is_in_linked_order, is_in_order, is_linked_report, is_misordered,
+  is_order, is_report,
+}
+import ./runs {
+  Run, are_numbered, are_nested, locate, run_has_all_siblings, are_complete, are_siblings,
+  find_runs, is_run, neighbors_are_in_a_run, run_is_of_neighbors,
+}
+import ./turns { is_slot_order, slot_is_before, slots_tie }
 
 pub fn find_misorders<T>(items: [T], tags: [Tag], before: fn(T, T) -> Bool) -> List<Misorder> {
   require items.size == tags.size
@@ -44,27 +51,49 @@ pub fn find_misorders<T>(items: [T], tags: [Tag], before: fn(T, T) -> Bool) -> L
 }
 
 // Like `find_misorders`, but a block is only out of order with one that it could move above.
-pub fn find_linked_misorders<T>(
+internal fn find_linked_misorders<T>(
   items: [T],
   tags: [Tag],
   names: [Names],
   before: fn(T, T) -> Bool,
 ) -> List<Misorder> {
   require items.size == tags.size == names.size
+  proved require are_named(tags, names)
+  claim if is_order(items, tags, before) { is_linked_report(items, tags, names, before, result) }
 
   runs = find_runs(tags)
-  links = link_siblings(runs, link_items(names))
+  item_links = link_items(names)
+  links = link_siblings(runs, item_links)
+  proof runs_are_covered(tags, names, runs, item_links, links)
   var found = List<Misorder>()
   for index, run in runs {
-    if first_linked_pair(items, run.blocks, links[index], before) is some((first, second)) {
+    invariant has_checked(items, tags, names, before, runs, index, found)
+
+    spec last = found
+    slots = first_linked_pair(items, run.blocks, links[index], before)
+    if slots is some((first, second)) {
       keep_earliest(edit found, Misorder {
         section: run.section,
         first: run.blocks[first],
         second: run.blocks[second],
       })
     }
+
+    proof next_run_is_checked(
+      items,
+      tags,
+      names,
+      before,
+      runs,
+      index,
+      links[index],
+      slots,
+      last,
+      found,
+    )
   }
 
+  proof every_linked_pair_is_covered(items, tags, names, before, runs, found)
   found
 }
 
@@ -76,12 +105,37 @@ fn first_linked_pair<T>(
   links: [List<Size>],
   before: fn(T, T) -> Bool,
 ) -> (Size, Size)? {
+  proved require links.size == blocks.size and every block in blocks { block.entry < items.size }
+  claim if result is some((first, second)) { first < second < blocks.size }
+  claim if is_slot_order(blocks.size, (a, b) => slot_is_before(items, blocks, before, a, b)) {
+    is_first_pair(links, (a, b) => slot_is_before(items, blocks, before, a, b), result)
+  }
+
   var peaks = List<Size>()  // The slots so far whose blocks sort before none that came since.
   for second, block in blocks {
+    invariant every peak in peaks { peak < second }
+    invariant if is_slot_order(blocks.size, (a, b) => slot_is_before(items, blocks, before, a, b)) {
+      are_peaks(peaks, second, (a, b) => slot_is_before(items, blocks, before, a, b))
+        and none_can_pass(links, second, (a, b) => slot_is_before(items, blocks, before, a, b))
+    }
+
+    spec all = peaks
     while peaks.last() is some(last) and before(items[blocks[last].entry], items[block.entry]) {
+      invariant peaks.is_prefix_of(all)
+      invariant every gone in all[peaks.size..] {
+        slot_is_before(items, blocks, before, gone, second)
+      }
+
       _ = peaks.pop()
     }
 
+    proof last_peak_decides(
+      links,
+      (a, b) => slot_is_before(items, blocks, before, a, b),
+      all,
+      peaks,
+      second,
+    )
     if peaks.last() is some(first)
         and links[second].all(linked => linked < first)
         and before(items[block.entry], items[blocks[first].entry]) {

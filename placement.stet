@@ -21,9 +21,9 @@ import ./rules {
   only_siblings_cross, orders_siblings, respects_barriers, respects_blocks,
 }
 import ./runs {
-  Run, blocks_are_unique, has_entry, are_apart, are_complete, are_nested, are_siblings, end_of,
-  find_runs, is_in, is_run, leaves_whole, neighbors_are_in_a_run, run_has_all_siblings,
-  run_is_of_neighbors, run_is_unparted, slot_of, splits, start_of,
+  Run, locate, are_apart, are_complete, are_nested, are_siblings, end_of, find_runs, is_in, is_run,
+  leaves_whole, neighbors_are_in_a_run, run_has_all_siblings, run_is_of_neighbors, run_is_unparted,
+  slot_of, splits, start_of,
 }
 import ./turns { follows_links, is_ordering, order_linked, position_in }
 

@@ -164,3 +164,25 @@ pub fn sort_linked_by_any_answers(items: [NamedItem], take answers: List<Bool>) 
     (_, _) => answers.pop() else false,
   )
 }
+
+pub fn check_linked_by_any_keys(items: [NamedItem]) -> List<Misorder> {
+  claim never panics
+  claim terminates
+
+  blocksort.check_linked(items, item => item.tag, item => item.names, item => item.key)
+}
+
+pub fn check_linked_by_any_comparison(
+  items: [NamedItem],
+  comparison: Comparison,
+) -> List<Misorder> {
+  claim never panics
+  claim terminates
+
+  blocksort.check_linked_with(
+    items,
+    item => item.tag,
+    item => item.names,
+    (a, b) => comparison.has((a.id, b.id)),
+  )
+}

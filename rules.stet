@@ -3,9 +3,9 @@
 
 import ./blocksort { Block, Misorder, Names, Tag }
 import ./reading {
-  are_all_siblings, are_in_siblings, are_linked, mentions, sets, are_neighbors, belongs_to,
-  continues, is_among_siblings, is_block, is_entry, is_note_in, is_own_note, is_owned_by, is_row,
-  is_stray, leads_to, may_trade, section_at,
+  are_all_siblings, are_in_siblings, are_linked_blocks, are_linked, mentions, sets, are_neighbors,
+  belongs_to, continues, is_among_siblings, is_block, is_entry, is_note_in, is_own_note,
+  is_owned_by, is_row, is_stray, leads_to, may_trade, section_at,
 }
 
 // Whether `output` is `items`, moved in a way that keeps the rules that hold for any comparison.
@@ -320,4 +320,83 @@ pub spec fn keeps_meaning(names: [Names], targets: [Int]) -> Bool {
       }
     }
   }
+}
+
+// Whether a block has to wait for an earlier sibling, since they're linked or they tie.
+pub spec fn holds_back<T>(
+  items: [T],
+  tags: [Tag],
+  names: [Names],
+  before: fn(T, T) -> Bool,
+  first: Block,
+  second: Block,
+) -> Bool {
+  items.size == tags.size
+    and may_trade(tags, first, second)
+    and (are_linked_blocks(names, first, second)
+      or not (before(items[first.entry], items[second.entry])
+        or before(items[second.entry], items[first.entry])))
+}
+
+// Whether `second` sorts before `first`, and could move above it.
+pub spec fn could_rise<T>(
+  items: [T],
+  tags: [Tag],
+  names: [Names],
+  before: fn(T, T) -> Bool,
+  first: Block,
+  second: Block,
+) -> Bool {
+  items.size == tags.size
+    and may_trade(tags, first, second)
+    and before(items[second.entry], items[first.entry])
+    and not are_linked_blocks(names, first, second)
+    and every between: Block {
+      if may_trade(tags, first, between) {
+        not holds_back(items, tags, names, before, between, second)
+      }
+    }
+}
+
+pub spec fn is_in_linked_order<T>(
+  items: [T],
+  tags: [Tag],
+  names: [Names],
+  before: fn(T, T) -> Bool,
+) -> Bool {
+  every first: Block {
+    every second: Block { not could_rise(items, tags, names, before, first, second) }
+  }
+}
+
+// Whether `found` is exactly the first such pair in each section that has one. That's the pair
+// whose second block comes earliest, with the nearest first block.
+pub spec fn is_linked_report<T>(
+  items: [T],
+  tags: [Tag],
+  names: [Names],
+  before: fn(T, T) -> Bool,
+  found: [Misorder],
+) -> Bool {
+  (every pair in found {
+    could_rise(items, tags, names, before, pair.first, pair.second)
+      and pair.section == section_at(tags, pair.first.start)
+      and every nearer: Block {
+        if could_rise(items, tags, names, before, nearer, pair.second) {
+          nearer.start <= pair.first.start
+        }
+      }
+  })
+    and (every j in 0..found.size {
+      every i in 0..j { found[i].section < found[j].section }
+    })
+    and every first: Block {
+      every second: Block {
+        if could_rise(items, tags, names, before, first, second) {
+          any pair in found {
+            pair.section == section_at(tags, first.start) and pair.second.start <= second.start
+          }
+        }
+      }
+    }
 }

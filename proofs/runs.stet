@@ -285,3 +285,23 @@ pub proof fn run_has_all_siblings(tags: [Tag], runs: [Run], index: Int, block: B
     run_has_sibling(tags, runs, index, block, other)
   }
 }
+
+// The run that holds two siblings, and their slots.
+pub spec fn locate(tags: [Tag], runs: [Run], first: Block, second: Block) -> (Int, Int, Int) {
+  opaque
+
+  require are_complete(tags, runs), may_trade(tags, first, second)
+  require every run in runs { is_run(tags, run.blocks) and are_siblings(tags, run.blocks) }
+  claim 0 <= result.0 < runs.size and 0 <= result.1 < result.2 < runs[result.0].blocks.size
+  claim runs[result.0].blocks[result.1] == first and runs[result.0].blocks[result.2] == second
+
+  index = runs.find_where(
+    run => has_entry(run.blocks, first.entry) and has_entry(run.blocks, second.entry)
+  ) else 0
+  blocks = runs[index].blocks
+  i = blocks.find_where(block => block.entry == first.entry) else 0
+  j = blocks.find_where(block => block.entry == second.entry) else 0
+  blocks_are_unique(tags, blocks[i], first)
+  blocks_are_unique(tags, blocks[j], second)
+  (index, i, j)
+}

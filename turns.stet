@@ -163,34 +163,18 @@ fn take_turns(ranks: [Size], take waits: Waits) -> List<Size> {
     (_, slot) = ready.pop(is_less) else break
     turns.push(slot)
     proof next_turn_is_taken(ranks, all, waits, last_ready, last_turns, slot, ready.items())
-    release(ranks, slot, edit waits, edit ready, proof_only(turns))
+    while waits.followers[slot].pop() is some(follower) {
+      invariant is_tallied(ranks, waits, ready.items(), turns)
+        and has_released(all, waits, turns, slot)
+      decreases waits.followers[slot].size
+
+      waits.counts[follower] -= 1
+      if waits.counts[follower] == 0 { ready.push((ranks[follower], follower), is_less) }
+    }
   }
 
   proof all_have_turns(ranks, all, waits, turns)
   turns
-}
-
-// Ends the waits for a block that has been placed.
-fn release(
-  ranks: [Size],
-  slot: Size,
-  edit waits: Waits,
-  edit ready: Heap<Ranked>,
-  turns: ProofOnly<List<Size>>,
-) {
-  proved require slot < ranks.size and is_tallied(ranks, waits, ready.items(), turns)
-  claim is_tallied(ranks, waits, ready.items(), turns)
-  claim waits.followers == (old waits.followers).with_item_at(slot, [])
-
-  while waits.followers[slot].pop() is some(follower) {
-    invariant is_tallied(ranks, waits, ready.items(), turns)
-    invariant every other in 0..ranks.size {
-      other == slot or waits.followers[other] == (old waits.followers)[other]
-    }
-
-    waits.counts[follower] -= 1
-    if waits.counts[follower] == 0 { ready.push((ranks[follower], follower), is_less) }
-  }
 }
 
 fn is_less(a: Ranked, b: Ranked) -> Bool { a.0 < b.0 }

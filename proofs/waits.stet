@@ -40,13 +40,15 @@ spec fn is_tallied(ranks: [Size], waits: Waits, ready: [Ranked], turns: [Size]) 
     }
 }
 
-// The waits that are left are those for blocks that haven't been placed, and for `last`.
+// The waits that are left are those for blocks that haven't been placed, and any for `last`.
 spec fn has_released(all: Waits, waits: Waits, turns: [Size], last: Int) -> Bool {
   all.followers.size == waits.followers.size and every slot, later in waits.followers {
-    if slot != last and position_in(turns, slot) < turns.size {
-      later.is_empty()
-    } else {
-      later == all.followers[slot]
+    if slot != last {
+      if position_in(turns, slot) < turns.size {
+        later.is_empty()
+      } else {
+        later == all.followers[slot]
+      }
     }
   }
 }

@@ -4,11 +4,14 @@
 pub module
 
 import ./checking { find_linked_misorders, find_misorders }
-import ./proofs/rereading { output_is_settled }
+import ./proofs/rereading {
+  output_is_settled, output_is_settled_with_links, same_order_gives_same_turns,
+}
 import ./reading { are_named }
 import ./rules {
-  is_in_linked_order, is_linked_report, is_order, is_moved_with_links, names_in, is_in_order,
-  is_lower, is_report, is_safely_moved, is_settled, is_sorted_from,
+  is_settled_with_links, is_sorted_with_links, is_in_linked_order, is_linked_report, is_order,
+  is_moved_with_links, names_in, is_in_order, is_lower, is_report, is_safely_moved, is_settled,
+  is_sorted_from,
 }
 import ./placement { find_linked_targets, find_targets, rearranged }
 
@@ -109,11 +112,39 @@ pub fn sort_linked<T: Copy, K: Ordered>(
 ) -> List<T> {
   claim is_permutation(result, items)
   claim is_moved_with_links(items, items.map(classify), names_in(items, classify, names), result)
+  claim is_sorted_with_links(
+    items,
+    items.map(classify),
+    names_in(items, classify, names),
+    (a, b) => is_lower(key(a), key(b)),
+    result,
+  )
+  claim is_settled_with_links(items, classify, names, (a, b) => is_lower(key(a), key(b)), result)
 
   tags = items.map(classify)
   named = names_of(items, tags, names)
   keys = keys_of(items, tags, key)
-  rearranged(items, find_linked_targets(keys, tags, named, key_is_before))
+  targets = find_linked_targets(keys, tags, named, key_is_before)
+  prove named == names_in(items, classify, names)
+  proof same_order_gives_same_turns(
+    keys,
+    key_is_before,
+    items,
+    (a, b) => is_lower(key(a), key(b)),
+    tags,
+    named,
+    targets,
+  )
+  output = rearranged(items, targets)
+  proof output_is_settled_with_links(
+    items,
+    classify,
+    names,
+    (a, b) => is_lower(key(a), key(b)),
+    targets,
+    output,
+  )
+  output
 }
 
 // Like `sort_linked`, but for the order of `sort_with`. Linked items keep their order whatever
@@ -126,9 +157,22 @@ pub fn sort_linked_with<T: Copy>(
 ) -> List<T> {
   claim is_permutation(result, items)
   claim is_moved_with_links(items, items.map(classify), names_in(items, classify, names), result)
+  claim is_sorted_with_links(
+    items,
+    items.map(classify),
+    names_in(items, classify, names),
+    before,
+    result,
+  )
+  claim is_settled_with_links(items, classify, names, before, result)
 
   tags = items.map(classify)
-  rearranged(items, find_linked_targets(items, tags, names_of(items, tags, names), before))
+  named = names_of(items, tags, names)
+  targets = find_linked_targets(items, tags, named, before)
+  prove named == names_in(items, classify, names)
+  output = rearranged(items, targets)
+  proof output_is_settled_with_links(items, classify, names, before, targets, output)
+  output
 }
 
 // Like `check`, but for `sort_linked`. Two siblings are out of order if the second sorts before the

@@ -4,7 +4,13 @@
 // at each block's two ends, in a list of steps, and added up in one pass. So the work doesn't grow
 // with the depth.
 
-part proofs/placement, proofs/layout, proofs/shuffles, proofs/ordering, proofs/gaps, proofs/linked
+part proofs/placement
+part proofs/layout
+part proofs/shuffles
+part proofs/ordering
+part proofs/gaps
+part proofs/linked
+part proofs/linked_ordering
 
 import ./blocksort { Block, Names, Tag }
 import ./links {
@@ -16,16 +22,20 @@ import ./reading {
   ends_block, is_block, is_own_note, is_row, may_trade,
 }
 import ./rules {
-  does_no_harm, keeps_links, is_in_order, is_order, is_placed, is_placement, is_safe, keeps_block,
-  keeps_gap, keeps_gaps, keeps_owners, keeps_rows, lands_before, leaves_the_rest,
-  only_siblings_cross, orders_siblings, respects_barriers, respects_blocks,
+  keeps_meaning, could_rise, gives_turns, holds_back, is_in_linked_order, is_waiting, does_no_harm,
+  keeps_links, is_in_order, is_order, is_placed, is_placement, is_safe, keeps_block, keeps_gap,
+  keeps_gaps, keeps_owners, keeps_rows, lands_before, leaves_the_rest, only_siblings_cross,
+  orders_siblings, respects_barriers, respects_blocks,
 }
 import ./runs {
   Run, locate, are_apart, are_complete, are_nested, are_siblings, end_of, find_runs, is_in, is_run,
   leaves_whole, neighbors_are_in_a_run, run_has_all_siblings, run_is_of_neighbors, run_is_unparted,
   slot_of, splits, start_of,
 }
-import ./turns { follows_links, is_ordering, order_linked, position_in }
+import ./turns {
+  follows_keys, is_listed, is_slot_order, slot_is_before, slots_tie, follows_links, is_ordering,
+  order_linked, position_in,
+}
 
 // Returns each item's position in the output.
 pub fn find_targets<T>(items: [T], tags: [Tag], before: fn(T, T) -> Bool) -> List<Int> {
@@ -72,7 +82,11 @@ internal fn find_linked_targets<T>(
 ) -> List<Int> {
   require items.size == tags.size == names.size
   proved require are_named(tags, names)
-  claim does_no_harm(tags, result) and keeps_links(names, result)
+  claim does_no_harm(tags, result) and keeps_links(names, result) and keeps_meaning(names, result)
+  claim if is_order(items, tags, before) { gives_turns(items, tags, names, before, result) }
+  claim if is_order(items, tags, before) and is_in_linked_order(items, tags, names, before) {
+    every at, to in result { to == at }
+  }
 
   runs = find_runs(tags)
   item_links = link_items(names)
@@ -81,12 +95,14 @@ internal fn find_linked_targets<T>(
   var orders = List<List<Size>>()
   for index, run in runs {
     invariant orders.size == index and are_orders(runs, links, orders)
+    invariant are_keyed(items, before, runs, links, orders)
 
     orders.push(order_linked(items, run.blocks, links[index], before))
   }
 
   targets = place_runs(tags, runs, orders)
   proof runs_keep_links(tags, names, runs, links, orders, targets)
+  proof runs_give_turns(items, tags, names, before, runs, links, orders, targets)
   targets
 }
 

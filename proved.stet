@@ -186,3 +186,34 @@ pub fn check_linked_by_any_comparison(
     (a, b) => comparison.has((a.id, b.id)),
   )
 }
+
+pub fn sorting_linked_by_keys_again_changes_nothing(items: [NamedItem]) -> Bool {
+  claim result
+
+  once = sort_linked_by_any_keys(items)
+  sort_linked_by_any_keys(once) == once
+}
+
+pub fn checking_linked_by_keys_agrees_with_sorting(items: [NamedItem]) -> Bool {
+  claim result
+
+  check_linked_by_any_keys(items).is_empty() == (sort_linked_by_any_keys(items) == items)
+}
+
+spec fn orders_named(comparison: Comparison, items: [NamedItem]) -> Bool {
+  is_order(items, items.map(item => item.tag), (a, b) => comparison.has((a.id, b.id)))
+}
+
+pub fn sorting_linked_again_changes_nothing(items: [NamedItem], comparison: Comparison) -> Bool {
+  claim if orders_named(comparison, items) { result }
+
+  once = sort_linked_by_any_comparison(items, comparison)
+  sort_linked_by_any_comparison(once, comparison) == once
+}
+
+pub fn checking_linked_agrees_with_sorting(items: [NamedItem], comparison: Comparison) -> Bool {
+  claim if orders_named(comparison, items) { result }
+
+  check_linked_by_any_comparison(items, comparison).is_empty()
+    == (sort_linked_by_any_comparison(items, comparison) == items)
+}

@@ -301,6 +301,49 @@ pub spec fn is_moved_with_links<T: Exact>(
   }
 }
 
+// The same, and the siblings take their turns if the comparison is an order.
+pub spec fn is_sorted_with_links<T>(
+  items: [T],
+  tags: [Tag],
+  names: [Names],
+  before: fn(T, T) -> Bool,
+  output: [T],
+) -> Bool {
+  any targets: List<Int> {
+    is_placed(items, targets, output)
+      and does_no_harm(tags, targets)
+      and keeps_links(names, targets)
+      and if is_order(items, tags, before) { gives_turns(items, tags, names, before, targets) }
+  }
+}
+
+// Whether `output` is in order when it's read afresh, and is `items` if those were in order too.
+pub spec fn is_settled_with_links<T>(
+  items: [T],
+  classify: fn(T) -> Tag,
+  names: fn(T) -> Names,
+  before: fn(T, T) -> Bool,
+  output: [T],
+) -> Bool {
+  if is_order(items, items.map(classify), before) {
+    is_order(output, output.map(classify), before)
+      and is_in_linked_order(
+        output,
+        output.map(classify),
+        names_in(output, classify, names),
+        before,
+      )
+      and if is_in_linked_order(
+        items,
+        items.map(classify),
+        names_in(items, classify, names),
+        before,
+      ) {
+        identical(output, items)
+      }
+  }
+}
+
 pub spec fn keeps_links(names: [Names], targets: [Int]) -> Bool {
   names.size == targets.size and every b in 0..names.size {
     every a in 0..b {
@@ -336,6 +379,43 @@ pub spec fn holds_back<T>(
     and (are_linked_blocks(names, first, second)
       or not (before(items[first.entry], items[second.entry])
         or before(items[second.entry], items[first.entry])))
+}
+
+// Each block is ready when it's placed, and no ready sibling sorts before it.
+pub spec fn gives_turns<T>(
+  items: [T],
+  tags: [Tag],
+  names: [Names],
+  before: fn(T, T) -> Bool,
+  targets: [Int],
+) -> Bool {
+  items.size == tags.size == targets.size and every block: Block {
+    every other: Block {
+      (if holds_back(items, tags, names, before, other, block) {
+        targets[other.entry] < targets[block.entry]
+      })
+        and if (may_trade(tags, block, other) or may_trade(tags, other, block))
+            and targets[block.entry] < targets[other.entry]
+            and before(items[other.entry], items[block.entry]) {
+              is_waiting(items, tags, names, before, targets, other, targets[block.entry])
+            }
+    }
+  }
+}
+
+// Whether a block is held back by one that isn't placed before position `to`.
+pub spec fn is_waiting<T>(
+  items: [T],
+  tags: [Tag],
+  names: [Names],
+  before: fn(T, T) -> Bool,
+  targets: [Int],
+  block: Block,
+  to: Int,
+) -> Bool {
+  tags.size == targets.size and any awaited: Block {
+    holds_back(items, tags, names, before, awaited, block) and to <= targets[awaited.entry]
+  }
 }
 
 // Whether `second` sorts before `first`, and could move above it.

@@ -1,17 +1,18 @@
 // Shows what the output looks like to someone who reads it afresh. This follows from the rules
 // alone, and doesn't depend on the code.
 
-part notes
+part notes, linked_rereading
 
-import ../blocksort { Block, Tag }
+import ../blocksort { Block, Names, Tag }
 import ../reading {
-  are_in_siblings, holds, is_above, is_deeper_note, is_kept_by, is_note_in, may_trail, belongs_to,
-  depth_at, ends_block, extends, may_begin, is_block, is_entry, is_neutral, is_owned_by,
-  is_unparted, leads_to, may_trade, parts,
+  are_linked, are_linked_blocks, are_named, mentions, sets, are_in_siblings, holds, is_above,
+  is_deeper_note, is_kept_by, is_note_in, may_trail, belongs_to, depth_at, ends_block, extends,
+  may_begin, is_block, is_entry, is_neutral, is_owned_by, is_unparted, leads_to, may_trade, parts,
 }
 import ../rules {
-  is_in_order, is_order, is_placed, is_placement, is_read_alike, is_safe, is_settled, keeps_block,
-  keeps_owners, orders_siblings,
+  could_rise, gives_turns, holds_back, is_in_linked_order, is_settled_with_links, is_waiting,
+  names_in, is_in_order, is_order, is_placed, is_placement, is_read_alike, is_safe, is_settled,
+  keeps_block, keeps_owners, orders_siblings,
 }
 
 spec fn is_safe_move(tags: [Tag], targets: [Int], output: [Tag]) -> Bool {

@@ -9,9 +9,9 @@ import ./proofs/rereading {
 }
 import ./reading { are_named }
 import ./rules {
-  is_settled_with_links, is_sorted_with_links, is_in_linked_order, is_linked_report, is_order,
-  is_moved_with_links, names_in, is_in_order, is_lower, is_report, is_safely_moved, is_settled,
-  is_sorted_from,
+  is_in_linked_order, is_in_order, is_linked_report, is_lower, is_moved_with_links, is_order,
+  is_report, is_safely_moved, is_settled, is_settled_with_links, is_sorted_from,
+  is_sorted_with_links, names_in,
 }
 import ./placement { find_linked_targets, find_targets, rearranged }
 

@@ -8,12 +8,11 @@ import ./links {
 }
 import ./reading { are_named, may_trade, section_at }
 import ./rules {
-  could_rise, holds_back, is_in_linked_order, is_in_order, is_linked_report, is_misordered,
-  is_order, is_report,
+  could_rise, holds_back, is_in_order, is_linked_report, is_misordered, is_order, is_report,
 }
 import ./runs {
-  Run, are_numbered, are_nested, locate, run_has_all_siblings, are_complete, are_siblings,
-  find_runs, is_run, neighbors_are_in_a_run, run_is_of_neighbors,
+  Run, are_complete, are_nested, are_numbered, are_siblings, find_runs, is_run, locate,
+  neighbors_are_in_a_run, run_has_all_siblings, run_is_of_neighbors,
 }
 import ./turns { is_slot_order, slot_is_before, slots_tie }
 

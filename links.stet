@@ -5,9 +5,7 @@ part proofs/links, proofs/sibling_links
 
 import ./blocksort { Block, Names, Tag }
 import ./reading { are_linked, are_linked_blocks, are_named, holds, mentions, sets }
-import ./runs {
-  Run, are_apart, are_nested, are_siblings, end_of, is_run, slot_of, splits, start_of,
-}
+import ./runs { Run, are_apart, are_nested, are_siblings, end_of, is_run, slot_of, start_of }
 
 // For each position, some earlier ones that it's linked to.
 pub type Links = List<List<Size>>
@@ -22,7 +20,6 @@ pub fn link_items(names: [Names]) -> Links {
   var links = Links(), latest = Map<Text, Mentions>()
   for at in 0..names.size {
     invariant links.size == at and is_up_to_date(names, latest, at, at)
-    invariant every b, earlier in links { covers(earlier, b, (x, y) => are_linked(names, x, y)) }
 
     links.push(link_item(names, at, edit latest))
   }
@@ -37,6 +34,7 @@ fn link_item(names: [Names], at: Size, edit latest: Map<Text, Mentions>) -> List
 
   var earlier = List<Size>()
   for done, name in names[at].uses {
+    // The uses are read first, so none of them finds this item as its name's setter.
     invariant has_read_uses(names, at, done, latest, earlier)
 
     spec (last, last_earlier) = (latest, earlier)
@@ -91,9 +89,7 @@ internal fn link_siblings(runs: [Run], item_links: [List<Size>]) -> List<Links> 
   for at, earlier in item_links {
     invariant has_joined(runs, item_links, at, links) and are_outermost(runs, at, outermost)
 
-    spec last = outermost
     if cuts[at] is some(cut) { add_cut(edit outermost, cut) }
-    proof next_cut_is_added(runs, cuts, at, last, outermost)
     for done, other in earlier {
       invariant has_joined(runs, item_links, at, links)
       invariant every seen in earlier[..done] { is_joined(runs, seen, at, links) }
@@ -123,8 +119,6 @@ fn find_cuts(runs: [Run], size: Size) -> List<Cut?> {
 
   var cuts = List<Cut?>.filled(size, none)
   for index, run in runs {
-    invariant cuts.size == size and has_cuts(runs, index, cuts)
-
     for slot in 1..run.blocks.size {
       invariant cuts.size == size and has_cuts(runs, index, cuts)
       invariant every done in 1..slot { has_cut(runs, index, done, cuts) }
@@ -140,13 +134,7 @@ fn find_cuts(runs: [Run], size: Size) -> List<Cut?> {
 fn add_cut(edit outermost: List<Cut>, cut: Cut) {
   claim has_added_cut(old outermost, cut, outermost)
 
-  while outermost.last() is some(last) and last.run <= cut.run {
-    invariant outermost.is_prefix_of(old outermost)
-    invariant every gone in (old outermost)[outermost.size..] { gone.run <= cut.run }
-
-    _ = outermost.pop()
-  }
-
+  while outermost.last() is some(last) and last.run <= cut.run { _ = outermost.pop() }
   outermost.push(cut)
 }
 

@@ -13,28 +13,26 @@ part proofs/linked
 part proofs/linked_ordering
 
 import ./blocksort { Block, Names, Tag }
-import ./links {
-  Links, are_linked_slots, covers_run, leads_back, link_items, link_siblings, runs_are_covered,
-}
+import ./links { Links, are_linked_slots, covers_run, link_items, link_siblings, runs_are_covered }
 import ./proofs/rereading { safe_moves_keep_owners }
 import ./reading {
-  are_in_siblings, are_linked, are_named, holds, are_neighbors, belongs_to, continues, depth_at,
+  are_in_siblings, are_linked, are_named, are_neighbors, belongs_to, continues, depth_at,
   ends_block, is_block, is_own_note, is_row, may_trade,
 }
 import ./rules {
-  keeps_meaning, could_rise, gives_turns, holds_back, is_in_linked_order, is_waiting, does_no_harm,
-  keeps_links, is_in_order, is_order, is_placed, is_placement, is_safe, keeps_block, keeps_gap,
-  keeps_gaps, keeps_owners, keeps_rows, lands_before, leaves_the_rest, only_siblings_cross,
+  could_rise, does_no_harm, gives_turns, holds_back, is_in_linked_order, is_in_order, is_order,
+  is_placed, is_placement, is_safe, is_waiting, keeps_block, keeps_gap, keeps_gaps, keeps_links,
+  keeps_meaning, keeps_owners, keeps_rows, lands_before, leaves_the_rest, only_siblings_cross,
   orders_siblings, respects_barriers, respects_blocks,
 }
 import ./runs {
-  Run, locate, are_apart, are_complete, are_nested, are_siblings, end_of, find_runs, is_in, is_run,
-  leaves_whole, neighbors_are_in_a_run, run_has_all_siblings, run_is_of_neighbors, run_is_unparted,
-  slot_of, splits, start_of,
+  Run, are_apart, are_complete, are_nested, are_siblings, end_of, find_runs, is_in, is_run,
+  leaves_whole, locate, neighbors_are_in_a_run, run_has_all_siblings, run_is_of_neighbors,
+  run_is_unparted, slot_of, splits, start_of,
 }
 import ./turns {
-  follows_keys, is_listed, is_slot_order, slot_is_before, slots_tie, follows_links, is_ordering,
-  order_linked, position_in,
+  follows_keys, follows_links, is_listed, is_ordering, is_slot_order, order_linked, position_in,
+  slot_is_before, slots_tie,
 }
 
 // Returns each item's position in the output.

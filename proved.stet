@@ -6,7 +6,7 @@ import ./blocksort { Block, Misorder, Names, Tag }
 import ./proofs/rereading { block_of }
 import ./reading { is_above, is_block, is_row }
 import ./rules {
-  is_in_order, is_lower, is_moved_with_links, names_in, is_order, is_report, is_safely_moved,
+  is_in_order, is_lower, is_moved_with_links, is_order, is_report, is_safely_moved, names_in,
 }
 
 pub data Item { id: Int, tag: Tag, key: Text }

@@ -3,9 +3,9 @@
 
 import ./blocksort { Block, Misorder, Names, Tag }
 import ./reading {
-  are_all_siblings, are_in_siblings, are_linked_blocks, are_linked, mentions, sets, are_neighbors,
-  belongs_to, continues, is_among_siblings, is_block, is_entry, is_note_in, is_own_note,
-  is_owned_by, is_row, is_stray, leads_to, may_trade, section_at,
+  are_all_siblings, are_in_siblings, are_linked, are_linked_blocks, are_neighbors, belongs_to,
+  continues, is_among_siblings, is_block, is_entry, is_note_in, is_own_note, is_owned_by, is_row,
+  is_stray, leads_to, may_trade, mentions, section_at, sets,
 }
 
 // Whether `output` is `items`, moved in a way that keeps the rules that hold for any comparison.

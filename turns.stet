@@ -96,14 +96,6 @@ fn Waits.of(links: [List<Size>]) -> Waits {
   }
 
   for second, earlier in links {
-    invariant waits.counts.size == links.size and every slot, count in waits.counts {
-      count == if slot < second { links[slot].size } else { 0 }
-    }
-
-    invariant waits.is_valid(links.size)
-      and waits.has_links(links[..second])
-      and waits.has_only(links)
-
     for done, first in earlier {
       invariant waits.counts.size == links.size and every slot, count in waits.counts {
         count == if slot < second { links[slot].size } else if slot == second { done } else { 0 }

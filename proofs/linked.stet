@@ -90,8 +90,6 @@ proof fn order_keeps_link(
   claim position_in(order, i) < position_in(order, j)
   decreases j
 
-  prove leads_back(links[j], i, (a, b) => are_linked_slots(names, blocks, a, b))
-
   if links[j].first_where(
     near => near == i or (i < near and are_linked_slots(names, blocks, i, near))
   ) is some(near) and near != i {
@@ -123,31 +121,5 @@ proof fn runs_keep_links(
   } by {
     (index, i, j) = locate(tags, runs, first, second)
     order_keeps_link(names, runs[index].blocks, links[index], orders[index], i, j)
-    prove targets[first.entry] < targets[second.entry]
-    blocks_stay_apart(tags, targets, first, second, a, b)
   }
-
-  prove every b in 0..names.size {
-    every a in 0..b {
-      if are_linked(names, a, b) { targets[a] < targets[b] }
-    }
-  } by {
-    prove tags[a].kind is not :spacer and tags[b].kind is not :spacer
-    if targets[b] < targets[a] { prove are_in_siblings(tags, a, b) }
-  }
-}
-
-proof fn blocks_stay_apart(
-  tags: [Tag],
-  targets: [Int],
-  first: Block,
-  second: Block,
-  a: Int,
-  b: Int,
-) {
-  require is_safe(tags, targets), may_trade(tags, first, second), holds(first, a), holds(second, b)
-  require targets[first.entry] < targets[second.entry]
-  claim targets[a] < targets[b]
-
-  prove keeps_block(tags, targets, first) and keeps_block(tags, targets, second)
 }

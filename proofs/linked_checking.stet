@@ -71,16 +71,6 @@ proof fn last_peak_decides(
       if can_pass(links, before, first, second) { can_pass(links, before, top, second) }
     }
   }
-
-  if not applies { return }
-  prove every slot in top + 1..second { before(slot, second) } by {
-    prove is_under_peak(all, slot, before)
-  }
-
-  prove every slot in 0..second + 1 { is_under_peak(peaks + [second], slot, before) } by {
-    prove (peaks + [second])[peaks.size] == second
-    if slot <= top { prove is_under_peak(all, slot, before) }
-  }
 }
 
 // A block is linked to a sibling from `first` on exactly if one of those is listed.
@@ -306,6 +296,5 @@ proof fn every_linked_pair_is_covered<T>(
   } by {
     (index, _, _) = locate(tags, runs, first, second)
     run_is_of_neighbors(tags, runs[index].blocks)
-    prove is_run_checked(items, tags, names, before, runs[index], found)
   }
 }

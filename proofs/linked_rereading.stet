@@ -18,8 +18,6 @@ proof fn named_item_keeps_block(
     tags[at].kind is :entry | :continuation
   claim holds(moved, targets[at])
 
-  prove at == block.entry or belongs_to(tags, at, block.entry)
-
   belonging_is_kept(tags, targets, output, at, block.entry)
 }
 
@@ -53,14 +51,6 @@ proof fn blocks_stay_linked(
   } by {
     named_item_keeps_block(tags, targets, output, first, moved_first, a)
     named_item_keeps_block(tags, targets, output, second, moved_second, b)
-    prove every name: Text {
-      sets(output_names, targets[a], name) == sets(names, a, name)
-        and sets(output_names, targets[b], name) == sets(names, b, name)
-        and mentions(output_names, targets[a], name) == mentions(names, a, name)
-        and mentions(output_names, targets[b], name) == mentions(names, b, name)
-    }
-
-    prove are_linked(output_names, targets[a], targets[b])
   }
 }
 
@@ -71,9 +61,6 @@ proof fn between_is_a_sibling(tags: [Tag], first: Block, between: Block, second:
     first.entry < between.entry < second.entry
   require depth_at(tags, between.entry) == depth_at(tags, first.entry)
   claim may_trade(tags, first, between) and may_trade(tags, between, second)
-
-  prove first.end <= between.start
-  prove between.end <= second.start
 }
 
 // What a block was waiting for now lies between the two, or is the first of them.
@@ -108,7 +95,6 @@ proof fn awaited_block_is_in_the_way<T>(
     tags, names, targets, output_tags, output_names, awaited, waiting, between, second,
   )
   if between.entry != first.entry { between_is_a_sibling(output_tags, first, between, second) }
-  prove holds_back(output, output_tags, output_names, before, between, second)
 }
 
 proof fn output_is_in_linked_order<T>(
@@ -142,7 +128,6 @@ proof fn output_is_in_linked_order<T>(
     }
 
     waiting = block_of(tags, b)
-    prove is_waiting(items, tags, names, before, targets, waiting, targets[block_of(tags, a).entry])
     prove every awaited: Block {
       if holds_back(items, tags, names, before, awaited, waiting)
           and first.entry <= targets[awaited.entry] {
@@ -177,9 +162,6 @@ pub proof fn output_is_settled_with_links<T>(
 
   if is_order(items, tags, before) {
     (output_tags, output_names) = (output.map(classify), names_in(output, classify, names))
-    prove is_placed(tags, targets, output_tags)
-    prove is_placed(named, targets, output_names)
-    prove are_named(tags, named)
     output_has_an_order(items, tags, before, targets, output, output_tags)
     output_is_in_linked_order(
       items, tags, named, before, targets, output, output_tags, output_names,
@@ -213,26 +195,5 @@ pub proof fn same_order_gives_same_turns<K, T>(
 
   claim if is_in_linked_order(items, tags, names, before) {
     is_in_linked_order(keys, tags, names, key_before)
-  }
-
-  prove every first: Block {
-    every second: Block {
-      holds_back(keys, tags, names, key_before, first, second)
-        == holds_back(items, tags, names, before, first, second)
-    }
-  }
-
-  prove every block: Block {
-    every to in targets {
-      is_waiting(keys, tags, names, key_before, targets, block, to)
-        == is_waiting(items, tags, names, before, targets, block, to)
-    }
-  }
-
-  prove every first: Block {
-    every second: Block {
-      could_rise(keys, tags, names, key_before, first, second)
-        == could_rise(items, tags, names, before, first, second)
-    }
   }
 }

@@ -5,14 +5,14 @@ part notes, linked_rereading
 
 import ../blocksort { Block, Names, Tag }
 import ../reading {
-  are_linked, are_linked_blocks, are_named, mentions, sets, are_in_siblings, holds, is_above,
-  is_deeper_note, is_kept_by, is_note_in, may_trail, belongs_to, depth_at, ends_block, extends,
-  may_begin, is_block, is_entry, is_neutral, is_owned_by, is_unparted, leads_to, may_trade, parts,
+  are_in_siblings, are_linked, are_linked_blocks, are_named, belongs_to, depth_at, ends_block,
+  extends, holds, is_above, is_block, is_entry, is_kept_by, is_neutral, is_note_in, is_owned_by,
+  is_unparted, leads_to, may_begin, may_trade, may_trail, parts,
 }
 import ../rules {
-  could_rise, gives_turns, holds_back, is_in_linked_order, is_settled_with_links, is_waiting,
-  names_in, is_in_order, is_order, is_placed, is_placement, is_read_alike, is_safe, is_settled,
-  keeps_block, keeps_owners, orders_siblings,
+  could_rise, gives_turns, holds_back, is_in_linked_order, is_in_order, is_order, is_placed,
+  is_placement, is_read_alike, is_safe, is_settled, is_settled_with_links, keeps_block,
+  keeps_owners, names_in, orders_siblings,
 }
 
 spec fn is_safe_move(tags: [Tag], targets: [Int], output: [Tag]) -> Bool {

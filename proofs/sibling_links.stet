@@ -59,17 +59,6 @@ spec fn outranks(outermost: [Cut], at: Int, index: Int) -> Bool {
   any cut in outermost { at <= cut.at and index <= cut.run }
 }
 
-proof fn next_cut_is_added(runs: [Run], cuts: [Cut?], at: Int, last: [Cut], outermost: [Cut]) {
-  require has_cuts(runs, runs.size, cuts), 0 <= at < cuts.size, are_outermost(runs, at, last)
-  require if cuts[at] is some(cut) {
-    has_added_cut(last, cut, outermost)
-  } else {
-    outermost == last
-  }
-
-  claim are_outermost(runs, at + 1, outermost)
-}
-
 // Whether two items are in two blocks of a run, at these slots.
 spec fn spans(blocks: [Block], i: Int, j: Int, a: Int, b: Int) -> Bool {
   0 <= i < j < blocks.size and holds(blocks[i], a) and holds(blocks[j], b)
@@ -88,12 +77,6 @@ proof fn search_finds_the_run(runs: [Run], outermost: [Cut], a: Int, b: Int, fou
         }
       }
     }
-  } by {
-    prove outranks(outermost, run.blocks[j].start, index)
-    prove found < outermost.size and outermost[found].run >= index
-    prove splits(outermost[found].at, run)
-    prove outermost[found].run == index
-    prove outermost[found].at >= run.blocks[j].start
   }
 }
 
@@ -171,44 +154,15 @@ proof fn link_leads_back(
 
   decreases b
 
-  prove leads_back(item_links[b], a, (x, y) => are_linked(names, x, y))
   if item_links[b].first_where(near => near == a or (a < near and are_linked(names, a, near)))
       is some(near) {
-    prove near < b and are_linked(names, near, b)
     k = slot_of(tags, blocks, near)
     if k == j {
       link_leads_back(tags, names, runs, item_links, links, index, i, j, a, near)
     } else {
       prove spans(blocks, k, j, near, b)
-      prove is_joined(runs, near, b, links)
       prove lists(links, index, k, j)
-      prove k == i or are_linked_slots(names, blocks, i, k)
     }
-  }
-}
-
-proof fn source_is_a_link(
-  tags: [Tag],
-  names: [Names],
-  blocks: [Block],
-  item_links: [List<Size>],
-  i: Int,
-  j: Int,
-) {
-  require are_named(tags, names), covers_items(names, item_links)
-  require is_run(tags, blocks), are_siblings(tags, blocks), has_source(blocks, item_links, i, j)
-  claim are_linked_slots(names, blocks, i, j)
-
-  prove every b, earlier in item_links {
-    every a in earlier {
-      if holds(blocks[j], b) and a < blocks[j].start and is_in_or_above(blocks, i, a) {
-        are_linked_slots(names, blocks, i, j)
-      }
-    }
-  } by {
-    prove are_linked(names, a, b)
-    prove tags[a].kind is not :spacer
-    prove holds(blocks[i], a)
   }
 }
 
@@ -226,8 +180,6 @@ pub proof fn runs_are_covered(
   claim every index, run in runs { covers_run(names, run.blocks, links[index]) } by {
     prove every j, earlier in links[index] {
       every i in earlier { are_linked_slots(names, run.blocks, i, j) }
-    } by {
-      source_is_a_link(tags, names, run.blocks, item_links, i, j)
     }
 
     prove every j in 0..run.blocks.size {

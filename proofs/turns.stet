@@ -114,7 +114,5 @@ proof fn turns_follow_keys(
         not is_ready(all, turns, position_in(turns, a), b)
       }
     }
-  } by {
-    prove ranks[b] == position_in(by_key, b) < position_in(by_key, a) == ranks[a]
   }
 }

@@ -103,27 +103,8 @@ proof fn next_turn_is_taken(
   claim is_tallied(ranks, waits, ready, turns)
   claim has_released(all, waits, turns, slot) and have_turns(ranks, all, turns)
 
-  prove every other in 0..ranks.size {
-    last_ready.count(each => each.1 == other)
-      == ready.count(each => each.1 == other) + Int(other == slot)
-  }
-
-  prove ready.count(each => each.1 == slot) >= 0
-  prove last_ready.count(each => each.1 == slot) >= 1
   prove last_ready.count(each => each.1 == slot) + last_turns.count(each => each == slot)
     == Int(waits.counts[slot] == 0)
-  prove last_turns.count(each => each == slot) == 0
-  prove waits.counts[slot] == 0
-  prove every each in last_turns { each != slot }
-  prove position_in(last_turns, slot) == last_turns.size
-  prove every other in 0..ranks.size {
-    position_in(turns, other)
-      == if other == slot or position_in(last_turns, other) < last_turns.size {
-        position_in(last_turns, other)
-      } else {
-        turns.size
-      }
-  }
 
   prove every other in 0..ranks.size {
     (waits.counts[other] == 0) == is_ready(all, last_turns, last_turns.size, other)
@@ -154,7 +135,6 @@ proof fn all_have_turns(ranks: [Size], all: Waits, waits: Waits, turns: [Size]) 
   claim is_ordering(turns, ranks.size)
 
   prove every slot in 0..ranks.size { position_in(turns, slot) < turns.size } by {
-    counts_are_right(waits, ranks.size, slot)
     prove every first in 0..ranks.size { not waits.has(first, slot) }
   }
 

@@ -1,17 +1,19 @@
 # Notes
 
 ## Open questions
-None.
+- What should happen to a selected entry whose notes, continuations or children aren't all selected? The ticket sorts the entries in the selection, but moving this one would break rule 3, 4 or 9. So it stays where it is, and checking doesn't report it.
 
 ## Rules that must always hold
 1. The output holds exactly the input items. None is lost, repeated or changed.
 2. Nothing crosses a barrier, and every barrier stays where it was.
 3. Notes and continuations stay with their entry, in their own order. Someone who reads the output afresh gives every note to the same block as before, or to none if it had none.
 4. Children stay under their parent.
-5. Siblings come out in order, as far as their links allow. Ties keep their order, and the spacing between siblings stays where it was.
-6. Sorting again changes nothing.
-7. Checking reports the first pair out of order in each section, and reports nothing exactly when sorting would move nothing.
+5. Selected siblings come out in order, as far as their links allow. Ties keep their order, and the spacing between siblings stays where it was.
+6. Sorting again, with the same selection, changes nothing.
+7. Checking reports the first selected pair out of order in each section, and reports nothing exactly when sorting that selection would move nothing.
 8. Sorting with links never changes the order of two linked items, even if the comparison isn't a consistent order. So each use has the same settings of its name above it as before.
+9. Nothing outside the selection moves.
+10. Selecting the whole list gives the same answers as giving no selection.
 
 ## Other rules
 - A block keeps the notes that follow its last item, for as long as each is deeper than its entry. Spacers may come before or among them, but a barrier may not. It doesn't matter what comes next.
@@ -40,3 +42,6 @@ None.
 - With links, two siblings are out of order if the second sorts before the first, isn't linked to it, and is neither linked to nor tied with any sibling between them. Of several blocks that could be a pair's first, the nearest is reported.
 - Keys with a NaN tie with each other, and a block that's linked to an earlier one with a NaN waits for it.
 - If no items are linked, the calls with links give the same answers as those without, for any consistent order.
+- A selection includes its start and not its end. None is refused: whatever lies beyond either end of the list is ignored, and one whose start isn't below its end selects nothing.
+- A block is selected if all of it is in the selection. One that the selection cuts stays where it is, but its selected children are still sorted.
+- Blocks, links, positions and section numbers are those of the whole list, whatever is selected. So `classify`, `names` and `key` are called for the whole list, but only the entries of selected blocks are compared.

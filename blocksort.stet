@@ -36,6 +36,10 @@ pub data Tag { kind: Kind, depth: Int? = none }
 // are linked if one sets a name that the other sets or uses.
 pub data Names { sets: List<Text> = [], uses: List<Text> = [] }
 
+// The positions `start..end` of the input, which count from 0. They may lie beyond the list, and if
+// `start` isn't below `end`, there are none. A block is selected if all of its items are.
+pub data Selection { start: Int, end: Int }
+
 // An entry with its notes, continuations and children, as positions in the input. It covers
 // `start..end`.
 pub data Block { start: Size, entry: Size, end: Size } where start <= entry < end

@@ -40,6 +40,9 @@ pub data Names { sets: List<Text> = [], uses: List<Text> = [] }
 // `start` isn't below `end`, there are none. A block is selected if all of its items are.
 pub data Selection { start: Int, end: Int }
 
+// Selects all of any list.
+pub const whole_list: Selection = Selection { start: 0, end: Int.max_value() }
+
 // An entry with its notes, continuations and children, as positions in the input. It covers
 // `start..end`.
 pub data Block { start: Size, entry: Size, end: Size } where start <= entry < end
@@ -51,7 +54,13 @@ pub data Misorder { section: Size, first: Block, second: Block }
 // Returns the items with the sibling blocks of each section in ascending order of their entries'
 // keys. Blocks that tie keep their order, and a key that is or holds a NaN goes last.
 // `classify` is called once for each item, and then `key` once for each entry, from first to last.
-pub fn sort<T: Copy, K: Ordered>(items: [T], classify: fn(T) -> Tag, key: fn(T) -> K) -> List<T> {
+// With a `selection`, only the selected blocks are sorted, and nothing outside it moves.
+pub fn sort<T: Copy, K: Ordered>(
+  items: [T],
+  classify: fn(T) -> Tag,
+  key: fn(T) -> K,
+  selection: Selection = whole_list,
+) -> List<T> {
   claim is_permutation(result, items)
   claim is_safely_moved(items, items.map(classify), result)
   claim is_sorted_from(items, items.map(classify), (a, b) => is_lower(key(a), key(b)), result)
@@ -59,7 +68,7 @@ pub fn sort<T: Copy, K: Ordered>(items: [T], classify: fn(T) -> Tag, key: fn(T) 
 
   tags = items.map(classify)
   keys = keys_of(items, tags, key)
-  targets = find_targets(keys, tags, key_is_before)
+  targets = find_targets(keys, tags, selection, key_is_before)
   output = rearranged(items, targets)
   proof output_is_settled(items, classify, (a, b) => is_lower(key(a), key(b)), targets, output)
   output
@@ -67,28 +76,39 @@ pub fn sort<T: Copy, K: Ordered>(items: [T], classify: fn(T) -> Tag, key: fn(T) 
 
 // Like `sort`, but `before(a, b)` is given two entries, and says whether `a` has to come before
 // `b`. Compare with `<` or `>`, since `<=` would reorder ties on every call.
-pub fn sort_with<T: Copy>(items: [T], classify: fn(T) -> Tag, before: fn(T, T) -> Bool) -> List<T> {
+pub fn sort_with<T: Copy>(
+  items: [T],
+  classify: fn(T) -> Tag,
+  before: fn(T, T) -> Bool,
+  selection: Selection = whole_list,
+) -> List<T> {
   claim is_permutation(result, items)
   claim is_safely_moved(items, items.map(classify), result)
   claim is_sorted_from(items, items.map(classify), before, result)
   claim is_settled(items, classify, before, result)
 
-  targets = find_targets(items, items.map(classify), before)
+  targets = find_targets(items, items.map(classify), selection, before)
   output = rearranged(items, targets)
   proof output_is_settled(items, classify, before, targets, output)
   output
 }
 
 // Returns the first pair of blocks out of order in each section, and so nothing if `sort` would
-// leave the items as they are.
-pub fn check<T, K: Ordered>(items: [T], classify: fn(T) -> Tag, key: fn(T) -> K) -> List<Misorder> {
+// leave the items as they are. With a `selection`, only the selected blocks are checked, but
+// positions and sections still count from the top of the list.
+pub fn check<T, K: Ordered>(
+  items: [T],
+  classify: fn(T) -> Tag,
+  key: fn(T) -> K,
+  selection: Selection = whole_list,
+) -> List<Misorder> {
   claim is_report(items, items.map(classify), (a, b) => is_lower(key(a), key(b)), result)
   claim result.is_empty()
     == is_in_order(items, items.map(classify), (a, b) => is_lower(key(a), key(b)))
 
   tags = items.map(classify)
   keys = keys_of(items, tags, key)
-  find_misorders(keys, tags, key_is_before)
+  find_misorders(keys, tags, selection, key_is_before)
 }
 
 // Like `check`, but for the order of `sort_with`.
@@ -96,12 +116,13 @@ pub fn check_with<T>(
   items: [T],
   classify: fn(T) -> Tag,
   before: fn(T, T) -> Bool,
+  selection: Selection = whole_list,
 ) -> List<Misorder> {
   claim is_report(items, items.map(classify), before, result)
   claim result.is_empty() == is_in_order(items, items.map(classify), before)
 
   tags = items.map(classify)
-  find_misorders(items, tags, before)
+  find_misorders(items, tags, selection, before)
 }
 
 // Like `sort`, but linked items keep their order, so each use of a name has the same settings of it

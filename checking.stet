@@ -2,7 +2,7 @@
 
 part proofs/checking, proofs/linked_checking
 
-import ./blocksort { Block, Misorder, Names, Tag }
+import ./blocksort { Block, Misorder, Names, Selection, Tag }
 import ./links {
   are_linked_slots, covers_run, leads_back, link_items, link_siblings, runs_are_covered,
 }
@@ -14,14 +14,20 @@ import ./runs {
   Run, are_complete, are_nested, are_numbered, are_siblings, find_runs, is_run, locate,
   neighbors_are_in_a_run, run_has_all_siblings, run_is_of_neighbors,
 }
+import ./selecting { find_selected_runs }
 import ./turns { is_slot_order, slot_is_before, slots_tie }
 
-pub fn find_misorders<T>(items: [T], tags: [Tag], before: fn(T, T) -> Bool) -> List<Misorder> {
+pub fn find_misorders<T>(
+  items: [T],
+  tags: [Tag],
+  selection: Selection,
+  before: fn(T, T) -> Bool,
+) -> List<Misorder> {
   require items.size == tags.size
   claim is_report(items, tags, before, result)
   claim result.is_empty() == is_in_order(items, tags, before)
 
-  runs = find_runs(tags)
+  runs = find_selected_runs(tags, selection)
   var found = List<Misorder>()
   for index, run in runs {
     // Nothing false has been reported, and nothing in the runs so far has been missed.

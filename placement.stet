@@ -12,7 +12,7 @@ part proofs/gaps
 part proofs/linked
 part proofs/linked_ordering
 
-import ./blocksort { Block, Names, Tag }
+import ./blocksort { Block, Names, Selection, Tag }
 import ./links { Links, are_linked_slots, covers_run, link_items, link_siblings, runs_are_covered }
 import ./proofs/rereading { safe_moves_keep_owners }
 import ./reading {
@@ -30,13 +30,19 @@ import ./runs {
   leaves_whole, locate, neighbors_are_in_a_run, run_has_all_siblings, run_is_of_neighbors,
   run_is_unparted, slot_of, splits, start_of,
 }
+import ./selecting { find_selected_runs }
 import ./turns {
   follows_keys, follows_links, is_listed, is_ordering, is_slot_order, order_linked, position_in,
   slot_is_before, slots_tie,
 }
 
 // Returns each item's position in the output.
-pub fn find_targets<T>(items: [T], tags: [Tag], before: fn(T, T) -> Bool) -> List<Int> {
+pub fn find_targets<T>(
+  items: [T],
+  tags: [Tag],
+  selection: Selection,
+  before: fn(T, T) -> Bool,
+) -> List<Int> {
   require items.size == tags.size
   claim is_safe(tags, result)
   claim keeps_gaps(tags, result)
@@ -46,7 +52,7 @@ pub fn find_targets<T>(items: [T], tags: [Tag], before: fn(T, T) -> Bool) -> Lis
     every at, to in result { to == at }
   }
 
-  runs = find_runs(tags)
+  runs = find_selected_runs(tags, selection)
   var steps = List.filled(tags.size + 1, 0)
 
   // The order doesn't change the sums, but the proof needs a run to come before those inside it.

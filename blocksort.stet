@@ -134,6 +134,7 @@ pub fn sort_linked<T: Copy, K: Ordered>(
   classify: fn(T) -> Tag,
   names: fn(T) -> Names,
   key: fn(T) -> K,
+  selection: Selection = whole_list,
 ) -> List<T> {
   claim is_permutation(result, items)
   claim is_moved_with_links(items, items.map(classify), names_in(items, classify, names), result)
@@ -149,7 +150,7 @@ pub fn sort_linked<T: Copy, K: Ordered>(
   tags = items.map(classify)
   named = names_of(items, tags, names)
   keys = keys_of(items, tags, key)
-  targets = find_linked_targets(keys, tags, named, key_is_before)
+  targets = find_linked_targets(keys, tags, selection, named, key_is_before)
   prove named == names_in(items, classify, names)
   proof same_order_gives_same_turns(
     keys,
@@ -179,6 +180,7 @@ pub fn sort_linked_with<T: Copy>(
   classify: fn(T) -> Tag,
   names: fn(T) -> Names,
   before: fn(T, T) -> Bool,
+  selection: Selection = whole_list,
 ) -> List<T> {
   claim is_permutation(result, items)
   claim is_moved_with_links(items, items.map(classify), names_in(items, classify, names), result)
@@ -193,7 +195,7 @@ pub fn sort_linked_with<T: Copy>(
 
   tags = items.map(classify)
   named = names_of(items, tags, names)
-  targets = find_linked_targets(items, tags, named, before)
+  targets = find_linked_targets(items, tags, selection, named, before)
   prove named == names_in(items, classify, names)
   output = rearranged(items, targets)
   proof output_is_settled_with_links(items, classify, names, before, targets, output)
@@ -208,6 +210,7 @@ pub fn check_linked<T, K: Ordered>(
   classify: fn(T) -> Tag,
   names: fn(T) -> Names,
   key: fn(T) -> K,
+  selection: Selection = whole_list,
 ) -> List<Misorder> {
   claim if is_order(items, items.map(classify), (a, b) => is_lower(key(a), key(b))) {
     is_linked_report(
@@ -228,7 +231,7 @@ pub fn check_linked<T, K: Ordered>(
   tags = items.map(classify)
   named = names_of(items, tags, names)
   keys = keys_of(items, tags, key)
-  find_linked_misorders(keys, tags, named, key_is_before)
+  find_linked_misorders(keys, tags, selection, named, key_is_before)
 }
 
 // Like `check_linked`, but for the order of `sort_with`.
@@ -237,6 +240,7 @@ pub fn check_linked_with<T>(
   classify: fn(T) -> Tag,
   names: fn(T) -> Names,
   before: fn(T, T) -> Bool,
+  selection: Selection = whole_list,
 ) -> List<Misorder> {
   claim if is_order(items, items.map(classify), before) {
     is_linked_report(items, items.map(classify), names_in(items, classify, names), before, result)
@@ -245,7 +249,7 @@ pub fn check_linked_with<T>(
   }
 
   tags = items.map(classify)
-  find_linked_misorders(items, tags, names_of(items, tags, names), before)
+  find_linked_misorders(items, tags, selection, names_of(items, tags, names), before)
 }
 
 // Returns each item's names. Notes, spacers and barriers have none.

@@ -11,8 +11,8 @@ import ./rules {
   could_rise, holds_back, is_in_order, is_linked_report, is_misordered, is_order, is_report,
 }
 import ./runs {
-  Run, are_complete, are_nested, are_numbered, are_siblings, find_runs, is_run, locate,
-  neighbors_are_in_a_run, run_has_all_siblings, run_is_of_neighbors,
+  Run, are_complete, are_nested, are_numbered, are_siblings, is_run, locate, neighbors_are_in_a_run,
+  run_has_all_siblings, run_is_of_neighbors,
 }
 import ./selecting { find_selected_runs }
 import ./turns { is_slot_order, slot_is_before, slots_tie }
@@ -59,6 +59,7 @@ pub fn find_misorders<T>(
 internal fn find_linked_misorders<T>(
   items: [T],
   tags: [Tag],
+  selection: Selection,
   names: [Names],
   before: fn(T, T) -> Bool,
 ) -> List<Misorder> {
@@ -66,7 +67,7 @@ internal fn find_linked_misorders<T>(
   proved require are_named(tags, names)
   claim if is_order(items, tags, before) { is_linked_report(items, tags, names, before, result) }
 
-  runs = find_runs(tags)
+  runs = find_selected_runs(tags, selection)
   item_links = link_items(names)
   links = link_siblings(runs, item_links)
   proof runs_are_covered(tags, names, runs, item_links, links)

@@ -26,9 +26,9 @@ import ./rules {
   orders_siblings, respects_barriers, respects_blocks,
 }
 import ./runs {
-  Run, are_apart, are_complete, are_nested, are_siblings, end_of, find_runs, is_in, is_run,
-  leaves_whole, locate, neighbors_are_in_a_run, run_has_all_siblings, run_is_of_neighbors,
-  run_is_unparted, slot_of, splits, start_of,
+  Run, are_apart, are_complete, are_nested, are_siblings, end_of, is_in, is_run, leaves_whole,
+  locate, neighbors_are_in_a_run, run_has_all_siblings, run_is_of_neighbors, run_is_unparted,
+  slot_of, splits, start_of,
 }
 import ./selecting { find_selected_runs }
 import ./turns {
@@ -81,6 +81,7 @@ pub fn find_targets<T>(
 internal fn find_linked_targets<T>(
   items: [T],
   tags: [Tag],
+  selection: Selection,
   names: [Names],
   before: fn(T, T) -> Bool,
 ) -> List<Int> {
@@ -92,7 +93,7 @@ internal fn find_linked_targets<T>(
     every at, to in result { to == at }
   }
 
-  runs = find_runs(tags)
+  runs = find_selected_runs(tags, selection)
   item_links = link_items(names)
   links = link_siblings(runs, item_links)
   proof runs_are_covered(tags, names, runs, item_links, links)

@@ -1,6 +1,6 @@
 // The claims take the closures to have no state, so only these tests say how they're called.
 
-import blocksort { Names, Tag }
+import blocksort { Names, Selection, Tag }
 import ./notation { tag_of }
 
 const words: List<Text> = ["#b", "b", "+b", "_", "c", "a", "|"]
@@ -88,6 +88,65 @@ test "with a comparison they ask the same, and only compare entries" {
   expect classified == words
   expect named == ["b", "+b", "c", "a"]
   expect compared.all(word => tag_of(word).kind == :entry)
+}
+
+test "with a selection, each call still classifies the whole list once, in order" {
+  selection = each(Selection { start: 1, end: 6 }, Selection { start: 2, end: 1 })
+  var log = List<Text>()
+  match each(0..8) {
+    0 => _ = blocksort.sort(words, word => logged_tag(edit log, word), itself, selection)
+    1 => _ = blocksort.check(words, word => logged_tag(edit log, word), itself, selection)
+    2 => _ = blocksort.sort_with(words, word => logged_tag(edit log, word), is_less, selection)
+    3 => _ = blocksort.check_with(words, word => logged_tag(edit log, word), is_less, selection)
+    4 => _ =
+      blocksort.sort_linked(words, word => logged_tag(edit log, word), no_names, itself, selection)
+    5 => _ =
+      blocksort.check_linked(words, word => logged_tag(edit log, word), no_names, itself, selection)
+    6 => _ = blocksort.sort_linked_with(
+      words,
+      word => logged_tag(edit log, word),
+      no_names,
+      is_less,
+      selection,
+    )
+    else => _ = blocksort.check_linked_with(
+      words,
+      word => logged_tag(edit log, word),
+      no_names,
+      is_less,
+      selection,
+    )
+  }
+
+  expect log == words
+}
+
+fn logged_tag(edit log: List<Text>, word: Text) -> Tag { tag_of(logged(edit log, word)) }
+
+fn itself(word: Text) -> Text { word }
+
+fn is_less(a: Text, b: Text) -> Bool { a < b }
+
+test "names and keys are made for the whole list, but only selected blocks are compared" {
+  selection = Selection { start: 1, end: 6 }
+  var named = List<Text>(), keyed = List<Text>(), compared = List<Text>()
+  _ = blocksort.sort_linked(
+    words,
+    tag_of,
+    word => no_names(logged(edit named, word)),
+    word => logged(edit keyed, word),
+    selection,
+  )
+  _ = blocksort.sort_with(
+    words,
+    tag_of,
+    (a, b) => logged(edit compared, a) < logged(edit compared, b),
+    selection,
+  )
+
+  expect named == ["b", "+b", "c", "a"]
+  expect keyed == ["b", "c", "a"]
+  expect compared.all(word => word == "c" or word == "a")
 }
 
 // Anything inside brackets continues the entry that opened them, whatever it looks like.

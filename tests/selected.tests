@@ -1,5 +1,5 @@
 import blocksort { Block, Misorder, Selection }
-import ./notation { tag_of }
+import ./notation { names_of, tag_of }
 
 fn sorted(text: Str, start: Int, end: Int) -> Text {
   (words, selection) = (text.words().list(), Selection { start, end })
@@ -14,6 +14,24 @@ fn checked(text: Str, start: Int, end: Int) -> Text {
   (words, selection) = (text.words().list(), Selection { start, end })
   found = blocksort.check(words, tag_of, word => word[0], selection)
   expect blocksort.check_with(words, tag_of, (a, b) => a[0] < b[0], selection) == found
+  described(found)
+}
+
+fn sorted_linked(text: Str, start: Int, end: Int) -> Text {
+  (words, selection) = (text.words().list(), Selection { start, end })
+  output = blocksort.sort_linked(words, tag_of, names_of, word => word[0], selection)
+  expect blocksort.sort_linked_with(words, tag_of, names_of, (a, b) => a[0] < b[0], selection)
+    == output
+  expect blocksort.sort_linked(output, tag_of, names_of, word => word[0], selection) == output
+  expect checked_linked(output.join(" "), start, end) == ""
+  output.join(" ")
+}
+
+fn checked_linked(text: Str, start: Int, end: Int) -> Text {
+  (words, selection) = (text.words().list(), Selection { start, end })
+  found = blocksort.check_linked(words, tag_of, names_of, word => word[0], selection)
+  expect blocksort.check_linked_with(words, tag_of, names_of, (a, b) => a[0] < b[0], selection)
+    == found
   described(found)
 }
 
@@ -91,4 +109,20 @@ test "the selected children of a block that's cut are sorted under it" {
 
 test "a spacer beside a block that isn't selected keeps its position" {
   expect sorted("d _ c +c _ b _ a", 1, 7) == "d _ b _ c +c _ a"
+}
+
+test "selected items keep their links" {
+  text = "z=Z port=P db$P$Z cache a"
+  expect sorted_linked(text, 1, 4) == "z=Z cache port=P db$P$Z a"
+  expect checked_linked(text, 1, 4) == "0: (2, 2, 3) (3, 3, 4)"
+}
+
+test "a link to a block that isn't selected holds nothing back" {
+  expect sorted_linked("z +z=X c$X b$X a=X +a", 1, 5) == "z +z=X b$X c$X a=X +a"
+}
+
+test "a block isn't out of order with one that isn't selected" {
+  expect checked_linked("c=X a$X b", 0, 3) == "0: (0, 0, 1) (2, 2, 3)"
+  expect checked_linked("c=X a$X b", 1, 3) == ""
+  expect sorted_linked("c=X a$X b", 1, 3) == "c=X a$X b"
 }

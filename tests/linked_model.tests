@@ -1,14 +1,15 @@
 // A slow version of the calls with links, which follows the rules word for word. It tries every
 // pair of items for a link, and every sibling for each turn. `names` is looked up by an item's id.
 
-import blocksort { Block, Misorder, Names }
-import ./model { Item, are_neighbors, blocks_of, is_barrier }
+import blocksort { Block, Misorder, Names, Selection }
+import ./model { Item, are_neighbors, is_barrier, selected_blocks }
 
 // Sorts one run at a time, and reads the whole list afresh for the next.
-pub fn sorted(items: [Item], names: [Names]) -> List<Item> {
+pub fn sorted(items: [Item], names: [Names], selection: Selection) -> List<Item> {
   var list = copy items
-  for first in runs_of(items).map(run => items[run[0].entry]) {
-    run = runs_of(list).first_where(run => list[run[0].entry] == first) else panic("a run is lost")
+  for first in runs_of(items, selection).map(run => items[run[0].entry]) {
+    run = runs_of(list, selection).first_where(run => list[run[0].entry] == first)
+      else panic("a run is lost")
     var next = copy list[..run[0].start]
     for slot, block in placed(list, names, run) {
       next.extend(list[block.start..block.end])
@@ -38,9 +39,9 @@ fn is_ready(items: [Item], names: [Names], left: [Block], block: Block) -> Bool 
   not left.any(other => other.entry < block.entry and is_held_by(items, names, block, other))
 }
 
-pub fn misorders(items: [Item], names: [Names]) -> List<Misorder> {
+pub fn misorders(items: [Item], names: [Names], selection: Selection) -> List<Misorder> {
   var pairs = List<(Block, Block)>()
-  for run in runs_of(items) {
+  for run in runs_of(items, selection) {
     for j, second in run {
       for i, first in run[..j] {
         if items[second.entry].key < items[first.entry].key
@@ -63,10 +64,10 @@ pub fn misorders(items: [Item], names: [Names]) -> List<Misorder> {
   found
 }
 
-// Groups the blocks that may trade places.
-fn runs_of(items: [Item]) -> List<List<Block>> {
+// Groups the selected blocks that may trade places.
+fn runs_of(items: [Item], selection: Selection) -> List<List<Block>> {
   var runs = List<List<Block>>()
-  for block in blocks_of(items) {
+  for block in selected_blocks(items, selection) {
     match runs.find_where(run => are_neighbors(items, run[run.size - 1], block)) {
       some(index) => runs[index].push(block)
       none => runs.push([block])

@@ -1,10 +1,10 @@
 // Tries the rules for links on many lists, well formed or not.
 
-import blocksort { Kind, Names, Tag }
+import blocksort { Kind, Names, Selection, Tag, whole_list }
 import random
 import ./linked_model { are_linked, has_names }
 import ./model { Item }
-import ./rules { digits, expect_no_harm, rankings }
+import ./rules { digits, expect_no_harm, expect_same_outside, rankings }
 
 // With few depths, keys and names, siblings, ties and links are common.
 type Small = Int where 0 <= it <= 2
@@ -113,7 +113,7 @@ test "if no items are linked, the answers are those of the calls without links" 
 fn unlinked(item: Item) -> Names { Names { sets: ["{item.id}"], uses: ["{item.id}", "unset"] } }
 
 // Mostly entries, so that runs are long and deep.
-fn random_items(edit rng: random.Rng) -> List<Item> {
+pub fn random_items(edit rng: random.Rng) -> List<Item> {
   var items = List<Item>(), depth = 0
   (keys, stillness) = (2 + rng.below(20), 1 + rng.below(6))
   for id in 0..40 {
@@ -137,7 +137,7 @@ fn random_items(edit rng: random.Rng) -> List<Item> {
   items
 }
 
-fn random_names(edit rng: random.Rng, size: Size) -> List<Names> {
+pub fn random_names(edit rng: random.Rng, size: Size) -> List<Names> {
   choices = 1 + rng.below(60)
   List.filled_by(size, _ => Names {
     sets: List.filled_by(rng.below(5) / 2, _ => "{rng.below(choices)}"),
@@ -145,32 +145,45 @@ fn random_names(edit rng: random.Rng, size: Size) -> List<Names> {
   })
 }
 
-fn sorted(items: [Item], names: [Names]) -> List<Item> {
+fn sorted(items: [Item], names: [Names], selection: Selection) -> List<Item> {
   blocksort.sort_linked_with(
     items,
     item => item.tag,
     item => names[item.id],
     (a, b) => a.key < b.key,
+    selection,
   )
 }
 
-fn expect_rules(items: [Item], names: [Names]) {
-  output = sorted(items, names)
+pub fn expect_rules(items: [Item], names: [Names], selection: Selection = whole_list) {
+  output = sorted(items, names, selection)
   found = blocksort.check_linked_with(
     items,
     item => item.tag,
     item => names[item.id],
     (a, b) => a.key < b.key,
+    selection,
   )
-  expect output == linked_model.sorted(items, names)
-  expect found == linked_model.misorders(items, names)
-  expect sorted(output, names) == output
+  expect output == linked_model.sorted(items, names, selection)
+  expect found == linked_model.misorders(items, names, selection)
+  expect sorted(output, names, selection) == output
   expect found.is_empty() == (output == items)
-  expect blocksort.sort_linked(items, item => item.tag, item => names[item.id], item => item.key)
-    == output
-  expect blocksort.check_linked(items, item => item.tag, item => names[item.id], item => item.key)
-    == found
+  expect blocksort.sort_linked(
+    items,
+    item => item.tag,
+    item => names[item.id],
+    item => item.key,
+    selection,
+  ) == output
+  expect blocksort.check_linked(
+    items,
+    item => item.tag,
+    item => names[item.id],
+    item => item.key,
+    selection,
+  ) == found
   expect_no_harm(items, output)
+  expect_same_outside(items, selection, output)
   expect_same_meaning(items, names, output)
 }
 

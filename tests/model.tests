@@ -1,14 +1,14 @@
 // A slow version of the package, which shares no code with it. It swaps two neighboring siblings
 // that are out of order, reads the whole list afresh, and repeats until there are none.
 
-import blocksort { Block, Misorder, Tag }
+import blocksort { Block, Misorder, Selection, Tag }
 
 // The id is the item's position in the input, which tells ties apart.
 pub data Item { id: Int, tag: Tag, key: Int }
 
-pub fn sorted(items: [Item]) -> List<Item> {
+pub fn sorted(items: [Item], selection: Selection) -> List<Item> {
   var list = copy items
-  while misordered_pairs(list).first() is some((a, b)) {
+  while misordered_pairs(list, selection).first() is some((a, b)) {
     list = list[..a.start]
       + list[b.start..b.end]
       + list[a.end..b.start]
@@ -19,9 +19,9 @@ pub fn sorted(items: [Item]) -> List<Item> {
   list
 }
 
-pub fn misorders(items: [Item]) -> List<Misorder> {
+pub fn misorders(items: [Item], selection: Selection) -> List<Misorder> {
   var found = List<Misorder>()
-  for (first, second) in misordered_pairs(items) {
+  for (first, second) in misordered_pairs(items, selection) {
     section = items[..first.start].count(is_barrier)
     if not found.any(other => other.section == section) {
       found.push(Misorder { section, first, second })
@@ -32,8 +32,8 @@ pub fn misorders(items: [Item]) -> List<Misorder> {
 }
 
 // Returns them in the order of their second blocks.
-fn misordered_pairs(items: [Item]) -> List<(Block, Block)> {
-  blocks = blocks_of(items)
+fn misordered_pairs(items: [Item], selection: Selection) -> List<(Block, Block)> {
+  blocks = selected_blocks(items, selection)
   var pairs = List<(Block, Block)>()
   for b in blocks {
     for a in blocks {
@@ -57,7 +57,12 @@ pub fn are_neighbors(items: [Item], a: Block, b: Block) -> Bool {
     and not items[a.start..b.end].any(is_barrier)
 }
 
-pub fn blocks_of(items: [Item]) -> List<Block> {
+pub fn selected_blocks(items: [Item], selection: Selection) -> List<Block> {
+  blocks_of(items)
+    .filter(block => [block.start, block.end - 1].all(at => selection.start <= at < selection.end))
+}
+
+fn blocks_of(items: [Item]) -> List<Block> {
   var blocks = List<Block>()
   for entry, item in items {
     if item.tag.kind == :entry {

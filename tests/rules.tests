@@ -1,6 +1,6 @@
 // Tries the rules in NOTES.md on many lists, well formed or not.
 
-import blocksort { Kind, Misorder, Tag }
+import blocksort { Kind, Misorder, Selection, Tag, whole_list }
 import random
 import ./model { Item, depth_of, is_barrier }
 
@@ -47,7 +47,7 @@ test "the rules hold for every list of six items that has two different keys or 
   )
 }
 
-const tags_with_deep_notes: List<Tag> = small_tags
+pub const tags_with_deep_notes: List<Tag> = small_tags
   + [Tag { kind: :note, depth: 0 }, Tag { kind: :note, depth: 1 }, Tag { kind: :note, depth: 2 }]
 
 test "the rules hold for every list of up to five items whose notes have depths" {
@@ -154,23 +154,31 @@ test "a comparison that isn't an order loses nothing and parts nothing" (
   expect_no_harm(items, blocksort.sort_with(items, item => item.tag, (_, _) => rng.below(2) == 0))
 }
 
-fn sorted(items: [Item]) -> List<Item> {
-  blocksort.sort_with(items, item => item.tag, (a, b) => a.key < b.key)
+fn sorted(items: [Item], selection: Selection) -> List<Item> {
+  blocksort.sort_with(items, item => item.tag, (a, b) => a.key < b.key, selection)
 }
 
-fn checked(items: [Item]) -> List<Misorder> {
-  blocksort.check_with(items, item => item.tag, (a, b) => a.key < b.key)
+fn checked(items: [Item], selection: Selection) -> List<Misorder> {
+  blocksort.check_with(items, item => item.tag, (a, b) => a.key < b.key, selection)
 }
 
-fn expect_rules(items: [Item]) {
-  output = sorted(items)
-  expect output == model.sorted(items)
-  expect sorted(output) == output
-  expect checked(items) == model.misorders(items)
-  expect checked(items).is_empty() == (output == items)
-  expect blocksort.sort(items, item => item.tag, item => item.key) == output
-  expect blocksort.check(items, item => item.tag, item => item.key) == checked(items)
+pub fn expect_rules(items: [Item], selection: Selection = whole_list) {
+  output = sorted(items, selection)
+  expect output == model.sorted(items, selection)
+  expect sorted(output, selection) == output
+  expect checked(items, selection) == model.misorders(items, selection)
+  expect checked(items, selection).is_empty() == (output == items)
+  expect blocksort.sort(items, item => item.tag, item => item.key, selection) == output
+  expect blocksort.check(items, item => item.tag, item => item.key, selection)
+    == checked(items, selection)
   expect_no_harm(items, output)
+  expect_same_outside(items, selection, output)
+}
+
+pub fn expect_same_outside(items: [Item], selection: Selection, output: [Item]) {
+  for at, item in items {
+    expect selection.start <= at < selection.end or output[at] == item
+  }
 }
 
 // This doesn't use the model's blocks, so it would notice if both had the wrong idea of one.

@@ -2,7 +2,7 @@
 // says what's linked. The rules are written in these terms, which share no code with runs.stet or
 // links.stet.
 
-import ./blocksort { Block, Names, Tag }
+import ./blocksort { Block, Names, Selection, Tag }
 
 // Whether a block is an entry with all of its notes and all that belongs to it, and no more.
 pub spec fn is_block(tags: [Tag], block: Block) -> Bool {
@@ -105,6 +105,17 @@ pub spec fn may_trade(tags: [Tag], first: Block, second: Block) -> Bool {
     and first.end <= second.start
     and depth_at(tags, first.entry) == depth_at(tags, second.entry)
     and is_unparted(tags, first.start, second.end, depth_at(tags, first.entry))
+}
+
+// Whether all of a block is in the selection.
+pub spec fn is_selected(selection: Selection, block: Block) -> Bool {
+  selection.start <= block.start and block.end <= selection.end
+}
+
+pub spec fn may_trade_in(tags: [Tag], selection: Selection, first: Block, second: Block) -> Bool {
+  may_trade(tags, first, second)
+    and is_selected(selection, first)
+    and is_selected(selection, second)
 }
 
 // Whether nothing in `start..end` keeps siblings at this depth apart.

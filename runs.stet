@@ -3,10 +3,11 @@
 
 part proofs/runs
 
-import ./blocksort { Block, Tag }
+import ./blocksort { Block, Selection, Tag }
 import ./reading {
   are_all_siblings, are_neighbors, belongs_to, depth_at, ends_block, extends, is_kept_by, parts,
-  is_above, is_block, is_neutral, is_unparted, may_begin, may_trade, may_trail, section_at,
+  is_above, is_block, is_neutral, is_selected, is_unparted, may_begin, may_trade, may_trade_in,
+  may_trail, section_at,
 }
 
 // Two or more blocks that may trade places, in their input order. Only spacers lie between them.
@@ -268,6 +269,20 @@ pub spec fn are_complete(tags: [Tag], runs: [Run]) -> Bool {
       if may_trade(tags, first, second) { has_pair(runs, first.entry, second.entry) }
     }
   }
+}
+
+// The runs have only selected blocks, and any two of those that may trade places are in one run.
+pub spec fn are_selected(tags: [Tag], selection: Selection, runs: [Run]) -> Bool {
+  (every run in runs {
+    every block in run.blocks { is_selected(selection, block) }
+  })
+    and every first: Block {
+      every second: Block {
+        if may_trade_in(tags, selection, first, second) {
+          has_pair(runs, first.entry, second.entry)
+        }
+      }
+    }
 }
 
 // Each run has the right section, and the sections are in order.

@@ -1,22 +1,39 @@
 // Cuts the runs down to the blocks that are selected. Sorting and checking see only what's left.
 
-import ./blocksort { Selection, Tag }
-import ./runs { Run, find_runs }
+part proofs/selecting
+
+import ./blocksort { Block, Selection, Tag }
+import ./reading { is_selected, may_trade_in }
+import ./runs {
+  Run, are_complete, are_nested, are_numbered, are_selected, are_siblings, blocks_are_unique,
+  end_of, find_runs, has_entry, has_pair, is_run, leaves_whole, run_is_of_neighbors, start_of,
+}
 
 // The blocks are read from the whole list, since a selection may cut one. That block is left out,
 // as it couldn't move without leaving part of itself behind.
 pub fn find_selected_runs(tags: [Tag], selection: Selection) -> List<Run> {
+  claim every run in result { is_run(tags, run.blocks) and are_siblings(tags, run.blocks) }
+  claim are_nested(result)
+  claim are_selected(tags, selection, result)
+  claim are_numbered(tags, result)
+
   runs = find_runs(tags)
   if selection.start <= 0 and tags.size <= selection.end { return runs }
 
   var selected = List<Run>()
-  for run in runs {
+  for index, run in runs {
+    invariant has_selected(tags, selection, runs, index, selected)
+
+    spec last = selected
     from = run.blocks.partition_point(block => block.start < selection.start)
     to = run.blocks.partition_point(block => block.end <= selection.end)
     if to - from > 1 {
       selected.push(Run { section: run.section, blocks: run.blocks[from..to] })
     }
+
+    proof next_run_is_selected(tags, selection, runs, index, from, to, last, selected)
   }
 
+  proof no_selected_pair_is_lost(tags, selection, runs, selected)
   selected
 }

@@ -10,7 +10,7 @@ import ./proofs/rereading {
 import ./reading { are_named }
 import ./rules {
   is_in_linked_order, is_in_order, is_linked_report, is_lower, is_moved_with_links, is_order,
-  is_report, is_safely_moved, is_settled, is_settled_with_links, is_sorted_from,
+  is_report, is_safely_moved, is_same_outside, is_settled, is_settled_with_links, is_sorted_from,
   is_sorted_with_links, names_in,
 }
 import ./placement { find_linked_targets, find_targets, rearranged }
@@ -62,15 +62,29 @@ pub fn sort<T: Copy, K: Ordered>(
   selection: Selection = whole_list,
 ) -> List<T> {
   claim is_permutation(result, items)
-  claim is_safely_moved(items, items.map(classify), result)
-  claim is_sorted_from(items, items.map(classify), (a, b) => is_lower(key(a), key(b)), result)
-  claim is_settled(items, classify, (a, b) => is_lower(key(a), key(b)), result)
+  claim is_same_outside(items, selection, result)
+  claim is_safely_moved(items, items.map(classify), selection, result)
+  claim is_sorted_from(
+    items,
+    items.map(classify),
+    selection,
+    (a, b) => is_lower(key(a), key(b)),
+    result,
+  )
+  claim is_settled(items, classify, selection, (a, b) => is_lower(key(a), key(b)), result)
 
   tags = items.map(classify)
   keys = keys_of(items, tags, key)
   targets = find_targets(keys, tags, selection, key_is_before)
   output = rearranged(items, targets)
-  proof output_is_settled(items, classify, (a, b) => is_lower(key(a), key(b)), targets, output)
+  proof output_is_settled(
+    items,
+    classify,
+    selection,
+    (a, b) => is_lower(key(a), key(b)),
+    targets,
+    output,
+  )
   output
 }
 
@@ -83,13 +97,14 @@ pub fn sort_with<T: Copy>(
   selection: Selection = whole_list,
 ) -> List<T> {
   claim is_permutation(result, items)
-  claim is_safely_moved(items, items.map(classify), result)
-  claim is_sorted_from(items, items.map(classify), before, result)
-  claim is_settled(items, classify, before, result)
+  claim is_same_outside(items, selection, result)
+  claim is_safely_moved(items, items.map(classify), selection, result)
+  claim is_sorted_from(items, items.map(classify), selection, before, result)
+  claim is_settled(items, classify, selection, before, result)
 
   targets = find_targets(items, items.map(classify), selection, before)
   output = rearranged(items, targets)
-  proof output_is_settled(items, classify, before, targets, output)
+  proof output_is_settled(items, classify, selection, before, targets, output)
   output
 }
 
@@ -102,9 +117,9 @@ pub fn check<T, K: Ordered>(
   key: fn(T) -> K,
   selection: Selection = whole_list,
 ) -> List<Misorder> {
-  claim is_report(items, items.map(classify), (a, b) => is_lower(key(a), key(b)), result)
+  claim is_report(items, items.map(classify), selection, (a, b) => is_lower(key(a), key(b)), result)
   claim result.is_empty()
-    == is_in_order(items, items.map(classify), (a, b) => is_lower(key(a), key(b)))
+    == is_in_order(items, items.map(classify), selection, (a, b) => is_lower(key(a), key(b)))
 
   tags = items.map(classify)
   keys = keys_of(items, tags, key)
@@ -118,8 +133,8 @@ pub fn check_with<T>(
   before: fn(T, T) -> Bool,
   selection: Selection = whole_list,
 ) -> List<Misorder> {
-  claim is_report(items, items.map(classify), before, result)
-  claim result.is_empty() == is_in_order(items, items.map(classify), before)
+  claim is_report(items, items.map(classify), selection, before, result)
+  claim result.is_empty() == is_in_order(items, items.map(classify), selection, before)
 
   tags = items.map(classify)
   find_misorders(items, tags, selection, before)
@@ -137,15 +152,30 @@ pub fn sort_linked<T: Copy, K: Ordered>(
   selection: Selection = whole_list,
 ) -> List<T> {
   claim is_permutation(result, items)
-  claim is_moved_with_links(items, items.map(classify), names_in(items, classify, names), result)
+  claim is_same_outside(items, selection, result)
+  claim is_moved_with_links(
+    items,
+    items.map(classify),
+    selection,
+    names_in(items, classify, names),
+    result,
+  )
   claim is_sorted_with_links(
     items,
     items.map(classify),
+    selection,
     names_in(items, classify, names),
     (a, b) => is_lower(key(a), key(b)),
     result,
   )
-  claim is_settled_with_links(items, classify, names, (a, b) => is_lower(key(a), key(b)), result)
+  claim is_settled_with_links(
+    items,
+    classify,
+    selection,
+    names,
+    (a, b) => is_lower(key(a), key(b)),
+    result,
+  )
 
   tags = items.map(classify)
   named = names_of(items, tags, names)
@@ -158,6 +188,7 @@ pub fn sort_linked<T: Copy, K: Ordered>(
     items,
     (a, b) => is_lower(key(a), key(b)),
     tags,
+    selection,
     named,
     targets,
   )
@@ -165,6 +196,7 @@ pub fn sort_linked<T: Copy, K: Ordered>(
   proof output_is_settled_with_links(
     items,
     classify,
+    selection,
     names,
     (a, b) => is_lower(key(a), key(b)),
     targets,
@@ -183,22 +215,30 @@ pub fn sort_linked_with<T: Copy>(
   selection: Selection = whole_list,
 ) -> List<T> {
   claim is_permutation(result, items)
-  claim is_moved_with_links(items, items.map(classify), names_in(items, classify, names), result)
+  claim is_same_outside(items, selection, result)
+  claim is_moved_with_links(
+    items,
+    items.map(classify),
+    selection,
+    names_in(items, classify, names),
+    result,
+  )
   claim is_sorted_with_links(
     items,
     items.map(classify),
+    selection,
     names_in(items, classify, names),
     before,
     result,
   )
-  claim is_settled_with_links(items, classify, names, before, result)
+  claim is_settled_with_links(items, classify, selection, names, before, result)
 
   tags = items.map(classify)
   named = names_of(items, tags, names)
   targets = find_linked_targets(items, tags, selection, named, before)
   prove named == names_in(items, classify, names)
   output = rearranged(items, targets)
-  proof output_is_settled_with_links(items, classify, names, before, targets, output)
+  proof output_is_settled_with_links(items, classify, selection, names, before, targets, output)
   output
 }
 
@@ -216,6 +256,7 @@ pub fn check_linked<T, K: Ordered>(
     is_linked_report(
       items,
       items.map(classify),
+      selection,
       names_in(items, classify, names),
       (a, b) => is_lower(key(a), key(b)),
       result,
@@ -223,6 +264,7 @@ pub fn check_linked<T, K: Ordered>(
       and result.is_empty() == is_in_linked_order(
         items,
         items.map(classify),
+        selection,
         names_in(items, classify, names),
         (a, b) => is_lower(key(a), key(b)),
       )
@@ -243,9 +285,21 @@ pub fn check_linked_with<T>(
   selection: Selection = whole_list,
 ) -> List<Misorder> {
   claim if is_order(items, items.map(classify), before) {
-    is_linked_report(items, items.map(classify), names_in(items, classify, names), before, result)
-      and result.is_empty()
-        == is_in_linked_order(items, items.map(classify), names_in(items, classify, names), before)
+    is_linked_report(
+      items,
+      items.map(classify),
+      selection,
+      names_in(items, classify, names),
+      before,
+      result,
+    )
+      and result.is_empty() == is_in_linked_order(
+        items,
+        items.map(classify),
+        selection,
+        names_in(items, classify, names),
+        before,
+      )
   }
 
   tags = items.map(classify)

@@ -6,12 +6,12 @@ import ./blocksort { Block, Misorder, Names, Selection, Tag }
 import ./links {
   are_linked_slots, covers_run, leads_back, link_items, link_siblings, runs_are_covered,
 }
-import ./reading { are_named, may_trade, section_at }
+import ./reading { are_named, may_trade_in, section_at }
 import ./rules {
   could_rise, holds_back, is_in_order, is_linked_report, is_misordered, is_order, is_report,
 }
 import ./runs {
-  Run, are_complete, are_nested, are_numbered, are_siblings, is_run, locate, neighbors_are_in_a_run,
+  Run, are_nested, are_numbered, are_selected, are_siblings, is_run, locate, neighbors_are_in_a_run,
   run_has_all_siblings, run_is_of_neighbors,
 }
 import ./selecting { find_selected_runs }
@@ -24,14 +24,14 @@ pub fn find_misorders<T>(
   before: fn(T, T) -> Bool,
 ) -> List<Misorder> {
   require items.size == tags.size
-  claim is_report(items, tags, before, result)
-  claim result.is_empty() == is_in_order(items, tags, before)
+  claim is_report(items, tags, selection, before, result)
+  claim result.is_empty() == is_in_order(items, tags, selection, before)
 
   runs = find_selected_runs(tags, selection)
   var found = List<Misorder>()
   for index, run in runs {
     // Nothing false has been reported, and nothing in the runs so far has been missed.
-    invariant are_real(items, tags, before, found)
+    invariant are_real(items, tags, selection, before, found)
     invariant every done in runs[..index] { is_covered(items, before, found, done) }
     invariant every pair in found {
       every later in runs[index..] { pair.section <= later.section }
@@ -51,7 +51,7 @@ pub fn find_misorders<T>(
     }
   }
 
-  proof every_misorder_is_covered(items, tags, before, runs, found)
+  proof every_misorder_is_covered(items, tags, selection, before, runs, found)
   found
 }
 
@@ -65,7 +65,9 @@ internal fn find_linked_misorders<T>(
 ) -> List<Misorder> {
   require items.size == tags.size == names.size
   proved require are_named(tags, names)
-  claim if is_order(items, tags, before) { is_linked_report(items, tags, names, before, result) }
+  claim if is_order(items, tags, before) {
+    is_linked_report(items, tags, selection, names, before, result)
+  }
 
   runs = find_selected_runs(tags, selection)
   item_links = link_items(names)
@@ -73,7 +75,7 @@ internal fn find_linked_misorders<T>(
   proof runs_are_covered(tags, names, runs, item_links, links)
   var found = List<Misorder>()
   for index, run in runs {
-    invariant has_checked(items, tags, names, before, runs, index, found)
+    invariant has_checked(items, tags, selection, names, before, runs, index, found)
 
     spec last = found
     slots = first_linked_pair(items, run.blocks, links[index], before)
@@ -88,6 +90,7 @@ internal fn find_linked_misorders<T>(
     proof next_run_is_checked(
       items,
       tags,
+      selection,
       names,
       before,
       runs,
@@ -99,7 +102,7 @@ internal fn find_linked_misorders<T>(
     )
   }
 
-  proof every_linked_pair_is_covered(items, tags, names, before, runs, found)
+  proof every_linked_pair_is_covered(items, tags, selection, names, before, runs, found)
   found
 }
 

@@ -16,17 +16,17 @@ import ./blocksort { Block, Names, Selection, Tag }
 import ./links { Links, are_linked_slots, covers_run, link_items, link_siblings, runs_are_covered }
 import ./proofs/rereading { safe_moves_keep_owners }
 import ./reading {
-  are_in_siblings, are_linked, are_named, are_neighbors, belongs_to, continues, depth_at,
-  ends_block, is_block, is_own_note, is_row, may_trade,
+  are_in_siblings, are_linked, are_named, are_neighbors_in, belongs_to, continues, depth_at,
+  ends_block, is_block, is_own_note, is_row, is_selected, may_trade, may_trade_in,
 }
 import ./rules {
   could_rise, does_no_harm, gives_turns, holds_back, is_in_linked_order, is_in_order, is_order,
   is_placed, is_placement, is_safe, is_waiting, keeps_block, keeps_gap, keeps_gaps, keeps_links,
   keeps_meaning, keeps_owners, keeps_rows, lands_before, leaves_the_rest, only_siblings_cross,
-  orders_siblings, respects_barriers, respects_blocks,
+  orders_siblings, respects_barriers, respects_blocks, respects_selection,
 }
 import ./runs {
-  Run, are_apart, are_complete, are_nested, are_siblings, end_of, is_in, is_run, leaves_whole,
+  Run, are_apart, are_nested, are_selected, are_siblings, end_of, is_in, is_run, leaves_whole,
   locate, neighbors_are_in_a_run, run_has_all_siblings, run_is_of_neighbors, run_is_unparted,
   slot_of, splits, start_of,
 }
@@ -45,10 +45,11 @@ pub fn find_targets<T>(
 ) -> List<Int> {
   require items.size == tags.size
   claim is_safe(tags, result)
-  claim keeps_gaps(tags, result)
+  claim keeps_gaps(tags, selection, result)
+  claim respects_selection(tags, selection, result)
   claim keeps_owners(tags, result) by { safe_moves_keep_owners(tags, result) }
-  claim if is_order(items, tags, before) { orders_siblings(items, tags, before, result) }
-  claim if is_order(items, tags, before) and is_in_order(items, tags, before) {
+  claim if is_order(items, tags, before) { orders_siblings(items, tags, selection, before, result) }
+  claim if is_order(items, tags, before) and is_in_order(items, tags, selection, before) {
     every at, to in result { to == at }
   }
 
@@ -58,8 +59,8 @@ pub fn find_targets<T>(
   // The order doesn't change the sums, but the proof needs a run to come before those inside it.
   for index, run in reverse runs {
     // The rules hold after each run, and not only at the end.
-    invariant has_moved(tags, runs, index, steps)
-    invariant has_sorted(items, tags, before, runs, index, steps)
+    invariant has_moved(tags, selection, runs, index, steps)
+    invariant has_sorted(items, tags, selection, before, runs, index, steps)
 
     proof order_holds_in_run(items, tags, before, run.blocks)
     var sorted = copy run.blocks
@@ -67,12 +68,12 @@ pub fn find_targets<T>(
 
     spec earlier = steps
     reorder(edit steps, run, sorted)
-    proof next_run_is_moved(tags, runs, index, sorted, earlier, steps)
-    proof next_run_is_sorted(items, tags, before, runs, index, sorted, earlier, steps)
+    proof next_run_is_moved(tags, selection, runs, index, sorted, earlier, steps)
+    proof next_run_is_sorted(items, tags, selection, before, runs, index, sorted, earlier, steps)
   }
 
-  proof runs_keep_gaps(tags, runs, targets_of(steps))
-  proof runs_order_siblings(items, tags, before, runs, targets_of(steps))
+  proof runs_keep_gaps(tags, selection, runs, targets_of(steps))
+  proof runs_order_siblings(items, tags, selection, before, runs, targets_of(steps))
   add_up(steps)
 }
 
@@ -87,9 +88,15 @@ internal fn find_linked_targets<T>(
 ) -> List<Int> {
   require items.size == tags.size == names.size
   proved require are_named(tags, names)
-  claim does_no_harm(tags, result) and keeps_links(names, result) and keeps_meaning(names, result)
-  claim if is_order(items, tags, before) { gives_turns(items, tags, names, before, result) }
-  claim if is_order(items, tags, before) and is_in_linked_order(items, tags, names, before) {
+  claim does_no_harm(tags, selection, result)
+    and keeps_links(names, result)
+    and keeps_meaning(names, result)
+  claim if is_order(items, tags, before) {
+    gives_turns(items, tags, selection, names, before, result)
+  }
+
+  claim if is_order(items, tags, before)
+      and is_in_linked_order(items, tags, selection, names, before) {
     every at, to in result { to == at }
   }
 
@@ -105,34 +112,36 @@ internal fn find_linked_targets<T>(
     orders.push(order_linked(items, run.blocks, links[index], before))
   }
 
-  targets = place_runs(tags, runs, orders)
-  proof runs_keep_links(tags, names, runs, links, orders, targets)
-  proof runs_give_turns(items, tags, names, before, runs, links, orders, targets)
+  targets = place_runs(tags, selection, runs, orders)
+  proof runs_keep_links(tags, selection, names, runs, links, orders, targets)
+  proof runs_give_turns(items, tags, selection, names, before, runs, links, orders, targets)
   targets
 }
 
-// Returns each item's position in the output, given the order of each run's slots.
-fn place_runs(tags: [Tag], runs: [Run], orders: [List<Size>]) -> List<Int> {
-  proved require are_all_runs(tags, runs) and orders.size == runs.size
+// Returns each item's position in the output, given the order of each run's slots. Only the claims
+// use `selection`.
+fn place_runs(tags: [Tag], selection: Selection, runs: [Run], orders: [List<Size>]) -> List<Int> {
+  proved require are_all_runs(tags, selection, runs) and orders.size == runs.size
   proved require every index, run in runs { is_ordering(orders[index], run.blocks.size) }
-  claim is_safe(tags, result) and keeps_gaps(tags, result)
+  claim is_safe(tags, result) and keeps_gaps(tags, selection, result)
+  claim respects_selection(tags, selection, result)
   claim keeps_owners(tags, result) by { safe_moves_keep_owners(tags, result) }
   claim has_placed(runs, orders, 0, result)
 
   var steps = List.filled(tags.size + 1, 0)
   for index, run in reverse runs {
-    invariant has_moved(tags, runs, index, steps)
+    invariant has_moved(tags, selection, runs, index, steps)
     invariant has_placed(runs, orders, index, targets_of(steps))
 
     sorted = orders[index].map(slot => run.blocks[slot])
     proof ordering_permutes(run.blocks, orders[index], sorted)
     spec earlier = steps
     reorder(edit steps, run, sorted)
-    proof next_run_is_moved(tags, runs, index, sorted, earlier, steps)
-    proof next_run_is_placed(tags, runs, orders, index, sorted, earlier, steps)
+    proof next_run_is_moved(tags, selection, runs, index, sorted, earlier, steps)
+    proof next_run_is_placed(tags, selection, runs, orders, index, sorted, earlier, steps)
   }
 
-  proof runs_keep_gaps(tags, runs, targets_of(steps))
+  proof runs_keep_gaps(tags, selection, runs, targets_of(steps))
   add_up(steps)
 }
 

@@ -1,12 +1,13 @@
 // A function that takes closures is only proved for the calls that the package makes. These calls
-// stand for any items, any tags and any comparison, even one that isn't an order. The laws below
-// them compare one call with another.
+// stand for any items, any tags, any selection and any comparison, even one that isn't an order.
+// The laws below them compare one call with another.
 
-import ./blocksort { Block, Misorder, Names, Tag }
+import ./blocksort { Block, Misorder, Names, Selection, Tag }
 import ./proofs/rereading { block_of }
 import ./reading { is_above, is_block, is_row }
 import ./rules {
-  is_in_order, is_lower, is_moved_with_links, is_order, is_report, is_safely_moved, names_in,
+  is_in_order, is_lower, is_moved_with_links, is_order, is_report, is_safely_moved, is_same_outside,
+  names_in,
 }
 
 pub data Item { id: Int, tag: Tag, key: Text }
@@ -14,42 +15,55 @@ pub data Item { id: Int, tag: Tag, key: Text }
 // The pairs of ids whose first item has to come before their second.
 pub type Comparison = Set<(Int, Int)>
 
-pub fn sort_by_any_keys(items: [Item]) -> List<Item> {
+pub fn sort_by_any_keys(items: [Item], selection: Selection) -> List<Item> {
   claim never panics
   claim terminates
 
-  blocksort.sort(items, item => item.tag, item => item.key)
+  blocksort.sort(items, item => item.tag, item => item.key, selection)
 }
 
-pub fn check_by_any_keys(items: [Item]) -> List<Misorder> {
+pub fn check_by_any_keys(items: [Item], selection: Selection) -> List<Misorder> {
   claim never panics
   claim terminates
 
-  blocksort.check(items, item => item.tag, item => item.key)
+  blocksort.check(items, item => item.tag, item => item.key, selection)
 }
 
-pub fn sort_by_any_comparison(items: [Item], comparison: Comparison) -> List<Item> {
+pub fn sort_by_any_comparison(
+  items: [Item],
+  comparison: Comparison,
+  selection: Selection,
+) -> List<Item> {
   claim never panics
   claim terminates
 
-  blocksort.sort_with(items, item => item.tag, (a, b) => comparison.has((a.id, b.id)))
+  blocksort.sort_with(items, item => item.tag, (a, b) => comparison.has((a.id, b.id)), selection)
 }
 
-pub fn check_by_any_comparison(items: [Item], comparison: Comparison) -> List<Misorder> {
+pub fn check_by_any_comparison(
+  items: [Item],
+  comparison: Comparison,
+  selection: Selection,
+) -> List<Misorder> {
   claim never panics
   claim terminates
 
-  blocksort.check_with(items, item => item.tag, (a, b) => comparison.has((a.id, b.id)))
+  blocksort.check_with(items, item => item.tag, (a, b) => comparison.has((a.id, b.id)), selection)
 }
 
 // A comparison may even change its mind, as this one does by reading out any list of answers.
-pub fn sort_by_any_answers(items: [Item], take answers: List<Bool>) -> List<Item> {
+pub fn sort_by_any_answers(
+  items: [Item],
+  take answers: List<Bool>,
+  selection: Selection,
+) -> List<Item> {
   claim never panics
   claim terminates
   claim is_permutation(result, items)
-  claim is_safely_moved(items, items.map(item => item.tag), result)
+  claim is_same_outside(items, selection, result)
+  claim is_safely_moved(items, items.map(item => item.tag), selection, result)
 
-  blocksort.sort_with(items, item => item.tag, (_, _) => answers.pop() else false)
+  blocksort.sort_with(items, item => item.tag, (_, _) => answers.pop() else false, selection)
 }
 
 // Text keys are always an order, so for them the rules have no condition.
@@ -57,35 +71,43 @@ pub proof fn keys_are_an_order(items: [Item]) {
   claim is_order(items, items.map(item => item.tag), (a, b) => is_lower(a.key, b.key))
 }
 
-pub fn sorting_by_keys_again_changes_nothing(items: [Item]) -> Bool {
+pub fn sorting_by_keys_again_changes_nothing(items: [Item], selection: Selection) -> Bool {
   claim result
 
-  once = sort_by_any_keys(items)
-  sort_by_any_keys(once) == once
+  once = sort_by_any_keys(items, selection)
+  sort_by_any_keys(once, selection) == once
 }
 
-pub fn checking_by_keys_agrees_with_sorting(items: [Item]) -> Bool {
+pub fn checking_by_keys_agrees_with_sorting(items: [Item], selection: Selection) -> Bool {
   claim result
 
-  check_by_any_keys(items).is_empty() == (sort_by_any_keys(items) == items)
+  check_by_any_keys(items, selection).is_empty() == (sort_by_any_keys(items, selection) == items)
 }
 
 spec fn orders(comparison: Comparison, items: [Item]) -> Bool {
   is_order(items, items.map(item => item.tag), (a, b) => comparison.has((a.id, b.id)))
 }
 
-pub fn sorting_again_changes_nothing(items: [Item], comparison: Comparison) -> Bool {
+pub fn sorting_again_changes_nothing(
+  items: [Item],
+  comparison: Comparison,
+  selection: Selection,
+) -> Bool {
   claim if orders(comparison, items) { result }
 
-  once = sort_by_any_comparison(items, comparison)
-  sort_by_any_comparison(once, comparison) == once
+  once = sort_by_any_comparison(items, comparison, selection)
+  sort_by_any_comparison(once, comparison, selection) == once
 }
 
-pub fn checking_agrees_with_sorting(items: [Item], comparison: Comparison) -> Bool {
+pub fn checking_agrees_with_sorting(
+  items: [Item],
+  comparison: Comparison,
+  selection: Selection,
+) -> Bool {
   claim if orders(comparison, items) { result }
 
-  check_by_any_comparison(items, comparison).is_empty()
-    == (sort_by_any_comparison(items, comparison) == items)
+  check_by_any_comparison(items, comparison, selection).is_empty()
+    == (sort_by_any_comparison(items, comparison, selection) == items)
 }
 
 // Floats are an order too, once a NaN is put last.
@@ -93,17 +115,17 @@ pub proof fn floats_are_an_order(items: [(Tag, F64)]) {
   claim is_order(items, items.map(item => item.0), (a, b) => is_lower(a.1, b.1))
 }
 
-pub fn sort_by_floats(items: [(Tag, F64)]) -> List<(Tag, F64)> {
+pub fn sort_by_floats(items: [(Tag, F64)], selection: Selection) -> List<(Tag, F64)> {
   claim is_permutation(result, items)
-  claim is_in_order(result, result.map(item => item.0), (a, b) => is_lower(a.1, b.1))
+  claim is_in_order(result, result.map(item => item.0), selection, (a, b) => is_lower(a.1, b.1))
 
-  blocksort.sort(items, item => item.0, item => item.1)
+  blocksort.sort(items, item => item.0, item => item.1, selection)
 }
 
-pub fn check_by_floats(items: [(Tag, F64)]) -> List<Misorder> {
-  claim is_report(items, items.map(item => item.0), (a, b) => is_lower(a.1, b.1), result)
+pub fn check_by_floats(items: [(Tag, F64)], selection: Selection) -> List<Misorder> {
+  claim is_report(items, items.map(item => item.0), selection, (a, b) => is_lower(a.1, b.1), result)
 
-  blocksort.check(items, item => item.0, item => item.1)
+  blocksort.check(items, item => item.0, item => item.1, selection)
 }
 
 // The rules about blocks would say nothing of an entry that had none.
@@ -124,16 +146,17 @@ pub proof fn a_note_with_no_depth_starts_a_row(tags: [Tag], note: Int, at: Int) 
 
 pub data NamedItem { id: Int, tag: Tag, names: Names, key: Text }
 
-pub fn sort_linked_by_any_keys(items: [NamedItem]) -> List<NamedItem> {
+pub fn sort_linked_by_any_keys(items: [NamedItem], selection: Selection) -> List<NamedItem> {
   claim never panics
   claim terminates
 
-  blocksort.sort_linked(items, item => item.tag, item => item.names, item => item.key)
+  blocksort.sort_linked(items, item => item.tag, item => item.names, item => item.key, selection)
 }
 
 pub fn sort_linked_by_any_comparison(
   items: [NamedItem],
   comparison: Comparison,
+  selection: Selection,
 ) -> List<NamedItem> {
   claim never panics
   claim terminates
@@ -143,16 +166,23 @@ pub fn sort_linked_by_any_comparison(
     item => item.tag,
     item => item.names,
     (a, b) => comparison.has((a.id, b.id)),
+    selection,
   )
 }
 
-pub fn sort_linked_by_any_answers(items: [NamedItem], take answers: List<Bool>) -> List<NamedItem> {
+pub fn sort_linked_by_any_answers(
+  items: [NamedItem],
+  take answers: List<Bool>,
+  selection: Selection,
+) -> List<NamedItem> {
   claim never panics
   claim terminates
   claim is_permutation(result, items)
+  claim is_same_outside(items, selection, result)
   claim is_moved_with_links(
     items,
     items.map(item => item.tag),
+    selection,
     names_in(items, item => item.tag, item => item.names),
     result,
   )
@@ -162,19 +192,21 @@ pub fn sort_linked_by_any_answers(items: [NamedItem], take answers: List<Bool>) 
     item => item.tag,
     item => item.names,
     (_, _) => answers.pop() else false,
+    selection,
   )
 }
 
-pub fn check_linked_by_any_keys(items: [NamedItem]) -> List<Misorder> {
+pub fn check_linked_by_any_keys(items: [NamedItem], selection: Selection) -> List<Misorder> {
   claim never panics
   claim terminates
 
-  blocksort.check_linked(items, item => item.tag, item => item.names, item => item.key)
+  blocksort.check_linked(items, item => item.tag, item => item.names, item => item.key, selection)
 }
 
 pub fn check_linked_by_any_comparison(
   items: [NamedItem],
   comparison: Comparison,
+  selection: Selection,
 ) -> List<Misorder> {
   claim never panics
   claim terminates
@@ -184,36 +216,52 @@ pub fn check_linked_by_any_comparison(
     item => item.tag,
     item => item.names,
     (a, b) => comparison.has((a.id, b.id)),
+    selection,
   )
 }
 
-pub fn sorting_linked_by_keys_again_changes_nothing(items: [NamedItem]) -> Bool {
+pub fn sorting_linked_by_keys_again_changes_nothing(
+  items: [NamedItem],
+  selection: Selection,
+) -> Bool {
   claim result
 
-  once = sort_linked_by_any_keys(items)
-  sort_linked_by_any_keys(once) == once
+  once = sort_linked_by_any_keys(items, selection)
+  sort_linked_by_any_keys(once, selection) == once
 }
 
-pub fn checking_linked_by_keys_agrees_with_sorting(items: [NamedItem]) -> Bool {
+pub fn checking_linked_by_keys_agrees_with_sorting(
+  items: [NamedItem],
+  selection: Selection,
+) -> Bool {
   claim result
 
-  check_linked_by_any_keys(items).is_empty() == (sort_linked_by_any_keys(items) == items)
+  check_linked_by_any_keys(items, selection).is_empty()
+    == (sort_linked_by_any_keys(items, selection) == items)
 }
 
 spec fn orders_named(comparison: Comparison, items: [NamedItem]) -> Bool {
   is_order(items, items.map(item => item.tag), (a, b) => comparison.has((a.id, b.id)))
 }
 
-pub fn sorting_linked_again_changes_nothing(items: [NamedItem], comparison: Comparison) -> Bool {
+pub fn sorting_linked_again_changes_nothing(
+  items: [NamedItem],
+  comparison: Comparison,
+  selection: Selection,
+) -> Bool {
   claim if orders_named(comparison, items) { result }
 
-  once = sort_linked_by_any_comparison(items, comparison)
-  sort_linked_by_any_comparison(once, comparison) == once
+  once = sort_linked_by_any_comparison(items, comparison, selection)
+  sort_linked_by_any_comparison(once, comparison, selection) == once
 }
 
-pub fn checking_linked_agrees_with_sorting(items: [NamedItem], comparison: Comparison) -> Bool {
+pub fn checking_linked_agrees_with_sorting(
+  items: [NamedItem],
+  comparison: Comparison,
+  selection: Selection,
+) -> Bool {
   claim if orders_named(comparison, items) { result }
 
-  check_linked_by_any_comparison(items, comparison).is_empty()
-    == (sort_linked_by_any_comparison(items, comparison) == items)
+  check_linked_by_any_comparison(items, comparison, selection).is_empty()
+    == (sort_linked_by_any_comparison(items, comparison, selection) == items)
 }

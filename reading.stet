@@ -141,11 +141,27 @@ pub spec fn are_neighbors(tags: [Tag], first: Block, second: Block) -> Bool {
     and every at in first.end..second.start { tags[at].kind is :spacer }
 }
 
+pub spec fn are_neighbors_in(
+  tags: [Tag],
+  selection: Selection,
+  first: Block,
+  second: Block,
+) -> Bool {
+  are_neighbors(tags, first, second) and may_trade_in(tags, selection, first, second)
+}
+
 // Whether a list has a block and all those that it may trade places with, once each.
-pub spec fn are_all_siblings(tags: [Tag], block: Block, siblings: [Block]) -> Bool {
+pub spec fn are_all_siblings(
+  tags: [Tag],
+  selection: Selection,
+  block: Block,
+  siblings: [Block],
+) -> Bool {
   siblings.all_distinct(sibling => sibling.entry) and every other: Block {
     siblings.has(other)
-      == (other == block or may_trade(tags, block, other) or may_trade(tags, other, block))
+      == (other == block
+        or may_trade_in(tags, selection, block, other)
+        or may_trade_in(tags, selection, other, block))
   }
 }
 
@@ -162,6 +178,15 @@ pub spec fn is_among_siblings(tags: [Tag], at: Int, after: Int) -> Bool {
   any first: Block {
     any second: Block {
       may_trade(tags, first, second) and after < first.start <= at < second.end
+    }
+  }
+}
+
+// Whether an item is in or between two selected blocks that may trade places.
+pub spec fn is_among_selected(tags: [Tag], selection: Selection, at: Int) -> Bool {
+  any first: Block {
+    any second: Block {
+      may_trade_in(tags, selection, first, second) and first.start <= at < second.end
     }
   }
 }

@@ -1,17 +1,22 @@
 // The rules that the package is proved to keep. They speak of `targets`, which gives each input
 // item's position in the output. They share no code with what they judge.
 
-import ./blocksort { Block, Misorder, Names, Tag }
+import ./blocksort { Block, Misorder, Names, Selection, Tag }
 import ./reading {
-  are_all_siblings, are_in_siblings, are_linked, are_linked_blocks, are_neighbors, belongs_to,
-  continues, is_among_siblings, is_block, is_entry, is_note_in, is_own_note, is_owned_by, is_row,
-  is_stray, leads_to, may_trade, mentions, section_at, sets,
+  are_all_siblings, are_in_siblings, are_linked, are_linked_blocks, are_neighbors_in, belongs_to,
+  continues, is_among_selected, is_among_siblings, is_block, is_entry, is_note_in, is_own_note,
+  is_owned_by, is_row, is_selected, is_stray, leads_to, may_trade_in, mentions, section_at, sets,
 }
 
 // Whether `output` is `items`, moved in a way that keeps the rules that hold for any comparison.
-pub spec fn is_safely_moved<T: Exact>(items: [T], tags: [Tag], output: [T]) -> Bool {
+pub spec fn is_safely_moved<T: Exact>(
+  items: [T],
+  tags: [Tag],
+  selection: Selection,
+  output: [T],
+) -> Bool {
   any targets: List<Int> {
-    is_placed(items, targets, output) and does_no_harm(tags, targets)
+    is_placed(items, targets, output) and does_no_harm(tags, selection, targets)
   }
 }
 
@@ -19,13 +24,16 @@ pub spec fn is_safely_moved<T: Exact>(items: [T], tags: [Tag], output: [T]) -> B
 pub spec fn is_sorted_from<T>(
   items: [T],
   tags: [Tag],
+  selection: Selection,
   before: fn(T, T) -> Bool,
   output: [T],
 ) -> Bool {
   any targets: List<Int> {
     is_placed(items, targets, output)
-      and does_no_harm(tags, targets)
-      and if is_order(items, tags, before) { orders_siblings(items, tags, before, targets) }
+      and does_no_harm(tags, selection, targets)
+      and if is_order(items, tags, before) {
+        orders_siblings(items, tags, selection, before, targets)
+      }
   }
 }
 
@@ -33,13 +41,21 @@ pub spec fn is_sorted_from<T>(
 pub spec fn is_settled<T>(
   items: [T],
   classify: fn(T) -> Tag,
+  selection: Selection,
   before: fn(T, T) -> Bool,
   output: [T],
 ) -> Bool {
   if is_order(items, items.map(classify), before) {
     is_order(output, output.map(classify), before)
-      and is_in_order(output, output.map(classify), before)
-      and if is_in_order(items, items.map(classify), before) { identical(output, items) }
+      and is_in_order(output, output.map(classify), selection, before)
+      and if is_in_order(items, items.map(classify), selection, before) { identical(output, items) }
+  }
+}
+
+// Whether `output` only differs from `items` in the selection.
+pub spec fn is_same_outside<T: Exact>(items: [T], selection: Selection, output: [T]) -> Bool {
+  output.size == items.size and every at, item in items {
+    selection.start <= at < selection.end or identical(output[at], item)
   }
 }
 
@@ -47,11 +63,12 @@ pub spec fn is_settled<T>(
 pub spec fn is_report<T>(
   items: [T],
   tags: [Tag],
+  selection: Selection,
   before: fn(T, T) -> Bool,
   found: [Misorder],
 ) -> Bool {
   (every pair in found {
-    is_misordered(items, tags, before, pair.first, pair.second)
+    is_misordered(items, tags, selection, before, pair.first, pair.second)
       and pair.section == section_at(tags, pair.first.start)
   })
     and (every j in 0..found.size {
@@ -59,7 +76,7 @@ pub spec fn is_report<T>(
     })
     and every first: Block {
       every second: Block {
-        if is_misordered(items, tags, before, first, second) {
+        if is_misordered(items, tags, selection, before, first, second) {
           any pair in found {
             pair.section == section_at(tags, first.start) and pair.second.start <= second.start
           }
@@ -76,8 +93,11 @@ pub spec fn is_placed<T: Exact>(items: [T], targets: [Int], output: [T]) -> Bool
     and every at, to in targets { 0 <= to < output.size and identical(output[to], items[at]) }
 }
 
-pub spec fn does_no_harm(tags: [Tag], targets: [Int]) -> Bool {
-  is_safe(tags, targets) and keeps_gaps(tags, targets) and keeps_owners(tags, targets)
+pub spec fn does_no_harm(tags: [Tag], selection: Selection, targets: [Int]) -> Bool {
+  is_safe(tags, targets)
+    and keeps_gaps(tags, selection, targets)
+    and keeps_owners(tags, targets)
+    and respects_selection(tags, selection, targets)
 }
 
 // The rules that are shown to hold after each run is sorted.
@@ -159,6 +179,23 @@ pub spec fn leaves_the_rest(tags: [Tag], targets: [Int]) -> Bool {
   }
 }
 
+// An item keeps its position if it's outside the selection, or isn't among selected siblings. So
+// does the entry of a block that the selection cuts.
+pub spec fn respects_selection(tags: [Tag], selection: Selection, targets: [Int]) -> Bool {
+  tags.size == targets.size
+    and keeps_outside(selection, targets)
+    and (every at, to in targets { to == at or is_among_selected(tags, selection, at) })
+    and every block: Block {
+      if is_block(tags, block) and not is_selected(selection, block) {
+        targets[block.entry] == block.entry
+      }
+    }
+}
+
+pub spec fn keeps_outside(selection: Selection, targets: [Int]) -> Bool {
+  every at, to in targets { to == at or selection.start <= at < selection.end }
+}
+
 // A note stays just above the item that follows it, unless a block starts or ends between them. A
 // row of spacers stays in one piece.
 pub spec fn keeps_rows(tags: [Tag], targets: [Int]) -> Bool {
@@ -169,18 +206,26 @@ pub spec fn keeps_rows(tags: [Tag], targets: [Int]) -> Bool {
   }
 }
 
-// A spacer between siblings has as many of them before it as it had.
-pub spec fn keeps_gaps(tags: [Tag], targets: [Int]) -> Bool {
+// A spacer between selected siblings has as many of them before it as it had.
+pub spec fn keeps_gaps(tags: [Tag], selection: Selection, targets: [Int]) -> Bool {
   every first: Block {
     every second: Block {
-      if are_neighbors(tags, first, second) { keeps_gap(tags, targets, first, second) }
+      if are_neighbors_in(tags, selection, first, second) {
+        keeps_gap(tags, selection, targets, first, second)
+      }
     }
   }
 }
 
-pub spec fn keeps_gap(tags: [Tag], targets: [Int], first: Block, second: Block) -> Bool {
+pub spec fn keeps_gap(
+  tags: [Tag],
+  selection: Selection,
+  targets: [Int],
+  first: Block,
+  second: Block,
+) -> Bool {
   second.start <= tags.size == targets.size and any siblings: List<Block> {
-    are_all_siblings(tags, first, siblings) and every spacer in first.end..second.start {
+    are_all_siblings(tags, selection, first, siblings) and every spacer in first.end..second.start {
       siblings.count(block => lands_before(targets, block.entry, spacer))
         == siblings.count(block => block.entry < spacer)
     }
@@ -212,19 +257,20 @@ pub spec fn is_read_alike(tags: [Tag], targets: [Int], output: [Tag]) -> Bool {
   }
 }
 
-// The rules about order.
+// The rules about order, which apply to the siblings that are selected.
 
 // Siblings come out in order: two of them trade places exactly if the later one has to come before
 // the earlier one. So ties keep their order.
 pub spec fn orders_siblings<T>(
   items: [T],
   tags: [Tag],
+  selection: Selection,
   before: fn(T, T) -> Bool,
   targets: [Int],
 ) -> Bool {
   items.size == tags.size == targets.size and every first: Block {
     every second: Block {
-      if may_trade(tags, first, second) {
+      if may_trade_in(tags, selection, first, second) {
         (targets[second.entry] < targets[first.entry])
           == before(items[second.entry], items[first.entry])
       }
@@ -233,21 +279,29 @@ pub spec fn orders_siblings<T>(
 }
 
 // Whether no two neighboring siblings are out of order.
-pub spec fn is_in_order<T>(items: [T], tags: [Tag], before: fn(T, T) -> Bool) -> Bool {
+pub spec fn is_in_order<T>(
+  items: [T],
+  tags: [Tag],
+  selection: Selection,
+  before: fn(T, T) -> Bool,
+) -> Bool {
   every first: Block {
-    every second: Block { not is_misordered(items, tags, before, first, second) }
+    every second: Block {
+      not is_misordered(items, tags, selection, before, first, second)
+    }
   }
 }
 
 pub spec fn is_misordered<T>(
   items: [T],
   tags: [Tag],
+  selection: Selection,
   before: fn(T, T) -> Bool,
   first: Block,
   second: Block,
 ) -> Bool {
   items.size == tags.size
-    and are_neighbors(tags, first, second)
+    and are_neighbors_in(tags, selection, first, second)
     and before(items[second.entry], items[first.entry])
 }
 
@@ -290,12 +344,13 @@ pub spec fn names_in<T>(items: [T], classify: fn(T) -> Tag, names: fn(T) -> Name
 pub spec fn is_moved_with_links<T: Exact>(
   items: [T],
   tags: [Tag],
+  selection: Selection,
   names: [Names],
   output: [T],
 ) -> Bool {
   any targets: List<Int> {
     is_placed(items, targets, output)
-      and does_no_harm(tags, targets)
+      and does_no_harm(tags, selection, targets)
       and keeps_links(names, targets)
       and keeps_meaning(names, targets)
   }
@@ -305,15 +360,18 @@ pub spec fn is_moved_with_links<T: Exact>(
 pub spec fn is_sorted_with_links<T>(
   items: [T],
   tags: [Tag],
+  selection: Selection,
   names: [Names],
   before: fn(T, T) -> Bool,
   output: [T],
 ) -> Bool {
   any targets: List<Int> {
     is_placed(items, targets, output)
-      and does_no_harm(tags, targets)
+      and does_no_harm(tags, selection, targets)
       and keeps_links(names, targets)
-      and if is_order(items, tags, before) { gives_turns(items, tags, names, before, targets) }
+      and if is_order(items, tags, before) {
+        gives_turns(items, tags, selection, names, before, targets)
+      }
   }
 }
 
@@ -321,6 +379,7 @@ pub spec fn is_sorted_with_links<T>(
 pub spec fn is_settled_with_links<T>(
   items: [T],
   classify: fn(T) -> Tag,
+  selection: Selection,
   names: fn(T) -> Names,
   before: fn(T, T) -> Bool,
   output: [T],
@@ -330,12 +389,14 @@ pub spec fn is_settled_with_links<T>(
       and is_in_linked_order(
         output,
         output.map(classify),
+        selection,
         names_in(output, classify, names),
         before,
       )
       and if is_in_linked_order(
         items,
         items.map(classify),
+        selection,
         names_in(items, classify, names),
         before,
       ) {
@@ -369,13 +430,14 @@ pub spec fn keeps_meaning(names: [Names], targets: [Int]) -> Bool {
 pub spec fn holds_back<T>(
   items: [T],
   tags: [Tag],
+  selection: Selection,
   names: [Names],
   before: fn(T, T) -> Bool,
   first: Block,
   second: Block,
 ) -> Bool {
   items.size == tags.size
-    and may_trade(tags, first, second)
+    and may_trade_in(tags, selection, first, second)
     and (are_linked_blocks(names, first, second)
       or not (before(items[first.entry], items[second.entry])
         or before(items[second.entry], items[first.entry])))
@@ -385,19 +447,30 @@ pub spec fn holds_back<T>(
 pub spec fn gives_turns<T>(
   items: [T],
   tags: [Tag],
+  selection: Selection,
   names: [Names],
   before: fn(T, T) -> Bool,
   targets: [Int],
 ) -> Bool {
   items.size == tags.size == targets.size and every block: Block {
     every other: Block {
-      (if holds_back(items, tags, names, before, other, block) {
+      (if holds_back(items, tags, selection, names, before, other, block) {
         targets[other.entry] < targets[block.entry]
       })
-        and if (may_trade(tags, block, other) or may_trade(tags, other, block))
+        and if (may_trade_in(tags, selection, block, other)
+              or may_trade_in(tags, selection, other, block))
             and targets[block.entry] < targets[other.entry]
             and before(items[other.entry], items[block.entry]) {
-              is_waiting(items, tags, names, before, targets, other, targets[block.entry])
+              is_waiting(
+                items,
+                tags,
+                selection,
+                names,
+                before,
+                targets,
+                other,
+                targets[block.entry],
+              )
             }
     }
   }
@@ -407,6 +480,7 @@ pub spec fn gives_turns<T>(
 pub spec fn is_waiting<T>(
   items: [T],
   tags: [Tag],
+  selection: Selection,
   names: [Names],
   before: fn(T, T) -> Bool,
   targets: [Int],
@@ -414,7 +488,8 @@ pub spec fn is_waiting<T>(
   to: Int,
 ) -> Bool {
   tags.size == targets.size and any awaited: Block {
-    holds_back(items, tags, names, before, awaited, block) and to <= targets[awaited.entry]
+    holds_back(items, tags, selection, names, before, awaited, block)
+      and to <= targets[awaited.entry]
   }
 }
 
@@ -422,18 +497,19 @@ pub spec fn is_waiting<T>(
 pub spec fn could_rise<T>(
   items: [T],
   tags: [Tag],
+  selection: Selection,
   names: [Names],
   before: fn(T, T) -> Bool,
   first: Block,
   second: Block,
 ) -> Bool {
   items.size == tags.size
-    and may_trade(tags, first, second)
+    and may_trade_in(tags, selection, first, second)
     and before(items[second.entry], items[first.entry])
     and not are_linked_blocks(names, first, second)
     and every between: Block {
-      if may_trade(tags, first, between) {
-        not holds_back(items, tags, names, before, between, second)
+      if may_trade_in(tags, selection, first, between) {
+        not holds_back(items, tags, selection, names, before, between, second)
       }
     }
 }
@@ -441,11 +517,14 @@ pub spec fn could_rise<T>(
 pub spec fn is_in_linked_order<T>(
   items: [T],
   tags: [Tag],
+  selection: Selection,
   names: [Names],
   before: fn(T, T) -> Bool,
 ) -> Bool {
   every first: Block {
-    every second: Block { not could_rise(items, tags, names, before, first, second) }
+    every second: Block {
+      not could_rise(items, tags, selection, names, before, first, second)
+    }
   }
 }
 
@@ -454,15 +533,16 @@ pub spec fn is_in_linked_order<T>(
 pub spec fn is_linked_report<T>(
   items: [T],
   tags: [Tag],
+  selection: Selection,
   names: [Names],
   before: fn(T, T) -> Bool,
   found: [Misorder],
 ) -> Bool {
   (every pair in found {
-    could_rise(items, tags, names, before, pair.first, pair.second)
+    could_rise(items, tags, selection, names, before, pair.first, pair.second)
       and pair.section == section_at(tags, pair.first.start)
       and every nearer: Block {
-        if could_rise(items, tags, names, before, nearer, pair.second) {
+        if could_rise(items, tags, selection, names, before, nearer, pair.second) {
           nearer.start <= pair.first.start
         }
       }
@@ -472,7 +552,7 @@ pub spec fn is_linked_report<T>(
     })
     and every first: Block {
       every second: Block {
-        if could_rise(items, tags, names, before, first, second) {
+        if could_rise(items, tags, selection, names, before, first, second) {
           any pair in found {
             pair.section == section_at(tags, first.start) and pair.second.start <= second.start
           }

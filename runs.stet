@@ -5,9 +5,9 @@ part proofs/runs
 
 import ./blocksort { Block, Selection, Tag }
 import ./reading {
-  are_all_siblings, are_neighbors, belongs_to, depth_at, ends_block, extends, is_kept_by, parts,
-  is_above, is_block, is_neutral, is_selected, is_unparted, may_begin, may_trade, may_trade_in,
-  may_trail, section_at,
+  are_all_siblings, are_neighbors, are_neighbors_in, belongs_to, depth_at, ends_block, extends,
+  is_above, is_block, is_kept_by, is_neutral, is_selected, is_unparted, may_begin, may_trade,
+  may_trade_in, may_trail, parts, section_at,
 }
 
 // Two or more blocks that may trade places, in their input order. Only spacers lie between them.

@@ -3,9 +3,15 @@
 part of checking
 
 // Each pair is out of order, and is in a later section than the one before.
-spec fn are_real<T>(items: [T], tags: [Tag], before: fn(T, T) -> Bool, found: [Misorder]) -> Bool {
+spec fn are_real<T>(
+  items: [T],
+  tags: [Tag],
+  selection: Selection,
+  before: fn(T, T) -> Bool,
+  found: [Misorder],
+) -> Bool {
   (every pair in found {
-    is_misordered(items, tags, before, pair.first, pair.second)
+    is_misordered(items, tags, selection, before, pair.first, pair.second)
       and pair.section == section_at(tags, pair.first.start)
   })
     and every j in 0..found.size {
@@ -27,11 +33,14 @@ spec fn is_covered<T>(items: [T], before: fn(T, T) -> Bool, found: [Misorder], r
 proof fn every_misorder_is_covered<T>(
   items: [T],
   tags: [Tag],
+  selection: Selection,
   before: fn(T, T) -> Bool,
   runs: [Run],
   found: [Misorder],
 ) {
-  require items.size == tags.size, are_complete(tags, runs), are_real(items, tags, before, found)
+  require items.size == tags.size,
+    are_selected(tags, selection, runs),
+    are_real(items, tags, selection, before, found)
   require every run in runs {
     is_run(tags, run.blocks)
       and are_siblings(tags, run.blocks)
@@ -39,18 +48,18 @@ proof fn every_misorder_is_covered<T>(
   }
 
   require every run in runs { is_covered(items, before, found, run) }
-  claim is_report(items, tags, before, found)
+  claim is_report(items, tags, selection, before, found)
 
   prove every first: Block {
     every second: Block {
-      if is_misordered(items, tags, before, first, second) {
+      if is_misordered(items, tags, selection, before, first, second) {
         any pair in found {
           pair.section == section_at(tags, first.start) and pair.second.start <= second.start
         }
       }
     }
   } by {
-    neighbors_are_in_a_run(tags, runs, first, second)
+    neighbors_are_in_a_run(tags, selection, runs, first, second)
     prove every run in runs {
       every block in run.blocks { section_at(tags, block.start) == run.section }
     } by {

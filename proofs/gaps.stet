@@ -56,26 +56,28 @@ proof fn shuffle_keeps_outer_gaps(outer: [Block], run: Run, earlier: [Int], targ
   }
 }
 
-proof fn runs_keep_gaps(tags: [Tag], runs: [Run], targets: [Int]) {
-  require are_complete(tags, runs), are_nested(runs), targets.size == tags.size
+proof fn runs_keep_gaps(tags: [Tag], selection: Selection, runs: [Run], targets: [Int]) {
+  require are_selected(tags, selection, runs), are_nested(runs), targets.size == tags.size
   require every run in runs { is_run(tags, run.blocks) and are_siblings(tags, run.blocks) }
   require every run in runs { spaces_run(run.blocks, targets) }
-  claim keeps_gaps(tags, targets)
+  claim keeps_gaps(tags, selection, targets)
 
   prove every first: Block {
     every second: Block {
-      if are_neighbors(tags, first, second) { keeps_gap(tags, targets, first, second) }
+      if are_neighbors_in(tags, selection, first, second) {
+        keeps_gap(tags, selection, targets, first, second)
+      }
     }
   } by {
-    neighbors_are_in_a_run(tags, runs, first, second)
+    neighbors_are_in_a_run(tags, selection, runs, first, second)
     prove every index, run in runs {
       every slot in 1..run.blocks.size {
         if run.blocks[slot - 1] == first and run.blocks[slot] == second {
-          keeps_gap(tags, targets, first, second)
+          keeps_gap(tags, selection, targets, first, second)
         }
       }
     } by {
-      run_has_all_siblings(tags, runs, index, first)
+      run_has_all_siblings(tags, selection, runs, index, first)
       prove every spacer in first.end..second.start {
         run.blocks.count(block => block.entry < spacer) == slot
       } by {

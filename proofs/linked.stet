@@ -45,6 +45,7 @@ proof fn ordering_permutes(blocks: [Block], order: [Size], sorted: [Block]) {
 
 proof fn next_run_is_placed(
   tags: [Tag],
+  selection: Selection,
   runs: [Run],
   orders: [List<Size>],
   index: Int,
@@ -52,8 +53,8 @@ proof fn next_run_is_placed(
   earlier: [Int],
   steps: [Int],
 ) {
-  require are_all_runs(tags, runs), 0 <= index < runs.size
-  require has_moved(tags, runs, index + 1, earlier),
+  require are_all_runs(tags, selection, runs), 0 <= index < runs.size
+  require has_moved(tags, selection, runs, index + 1, earlier),
     has_reordered(runs[index], sorted, earlier, steps)
   require has_placed(runs, orders, index + 1, targets_of(earlier))
   require is_ordering(orders[index], runs[index].blocks.size),
@@ -97,15 +98,39 @@ proof fn order_keeps_link(
   }
 }
 
+// Two siblings keep their order unless both are selected.
+proof fn unselected_block_is_uncrossed(
+  tags: [Tag],
+  selection: Selection,
+  targets: [Int],
+  first: Block,
+  second: Block,
+) {
+  require is_safe(tags, targets), respects_selection(tags, selection, targets)
+  require may_trade(tags, first, second), not may_trade_in(tags, selection, first, second)
+  claim targets[first.entry] < targets[second.entry]
+
+  // One of these two items is outside the selection, where nothing can cross it.
+  (a, b) = (first.start, second.end - 1)
+  prove every at, to in targets { to == at or selection.start <= to < selection.end } by {
+    prove to == at or targets[to] != to
+  }
+
+  prove targets[a] < targets[b]
+  prove keeps_block(tags, targets, first) and keeps_block(tags, targets, second)
+}
+
 proof fn runs_keep_links(
   tags: [Tag],
+  selection: Selection,
   names: [Names],
   runs: [Run],
   links: [Links],
   orders: [List<Size>],
   targets: [Int],
 ) {
-  require are_named(tags, names), are_all_runs(tags, runs), is_safe(tags, targets)
+  require are_named(tags, names), are_all_runs(tags, selection, runs), is_safe(tags, targets)
+  require respects_selection(tags, selection, targets)
   require are_orders(runs, links, orders), has_placed(runs, orders, 0, targets)
   require every index, run in runs { covers_run(names, run.blocks, links[index]) }
   claim keeps_links(names, targets)
@@ -119,7 +144,11 @@ proof fn runs_keep_links(
       }
     }
   } by {
-    (index, i, j) = locate(tags, runs, first, second)
-    order_keeps_link(names, runs[index].blocks, links[index], orders[index], i, j)
+    if may_trade_in(tags, selection, first, second) {
+      (index, i, j) = locate(tags, selection, runs, first, second)
+      order_keeps_link(names, runs[index].blocks, links[index], orders[index], i, j)
+    } else {
+      unselected_block_is_uncrossed(tags, selection, targets, first, second)
+    }
   }
 }

@@ -77,6 +77,7 @@ proof fn last_peak_decides(
 proof fn passing_is_rising<T>(
   items: [T],
   tags: [Tag],
+  selection: Selection,
   names: [Names],
   before: fn(T, T) -> Bool,
   runs: [Run],
@@ -85,27 +86,27 @@ proof fn passing_is_rising<T>(
   i: Int,
   j: Int,
 ) {
-  require items.size == tags.size, are_checkable(tags, runs), 0 <= index < runs.size
+  require items.size == tags.size, are_checkable(tags, selection, runs), 0 <= index < runs.size
 
   blocks = runs[index].blocks
 
   require covers_run(names, blocks, links), 0 <= i < j < blocks.size
 
-  claim could_rise(items, tags, names, before, blocks[i], blocks[j])
+  claim could_rise(items, tags, selection, names, before, blocks[i], blocks[j])
     == can_pass(links, (a, b) => slot_is_before(items, blocks, before, a, b), i, j)
 
   run_is_of_neighbors(tags, blocks)
   prove every k in 0..j {
-    holds_back(items, tags, names, before, blocks[k], blocks[j])
+    holds_back(items, tags, selection, names, before, blocks[k], blocks[j])
       == (are_linked_slots(names, blocks, k, j)
         or slots_tie((a, b) => slot_is_before(items, blocks, before, a, b), k, j))
   }
 
-  if could_rise(items, tags, names, before, blocks[i], blocks[j]) {
+  if could_rise(items, tags, selection, names, before, blocks[i], blocks[j]) {
     prove every k in i + 1..j {
-      not holds_back(items, tags, names, before, blocks[k], blocks[j])
+      not holds_back(items, tags, selection, names, before, blocks[k], blocks[j])
     } by {
-      prove may_trade(tags, blocks[i], blocks[k])
+      prove may_trade_in(tags, selection, blocks[i], blocks[k])
     }
 
     prove every linked in links[j] { are_linked_slots(names, blocks, linked, j) }
@@ -114,10 +115,10 @@ proof fn passing_is_rising<T>(
       prove not leads_back(links[j], k, (a, b) => are_linked_slots(names, blocks, a, b))
     }
 
-    run_has_all_siblings(tags, runs, index, blocks[i])
+    run_has_all_siblings(tags, selection, runs, index, blocks[i])
     prove every between: Block {
-      if may_trade(tags, blocks[i], between) {
-        not holds_back(items, tags, names, before, between, blocks[j])
+      if may_trade_in(tags, selection, blocks[i], between) {
+        not holds_back(items, tags, selection, names, before, between, blocks[j])
       }
     } by {
       prove blocks.has(between)
@@ -125,10 +126,10 @@ proof fn passing_is_rising<T>(
   }
 }
 
-// What `find_runs` claims.
-spec fn are_checkable(tags: [Tag], runs: [Run]) -> Bool {
+// What `find_selected_runs` claims.
+spec fn are_checkable(tags: [Tag], selection: Selection, runs: [Run]) -> Bool {
   are_nested(runs)
-    and are_complete(tags, runs)
+    and are_selected(tags, selection, runs)
     and are_numbered(tags, runs)
     and every run in runs { is_run(tags, run.blocks) and are_siblings(tags, run.blocks) }
 }
@@ -136,14 +137,15 @@ spec fn are_checkable(tags: [Tag], runs: [Run]) -> Bool {
 spec fn is_nearest_pair<T>(
   items: [T],
   tags: [Tag],
+  selection: Selection,
   names: [Names],
   before: fn(T, T) -> Bool,
   pair: Misorder,
 ) -> Bool {
-  could_rise(items, tags, names, before, pair.first, pair.second)
+  could_rise(items, tags, selection, names, before, pair.first, pair.second)
     and pair.section == section_at(tags, pair.first.start)
     and every nearer: Block {
-      if could_rise(items, tags, names, before, nearer, pair.second) {
+      if could_rise(items, tags, selection, names, before, nearer, pair.second) {
         nearer.start <= pair.first.start
       }
     }
@@ -156,6 +158,7 @@ spec fn has_reached(found: [Misorder], section: Int, start: Int) -> Bool {
 spec fn is_run_checked<T>(
   items: [T],
   tags: [Tag],
+  selection: Selection,
   names: [Names],
   before: fn(T, T) -> Bool,
   run: Run,
@@ -163,7 +166,7 @@ spec fn is_run_checked<T>(
 ) -> Bool {
   every j, second in run.blocks {
     every i in 0..j {
-      if could_rise(items, tags, names, before, run.blocks[i], second) {
+      if could_rise(items, tags, selection, names, before, run.blocks[i], second) {
         has_reached(found, run.section, second.start)
       }
     }
@@ -174,6 +177,7 @@ spec fn is_run_checked<T>(
 spec fn has_checked<T>(
   items: [T],
   tags: [Tag],
+  selection: Selection,
   names: [Names],
   before: fn(T, T) -> Bool,
   runs: [Run],
@@ -182,14 +186,16 @@ spec fn has_checked<T>(
 ) -> Bool {
   0 <= done <= runs.size
     and if is_order(items, tags, before) {
-      (every pair in found { is_nearest_pair(items, tags, names, before, pair) })
+      (every pair in found { is_nearest_pair(items, tags, selection, names, before, pair) })
         and (every j in 0..found.size {
           every i in 0..j { found[i].section < found[j].section }
         })
         and (every pair in found {
           every later in runs[done..] { pair.section <= later.section }
         })
-        and every run in runs[..done] { is_run_checked(items, tags, names, before, run, found) }
+        and every run in runs[..done] {
+          is_run_checked(items, tags, selection, names, before, run, found)
+        }
     }
 }
 
@@ -210,6 +216,7 @@ spec fn has_kept(last: [Misorder], pair: Misorder, found: [Misorder]) -> Bool {
 proof fn next_run_is_checked<T>(
   items: [T],
   tags: [Tag],
+  selection: Selection,
   names: [Names],
   before: fn(T, T) -> Bool,
   runs: [Run],
@@ -219,13 +226,13 @@ proof fn next_run_is_checked<T>(
   last: [Misorder],
   found: [Misorder],
 ) {
-  require items.size == tags.size, are_checkable(tags, runs), 0 <= index < runs.size
+  require items.size == tags.size, are_checkable(tags, selection, runs), 0 <= index < runs.size
 
   run = runs[index]
   blocks = run.blocks
 
   require covers_run(names, blocks, links),
-    has_checked(items, tags, names, before, runs, index, last)
+    has_checked(items, tags, selection, names, before, runs, index, last)
   require if is_slot_order(blocks.size, (a, b) => slot_is_before(items, blocks, before, a, b)) {
     is_first_pair(links, (a, b) => slot_is_before(items, blocks, before, a, b), slots)
   }
@@ -241,60 +248,66 @@ proof fn next_run_is_checked<T>(
     found == last
   }
 
-  claim has_checked(items, tags, names, before, runs, index + 1, found)
+  claim has_checked(items, tags, selection, names, before, runs, index + 1, found)
 
   if not is_order(items, tags, before) { return }
   prove is_slot_order(blocks.size, (a, b) => slot_is_before(items, blocks, before, a, b))
   prove every j in 0..blocks.size {
     every i in 0..j {
-      could_rise(items, tags, names, before, blocks[i], blocks[j])
+      could_rise(items, tags, selection, names, before, blocks[i], blocks[j])
         == can_pass(links, (a, b) => slot_is_before(items, blocks, before, a, b), i, j)
     }
   } by {
-    passing_is_rising(items, tags, names, before, runs, index, links, i, j)
+    passing_is_rising(items, tags, selection, names, before, runs, index, links, i, j)
   }
 
   if slots is some((first, second)) {
     pair = Misorder { section: run.section, first: blocks[first], second: blocks[second] }
     run_is_of_neighbors(tags, blocks)
-    run_has_all_siblings(tags, runs, index, pair.second)
+    run_has_all_siblings(tags, selection, runs, index, pair.second)
     prove every nearer: Block {
-      if could_rise(items, tags, names, before, nearer, pair.second) {
+      if could_rise(items, tags, selection, names, before, nearer, pair.second) {
         nearer.start <= pair.first.start
       }
     } by {
       prove blocks.has(nearer)
     }
 
-    prove is_nearest_pair(items, tags, names, before, pair)
+    prove is_nearest_pair(items, tags, selection, names, before, pair)
     prove has_reached(found, run.section, pair.second.start)
     prove every kept in last { has_reached(found, kept.section, kept.second.start) }
     prove every kept in found { kept == pair or last.has(kept) }
-    prove is_run_checked(items, tags, names, before, run, found)
-    prove every done in runs[..index] { is_run_checked(items, tags, names, before, done, found) }
+    prove is_run_checked(items, tags, selection, names, before, run, found)
+    prove every done in runs[..index] {
+      is_run_checked(items, tags, selection, names, before, done, found)
+    }
   }
 }
 
 proof fn every_linked_pair_is_covered<T>(
   items: [T],
   tags: [Tag],
+  selection: Selection,
   names: [Names],
   before: fn(T, T) -> Bool,
   runs: [Run],
   found: [Misorder],
 ) {
-  require are_checkable(tags, runs), has_checked(items, tags, names, before, runs, runs.size, found)
-  claim if is_order(items, tags, before) { is_linked_report(items, tags, names, before, found) }
+  require are_checkable(tags, selection, runs),
+    has_checked(items, tags, selection, names, before, runs, runs.size, found)
+  claim if is_order(items, tags, before) {
+    is_linked_report(items, tags, selection, names, before, found)
+  }
 
   if not is_order(items, tags, before) { return }
   prove every first: Block {
     every second: Block {
-      if could_rise(items, tags, names, before, first, second) {
+      if could_rise(items, tags, selection, names, before, first, second) {
         has_reached(found, section_at(tags, first.start), second.start)
       }
     }
   } by {
-    (index, _, _) = locate(tags, runs, first, second)
+    (index, _, _) = locate(tags, selection, runs, first, second)
     run_is_of_neighbors(tags, runs[index].blocks)
   }
 }

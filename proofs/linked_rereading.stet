@@ -67,6 +67,7 @@ proof fn between_is_a_sibling(tags: [Tag], first: Block, between: Block, second:
 proof fn awaited_block_is_in_the_way<T>(
   items: [T],
   tags: [Tag],
+  selection: Selection,
   names: [Names],
   before: fn(T, T) -> Bool,
   targets: [Int],
@@ -80,10 +81,10 @@ proof fn awaited_block_is_in_the_way<T>(
 ) {
   require is_safe_move(tags, targets, output_tags), is_placed(items, targets, output)
   require are_named(tags, names), is_placed(names, targets, output_names)
-  require holds_back(items, tags, names, before, awaited, waiting),
-    may_trade(output_tags, first, second)
+  require holds_back(items, tags, selection, names, before, awaited, waiting),
+    may_trade_in(output_tags, selection, first, second)
   require first.entry <= targets[awaited.entry] < targets[waiting.entry] == second.entry
-  claim not could_rise(output, output_tags, output_names, before, first, second)
+  claim not could_rise(output, output_tags, selection, output_names, before, first, second)
 
   between = if targets[awaited.entry] == first.entry {
     first
@@ -100,6 +101,7 @@ proof fn awaited_block_is_in_the_way<T>(
 proof fn output_is_in_linked_order<T>(
   items: [T],
   tags: [Tag],
+  selection: Selection,
   names: [Names],
   before: fn(T, T) -> Bool,
   targets: [Int],
@@ -109,18 +111,21 @@ proof fn output_is_in_linked_order<T>(
 ) {
   require is_safe_move(tags, targets, output_tags), is_placed(items, targets, output)
   require are_named(tags, names), is_placed(names, targets, output_names)
-  require gives_turns(items, tags, names, before, targets)
-  claim is_in_linked_order(output, output_tags, output_names, before)
+  require keeps_outside(selection, targets)
+  require gives_turns(items, tags, selection, names, before, targets)
+  claim is_in_linked_order(output, output_tags, selection, output_names, before)
 
   prove every first: Block {
     every second: Block {
-      if may_trade(output_tags, first, second)
+      if may_trade_in(output_tags, selection, first, second)
           and before(output[second.entry], output[first.entry]) {
-        not could_rise(output, output_tags, output_names, before, first, second)
+        not could_rise(output, output_tags, selection, output_names, before, first, second)
       }
     }
   } by {
     (a, b) = (source_of(targets, first.entry), source_of(targets, second.entry))
+    selected_block_was_selected(tags, selection, targets, output_tags, a, first)
+    selected_block_was_selected(tags, selection, targets, output_tags, b, second)
     if a < b {
       uncrossed_siblings_were_siblings(tags, targets, output_tags, a, b, second)
     } else {
@@ -129,14 +134,14 @@ proof fn output_is_in_linked_order<T>(
 
     waiting = block_of(tags, b)
     prove every awaited: Block {
-      if holds_back(items, tags, names, before, awaited, waiting)
+      if holds_back(items, tags, selection, names, before, awaited, waiting)
           and first.entry <= targets[awaited.entry] {
-        not could_rise(output, output_tags, output_names, before, first, second)
+        not could_rise(output, output_tags, selection, output_names, before, first, second)
       }
     } by {
       awaited_block_is_in_the_way(
-        items, tags, names, before, targets, output, output_tags, output_names, awaited, waiting,
-        first, second,
+        items, tags, selection, names, before, targets, output, output_tags, output_names, awaited,
+        waiting, first, second,
       )
     }
   }
@@ -145,6 +150,7 @@ proof fn output_is_in_linked_order<T>(
 pub proof fn output_is_settled_with_links<T>(
   items: [T],
   classify: fn(T) -> Tag,
+  selection: Selection,
   names: fn(T) -> Names,
   before: fn(T, T) -> Bool,
   targets: [Int],
@@ -153,18 +159,23 @@ pub proof fn output_is_settled_with_links<T>(
   (tags, named) = (items.map(classify), names_in(items, classify, names))
 
   require items.size <= Size.largest(), is_safe(tags, targets), is_placed(items, targets, output)
-  require if is_order(items, tags, before) { gives_turns(items, tags, named, before, targets) }
-  require if is_order(items, tags, before) and is_in_linked_order(items, tags, named, before) {
+  require keeps_outside(selection, targets)
+  require if is_order(items, tags, before) {
+    gives_turns(items, tags, selection, named, before, targets)
+  }
+
+  require if is_order(items, tags, before)
+      and is_in_linked_order(items, tags, selection, named, before) {
     every at, to in targets { to == at }
   }
 
-  claim is_settled_with_links(items, classify, names, before, output)
+  claim is_settled_with_links(items, classify, selection, names, before, output)
 
   if is_order(items, tags, before) {
     (output_tags, output_names) = (output.map(classify), names_in(output, classify, names))
     output_has_an_order(items, tags, before, targets, output, output_tags)
     output_is_in_linked_order(
-      items, tags, named, before, targets, output, output_tags, output_names,
+      items, tags, selection, named, before, targets, output, output_tags, output_names,
     )
   }
 }
@@ -176,6 +187,7 @@ pub proof fn same_order_gives_same_turns<K, T>(
   items: [T],
   before: fn(T, T) -> Bool,
   tags: [Tag],
+  selection: Selection,
   names: [Names],
   targets: [Int],
 ) {
@@ -189,11 +201,11 @@ pub proof fn same_order_gives_same_turns<K, T>(
   }
 
   claim is_order(keys, tags, key_before) == is_order(items, tags, before)
-  claim if gives_turns(keys, tags, names, key_before, targets) {
-    gives_turns(items, tags, names, before, targets)
+  claim if gives_turns(keys, tags, selection, names, key_before, targets) {
+    gives_turns(items, tags, selection, names, before, targets)
   }
 
-  claim if is_in_linked_order(items, tags, names, before) {
-    is_in_linked_order(keys, tags, names, key_before)
+  claim if is_in_linked_order(items, tags, selection, names, before) {
+    is_in_linked_order(keys, tags, selection, names, key_before)
   }
 }

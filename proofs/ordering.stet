@@ -70,13 +70,14 @@ proof fn shuffle_keeps_outer_run(outer: [Block], run: Run, earlier: [Int], targe
 proof fn runs_order_siblings<T>(
   items: [T],
   tags: [Tag],
+  selection: Selection,
   before: fn(T, T) -> Bool,
   runs: [Run],
   targets: [Int],
 ) {
-  require are_all_runs(tags, runs), items.size == tags.size == targets.size
+  require are_all_runs(tags, selection, runs), items.size == tags.size == targets.size
   claim if every run in runs { orders_run(items, run.blocks, before, targets) } {
-    orders_siblings(items, tags, before, targets)
+    orders_siblings(items, tags, selection, before, targets)
   }
 }
 
@@ -84,13 +85,15 @@ proof fn runs_order_siblings<T>(
 proof fn sorting_leaves_ordered_run<T>(
   items: [T],
   tags: [Tag],
+  selection: Selection,
   before: fn(T, T) -> Bool,
   blocks: [Block],
   sorted: [Block],
   targets: [Int],
 ) {
   require items.size == tags.size == targets.size, is_run(tags, blocks), are_siblings(tags, blocks)
-  require is_in_order(items, tags, before)
+  require every block in blocks { is_selected(selection, block) }
+  require is_in_order(items, tags, selection, before)
   require is_permutation(sorted, blocks), follows(sorted, at => targets.get(at) else 0)
   require is_placement(targets), orders_run(items, blocks, before, targets)
   claim sorted == blocks

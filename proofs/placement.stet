@@ -89,21 +89,28 @@ proof fn has_one_distance(steps: [Int], start: Int, end: Int) {
   claim moves_as_one(targets_of(steps), start, end)
 }
 
-// What `find_runs` claims.
-spec fn are_all_runs(tags: [Tag], runs: [Run]) -> Bool {
+// What `find_selected_runs` claims.
+spec fn are_all_runs(tags: [Tag], selection: Selection, runs: [Run]) -> Bool {
   are_nested(runs)
-    and are_complete(tags, runs)
+    and are_selected(tags, selection, runs)
     and every run in runs { is_run(tags, run.blocks) and are_siblings(tags, run.blocks) }
 }
 
 // What `find_targets` has done once it has reordered the runs from `index` on. This is kept apart
 // from `has_sorted`, so that it's also proved for a comparison that a claim can't call.
-spec fn has_moved(tags: [Tag], runs: [Run], index: Int, steps: [Int]) -> Bool {
+spec fn has_moved(
+  tags: [Tag],
+  selection: Selection,
+  runs: [Run],
+  index: Int,
+  steps: [Int],
+) -> Bool {
   0 <= index <= runs.size
     and steps.size == tags.size + 1
     and target(steps, tags.size) == tags.size
     and stays_within(steps, steps.size)
     and is_safe(tags, targets_of(steps))
+    and respects_selection(tags, selection, targets_of(steps))
     and (every inner in runs[..index] { has_no_steps(steps, inner) })
     and every done in runs[index..] { spaces_run(done.blocks, targets_of(steps)) }
 }
@@ -117,22 +124,24 @@ spec fn has_reordered(run: Run, sorted: [Block], earlier: [Int], steps: [Int]) -
 
 proof fn next_run_is_moved(
   tags: [Tag],
+  selection: Selection,
   runs: [Run],
   index: Int,
   sorted: [Block],
   earlier: [Int],
   steps: [Int],
 ) {
-  require are_all_runs(tags, runs), 0 <= index < runs.size
-  require has_moved(tags, runs, index + 1, earlier),
+  require are_all_runs(tags, selection, runs), 0 <= index < runs.size
+  require has_moved(tags, selection, runs, index + 1, earlier),
     has_reordered(runs[index], sorted, earlier, steps)
-  claim has_moved(tags, runs, index, steps)
+  claim has_moved(tags, selection, runs, index, steps)
 
   (run, last, targets) = (runs[index], targets_of(earlier), targets_of(steps))
   all_are_laid(run.blocks, sorted, earlier, steps, end_of(run.blocks))
   prove every inner in runs[..index] { has_no_steps(steps, inner) }
   reordering_is_a_shuffle(run, sorted, earlier, steps)
   shuffle_is_safe(tags, run.blocks, last, targets)
+  shuffle_respects_selection(tags, selection, run.blocks, last, targets)
   prove target(steps, tags.size) == tags.size
 
   sorting_spaces_run(run.blocks, sorted, targets)
@@ -145,6 +154,7 @@ proof fn next_run_is_moved(
 spec fn has_sorted<T>(
   items: [T],
   tags: [Tag],
+  selection: Selection,
   before: fn(T, T) -> Bool,
   runs: [Run],
   index: Int,
@@ -153,7 +163,7 @@ spec fn has_sorted<T>(
   0 <= index <= runs.size
     and if is_order(items, tags, before) {
       (every done in runs[index..] { orders_run(items, done.blocks, before, targets_of(steps)) })
-        and if is_in_order(items, tags, before) {
+        and if is_in_order(items, tags, selection, before) {
           every at, to in targets_of(steps) { to == at }
         }
     }
@@ -162,6 +172,7 @@ spec fn has_sorted<T>(
 proof fn next_run_is_sorted<T>(
   items: [T],
   tags: [Tag],
+  selection: Selection,
   before: fn(T, T) -> Bool,
   runs: [Run],
   index: Int,
@@ -169,17 +180,17 @@ proof fn next_run_is_sorted<T>(
   earlier: [Int],
   steps: [Int],
 ) {
-  require items.size == tags.size, are_all_runs(tags, runs), 0 <= index < runs.size
-  require has_moved(tags, runs, index + 1, earlier),
+  require items.size == tags.size, are_all_runs(tags, selection, runs), 0 <= index < runs.size
+  require has_moved(tags, selection, runs, index + 1, earlier),
     has_reordered(runs[index], sorted, earlier, steps)
-  require has_sorted(items, tags, before, runs, index + 1, earlier)
+  require has_sorted(items, tags, selection, before, runs, index + 1, earlier)
   require every block in sorted { block.entry < items.size }
   require if is_order(items, tags, before) {
     sorted.sorted((a, b) => before(items[a.entry], items[b.entry]))
       and keeps_ties(sorted, runs[index].blocks, (a, b) => before(items[a.entry], items[b.entry]))
   }
 
-  claim has_sorted(items, tags, before, runs, index, steps)
+  claim has_sorted(items, tags, selection, before, runs, index, steps)
 
   if not is_order(items, tags, before) { return }
   (run, last, targets) = (runs[index], targets_of(earlier), targets_of(steps))
@@ -191,7 +202,7 @@ proof fn next_run_is_sorted<T>(
   }
 
   prove every done in runs[index..] { orders_run(items, done.blocks, before, targets) }
-  if is_in_order(items, tags, before) {
-    sorting_leaves_ordered_run(items, tags, before, run.blocks, sorted, targets)
+  if is_in_order(items, tags, selection, before) {
+    sorting_leaves_ordered_run(items, tags, selection, before, run.blocks, sorted, targets)
   }
 }

@@ -3,16 +3,16 @@
 
 part notes, linked_rereading
 
-import ../blocksort { Block, Names, Tag }
+import ../blocksort { Block, Names, Selection, Tag }
 import ../reading {
   are_in_siblings, are_linked, are_linked_blocks, are_named, belongs_to, depth_at, ends_block,
   extends, holds, is_above, is_block, is_entry, is_kept_by, is_neutral, is_note_in, is_owned_by,
-  is_unparted, leads_to, may_begin, may_trade, may_trail, parts,
+  is_selected, is_unparted, leads_to, may_begin, may_trade, may_trade_in, may_trail, parts,
 }
 import ../rules {
   could_rise, gives_turns, holds_back, is_in_linked_order, is_in_order, is_order, is_placed,
   is_placement, is_read_alike, is_safe, is_settled, is_settled_with_links, keeps_block,
-  keeps_owners, names_in, orders_siblings,
+  keeps_outside, keeps_owners, names_in, orders_siblings,
 }
 
 spec fn is_safe_move(tags: [Tag], targets: [Int], output: [Tag]) -> Bool {
@@ -258,26 +258,56 @@ proof fn uncrossed_siblings_were_siblings(
   belonging_is_kept(tags, targets, output, block.end - 1, b)
 }
 
+// An item that was outside the selection is still there, and still in its block.
+proof fn selected_block_was_selected(
+  tags: [Tag],
+  selection: Selection,
+  targets: [Int],
+  output: [Tag],
+  entry: Int,
+  moved: Block,
+) {
+  require is_safe_move(tags, targets, output),
+    keeps_outside(selection, targets),
+    is_entry(tags, entry)
+  require is_block(output, moved), moved.entry == targets[entry], is_selected(selection, moved)
+  claim is_selected(selection, block_of(tags, entry))
+
+  block = block_of(tags, entry)
+  prove holds(moved, targets[block.start]) by {
+    note_keeps_its_blocks(tags, targets, output, block.start, entry)
+  }
+
+  prove holds(moved, targets[block.end - 1]) by {
+    belonging_is_kept(tags, targets, output, block.end - 1, entry)
+    note_keeps_its_blocks(tags, targets, output, block.end - 1, entry)
+  }
+}
+
 proof fn output_is_in_order<T>(
   items: [T],
   tags: [Tag],
+  selection: Selection,
   before: fn(T, T) -> Bool,
   targets: [Int],
   output: [T],
   output_tags: [Tag],
 ) {
   require is_safe_move(tags, targets, output_tags), is_placed(items, targets, output)
-  require is_order(items, tags, before), orders_siblings(items, tags, before, targets)
-  claim is_in_order(output, output_tags, before)
+  require keeps_outside(selection, targets)
+  require is_order(items, tags, before), orders_siblings(items, tags, selection, before, targets)
+  claim is_in_order(output, output_tags, selection, before)
 
   prove every first: Block {
     every second: Block {
-      if may_trade(output_tags, first, second) {
+      if may_trade_in(output_tags, selection, first, second) {
         not before(output[second.entry], output[first.entry])
       }
     }
   } by {
     (a, b) = (source_of(targets, first.entry), source_of(targets, second.entry))
+    selected_block_was_selected(tags, selection, targets, output_tags, a, first)
+    selected_block_was_selected(tags, selection, targets, output_tags, b, second)
     if a < b {
       uncrossed_siblings_were_siblings(tags, targets, output_tags, a, b, second)
     } else {
@@ -310,6 +340,7 @@ proof fn output_has_an_order<T>(
 pub proof fn output_is_settled<T>(
   items: [T],
   classify: fn(T) -> Tag,
+  selection: Selection,
   before: fn(T, T) -> Bool,
   targets: [Int],
   output: [T],
@@ -317,16 +348,20 @@ pub proof fn output_is_settled<T>(
   tags = items.map(classify)
 
   require items.size <= Size.largest(), is_safe(tags, targets), is_placed(items, targets, output)
-  require if is_order(items, tags, before) { orders_siblings(items, tags, before, targets) }
-  require if is_order(items, tags, before) and is_in_order(items, tags, before) {
+  require keeps_outside(selection, targets)
+  require if is_order(items, tags, before) {
+    orders_siblings(items, tags, selection, before, targets)
+  }
+
+  require if is_order(items, tags, before) and is_in_order(items, tags, selection, before) {
     every at, to in targets { to == at }
   }
 
-  claim is_settled(items, classify, before, output)
+  claim is_settled(items, classify, selection, before, output)
 
   if is_order(items, tags, before) {
     prove is_placed(tags, targets, output.map(classify))
     output_has_an_order(items, tags, before, targets, output, output.map(classify))
-    output_is_in_order(items, tags, before, targets, output, output.map(classify))
+    output_is_in_order(items, tags, selection, before, targets, output, output.map(classify))
   }
 }

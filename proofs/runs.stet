@@ -211,8 +211,14 @@ pub proof fn run_is_of_neighbors(tags: [Tag], blocks: [Block]) {
   run_is_unparted(tags, blocks)
 }
 
-pub proof fn neighbors_are_in_a_run(tags: [Tag], runs: [Run], first: Block, second: Block) {
-  require are_complete(tags, runs), are_neighbors(tags, first, second)
+pub proof fn neighbors_are_in_a_run(
+  tags: [Tag],
+  selection: Selection,
+  runs: [Run],
+  first: Block,
+  second: Block,
+) {
+  require are_selected(tags, selection, runs), are_neighbors_in(tags, selection, first, second)
   require every run in runs { is_run(tags, run.blocks) and are_siblings(tags, run.blocks) }
   claim any run in runs {
     any slot in 1..run.blocks.size { run.blocks[slot - 1] == first and run.blocks[slot] == second }
@@ -242,11 +248,18 @@ pub spec fn slot_of(tags: [Tag], blocks: [Block], at: Int) -> Int {
 }
 
 // A run that has one of two siblings has the other, since no block is in two runs.
-proof fn run_has_sibling(tags: [Tag], runs: [Run], index: Int, first: Block, second: Block) {
-  require are_complete(tags, runs),
+proof fn run_has_sibling(
+  tags: [Tag],
+  selection: Selection,
+  runs: [Run],
+  index: Int,
+  first: Block,
+  second: Block,
+) {
+  require are_selected(tags, selection, runs),
     are_nested(runs),
     0 <= index < runs.size,
-    may_trade(tags, first, second)
+    may_trade_in(tags, selection, first, second)
   require every run in runs { is_run(tags, run.blocks) and are_siblings(tags, run.blocks) }
   claim runs[index].blocks.has(first) == runs[index].blocks.has(second)
 
@@ -269,28 +282,40 @@ proof fn run_has_sibling(tags: [Tag], runs: [Run], index: Int, first: Block, sec
   }
 }
 
-pub proof fn run_has_all_siblings(tags: [Tag], runs: [Run], index: Int, block: Block) {
-  require are_complete(tags, runs),
+pub proof fn run_has_all_siblings(
+  tags: [Tag],
+  selection: Selection,
+  runs: [Run],
+  index: Int,
+  block: Block,
+) {
+  require are_selected(tags, selection, runs),
     are_nested(runs),
     0 <= index < runs.size,
     runs[index].blocks.has(block)
   require every run in runs { is_run(tags, run.blocks) and are_siblings(tags, run.blocks) }
-  claim are_all_siblings(tags, block, runs[index].blocks)
+  claim are_all_siblings(tags, selection, block, runs[index].blocks)
 
   blocks = runs[index].blocks
   run_is_of_neighbors(tags, blocks)
   prove every other: Block {
-    if may_trade(tags, block, other) { blocks.has(other) }
+    if may_trade_in(tags, selection, block, other) { blocks.has(other) }
   } by {
-    run_has_sibling(tags, runs, index, block, other)
+    run_has_sibling(tags, selection, runs, index, block, other)
   }
 }
 
 // The run that holds two siblings, and their slots.
-pub spec fn locate(tags: [Tag], runs: [Run], first: Block, second: Block) -> (Int, Int, Int) {
+pub spec fn locate(
+  tags: [Tag],
+  selection: Selection,
+  runs: [Run],
+  first: Block,
+  second: Block,
+) -> (Int, Int, Int) {
   opaque
 
-  require are_complete(tags, runs), may_trade(tags, first, second)
+  require are_selected(tags, selection, runs), may_trade_in(tags, selection, first, second)
   require every run in runs { is_run(tags, run.blocks) and are_siblings(tags, run.blocks) }
   claim 0 <= result.0 < runs.size and 0 <= result.1 < result.2 < runs[result.0].blocks.size
   claim runs[result.0].blocks[result.1] == first and runs[result.0].blocks[result.2] == second

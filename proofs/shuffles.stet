@@ -185,3 +185,28 @@ proof fn shuffle_is_safe(tags: [Tag], blocks: [Block], earlier: [Int], targets: 
     shuffle_keeps_block(tags, blocks, earlier, targets, block)
   }
 }
+
+proof fn shuffle_respects_selection(
+  tags: [Tag],
+  selection: Selection,
+  blocks: [Block],
+  earlier: [Int],
+  targets: [Int],
+) {
+  require is_run(tags, blocks), are_siblings(tags, blocks)
+  require every block in blocks { is_selected(selection, block) }
+  require respects_selection(tags, selection, earlier), is_shuffle(blocks, earlier, targets)
+  claim respects_selection(tags, selection, targets)
+
+  (start, end) = (start_of(blocks), end_of(blocks))
+  run_is_of_neighbors(tags, blocks)
+  prove may_trade_in(tags, selection, blocks[0], blocks[blocks.size - 1])
+  prove is_cut(blocks, start) and is_cut(blocks, end)
+
+  // A block whose entry is in the run lies wholly within it.
+  prove every block: Block {
+    if is_block(tags, block) and start <= block.entry < end { is_selected(selection, block) }
+  } by {
+    if not is_uncut(blocks, block) { run_is_inside(tags, blocks, block) }
+  }
+}

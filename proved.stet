@@ -2,9 +2,9 @@
 // stand for any items, any tags, any selection and any comparison, even one that isn't an order.
 // The laws below them compare one call with another.
 
-import ./blocksort { Block, Misorder, Names, Selection, Tag }
+import ./blocksort { Block, Misorder, Names, Selection, Tag, whole_list }
 import ./proofs/rereading { block_of }
-import ./reading { is_above, is_block, is_row }
+import ./reading { is_above, is_block, is_row, is_selected }
 import ./rules {
   is_in_order, is_lower, is_moved_with_links, is_order, is_report, is_safely_moved, is_same_outside,
   names_in,
@@ -264,4 +264,11 @@ pub fn checking_linked_agrees_with_sorting(
 
   check_linked_by_any_comparison(items, comparison, selection).is_empty()
     == (sort_linked_by_any_comparison(items, comparison, selection) == items)
+}
+
+// A selection that covers the list leaves no block out, so the rules then apply to all of them.
+pub proof fn the_whole_list_selects_every_block(tags: [Tag], selection: Selection, block: Block) {
+  require selection == whole_list or (selection.start <= 0 and tags.size <= selection.end)
+  require is_block(tags, block)
+  claim is_selected(selection, block)
 }

@@ -16,6 +16,7 @@ pub fn find_selected_runs(tags: [Tag], selection: Selection) -> List<Run> {
   claim are_nested(result)
   claim are_selected(tags, selection, result)
   claim are_numbered(tags, result)
+  claim if selection.start <= 0 and tags.size <= selection.end { result == find_runs(tags) }
 
   runs = find_runs(tags)
   if selection.start <= 0 and tags.size <= selection.end { return runs }

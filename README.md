@@ -47,6 +47,8 @@ demo/main.stet does the same for a file with nested settings.
 | `sort_linked_with(items, classify, names, before)` | The same as `sort_linked`, by a comparison. |
 | `check_linked_with(items, classify, names, before)` | The same as `check_linked`, by a comparison. |
 
+Each call may be given a `Selection` as its last argument. See [Selections](#selections).
+
 A `Misorder` has its `section`, which is the number of barriers above it, and two sibling blocks, `first` and `second`. Without links, they're neighbors. Each `Block` has the position of its `entry`, and covers `start..end` of the input. All of these count from 0.
 
 `classify` is called once for each item, from first to last, so it can keep state such as a count of open brackets. No list is refused, and there's no limit on depth. The time is O(n log n), and a million lines take about a second.
@@ -115,46 +117,83 @@ No list is refused. The time is O(n log n), where n counts the items and their n
 
 **To keep siblings in order, give them equal keys.** That's what a command's list of arguments needs, and it works with links or without.
 
+## Selections
+To sort or check just part of a list, pass the whole list and a `Selection`. It counts from 0, and includes its `start` but not its `end`.
+
+```stet
+import local/blocksort { Selection, Tag }
+
+fn classify(line: Str) -> Tag { Tag { kind: if line.starts_with("#") { :note } else { :entry } } }
+
+fn main() {
+  lines = "zone\n# In seconds.\ntimeout\nhost\napp".lines()
+  selection = Selection { start: 1, end: 4 }
+  for found in blocksort.check(lines, classify, line => line, selection) {
+    Console.print("line {found.second.entry + 1} should come before line {found.first.entry + 1}")
+  }
+
+  for line in blocksort.sort(lines, classify, line => line, selection) { Console.print(line) }
+}
+```
+```text
+line 4 should come before line 3
+zone
+host
+# In seconds.
+timeout
+app
+```
+- A block is *selected* if all of it is in the selection. Selected siblings are sorted at every depth and in every section, and nothing outside the selection moves.
+- **A block that the selection cuts stays where it is,** and checking doesn't report it. So to move an entry, select its notes, continuations and children too. The selected children of a block that's cut are still sorted.
+- Checking reports each section's first pair of selected blocks out of order. Positions and sections still count from the top of the list.
+- No selection is refused. One that runs past either end of the list stops there, and one whose start isn't below its end selects nothing. The default is `blocksort.whole_list`.
+
+`classify`, `names` and `key` are still called for the whole list, so the time depends on its size, however little is selected. Only the entries of selected blocks are compared.
+
 ## What's proved
-These hold for every list of tags, well formed or not. reading.stet says what a block, a sibling and a link are, and rules.stet states the rules. Here, *siblings* are blocks that are allowed to trade places, so no barrier is in or between them, and no continuation of their parent is between them.
+These hold for every list of tags, well formed or not, and with any selection or none. reading.stet says what a block, a sibling and a link are, and rules.stet states the rules. Here, *siblings* are blocks that are allowed to trade places, so no barrier is in or between them, and no continuation of their parent is between them. With no selection, or one that covers the list, every block is selected.
 
 **Sorting, with links or without, and with any comparison,** even one that isn't an order or that changes its mind:
 - The output holds exactly the input items.
+- Nothing outside the selection moves. Nor does the entry of a block that it cuts, or any item that isn't in or between two selected siblings.
 - Every barrier keeps its position, and no item crosses one.
 - Every block stays in one piece. Its own notes and continuations, including the deeper notes that it keeps and no child does, stay at the same distance from its entry, and so in their own order.
 - Apart from spacers, two items only change their order when siblings that hold them trade places. So no child crosses its parent's `} else {`.
 - Reading the output afresh gives each entry the same parent, and each continuation the same entry. It finds each note in the same blocks as before, or in none if it was in none.
 - A note with no depth stays just above the item that follows it.
-- A spacer between siblings has as many of them before it as it had, and a row of spacers stays together. Any other spacer keeps its place in its block, or in the list.
+- A spacer between selected siblings has as many of them before it as it had, and a row of spacers stays together. Any other spacer keeps its place in its block, or in the list.
 - A note or a continuation that's in no block keeps its position.
 - With links, two linked items keep their order, and each use or setting of a name has the same settings of it above it as before.
 
 **Sorting, with a consistent order,** which means a strict weak order on the entries. Text and float keys are proved to be one, with a NaN last.
-- Without links, siblings come out in order, and ties keep their order.
-- With links, each block is ready when it's placed, so ties keep their order, and no ready sibling sorts before it.
-- Either way, sorting again changes nothing.
-- Either way, checking reports nothing exactly when sorting would change nothing.
+- Without links, selected siblings come out in order, and ties keep their order.
+- With links, each selected block is ready when it's placed, so ties keep their order, and no selected sibling that's ready sorts before it.
+- Either way, sorting the same selection again changes nothing.
+- Either way, checking a selection reports nothing exactly when sorting it would change nothing.
 
-**Checking without links** reports one pair for each section that has neighboring siblings out of order, and none for any other. It's the pair whose second block comes earliest, with the right section and blocks, which cover the notes that they keep, and the sections are in order.
+**Checking without links** reports one pair for each section that has selected, neighboring siblings out of order, and none for any other. It's the pair whose second block comes earliest, with the right section and blocks, which cover the notes that they keep, and the sections are in order.
 
 **Checking with links,** for a consistent order, reports in the same way the pairs whose second block sorts before the first and could move above it. Of the blocks that could be the pair's first, it's the nearest.
 
 **No call panics, and every call ends,** unless a closure of yours does otherwise or memory runs out. The run-time guards are still in the build, so `stet add` counts them. A program under `must not panic` can use the package, and its release proves them.
 
 ### Where the proofs stop
-- The package is generic, and a proof covers only the types and closures that it's given. The calls in proved.stet stand for any tags, any names, any Text keys and any comparison, and two sort and check by floats, without links. The demo's calls are covered too. That nothing panics, and the laws that compare two calls, are proved for Text keys and for comparisons.
+- The package is generic, and a proof covers only the types and closures that it's given. The calls in proved.stet stand for any tags, any names, any selection, any Text keys and any comparison, and two sort and check by floats, without links. The demo's calls are covered too. That nothing panics, and the laws that compare two calls, are proved for Text keys and for comparisons.
 - The claims take `classify`, `names` and `key` to depend on the item alone. So does each claim about order or checking, for `before`.
 - The proofs rely on std's claims, such as those of its stable sort, its heap and its maps. std assumes, and doesn't prove, some of those, such as that its sort only compares items of the list.
 
 ## What's only tested
-- That `classify`, `names` and `key` are called once each, in order, and that only entries are compared.
+- That `classify`, `names` and `key` are called once each, in order, and that only the entries of selected blocks are compared.
+- That selecting the whole list gives the very same answers as giving no selection. What's proved is that both work on the same blocks, and keep the same rules.
 - That if no items are linked, the calls with links give the same answers as those without.
 - A `classify` that keeps state, such as a count of open brackets.
 - Other types of key, such as a tuple that holds a NaN, and float keys with links.
-- The time that a call takes, on a million items, flat, nested, in sections and with many blocks that end above one row of notes, and that one long key doesn't slow the comparing of the others. With links, the tests have one name that all the items set, one that half of them use, long chains, and links between very deep items.
+- The time that a call takes, on a million items, flat, nested, in sections and with many blocks that end above one row of notes, and that one long key doesn't slow the comparing of the others. With links, the tests have one name that all the items set, one that half of them use, long chains, and links between very deep items. With a selection, they have one long run, and many nested blocks that it cuts.
 - That a program can add the package and be released, with a comparison that keeps state, with closures that may panic, or under `must not panic`.
 - That the examples on this page run, and print what's shown.
 
 The tests also compare the package with a slow model, which would notice if the code and the rules had the same wrong idea. They try every list of up to five items made from twelve different tags, which include notes at three depths, with its keys in every order, ties included. They try every list of six with falling keys, and with every choice of two keys if its notes have no depth, and longer generated and random ones.
 
 The calls with links have a slow model of their own. It's compared on five siblings with every choice of links and every order of keys, on every list of up to five items made from six tags, with falling keys and one name, and on longer generated and random lists.
+
+Both models take a selection. Without links, the tests try every selection of every list of up to five items made from the twelve tags, with falling keys. With links and without, they try random selections of longer lists.

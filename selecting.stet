@@ -3,10 +3,10 @@
 part proofs/selecting
 
 import ./blocksort { Block, Selection, Tag }
-import ./reading { is_selected, may_trade_in }
+import ./reading { is_selected }
 import ./runs {
-  Run, are_complete, are_nested, are_numbered, are_selected, are_siblings, blocks_are_unique,
-  end_of, find_runs, has_entry, has_pair, is_run, leaves_whole, run_is_of_neighbors, start_of,
+  Run, are_nested, are_numbered, are_selected, are_siblings, end_of, find_runs, has_pair, is_run,
+  leaves_whole, run_is_of_neighbors, start_of,
 }
 
 // The blocks are read from the whole list, since a selection may cut one. That block is left out,
@@ -23,6 +23,7 @@ pub fn find_selected_runs(tags: [Tag], selection: Selection) -> List<Run> {
 
   var selected = List<Run>()
   for index, run in runs {
+    // What's kept of the runs so far is still runs, and has all their selected siblings.
     invariant has_selected(tags, selection, runs, index, selected)
 
     spec last = selected
@@ -35,6 +36,5 @@ pub fn find_selected_runs(tags: [Tag], selection: Selection) -> List<Run> {
     proof next_run_is_selected(tags, selection, runs, index, from, to, last, selected)
   }
 
-  proof no_selected_pair_is_lost(tags, selection, runs, selected)
   selected
 }

@@ -110,14 +110,10 @@ proof fn unselected_block_is_uncrossed(
   require may_trade(tags, first, second), not may_trade_in(tags, selection, first, second)
   claim targets[first.entry] < targets[second.entry]
 
-  // One of these two items is outside the selection, where nothing can cross it.
-  (a, b) = (first.start, second.end - 1)
+  // One of the blocks has an item outside the selection, and nothing that moves gets past that.
   prove every at, to in targets { to == at or selection.start <= to < selection.end } by {
     prove to == at or targets[to] != to
   }
-
-  prove targets[a] < targets[b]
-  prove keeps_block(tags, targets, first) and keeps_block(tags, targets, second)
 }
 
 proof fn runs_keep_links(

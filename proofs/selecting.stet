@@ -74,33 +74,6 @@ proof fn next_run_is_selected(
   prove start_of(run.blocks) <= start_of(added.blocks)
     and end_of(added.blocks) <= end_of(run.blocks)
   prove is_run(tags, added.blocks) and are_siblings(tags, added.blocks)
-  prove every slot in from..to { added.blocks[slot - from] == run.blocks[slot] }
-  prove every slot in from..to { has_entry(added.blocks, run.blocks[slot].entry) }
   prove keeps_pairs(selection, run.blocks, selected)
   prove every done in runs[..index] { keeps_pairs(selection, done.blocks, selected) }
-}
-
-proof fn no_selected_pair_is_lost(tags: [Tag], selection: Selection, runs: [Run], selected: [Run]) {
-  require are_runs(tags, runs), are_complete(tags, runs)
-  require has_selected(tags, selection, runs, runs.size, selected)
-  claim are_selected(tags, selection, selected)
-
-  prove every first: Block {
-    every second: Block {
-      if may_trade_in(tags, selection, first, second) {
-        has_pair(selected, first.entry, second.entry)
-      }
-    }
-  } by {
-    prove has_pair(runs, first.entry, second.entry)
-    index = runs.find_where(
-      run => has_entry(run.blocks, first.entry) and has_entry(run.blocks, second.entry)
-    ) else 0
-    blocks = runs[index].blocks
-    i = blocks.find_where(block => block.entry == first.entry) else 0
-    j = blocks.find_where(block => block.entry == second.entry) else 0
-    blocks_are_unique(tags, blocks[i], first)
-    blocks_are_unique(tags, blocks[j], second)
-    prove keeps_pairs(selection, blocks, selected)
-  }
 }

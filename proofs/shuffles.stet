@@ -200,7 +200,6 @@ proof fn shuffle_respects_selection(
 
   (start, end) = (start_of(blocks), end_of(blocks))
   run_is_of_neighbors(tags, blocks)
-  prove may_trade_in(tags, selection, blocks[0], blocks[blocks.size - 1])
   prove is_cut(blocks, start) and is_cut(blocks, end)
 
   // A block whose entry is in the run lies wholly within it.

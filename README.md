@@ -151,7 +151,9 @@ app
 `classify`, `names` and `key` are still called for the whole list, so the time depends on its size, however little is selected. Only the entries of selected blocks are compared.
 
 ## What's proved
-These hold for every list of tags, well formed or not, and with any selection or none. reading.stet says what a block, a sibling and a link are, and rules.stet states the rules. Here, *siblings* are blocks that are allowed to trade places, so no barrier is in or between them, and no continuation of their parent is between them. With no selection, or one that covers the list, every block is selected.
+These rules hold for every list, well formed or not, and with any selection or none. They're proved for Text keys and for comparisons. [Where the proofs stop](#where-the-proofs-stop) has the limits that they share. reading.stet says what a block, a sibling and a link are, and rules.stet states the rules.
+
+Here, *siblings* are blocks that are allowed to trade places: they have the same parent and depth, no barrier is in or between them, and no continuation of their parent is between them. A block is *selected* if all of it is in the selection, so with no selection every block is. An entry whose block is cut may be left out of order, and checking won't report it.
 
 **Sorting, with links or without, and with any comparison,** even one that isn't an order or that changes its mind:
 - The output holds exactly the input items.
@@ -165,31 +167,33 @@ These hold for every list of tags, well formed or not, and with any selection or
 - A note or a continuation that's in no block keeps its position.
 - With links, two linked items keep their order, and each use or setting of a name has the same settings of it above it as before.
 
-**Sorting, with a consistent order,** which means a strict weak order on the entries. Text and float keys are proved to be one, with a NaN last.
+**Sorting, with a consistent order,** which is one that ranks the entries as `<` ranks numbers, ties allowed (a strict weak order). Text keys are proved to give one, and so are float keys, with a NaN last.
 - Without links, selected siblings come out in order, and ties keep their order.
 - With links, each selected block is ready when it's placed, so ties keep their order, and no selected sibling that's ready sorts before it.
 - Either way, sorting the same selection again changes nothing.
 - Either way, checking a selection reports nothing exactly when sorting it would change nothing.
 
-**Checking without links** reports one pair for each section that has selected, neighboring siblings out of order, and none for any other. It's the pair whose second block comes earliest, with the right section and blocks, which cover the notes that they keep, and the sections are in order.
+**Checking without links** reports one pair for each section that has selected, neighboring siblings out of order, and none for any other. It's the pair whose second block comes earliest. Its section number and its blocks are right, and each block covers the notes that it keeps. The pairs come in the order of their sections.
 
 **Checking with links,** for a consistent order, reports in the same way the pairs whose second block sorts before the first and could move above it. Of the blocks that could be the pair's first, it's the nearest.
 
-**No call panics, and every call ends,** unless a closure of yours does otherwise or memory runs out. The run-time guards are still in the build, so `stet add` counts them. A program under `must not panic` can use the package, and its release proves them.
+**No call panics, and every call ends,** unless a closure of yours does otherwise or memory runs out. `stet add` still counts the package's run-time guards as unproved, since they stay in the build.
 
 ### Where the proofs stop
-- The package is generic, and a proof covers only the types and closures that it's given. The calls in proved.stet stand for any tags, any names, any selection, any Text keys and any comparison, and two sort and check by floats, without links. The demo's calls are covered too. That nothing panics, and the laws that compare two calls, are proved for Text keys and for comparisons.
-- The claims take `classify`, `names` and `key` to depend on the item alone. So does each claim about order or checking, for `before`.
-- The proofs rely on std's claims, such as those of its stable sort, its heap and its maps. std assumes, and doesn't prove, some of those, such as that its sort only compares items of the list.
+- The proofs cover the calls in proved.stet, which stand for any tags, names, selection, Text keys and comparison, and the demo's calls. Other types of key, including integers and tuples, run the same code but are only tested.
+- For F64 keys without links, the rules about what moves, the order and the report are proved too. That no call panics, that sorting again changes nothing and that checking agrees with sorting are proved only for Text keys and comparisons.
+- The proofs assume that `classify`, `names` and `key` always give the same answer for the same item. The rules about order and checking assume that of `before` too.
+- The rules go by what your closures say. A use that `names` misses holds nothing back: the example under [Links](#links) finds `$HOST`, but not `${HOST}`.
+- The proofs rely on what Stet's standard library claims of its sort, its heap and its maps. Some of that is assumed and not proved, such as that its sort only compares items of the list.
 
 ## What's only tested
 - That `classify`, `names` and `key` are called once each, in order, and that only the entries of selected blocks are compared.
 - That selecting the whole list gives the very same answers as giving no selection. What's proved is that both work on the same blocks, and keep the same rules.
 - That if no items are linked, the calls with links give the same answers as those without.
 - A `classify` that keeps state, such as a count of open brackets.
-- Other types of key, such as a tuple that holds a NaN, and float keys with links.
+- Other types of key, such as an integer or a tuple that holds a NaN, and float keys with links.
 - The time that a call takes, on a million items, flat, nested, in sections and with many blocks that end above one row of notes, and that one long key doesn't slow the comparing of the others. With links, the tests have one name that all the items set, one that half of them use, long chains, and links between very deep items. With a selection, they have one long run, and many nested blocks that it cuts.
-- That a program can add the package and be released, with a comparison that keeps state, with closures that may panic, or under `must not panic`.
+- That a program can add the package and be released, with a comparison that keeps state, with closures that may panic, or under `must not panic`, where its release proves the package's guards.
 - That the examples on this page run, and print what's shown.
 
 The tests also compare the package with a slow model, which would notice if the code and the rules had the same wrong idea. They try every list of up to five items made from twelve different tags, which include notes at three depths, with its keys in every order, ties included. They try every list of six with falling keys, and with every choice of two keys if its notes have no depth, and longer generated and random ones.

@@ -1,8 +1,5 @@
 # Notes
 
-## Open questions
-- What should happen to a selected entry whose notes, continuations or children aren't all selected? The ticket sorts the entries in the selection, but moving this one would break rule 3, 4 or 9. So it stays where it is, and checking doesn't report it.
-
 ## Rules that must always hold
 1. The output holds exactly the input items. None is lost, repeated or changed.
 2. Nothing crosses a barrier, and every barrier stays where it was.
@@ -14,6 +11,7 @@
 8. Sorting with links never changes the order of two linked items, even if the comparison isn't a consistent order. So each use has the same settings of its name above it as before.
 9. Nothing outside the selection moves.
 10. Selecting the whole list gives the same answers as giving no selection.
+11. A block that the selection cuts stays where it is, and checking doesn't report it. Its selected children are still sorted.
 
 ## Other rules
 - A block keeps the notes that follow its last item, for as long as each is deeper than its entry. Spacers may come before or among them, but a barrier may not. It doesn't matter what comes next.
@@ -43,5 +41,5 @@
 - Keys with a NaN tie with each other, and a block that's linked to an earlier one with a NaN waits for it.
 - If no items are linked, the calls with links give the same answers as those without, for any consistent order.
 - A selection includes its start and not its end. None is refused: whatever lies beyond either end of the list is ignored, and one whose start isn't below its end selects nothing.
-- A block is selected if all of it is in the selection. One that the selection cuts stays where it is, but its selected children are still sorted.
+- A block is selected if all of it is in the selection, and cut if only part of it is.
 - Blocks, links, positions and section numbers are those of the whole list, whatever is selected. So `classify`, `names` and `key` are called for the whole list, but only the entries of selected blocks are compared.

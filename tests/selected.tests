@@ -91,6 +91,11 @@ test "an entry stays put unless its notes are selected too" {
   expect sorted("c b a _ #kept@1", 0, each(3, 4)) == "b c a _ #kept@1"
 }
 
+test "a header that isn't selected holds the first entry, even across a spacer" {
+  expect sorted("#licence _ c b a", 2, 5) == "#licence _ c a b"
+  expect checked("#licence _ c a b", 2, 5) == ""
+}
+
 test "an entry stays put unless its continuations and children are selected too" {
   rest = each("+more", "x@1")
   expect sorted("c b a {rest}", 0, 3) == "b c a {rest}"

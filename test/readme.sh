@@ -1,5 +1,6 @@
 #!/bin/sh
-# Each example in README.md runs, and prints the text that's shown below it.
+# Each example in README.md runs, and prints the text that's shown below it. Those that people
+# copy for real files are also run on other files, by the tests in test/readme/.
 set -eu
 
 package=$PWD
@@ -22,3 +23,14 @@ for example in ../example*.in; do
   stet run src/main.stet > ../printed
   diff "${example%.in}.out" ../printed
 done
+
+# Runs some tests on an example, whose main becomes `run`, and takes its file as a parameter.
+test_example() {
+  sed -e 's/^fn main() {$/fn run(file: Str) {/' -e 's/^  lines = ".*"/  lines = file/' \
+    "../example$1.in" > src/main.stet
+  echo 'fn main() { run("") }' >> src/main.stet
+  cat "$package/test/readme/sorted.tests.in" "$package/test/readme/$2.tests.in" > src/main.tests
+  stet test --thorough
+}
+
+test_example 2 links

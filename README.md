@@ -78,12 +78,12 @@ import local/blocksort { Names, Tag }
 
 fn classify(line: Str) -> Tag { Tag { kind: if line.starts_with("#") { :note } else { :entry } } }
 
-fn key(line: Str) -> Str { line.cut('=').0 }
+fn key(line: Str) -> Str { line.trim_prefix("export ").cut('=').0 }
 
 const name_characters = ascii_set_where(c => c.is_letter() or c.is_digit() or c == '_')
 
 fn names(line: Str) -> Names {
-  after_dollars = line.split('$').list()[1..]
+  after_dollars = line.split('$').list()[1..].map(rest => rest.trim_prefix("\{"))
   Names {
     sets: [key(line)],
     uses: after_dollars.map(rest => copy rest[..rest.skip(0, name_characters)]),
@@ -91,7 +91,7 @@ fn names(line: Str) -> Names {
 }
 
 fn main() {
-  lines = "PORT=5432\nHOST=db\nDB_URL=pg://$HOST:$PORT\nAPP=shop".lines()
+  lines = "PORT=5432\nHOST=db\nDB_URL=pg://$HOST:$\{PORT}\nAPP=shop".lines()
   for found in blocksort.check_linked(lines, classify, names, key) {
     Console.print("line {found.second.entry + 1} should come before line {found.first.entry + 1}")
   }
@@ -104,8 +104,10 @@ line 2 should come before line 1
 APP=shop
 HOST=db
 PORT=5432
-DB_URL=pg://$HOST:$PORT
+DB_URL=pg://$HOST:${PORT}
 ```
+This example reads `#` comments, blank lines, and one setting to a line. A line that begins `NAME=` or `export NAME=` sets that name and sorts by it, and `$NAME` and `${NAME}` are uses. A name is made of ASCII letters, digits and `_`. **It misses any other form,** such as a command, a `#!` line, an indented setting, a value over several lines or the `N` in `$((N + 1))`, so it may change the meaning of a file that has one.
+
 `names` is called once for each entry and continuation, from first to last, after all the calls of `classify`. Notes, spacers and barriers have no names, so a commented-out setting holds nothing back. Names are compared exactly, and an item may have any number of them.
 
 - Two items are *linked* if one sets a name that the other sets or uses, at whatever depths. They keep their order, so a use above the setting of its name stays above it. Two that only use the same name aren't linked.
@@ -183,7 +185,7 @@ Here, *siblings* are blocks that are allowed to trade places: they have the same
 - The proofs cover the calls in proved.stet, which stand for any tags, names, selection, Text keys and comparison, and the demo's calls. Other types of key, including integers and tuples, run the same code but are only tested.
 - For F64 keys without links, the rules about what moves, the order and the report are proved too. That no call panics, that sorting again changes nothing and that checking agrees with sorting are proved only for Text keys and comparisons.
 - The proofs assume that `classify`, `names` and `key` always give the same answer for the same item. The rules about order and checking assume that of `before` too.
-- The rules go by what your closures say. A use that `names` misses holds nothing back: the example under [Links](#links) finds `$HOST`, but not `${HOST}`.
+- The rules go by what your closures say. A use that `names` misses holds nothing back: the example under [Links](#links) finds `$N` and `${N}`, but not `$((N + 1))`.
 - The proofs rely on what Stet's standard library claims of its sort, its heap and its maps. Some of that is assumed and not proved, such as that its sort only compares items of the list.
 
 ## What's only tested
@@ -194,7 +196,7 @@ Here, *siblings* are blocks that are allowed to trade places: they have the same
 - Other types of key, such as an integer or a tuple that holds a NaN, and float keys with links.
 - The time that a call takes, on a million items, flat, nested, in sections and with many blocks that end above one row of notes, and that one long key doesn't slow the comparing of the others. With links, the tests have one name that all the items set, one that half of them use, long chains, and links between very deep items. With a selection, they have one long run, and many nested blocks that it cuts.
 - That a program can add the package and be released, with a comparison that keeps state, with closures that may panic, or under `must not panic`, where its release proves the package's guards.
-- That the examples on this page run, and print what's shown.
+- That the examples on this page run, and print what's shown. The example of links also keeps the meaning of generated files in the forms that it reads.
 
 The tests also compare the package with a slow model, which would notice if the code and the rules had the same wrong idea. They try every list of up to five items made from twelve different tags, which include notes at three depths, with its keys in every order, ties included. They try every list of six with falling keys, and with every choice of two keys if its notes have no depth, and longer generated and random ones.
 

@@ -33,4 +33,5 @@ test_example() {
   stet test --thorough
 }
 
+test_example 1 settings
 test_example 2 links

@@ -10,17 +10,19 @@ fn classify(line: Str) -> Tag {
   if line.is_blank() { return Tag { kind: :spacer } }
   if line.starts_with("[") { return Tag { kind: :barrier, depth: 0 } }
   if line.starts_with("#") { return Tag { kind: :note } }
-  if line.starts_with(" ") { return Tag { kind: :continuation } }
+  if line[0] is ' ' | '\t' | ']' | '}' { return Tag { kind: :continuation } }
   Tag { kind: :entry }
 }
 
+fn key(line: Str) -> Str { line.cut('=').0.trim() }
+
 fn main() {
   lines = "[server]\n# In seconds.\ntimeout = 30\nhosts = alpha,\n  beta".lines()
-  for found in blocksort.check(lines, classify, line => line) {
+  for found in blocksort.check(lines, classify, key) {
     Console.print("line {found.second.entry + 1} should come before line {found.first.entry + 1}")
   }
 
-  for line in blocksort.sort(lines, classify, line => line) { Console.print(line) }
+  for line in blocksort.sort(lines, classify, key) { Console.print(line) }
 }
 ```
 ```text
@@ -31,6 +33,8 @@ hosts = alpha,
 # In seconds.
 timeout = 30
 ```
+This example reads `[headings]`, `#` comments, blank lines and `name = value` settings. A line that begins with a space, a tab, `]` or `}` is a continuation, and stays with the setting above it. Settings are sorted by name, so those of one name keep their order. **It misses any other form,** such as a list whose items aren't indented, or a value that uses another setting (see [Links](#links)).
+
 A heading has depth 0, so that it ends every block above it. With no depth it would end none, and an indented line just below it would belong to the last entry of the section before, which then couldn't move.
 
 demo/main.stet does the same for a file with nested settings.
@@ -196,7 +200,7 @@ Here, *siblings* are blocks that are allowed to trade places: they have the same
 - Other types of key, such as an integer or a tuple that holds a NaN, and float keys with links.
 - The time that a call takes, on a million items, flat, nested, in sections and with many blocks that end above one row of notes, and that one long key doesn't slow the comparing of the others. With links, the tests have one name that all the items set, one that half of them use, long chains, and links between very deep items. With a selection, they have one long run, and many nested blocks that it cuts.
 - That a program can add the package and be released, with a comparison that keeps state, with closures that may panic, or under `must not panic`, where its release proves the package's guards.
-- That the examples on this page run, and print what's shown. The example of links also keeps the meaning of generated files in the forms that it reads.
+- That the examples on this page run, and print what's shown. The first example and the example of links also keep the meaning of generated files in the forms that they read.
 
 The tests also compare the package with a slow model, which would notice if the code and the rules had the same wrong idea. They try every list of up to five items made from twelve different tags, which include notes at three depths, with its keys in every order, ties included. They try every list of six with falling keys, and with every choice of two keys if its notes have no depth, and longer generated and random ones.
 

@@ -19,6 +19,8 @@ const settings = """
   format = json
   """
 
+// A setting is `name = value`, or `name {` with settings indented below it. A line continues one if
+// it begins with `}` or `+`, or has no `=` or `{`, as a list's item or its `]` does.
 fn classify(line: Str) -> Tag {
   text = line.trim_start()
   kind: Kind = match text.get(0) {
@@ -26,7 +28,7 @@ fn classify(line: Str) -> Tag {
     some('[') => :barrier
     some('#') => :note
     some('}' | '+') => :continuation
-    else => :entry
+    else => if text.has('=') or text.has('{') { :entry } else { :continuation }
   }
 
   Tag { kind, depth: line.size - text.size }

@@ -25,3 +25,13 @@ test "the demo reports each section, and prints the sorted settings" {
 
     """
 }
+
+test "a value over several lines stays whole and in its order" {
+  indent = each("  ", "\t")
+  hosts: List<Text> = each(
+    ["hosts = [", "{indent}beta,", "{indent}alpha,", "]"],
+    ["hosts = gamma,", "{indent}beta,", "{indent}alpha"],
+  )
+  port: List<Text> = ["port = 80"]
+  expect blocksort.sort(port + hosts, classify, name_of) == hosts + port
+}

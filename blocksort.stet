@@ -327,9 +327,17 @@ fn keys_of<T, K: Ordered>(items: [T], tags: [Tag], key: fn(T) -> K) -> List<K?> 
   })
 }
 
-// Only a key that is or holds a NaN is unequal to itself.
 fn unless_nan<K: Ordered>(take key: K) -> K? {
-  if key == key { some(key) } else { none }
+  if has_nan(key) { none } else { some(key) }
+}
+
+// `key != key` would read all of any key. `find_min_by` only looks for a NaN in a type that can hold
+// one. It returns the first pair if both have one, and otherwise their numbers decide.
+fn has_nan<K: Ordered>(key: K) -> Bool {
+  claim result == (key != key)
+
+  pairs: [(Int, read K); 2] = [(1, key), (0, key)]
+  pairs.find_min_by(pair => pair) == 0
 }
 
 // An entry with no key goes last.

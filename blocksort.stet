@@ -5,7 +5,8 @@ pub module
 
 import ./checking { find_linked_misorders, find_misorders }
 import ./proofs/rereading {
-  output_is_settled, output_is_settled_with_links, same_order_gives_same_turns,
+  output_is_settled, output_is_settled_with_links, same_order_gives_same_report,
+  same_order_gives_same_turns,
 }
 import ./reading { are_named }
 import ./rules {
@@ -74,7 +75,7 @@ pub fn sort<T: Copy, K: Ordered>(
   claim is_settled(items, classify, selection, (a, b) => is_lower(key(a), key(b)), result)
 
   tags = items.map(classify)
-  keys = keys_of(items, tags, key)
+  keys = keys_of(items, tags, selection, key)
   targets = find_targets(keys, tags, selection, key_is_before)
   output = rearranged(items, targets)
   proof output_is_settled(
@@ -122,7 +123,7 @@ pub fn check<T, K: Ordered>(
     == is_in_order(items, items.map(classify), selection, (a, b) => is_lower(key(a), key(b)))
 
   tags = items.map(classify)
-  keys = keys_of(items, tags, key)
+  keys = keys_of(items, tags, selection, key)
   find_misorders(keys, tags, selection, key_is_before)
 }
 
@@ -179,7 +180,7 @@ pub fn sort_linked<T: Copy, K: Ordered>(
 
   tags = items.map(classify)
   named = names_of(items, tags, names)
-  keys = keys_of(items, tags, key)
+  keys = keys_of(items, tags, selection, key)
   targets = find_linked_targets(keys, tags, selection, named, key_is_before)
   prove named == names_in(items, classify, names)
   proof same_order_gives_same_turns(
@@ -272,8 +273,20 @@ pub fn check_linked<T, K: Ordered>(
 
   tags = items.map(classify)
   named = names_of(items, tags, names)
-  keys = keys_of(items, tags, key)
-  find_linked_misorders(keys, tags, selection, named, key_is_before)
+  keys = keys_of(items, tags, selection, key)
+  found = find_linked_misorders(keys, tags, selection, named, key_is_before)
+  prove named == names_in(items, classify, names)
+  proof same_order_gives_same_report(
+    keys,
+    key_is_before,
+    items,
+    (a, b) => is_lower(key(a), key(b)),
+    tags,
+    selection,
+    named,
+    found,
+  )
+  found
 }
 
 // Like `check_linked`, but for the order of `sort_with`.
@@ -318,21 +331,24 @@ fn names_of<T>(items: [T], tags: [Tag], names: fn(T) -> Names) -> List<Names> {
 }
 
 // Returns each entry's key, or none for one with a NaN, which `<` would tie with everything.
-// Looking for a NaN reads the whole key, so it's done here, and not at each comparison.
-fn keys_of<T, K: Ordered>(items: [T], tags: [Tag], key: fn(T) -> K) -> List<K?> {
+// Looking for a NaN may read the whole key, so it's done here, and not at each comparison. An entry
+// outside the selection is never compared, so its key is dropped unread.
+fn keys_of<T, K: Ordered>(
+  items: [T],
+  tags: [Tag],
+  selection: Selection,
+  key: fn(T) -> K,
+) -> List<K?> {
   List.filled_by(items.size, at => if tags[at].kind is :entry {
-    unless_nan(key(items[at]))
+    own = key(items[at])
+    if selection.start <= at < selection.end and not has_nan(own) { some(own) } else { none }
   } else {
     none
   })
 }
 
-fn unless_nan<K: Ordered>(take key: K) -> K? {
-  if has_nan(key) { none } else { some(key) }
-}
-
-// `key != key` would read all of any key. `find_min_by` only looks for a NaN in a type that can hold
-// one. It returns the first pair if both have one, and otherwise their numbers decide.
+// `key != key` would read all of any key. `find_min_by` only looks for a NaN in a type that can
+// hold one. It returns the first pair if both have one, and otherwise their numbers decide.
 fn has_nan<K: Ordered>(key: K) -> Bool {
   claim result == (key != key)
 

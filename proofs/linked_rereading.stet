@@ -191,21 +191,53 @@ pub proof fn same_order_gives_same_turns<K, T>(
   names: [Names],
   targets: [Int],
 ) {
-  require keys.size == items.size == tags.size
-  require every a in 0..tags.size {
-    every b in 0..tags.size {
-      if is_entry(tags, a) and is_entry(tags, b) {
-        key_before(keys[a], keys[b]) == before(items[a], items[b])
-      }
-    }
-  }
-
-  claim is_order(keys, tags, key_before) == is_order(items, tags, before)
+  require agree_in(keys, key_before, items, before, tags, selection)
   claim if gives_turns(keys, tags, selection, names, key_before, targets) {
     gives_turns(items, tags, selection, names, before, targets)
   }
 
   claim if is_in_linked_order(items, tags, selection, names, before) {
     is_in_linked_order(keys, tags, selection, names, key_before)
+  }
+}
+
+pub proof fn same_order_gives_same_report<K, T>(
+  keys: [K],
+  key_before: fn(K, K) -> Bool,
+  items: [T],
+  before: fn(T, T) -> Bool,
+  tags: [Tag],
+  selection: Selection,
+  names: [Names],
+  found: [Misorder],
+) {
+  require agree_in(keys, key_before, items, before, tags, selection)
+  claim if is_linked_report(keys, tags, selection, names, key_before, found) {
+    is_linked_report(items, tags, selection, names, before, found)
+  }
+
+  prove every first: Block {
+    every second: Block {
+      could_rise(keys, tags, selection, names, key_before, first, second)
+        == could_rise(items, tags, selection, names, before, first, second)
+    }
+  }
+}
+
+// Whether the entries in the selection compare as their keys do.
+spec fn agree_in<K, T>(
+  keys: [K],
+  key_before: fn(K, K) -> Bool,
+  items: [T],
+  before: fn(T, T) -> Bool,
+  tags: [Tag],
+  selection: Selection,
+) -> Bool {
+  keys.size == items.size == tags.size and every a in selection.start..selection.end {
+    every b in selection.start..selection.end {
+      if is_entry(tags, a) and is_entry(tags, b) {
+        key_before(keys[a], keys[b]) == before(items[a], items[b])
+      }
+    }
   }
 }

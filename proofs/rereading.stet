@@ -3,15 +3,15 @@
 
 part notes, linked_rereading
 
-import ../blocksort { Block, Names, Selection, Tag }
+import ../blocksort { Block, Misorder, Names, Selection, Tag }
 import ../reading {
   are_in_siblings, are_linked, are_linked_blocks, are_named, belongs_to, depth_at, ends_block,
   extends, holds, is_above, is_block, is_entry, is_kept_by, is_neutral, is_note_in, is_owned_by,
   is_selected, is_unparted, leads_to, may_begin, may_trade, may_trade_in, may_trail, parts,
 }
 import ../rules {
-  could_rise, gives_turns, holds_back, is_in_linked_order, is_in_order, is_order, is_placed,
-  is_placement, is_read_alike, is_safe, is_settled, is_settled_with_links, keeps_block,
+  could_rise, gives_turns, holds_back, is_in_linked_order, is_in_order, is_linked_report, is_order,
+  is_placed, is_placement, is_read_alike, is_safe, is_settled, is_settled_with_links, keeps_block,
   keeps_outside, keeps_owners, names_in, orders_siblings,
 }
 

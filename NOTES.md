@@ -12,6 +12,8 @@
 9. Nothing outside the selection moves.
 10. Selecting the whole list gives the same answers as giving no selection.
 11. A block that the selection cuts stays where it is, and checking doesn't report it. Its selected children are still sorted.
+12. Sorting or checking a few lines of a million takes a few seconds at most, however long the keys outside the selection are, if they're cheap to make.
+13. An example in README.md that's copied as it stands keeps the meaning of any file in the forms that it says it reads.
 
 ## Other rules
 - A block keeps the notes that follow its last item, for as long as each is deeper than its entry. Spacers may come before or among them, but a barrier may not. It doesn't matter what comes next.
@@ -32,7 +34,7 @@
 - A spacer after a parent's last child, with no kept note after it, is in the gap after the parent, so it doesn't travel with the child.
 - An entry with no parent is still only sorted among the neighbors that have its depth.
 - Blocks that aren't allowed to trade places are never reported as out of order.
-- A key that is or holds a NaN sorts last.
+- A key that is or holds a NaN sorts last, however long it takes to find the NaN.
 - Two items are linked if one sets a name that the other sets or uses, at whatever depths. Only entries and continuations have names, and a repeated name counts once.
 - A use above the setting of its name stays above it. A name that's never set links nothing, and two items may use each other's names.
 - Two siblings are linked if any item in one is linked to any item in the other. A link within a block doesn't hold that block back.

@@ -55,7 +55,9 @@ Each call may be given a `Selection` as its last argument. See [Selections](#sel
 
 A `Misorder` has its `section`, which is the number of barriers above it, and two sibling blocks, `first` and `second`. Without links, they're neighbors. Each `Block` has the position of its `entry`, and covers `start..end` of the input. All of these count from 0.
 
-`classify` is called once for each item, from first to last, so it can keep state such as a count of open brackets. No list is refused, and there's no limit on depth. The time is O(n log n), and a million lines take about a second.
+`classify` is called once for each item, from first to last, so it can keep state such as a count of open brackets. No list is refused, and there's no limit on depth. The time is O(n log n), and a million lines take about a second. Keys are only read as far as they differ, so one may be as long as `lines[at..]`, unless its type holds a float.
+
+**Long keys that hold floats are slower.** A key with a NaN anywhere in it goes last, so if the type of the keys holds a float, each key in the selection is read once to its end. With keys such as `numbers[at..]` or `(score, lines[at..])` that's quadratic, and a million lines take minutes. Use a shorter key, or a comparison, as in `sort_with(items, classify, (a, b) => numbers[a..] < numbers[b..])`. That doesn't look for NaNs, so rule them out or place them yourself.
 
 Sorting again changes nothing, provided that `classify` gives each item the same tag after it has moved, and that `before` is a consistent order that uses `<` or `>`, and not `<=`.
 
@@ -119,7 +121,7 @@ This example reads `#` comments, blank lines, and one setting to a line. A line 
 - Siblings are placed one at a time. A block is *ready* once every earlier sibling that it's linked to, or ties with, has been placed, and the next one placed is the ready block that sorts first. So a block waits for what it needs, and doesn't pull that up.
 - Two siblings are out of order if the second sorts before the first, isn't linked to it, and is neither linked to nor tied with any sibling between them. If several blocks could be a pair's first, checking reports the nearest.
 
-No list is refused. The time is O(n log n), where n counts the items and their names, and a million lines with a few names each take a few seconds. Sorting again changes nothing, provided that `names` too gives each item the same answer after it has moved.
+No list is refused. The time is O(n log n), where n counts the items and their names, and a million lines with a few names each take a few seconds. Long keys that hold floats have [the same limit](#calls) as without links, and `sort_linked_with` and `check_linked_with` are the way round it. Sorting again changes nothing, provided that `names` too gives each item the same answer after it has moved.
 
 **To keep siblings in order, give them equal keys.** That's what a command's list of arguments needs, and it works with links or without.
 
@@ -154,7 +156,7 @@ app
 - Checking reports each section's first pair of selected blocks out of order. Positions and sections still count from the top of the list.
 - No selection is refused. One that runs past either end of the list stops there, and one whose start isn't below its end selects nothing. The default is `blocksort.whole_list`.
 
-`classify`, `names` and `key` are still called for the whole list, so the time depends on its size, however little is selected. Only the entries of selected blocks are compared.
+`classify`, `names` and `key` are still called for the whole list, so the time depends on its size, however little is selected. Only the entries of selected blocks are compared, and the keys outside the selection are never read, so it doesn't matter how long they are if they're cheap to make.
 
 ## What's proved
 These rules hold for every list, well formed or not, and with any selection or none. They're proved for Text keys and for comparisons. [Where the proofs stop](#where-the-proofs-stop) has the limits that they share. reading.stet says what a block, a sibling and a link are, and rules.stet states the rules.
@@ -198,7 +200,7 @@ Here, *siblings* are blocks that are allowed to trade places: they have the same
 - That if no items are linked, the calls with links give the same answers as those without.
 - A `classify` that keeps state, such as a count of open brackets.
 - Other types of key, such as an integer or a tuple that holds a NaN, and float keys with links.
-- The time that a call takes, on a million items, flat, nested, in sections and with many blocks that end above one row of notes, and that one long key doesn't slow the comparing of the others. With links, the tests have one name that all the items set, one that half of them use, long chains, and links between very deep items. With a selection, they have one long run, and many nested blocks that it cuts.
+- The time that a call takes, on a million items, flat, nested, in sections and with many blocks that end above one row of notes, and that one long key doesn't slow the comparing of the others. All the keys may be long if their type holds no float, which relies on how the standard library looks for a NaN, and so may any that are outside a selection. With links, the tests have one name that all the items set, one that half of them use, long chains, and links between very deep items. With a selection, they have one long run, and many nested blocks that it cuts.
 - That a program can add the package and be released, with a comparison that keeps state, with closures that may panic, or under `must not panic`, where its release proves the package's guards.
 - That the examples on this page run, and print what's shown. The first example and the example of links also keep the meaning of generated files in the forms that they read.
 

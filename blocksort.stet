@@ -55,6 +55,7 @@ pub data Misorder { section: Size, first: Block, second: Block }
 // Returns the items with the sibling blocks of each section in ascending order of their entries'
 // keys. Blocks that tie keep their order, and a key that is or holds a NaN goes last.
 // `classify` is called once for each item, and then `key` once for each entry, from first to last.
+// If the keys' type holds a float, each is read to its end, so `sort_with` is faster for long ones.
 // With a `selection`, only the selected blocks are sorted, and nothing outside it moves.
 pub fn sort<T: Copy, K: Ordered>(
   items: [T],

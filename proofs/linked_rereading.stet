@@ -215,13 +215,6 @@ pub proof fn same_order_gives_same_report<K, T>(
   claim if is_linked_report(keys, tags, selection, names, key_before, found) {
     is_linked_report(items, tags, selection, names, before, found)
   }
-
-  prove every first: Block {
-    every second: Block {
-      could_rise(keys, tags, selection, names, key_before, first, second)
-        == could_rise(items, tags, selection, names, before, first, second)
-    }
-  }
 }
 
 // Whether the entries in the selection compare as their keys do.

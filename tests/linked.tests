@@ -1,87 +1,70 @@
-import blocksort { Block, Names, Tag }
-import ./notation { names_of, tag_of }
-
-fn sorted(text: Str) -> Text {
-  words = text.words().list()
-  output = blocksort.sort_linked(words, tag_of, names_of, word => word[0])
-  expect blocksort.sort_linked_with(words, tag_of, names_of, (a, b) => a[0] < b[0]) == output
-  expect blocksort.sort_linked(output, tag_of, names_of, word => word[0]) == output
-  expect checked(output.join(" ")) == ""
-  output.join(" ")
-}
-
-// Describes each pair by its section, and by the start, entry and end of its blocks.
-fn checked(text: Str) -> Text {
-  words = text.words().list()
-  found = blocksort.check_linked(words, tag_of, names_of, word => word[0])
-  expect blocksort.check_linked_with(words, tag_of, names_of, (a, b) => a[0] < b[0]) == found
-  found.map(pair => "{pair.section}: {extent(pair.first)} {extent(pair.second)}").join("; ")
-}
-
-fn extent(block: Block) -> Text { "({block.start}, {block.entry}, {block.end})" }
+import blocksort { Names, Tag }
+import ./notation { checked_linked, names_of, sorted_linked, tag_of }
 
 test "a setting stays below those that it uses" {
   text = "port=P host=H #read db$H$P log app"
-  expect sorted(text) == "app host=H log port=P #read db$H$P"
-  expect checked(text) == "0: (0, 0, 1) (1, 1, 2)"
+  expect sorted_linked(text) == "app host=H log port=P #read db$H$P"
+  expect checked_linked(text) == "0: (0, 0, 1) (1, 1, 2)"
 }
 
 test "a block waits for what it needs, and doesn't pull that up" {
   text = "c=X a$X b"
-  expect sorted(text) == "b c=X a$X"
-  expect checked(text) == "0: (0, 0, 1) (2, 2, 3)"
+  expect sorted_linked(text) == "b c=X a$X"
+  expect checked_linked(text) == "0: (0, 0, 1) (2, 2, 3)"
 }
 
 test "the uses between two settings are sorted, and stay between them" {
   text = "d$X c=X b$X a$X e=X$X a=X"
-  expect sorted(text) == "d$X c=X a$X b$X e=X$X a=X"
-  expect checked(text) == "0: (2, 2, 3) (3, 3, 4)"
+  expect sorted_linked(text) == "d$X c=X a$X b$X e=X$X a=X"
+  expect checked_linked(text) == "0: (2, 2, 3) (3, 3, 4)"
 }
 
 test "a link between children holds their parents in order" {
   text = "web@0 port@1 env@1=E api@0 env@1$E cache@0"
-  expect sorted(text) == "cache@0 web@0 env@1=E port@1 api@0 env@1$E"
-  expect checked(text) == "0: (1, 1, 2) (2, 2, 3)"
+  expect sorted_linked(text) == "cache@0 web@0 env@1=E port@1 api@0 env@1$E"
+  expect checked_linked(text) == "0: (1, 1, 2) (2, 2, 3)"
 }
 
 test "a link within a block doesn't hold that block back" {
   text = "web@0=W z@1=X$W b@1$X c@1 #x@1 api@0"
-  expect sorted(text) == "api@0 web@0=W c@1 z@1=X$W b@1$X #x@1"
-  expect checked(text) == "0: (1, 1, 2) (3, 3, 4)"
+  expect sorted_linked(text) == "api@0 web@0=W c@1 z@1=X$W b@1$X #x@1"
+  expect checked_linked(text) == "0: (1, 1, 2) (3, 3, 4)"
 }
 
 test "a continuation has names, and a note has none" {
   text = "z=X _ b +more$X _ _ m=Y #n$Y a"
-  expect sorted(text) == "#n$Y a _ m=Y _ _ z=X b +more$X"
-  expect checked(text) == "0: (0, 0, 1) (6, 6, 7)"
+  expect sorted_linked(text) == "#n$Y a _ m=Y _ _ z=X b +more$X"
+  expect checked_linked(text) == "0: (0, 0, 1) (6, 6, 7)"
 }
 
 test "a name may be set in another section or never, and two items may use each other's" {
   text = "z=X y | b$X a$Q | d=Y$Z c=Z$Y"
-  expect sorted(text) == "y z=X | a$Q b$X | d=Y$Z c=Z$Y"
-  expect checked(text) == "0: (0, 0, 1) (1, 1, 2); 1: (3, 3, 4) (4, 4, 5)"
+  expect sorted_linked(text) == "y z=X | a$Q b$X | d=Y$Z c=Z$Y"
+  expect checked_linked(text) == "0: (0, 0, 1) (1, 1, 2); 1: (3, 3, 4) (4, 4, 5)"
 }
 
 test "a block waits for an earlier one that it ties with" {
-  expect sorted("c=X b1$X b2") == "c=X b1$X b2"
-  expect checked("c=X b1$X b2") == ""
-  expect sorted("c=X b1$X b2 a") == "a c=X b1$X b2"
-  expect checked("c=X b1$X b2 a") == "0: (2, 2, 3) (3, 3, 4)"
+  expect sorted_linked("c=X b1$X b2") == "c=X b1$X b2"
+  expect checked_linked("c=X b1$X b2") == ""
+  expect sorted_linked("c=X b1$X b2 a") == "a c=X b1$X b2"
+  expect checked_linked("c=X b1$X b2 a") == "0: (2, 2, 3) (3, 3, 4)"
 }
 
 test "of the blocks that could be a pair's first, the nearest is reported" {
-  expect checked("e=X d=X a$X c") == "0: (1, 1, 2) (3, 3, 4)"
+  expect checked_linked("e=X d=X a$X c") == "0: (1, 1, 2) (3, 3, 4)"
 }
 
 test "a block that's linked to one between isn't out of order with those above" {
-  expect checked("d=X a=Y$X b$Y") == ""
+  expect checked_linked("d=X a=Y$X b$Y") == ""
 }
 
 test "a spacer and a barrier have no names" {
-  expect sorted("c _=X +c b$X |=Y e$Y d$Y") == "b$X c _=X +c |=Y d$Y e$Y"
+  expect sorted_linked("c _=X +c b$X |=Y e$Y d$Y") == "b$X c _=X +c |=Y d$Y e$Y"
 }
 
-test "a repeated name counts once" { expect sorted("c=X=X$X b$X$X a$X") == "c=X=X$X a$X b$X$X" }
+test "a repeated name counts once" {
+  expect sorted_linked("c=X=X$X b$X$X a$X") == "c=X=X$X a$X b$X$X"
+}
 
 test "siblings with equal keys keep their order, as a command's arguments have to" {
   words = "run@0 z@1 y@1$X x@1 env@0 b@1 a@1".words().list()
@@ -121,6 +104,6 @@ test "linked items keep their order, though the comparison always says otherwise
 }
 
 test "an empty list is in order" {
-  expect checked("") == ""
+  expect checked_linked("") == ""
   expect blocksort.sort_linked(List<Int>(), _ => Tag { kind: :entry }, _ => Names {}, n => n) == []
 }

@@ -1,17 +1,6 @@
 // Whose a note is, when it has a depth.
 
-import blocksort { Block }
-import ./notation { sorted, tag_of }
-
-// Describes each pair by its section, and the start, entry and end of its two blocks.
-fn checked(text: Str) -> Text {
-  blocksort
-    .check_with(text.words().list(), tag_of, (a, b) => a[0] < b[0])
-    .map(found => "{found.section}: {described(found.first)} {described(found.second)}")
-    .join(", ")
-}
-
-fn described(block: Block) -> Text { "({block.start}, {block.entry}, {block.end})" }
+import ./notation { checked, sorted }
 
 test "a commented-out last child stays with its parent" {
   text = "app@0 web@0 image@2 #restart@2 db@0 user@2"
@@ -26,7 +15,7 @@ test "each block keeps the notes that are deeper than it, with the spacers befor
 test "a block keeps its notes before a barrier, and at the end of the list" {
   text = "b@0 a@0 #x@1 #end@0 | d@0 c@0 #y@1"
   expect sorted(text) == "a@0 #x@1 b@0 #end@0 | c@0 #y@1 d@0"
-  expect checked(text) == "0: (0, 0, 1) (1, 1, 3), 1: (5, 5, 6) (6, 6, 8)"
+  expect checked(text) == "0: (0, 0, 1) (1, 1, 3); 1: (5, 5, 6) (6, 6, 8)"
 }
 
 test "a child keeps its notes before its parent's continuation" {

@@ -27,6 +27,12 @@ test "keys with a NaN go last, in their own order" {
   expect blocksort.check(output, _ => Tag { kind: :entry }, at => keys[at]) == []
 }
 
+test "the two zeros tie, and a NaN goes after infinity" {
+  keys = [F64.nan(), 0.0, F64.infinity(), -0.0, -F64.infinity(), F64.nan()]
+  expect blocksort.sort([0, 1, 2, 3, 4, 5], _ => Tag { kind: :entry }, at => keys[at])
+    == [4, 1, 3, 2, 0, 5]
+}
+
 test "checking reports a key with a NaN that isn't last" {
   nan = 0.0 / 0.0
   keys: List<List<F64>> = [[1.0], [0.0, nan], [nan], [F64.infinity()]]

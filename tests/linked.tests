@@ -43,6 +43,24 @@ test "a name may be set in another section or never, and two items may use each 
   expect checked_linked(text) == "0: (0, 0, 1) (1, 1, 2); 1: (3, 3, 4) (4, 4, 5)"
 }
 
+test "a block that holds a barrier stays put, and no linked sibling is out of order with it" {
+  text = "e=X d$X c x@1 |@1 y@1 b a"
+  expect sorted_linked(text) == "e=X d$X c x@1 |@1 y@1 a b"
+  expect checked_linked(text) == "1: (6, 6, 7) (7, 7, 8)"
+}
+
+test "a link across a parent's continuation holds back no child on the other side" {
+  text = "if z@1=X y@1$X +else@0 x@1$X w@1 +end@0 a"
+  expect sorted_linked(text) == "a if z@1=X y@1$X +else@0 w@1 x@1$X +end@0"
+  expect checked_linked(text) == "0: (4, 4, 5) (5, 5, 6)"
+}
+
+test "a linked block takes the notes that it keeps, and a spacer keeps its gap" {
+  text = "c=X #old@1 _ a$X b"
+  expect sorted_linked(text) == "b _ c=X #old@1 a$X"
+  expect checked_linked(text) == "0: (0, 0, 2) (4, 4, 5)"
+}
+
 test "a block waits for an earlier one that it ties with" {
   expect sorted_linked("c=X b1$X b2") == "c=X b1$X b2"
   expect checked_linked("c=X b1$X b2") == ""

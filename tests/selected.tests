@@ -8,6 +8,12 @@ test "only the selected entries are sorted" {
   expect checked("e d c b a", span(1, 4)) == "0: (1, 1, 2) (2, 2, 3)"
 }
 
+test "selected ties keep their order, and don't join those outside" {
+  text = "b3 b2 a2 b1 a1 a0"
+  expect sorted(text, span(1, 5)) == "b3 a2 a1 b2 b1 a0"
+  expect checked(text, span(1, 5)) == "0: (1, 1, 2) (2, 2, 3)"
+}
+
 test "selected entries take their notes and continuations, and a spacer keeps its gap" {
   text = "z #n c +more _ b a y"
   expect sorted(text, span(1, 7)) == "z a _ b #n c +more y"
@@ -46,6 +52,11 @@ test "a selection that's empty, backwards or beyond the list selects nothing" {
   expect checked("c b a", span(start, end)) == ""
 }
 
+test "a selection that holds no entry changes nothing" {
+  expect sorted("b _ #n a", span(1, 3)) == "b _ #n a"
+  expect checked("b _ #n a", span(1, 3)) == ""
+}
+
 test "an entry stays put unless its notes are selected too" {
   expect sorted("#1 #2 c b a", span(each(1, 2), 5)) == "#1 #2 c a b"
   expect checked("#1 #2 c b a", span(1, 5)) == "0: (3, 3, 4) (4, 4, 5)"
@@ -71,6 +82,12 @@ test "the selected children of a block that's cut are sorted under it" {
   text = "q z@1 y@1 x@1 p o n w@1 v@1 u@1"
   expect sorted(text, span(2, 9)) == "q z@1 x@1 y@1 o p n v@1 w@1 u@1"
   expect checked(text, span(2, 9)) == "0: (2, 2, 3) (3, 3, 4)"
+}
+
+test "the selected children of a block that's cut don't cross its continuation" {
+  text = "if z@1 y@1 +else@0 x@1 w@1 +end@0 a"
+  expect sorted(text, span(1, 8)) == "if y@1 z@1 +else@0 w@1 x@1 +end@0 a"
+  expect checked(text, span(1, 8)) == "0: (1, 1, 2) (2, 2, 3)"
 }
 
 test "a spacer beside a block that isn't selected keeps its position" {

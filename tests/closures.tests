@@ -1,6 +1,7 @@
 // The claims take the closures to have no state, so only these tests say how they're called.
 
-import blocksort { Names, Selection, Tag }
+import blocksort { Selection, Tag }
+import ./lists { no_names }
 import ./notation { tag_of }
 
 const words: List<Text> = ["#b", "b", "+b", "_", "c", "a", "|"]
@@ -41,8 +42,6 @@ test "check_with classifies each item once, in order, and only compares entries"
   expect classified == words
   expect compared.all(word => tag_of(word).kind == :entry)
 }
-
-fn no_names(_word: Text) -> Names { Names {} }
 
 test "the calls with links ask once for the names of each entry and continuation, in order" {
   var classified = List<Text>(), named = List<Text>(), keyed = List<Text>()

@@ -1,4 +1,5 @@
-import blocksort { Selection, Tag }
+import blocksort { Selection }
+import ./lists { as_entry, positions }
 import ./notation { names_of, tag_of }
 
 test "a key is made once for each entry, in order, and for nothing else" {
@@ -22,21 +23,20 @@ test "a key may borrow from its item" {
 test "keys with a NaN go last, in their own order" {
   nan = 0.0 / 0.0
   keys: List<(Int, F64)> = [(1, 3.0), (1, nan), (1, 1.0), (0, nan), (1, 2.0)]
-  output = blocksort.sort([0, 1, 2, 3, 4], _ => Tag { kind: :entry }, at => keys[at])
+  output = blocksort.sort([0, 1, 2, 3, 4], as_entry, at => keys[at])
   expect output == [2, 4, 0, 1, 3]
-  expect blocksort.check(output, _ => Tag { kind: :entry }, at => keys[at]) == []
+  expect blocksort.check(output, as_entry, at => keys[at]) == []
 }
 
 test "the two zeros tie, and a NaN goes after infinity" {
   keys = [F64.nan(), 0.0, F64.infinity(), -0.0, -F64.infinity(), F64.nan()]
-  expect blocksort.sort([0, 1, 2, 3, 4, 5], _ => Tag { kind: :entry }, at => keys[at])
-    == [4, 1, 3, 2, 0, 5]
+  expect blocksort.sort([0, 1, 2, 3, 4, 5], as_entry, at => keys[at]) == [4, 1, 3, 2, 0, 5]
 }
 
 test "checking reports a key with a NaN that isn't last" {
   nan = 0.0 / 0.0
   keys: List<List<F64>> = [[1.0], [0.0, nan], [nan], [F64.infinity()]]
-  found = blocksort.check(keys, _ => Tag { kind: :entry }, key => key)
+  found = blocksort.check(keys, as_entry, key => key)
   expect found.map(pair => (pair.first.entry, pair.second.entry)) == [(2, 3)]
 }
 
@@ -44,8 +44,7 @@ test "selected keys with a NaN go last too" {
   nan = 0.0 / 0.0
   keys: List<(Int, F64)> = [(1, 3.0), (1, nan), (1, 1.0), (0, nan), (1, 2.0)]
   selection = Selection { start: 1, end: 5 }
-  expect blocksort.sort([0, 1, 2, 3, 4], _ => Tag { kind: :entry }, at => keys[at], selection)
-    == [0, 2, 4, 1, 3]
+  expect blocksort.sort([0, 1, 2, 3, 4], as_entry, at => keys[at], selection) == [0, 2, 4, 1, 3]
 }
 
 type Pick = Int where 0 <= it < 8
@@ -82,7 +81,7 @@ fn expect_order_of<K: Ordered>(
   selection: Selection,
   key: fn(Int) -> K,
 ) {
-  items = List.filled_by(words.size, at => at)
+  items = positions(words.size)
   (tags, names) = (words.map(tag_of), words.map(names_of))
   expect blocksort.sort(items, at => tags[at], key, selection) == blocksort.sort_with(
     items,

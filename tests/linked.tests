@@ -1,4 +1,5 @@
-import blocksort { Names, Tag }
+import blocksort
+import ./lists { as_entry, no_names }
 import ./notation { checked_linked, names_of, sorted_linked, tag_of }
 
 test "a setting stays below those that it uses" {
@@ -98,20 +99,10 @@ test "siblings with equal keys keep their order, as a command's arguments have t
 test "keys with a NaN go last and tie, and what's linked to one waits for it" {
   nan = 0.0 / 0.0
   items: List<(Text, F64)> = [("p", nan), ("q=X", nan), ("r$X", 1.0), ("s", nan), ("t", 2.0)]
-  output = blocksort.sort_linked(
-    items,
-    _ => Tag { kind: :entry },
-    item => names_of(item.0),
-    item => item.1,
-  )
+  output = blocksort.sort_linked(items, as_entry, item => names_of(item.0), item => item.1)
   expect output.map(item => item.0).join(" ") == "t p q=X r$X s"
 
-  found = blocksort.check_linked(
-    items,
-    _ => Tag { kind: :entry },
-    item => names_of(item.0),
-    item => item.1,
-  )
+  found = blocksort.check_linked(items, as_entry, item => names_of(item.0), item => item.1)
   expect found.map(pair => (pair.first.entry, pair.second.entry)) == [(3, 4)]
 }
 
@@ -123,5 +114,5 @@ test "linked items keep their order, though the comparison always says otherwise
 
 test "an empty list is in order" {
   expect checked_linked("") == ""
-  expect blocksort.sort_linked(List<Int>(), _ => Tag { kind: :entry }, _ => Names {}, n => n) == []
+  expect blocksort.sort_linked(List<Int>(), as_entry, no_names, n => n) == []
 }

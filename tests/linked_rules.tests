@@ -3,11 +3,10 @@
 import blocksort { Kind, Names, Selection, Tag, whole_list }
 import random
 import ./linked_model { are_linked, has_names }
+import ./lists { Small, digits, random_items, random_names, rankings }
 import ./model { Item }
-import ./rules { digits, expect_no_harm, expect_same_outside, rankings }
+import ./rules { expect_no_harm, expect_same_outside }
 
-// With few depths, keys and names, siblings, ties and links are common.
-type Small = Int where 0 <= it <= 2
 type Drawn { kind: Kind, depth: Small?, key: Small, sets: List<Small>, uses: List<Small> }
 
 test "the rules hold for generated lists" (drawn: List<Drawn>) {
@@ -111,39 +110,6 @@ test "if no items are linked, the answers are those of the calls without links" 
 }
 
 fn unlinked(item: Item) -> Names { Names { sets: ["{item.id}"], uses: ["{item.id}", "unset"] } }
-
-// Mostly entries, so that runs are long and deep.
-pub fn random_items(edit rng: random.Rng) -> List<Item> {
-  var items = List<Item>(), depth = 0
-  (keys, stillness) = (2 + rng.below(20), 1 + rng.below(6))
-  for id in 0..40 {
-    kind: Kind = match rng.below(40) {
-      0 => :barrier
-      1..=3 => :continuation
-      4..=6 => :note
-      7..=9 => :spacer
-      else => :entry
-    }
-
-    if rng.below(stillness) == 0 { depth = rng.below(depth + 3) }
-    is_given = kind == :entry or rng.below(2) == 0
-    items.push(Item {
-      id,
-      tag: Tag { kind, depth: if is_given { depth } else { none } },
-      key: rng.below(keys),
-    })
-  }
-
-  items
-}
-
-pub fn random_names(edit rng: random.Rng, size: Size) -> List<Names> {
-  choices = 1 + rng.below(60)
-  List.filled_by(size, _ => Names {
-    sets: List.filled_by(rng.below(5) / 2, _ => "{rng.below(choices)}"),
-    uses: List.filled_by(rng.below(3), _ => "{rng.below(choices)}"),
-  })
-}
 
 fn sorted(items: [Item], names: [Names], selection: Selection) -> List<Item> {
   blocksort.sort_linked_with(

@@ -2,6 +2,7 @@
 // numbers, and an entry's key is the lines from there to the end.
 
 import blocksort { Block, Misorder, Names, Selection, Tag }
+import ./lists { positions }
 
 const tables = 250_000
 
@@ -34,7 +35,7 @@ fn names(line: Str) -> Names {
 }
 
 fn sorted(lines: [Text], has_links: Bool, selection: Selection) -> List<Text> {
-  numbers = List.filled_by(lines.size, at => at)
+  numbers = positions(lines.size)
   output = if has_links {
     blocksort.sort_linked(
       numbers,
@@ -51,7 +52,7 @@ fn sorted(lines: [Text], has_links: Bool, selection: Selection) -> List<Text> {
 }
 
 fn checked(lines: [Text], has_links: Bool, selection: Selection) -> List<Misorder> {
-  numbers = List.filled_by(lines.size, at => at)
+  numbers = positions(lines.size)
   if has_links {
     blocksort.check_linked(
       numbers,

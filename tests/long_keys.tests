@@ -1,7 +1,8 @@
 // Keys may share their parts, so all of them can be long, and still be cheap to make and to
 // compare. A call that reads each of those to its end runs out of time here.
 
-import blocksort { Names, Selection, Tag }
+import blocksort { Selection }
+import ./lists { as_entry, no_names, positions }
 
 const count = 50_000
 const long = 1_000_000
@@ -45,16 +46,12 @@ test "the keys outside a selection may be long, even if they hold floats" {
 // Makes each of the calls that take a key, on entries whose keys fall.
 fn expect_reversed<K: Ordered>(selection: Selection, key: fn(Int) -> K) {
   Selection { start, end } = selection
-  items = List.filled_by(count, at => at)
+  items = positions(count)
   expected = items[..start] + items[start..end].reversed() + items[end..]
-  expect blocksort.sort(items, entry, key, selection) == expected
-  expect blocksort.sort_linked(items, entry, no_names, key, selection) == expected
+  expect blocksort.sort(items, as_entry, key, selection) == expected
+  expect blocksort.sort_linked(items, as_entry, no_names, key, selection) == expected
 
-  found = blocksort.check(items, entry, key, selection)
+  found = blocksort.check(items, as_entry, key, selection)
   expect found.map(pair => (pair.first.entry, pair.second.entry)) == [(start, start + 1)]
-  expect blocksort.check_linked(items, entry, no_names, key, selection) == found
+  expect blocksort.check_linked(items, as_entry, no_names, key, selection) == found
 }
-
-fn entry(_at: Int) -> Tag { Tag { kind: :entry } }
-
-fn no_names(_at: Int) -> Names { Names {} }

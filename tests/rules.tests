@@ -2,10 +2,8 @@
 
 import blocksort { Kind, Misorder, Selection, Tag, whole_list }
 import random
+import ./lists { Odds, Small, digits, random_items_with, rankings }
 import ./model { Item, depth_of, is_barrier }
-
-// With few depths and keys, siblings and ties are common.
-type Small = Int where 0 <= it <= 2
 
 test "the rules hold for generated lists" (drawn: List<(Kind, Small?, Small)>) {
   var items = List<Item>()
@@ -82,45 +80,12 @@ fn is_entry(tag: Tag) -> Bool { tag.kind == :entry }
 // With these keys, everything that may move does.
 fn falling(entries: Size) -> List<List<Int>> { [List.filled_by(entries, at => -at)] }
 
-// Every way to rank some entries from 0 up, with or without ties.
-pub fn rankings(entries: Size) -> List<List<Int>> {
-  List
-    .filled_by(entries.pow(entries), number => digits(number, entries, entries))
-    .filter(keys => keys.all(key => key == 0 or keys.has(key - 1)))
-}
-
-expect rankings(0) == [[]] and rankings(2) == [[0, 0], [1, 0], [0, 1]] and rankings(5).size == 541
-
-pub fn digits(number: Int, base: Int, count: Size) -> List<Int> {
-  List.filled_by(count, place => number / base.pow(place) % base)
-}
-
 // Generated lists have so many barriers that their runs are short and shallow.
 test "the rules hold for long lists that are mostly entries" {
   set_time_limit(120s)
   var rng = random.new(1)
-  for _ in 0..500 {
-    var items = List<Item>(), depth = 0
-    for id in 0..60 {
-      kind: Kind = match rng.below(30) {
-        0 => :barrier
-        1..=3 => :continuation
-        4..=6 => :note
-        7..=9 => :spacer
-        else => :entry
-      }
-
-      if rng.below(2) == 0 { depth = rng.below(depth + 3) }
-      is_given = kind == :entry or rng.below(2) == 0
-      items.push(Item {
-        id,
-        tag: Tag { kind, depth: if is_given { depth } else { none } },
-        key: rng.below(5),
-      })
-    }
-
-    expect_rules(items)
-  }
+  odds = Odds { size: 60, items_per_barrier: 30, items_per_depth: 2, keys: 5 }
+  for _ in 0..500 { expect_rules(random_items_with(edit rng, odds)) }
 }
 
 test "the rules hold for long lists with rows of notes at many depths" {

@@ -2,9 +2,10 @@
 
 import blocksort { Selection, Tag }
 import random
-import ./linked_rules { random_items, random_names }
+import ./linked_rules
+import ./lists { digits, random_items, random_names }
 import ./model { Item }
-import ./rules { digits, expect_no_harm, expect_same_outside, tags_with_deep_notes }
+import ./rules { expect_no_harm, expect_same_outside, tags_with_deep_notes }
 
 test "the rules hold for every selection of every list of up to five items whose keys fall" {
   set_time_limit(300s)

@@ -2,8 +2,9 @@
 // may compare one entry with every other, so any more than that is quadratic when that entry is
 // large, and these run out of time.
 
-import blocksort { Tag }
+import blocksort
 import random
+import ./lists { as_entry, positions }
 
 const count = 50_000
 const large = 1_000_000
@@ -28,17 +29,17 @@ test "the entry that's compared most may be large, whatever the order and the ty
   expect_sorted_by(names, expected, name => [F64(name.rank)] + name.parts.map(_ => 0.5))
   expect_sorted_by(names, expected, name => (name.rank, name.parts[..]))
   expect_sorted_by(names, expected, name => name)
-  expect blocksort.sort_with(names, _ => Tag { kind: :entry }, (a, b) => a < b) == expected
+  expect blocksort.sort_with(names, as_entry, (a, b) => a < b) == expected
 }
 
 fn expect_sorted_by<K: Ordered>(names: [Name], expected: [Name], key: fn(Name) -> K) {
-  expect blocksort.sort(names, _ => Tag { kind: :entry }, key) == expected
-  expect blocksort.check(expected, _ => Tag { kind: :entry }, key) == []
+  expect blocksort.sort(names, as_entry, key) == expected
+  expect blocksort.check(expected, as_entry, key) == []
 }
 
 // Returns each entry's position in the output.
 fn ranks_for(arrangement: Arrangement) -> List<Int> {
-  var ranks = List.filled_by(count, at => at)
+  var ranks = positions(count)
   match arrangement {
     :first_belongs_last => ranks.insert(0, ranks.remove(count - 1))
     :middle_belongs_last => ranks.insert(count / 2, ranks.remove(count - 1))
@@ -54,15 +55,11 @@ fn ranks_for(arrangement: Arrangement) -> List<Int> {
 
 fn most_compared(ranks: [Int]) -> Int {
   var comparisons = List.filled(ranks.size, 0)
-  _ = blocksort.sort_with(
-    List.filled_by(ranks.size, at => at),
-    _ => Tag { kind: :entry },
-    (a, b) => {
-      comparisons[a] += 1
-      comparisons[b] += 1
-      ranks[a] < ranks[b]
-    },
-  )
+  _ = blocksort.sort_with(positions(ranks.size), as_entry, (a, b) => {
+    comparisons[a] += 1
+    comparisons[b] += 1
+    ranks[a] < ranks[b]
+  })
 
   comparisons.find_max_by(times => times) else panic("there are entries")
 }

@@ -11,18 +11,20 @@ fn logged(edit log: List<Text>, word: Text) -> Text {
   word
 }
 
+fn logged_tag(edit log: List<Text>, word: Text) -> Tag { tag_of(logged(edit log, word)) }
+
 test "sort and check classify each item once, and make each entry's key once, in order" {
   var classified = List<Text>(), keyed = List<Text>()
   if each(true, false) {
     _ = blocksort.sort(
       words,
-      word => tag_of(logged(edit classified, word)),
+      word => logged_tag(edit classified, word),
       word => logged(edit keyed, word),
     )
   } else {
     _ = blocksort.check(
       words,
-      word => tag_of(logged(edit classified, word)),
+      word => logged_tag(edit classified, word),
       word => logged(edit keyed, word),
     )
   }
@@ -31,16 +33,32 @@ test "sort and check classify each item once, and make each entry's key once, in
   expect keyed == ["b", "c", "a"]
 }
 
-test "check_with classifies each item once, in order, and only compares entries" {
+test "a key is made once for each entry, and the entries are sorted by what was made" {
+  mixed: List<Text> = ["#", "b", "+", "_", "C", "a", "|"]
+  var keyed = List<Text>()
+  output = blocksort.sort(mixed, tag_of, word => logged(edit keyed, word).lower_ascii())
+  expect output.join(" ") == "a _ # b + C |"
+  expect keyed == ["b", "C", "a"]
+}
+
+test "sort_with and check_with classify each item once, in order, and compare just the entries" {
   var classified = List<Text>(), compared = List<Text>()
-  _ = blocksort.check_with(
-    words,
-    word => tag_of(logged(edit classified, word)),
-    (a, b) => logged(edit compared, a) < logged(edit compared, b),
-  )
+  if each(true, false) {
+    _ = blocksort.sort_with(
+      words,
+      word => logged_tag(edit classified, word),
+      (a, b) => logged(edit compared, a) < logged(edit compared, b),
+    )
+  } else {
+    _ = blocksort.check_with(
+      words,
+      word => logged_tag(edit classified, word),
+      (a, b) => logged(edit compared, a) < logged(edit compared, b),
+    )
+  }
 
   expect classified == words
-  expect compared.all(word => tag_of(word).kind == :entry)
+  expect Set.of(compared).keys().sorted() == ["a", "b", "c"]
 }
 
 test "the calls with links ask once for the names of each entry and continuation, in order" {
@@ -48,14 +66,14 @@ test "the calls with links ask once for the names of each entry and continuation
   if each(true, false) {
     _ = blocksort.sort_linked(
       words,
-      word => tag_of(logged(edit classified, word)),
+      word => logged_tag(edit classified, word),
       word => no_names(logged(edit named, word)),
       word => logged(edit keyed, word),
     )
   } else {
     _ = blocksort.check_linked(
       words,
-      word => tag_of(logged(edit classified, word)),
+      word => logged_tag(edit classified, word),
       word => no_names(logged(edit named, word)),
       word => logged(edit keyed, word),
     )
@@ -71,14 +89,14 @@ test "with a comparison they ask the same, and only compare entries" {
   if each(true, false) {
     _ = blocksort.sort_linked_with(
       words,
-      word => tag_of(logged(edit classified, word)),
+      word => logged_tag(edit classified, word),
       word => no_names(logged(edit named, word)),
       (a, b) => logged(edit compared, a) < logged(edit compared, b),
     )
   } else {
     _ = blocksort.check_linked_with(
       words,
-      word => tag_of(logged(edit classified, word)),
+      word => logged_tag(edit classified, word),
       word => no_names(logged(edit named, word)),
       (a, b) => logged(edit compared, a) < logged(edit compared, b),
     )
@@ -119,8 +137,6 @@ test "with a selection, each call still classifies the whole list once, in order
 
   expect log == words
 }
-
-fn logged_tag(edit log: List<Text>, word: Text) -> Tag { tag_of(logged(edit log, word)) }
 
 fn itself(word: Text) -> Text { word }
 

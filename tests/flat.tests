@@ -1,5 +1,4 @@
-import blocksort
-import ./notation { sorted, tag_of }
+import ./notation { sorted }
 
 test "entries are sorted, and ties keep their order" {
   expect sorted("c a b") == "a b c"
@@ -33,23 +32,4 @@ test "a note or a continuation that has no entry stays where it is" {
   expect sorted("b a #end") == "a b #end"
   expect sorted("d c #title | b a") == "c d #title | a b"
   expect sorted("+ b a") == "+ a b"
-}
-
-test "each item is classified once, in order, and only entries are compared" {
-  words: List<Text> = ["#b", "b", "+b", "_", "a", "|"]
-  var classified = List<Text>(), compared = Set<Text>()
-  _ = blocksort.sort_with(
-    words,
-    word => {
-      classified.push(word)
-      tag_of(word)
-    },
-    (a, b) => {
-      compared.extend([a, b])
-      a < b
-    },
-  )
-
-  expect classified == words
-  expect compared.keys().sorted() == ["a", "b"]
 }

@@ -2,18 +2,6 @@ import blocksort { Selection }
 import ./lists { as_entry, positions }
 import ./notation { names_of, tag_of }
 
-test "a key is made once for each entry, in order, and for nothing else" {
-  words: List<Text> = ["#", "b", "+", "_", "C", "a", "|"]
-  var asked = List<Text>()
-  output = blocksort.sort(words, tag_of, word => {
-    asked.push(word)
-    word.lower_ascii()
-  })
-
-  expect output.join(" ") == "a _ # b + C |"
-  expect asked == ["b", "C", "a"]
-}
-
 test "a key may borrow from its item" {
   words: List<Text> = ["a=2", "b=1"]
   expect blocksort.sort(words, tag_of, word => word[2..]) == ["b=1", "a=2"]

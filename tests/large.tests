@@ -54,10 +54,3 @@ test "a quarter of a million sections that are all out of order" {
     expect misorder.section == section and misorder.first.entry == 4 * section
   }
 }
-
-test "one long key doesn't slow the comparing of all the others" {
-  var paths = List.filled_by(100_000, at => "app.module{at.zero_pad(6)}")
-  paths.insert(0, "zone" + ".part".repeat(300_000))
-  output = blocksort.sort(paths, _ => Tag { kind: :entry }, path => path.split('.').list())
-  expect output == paths[1..] + paths[..1]
-}

@@ -2,15 +2,8 @@
 # A program that adds the package is released without having to prove the package's claims for its
 # own closures. These ones keep state and may panic, so most of the claims can't even call them.
 set -eu
+. test/common/new_app.sh
 
-package=$PWD
-folder=$(mktemp -d)
-trap 'rm -rf "$folder"' EXIT
-
-stet new "$folder/app" tool empty
-cd "$folder/app"
-rm -f src/main.tests
-stet add "$package" local/blocksort
 cat > src/main.stet <<'END'
 import local/blocksort { Tag }
 

@@ -1,15 +1,8 @@
 #!/bin/sh
 # A program that promises never to panic can make each of the calls with links, and be released.
 set -eu
+. test/common/new_app.sh
 
-package=$PWD
-folder=$(mktemp -d)
-trap 'rm -rf "$folder"' EXIT
-
-stet new "$folder/app" tool empty
-cd "$folder/app"
-rm -f src/main.tests
-stet add "$package" local/blocksort
 cat > src/main.stet <<'END'
 must not panic
 

@@ -2,15 +2,8 @@
 # Each example in README.md runs, and prints the text that's shown below it. Those that people
 # copy for real files are also run on other files, by the tests in test/readme/.
 set -eu
+. test/common/new_app.sh
 
-package=$PWD
-folder=$(mktemp -d)
-trap 'rm -rf "$folder"' EXIT
-
-stet new "$folder/app" tool empty
-cd "$folder/app"
-rm -f src/main.tests
-stet add "$package" local/blocksort
 awk '
   /^```stet$/ { count += 1; file = "../example" count ".in"; next }
   /^```text$/ { file = "../example" count ".out"; next }

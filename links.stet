@@ -72,24 +72,26 @@ fn Mentions.add_setting(edit self, at: Size, edit earlier: List<Size>) {
   @users.clear()
 }
 
-// Where a block starts, if it isn't the first of its run.
-type Cut { at: Size, run: Size, slot: Size }
+// Where one block of a run gives way to the next, with the start and the slot of the later one.
+type Seam { at: Size, run: Size, slot: Size }
 
 // Returns the links between each run's blocks, given those between items.
 //
 // Two items are in different blocks of at most one run. It's the outermost of the runs that have a
-// cut between them, and so the last in `runs`. A binary search finds it, however deep they are.
+// seam between them, and so the last in `runs`. A binary search finds it, however deep they are.
 internal fn link_siblings(runs: [Run], item_links: [List<Size>]) -> List<Links> {
   proved require are_within(runs, item_links.size)
   claim has_joined(runs, item_links, item_links.size, result)
 
-  cuts = find_cuts(runs, item_links.size)
+  seams = find_seams(runs, item_links.size)
   var links = runs.map(run => List.filled(run.blocks.size, List<Size>()))
-  var outermost = List<Cut>()  // The cuts so far whose runs are later than those of all cuts since.
+
+  // The seams so far whose runs are later than those of all seams since.
+  var outermost = List<Seam>()
   for at, earlier in item_links {
     invariant has_joined(runs, item_links, at, links) and are_outermost(runs, at, outermost)
 
-    if cuts[at] is some(cut) { add_cut(edit outermost, cut) }
+    if seams[at] is some(seam) { add_seam(edit outermost, seam) }
     for done, other in earlier {
       invariant has_joined(runs, item_links, at, links)
       invariant every seen in earlier[..done] { is_joined(runs, seen, at, links) }
@@ -101,10 +103,10 @@ internal fn link_siblings(runs: [Run], item_links: [List<Size>]) -> List<Links> 
         at,
         outermost.partition_point(each => each.at <= other),
       )
-      cut = outermost.get(outermost.partition_point(each => each.at <= other)) else continue
-      blocks = runs[cut.run].blocks
-      if blocks[0].start <= other and at < blocks[cut.slot].end {
-        links[cut.run][cut.slot].push(blocks.partition_point(block => block.end <= other))
+      seam = outermost.get(outermost.partition_point(each => each.at <= other)) else continue
+      blocks = runs[seam.run].blocks
+      if blocks[0].start <= other and at < blocks[seam.slot].end {
+        links[seam.run][seam.slot].push(blocks.partition_point(block => block.end <= other))
       }
     }
   }
@@ -112,30 +114,30 @@ internal fn link_siblings(runs: [Run], item_links: [List<Size>]) -> List<Links> 
   links
 }
 
-// Returns the cut at each position, if there is one.
-fn find_cuts(runs: [Run], size: Size) -> List<Cut?> {
+// Returns the seam at each position, if there is one.
+fn find_seams(runs: [Run], size: Size) -> List<Seam?> {
   proved require are_within(runs, size)
-  claim result.size == size and has_cuts(runs, runs.size, result)
+  claim result.size == size and has_seams(runs, runs.size, result)
 
-  var cuts = List<Cut?>.filled(size, none)
+  var seams = List<Seam?>.filled(size, none)
   for index, run in runs {
     for slot in 1..run.blocks.size {
-      invariant cuts.size == size and has_cuts(runs, index, cuts)
-      invariant every done in 1..slot { has_cut(runs, index, done, cuts) }
+      invariant seams.size == size and has_seams(runs, index, seams)
+      invariant every done in 1..slot { has_seam(runs, index, done, seams) }
 
       at = run.blocks[slot].start
-      cuts[at] = Cut { at, run: index, slot }
+      seams[at] = Seam { at, run: index, slot }
     }
   }
 
-  cuts
+  seams
 }
 
-fn add_cut(edit outermost: List<Cut>, cut: Cut) {
-  claim has_added_cut(old outermost, cut, outermost)
+fn add_seam(edit outermost: List<Seam>, seam: Seam) {
+  claim has_added_seam(old outermost, seam, outermost)
 
-  while outermost.last() is some(last) and last.run <= cut.run { _ = outermost.pop() }
-  outermost.push(cut)
+  while outermost.last() is some(last) and last.run <= seam.run { _ = outermost.pop() }
+  outermost.push(seam)
 }
 
 // The claims are written in terms of these definitions.

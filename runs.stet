@@ -138,7 +138,7 @@ pub fn find_runs(tags: [Tag]) -> List<Run> {
 // from `unkept`, so no spacer is read again however many blocks end here.
 fn keep_notes(tags: [Tag], depth: Int, edit end: Size, edit unkept: Size) {
   proved require end <= unkept <= tags.size and are_spacers(tags, end, unkept)
-  claim has_kept(tags, depth, old end, end, unkept)
+  claim are_kept_notes(tags, depth, old end, end, unkept)
   claim unkept == tags.size or not may_trail(tags[unkept], depth)
 
   while unkept < tags.size {
@@ -237,7 +237,7 @@ pub spec fn are_spacers(tags: [Tag], start: Int, end: Int) -> Bool {
 
 // Whether `from..unkept` is only spacers and notes deeper than `depth`, and those notes end at
 // `end`.
-spec fn has_kept(tags: [Tag], depth: Int, from: Int, end: Int, unkept: Int) -> Bool {
+spec fn are_kept_notes(tags: [Tag], depth: Int, from: Int, end: Int, unkept: Int) -> Bool {
   0 <= from <= end <= unkept <= tags.size
     and (every at in from..unkept { may_trail(tags[at], depth) })
     and (end == from or tags[end - 1].kind is :note)

@@ -10,7 +10,7 @@ spec fn moved(earlier: [Int], steps: [Int], at: Int) -> Int {
 spec fn size_of(block: Block) -> Int { block.end - block.start }
 
 // Whether one of the blocks starts or ends at this position.
-spec fn is_cut(blocks: [Block], at: Int) -> Bool {
+spec fn is_edge(blocks: [Block], at: Int) -> Bool {
   any block in blocks { at == block.start or at == block.end }
 }
 
@@ -63,7 +63,7 @@ spec fn shuffles(blocks: [Block], earlier: [Int], steps: [Int]) -> Bool {
   (start, end) = (start_of(blocks), end_of(blocks))
   earlier.size == steps.size
     and packs(earlier, steps, start, end, at => start <= at < end)
-    and every at in 0..steps.size { is_cut(blocks, at) or steps[at] == earlier[at] }
+    and every at in 0..steps.size { is_edge(blocks, at) or steps[at] == earlier[at] }
 }
 
 // What `reorder` has done once it has filled `slot` slots, which end at `to`.
@@ -84,7 +84,7 @@ spec fn has_laid(
     and packs(earlier, steps, start_of(blocks), to, at => is_laid(blocks, sorted, slot, at))
     and follows(sorted[..slot], at => moved(earlier, steps, at))
     and alternates(blocks, sorted[..slot], at => moved(earlier, steps, at))
-    and (every at in 0..steps.size { is_cut(blocks, at) or steps[at] == earlier[at] })
+    and (every at in 0..steps.size { is_edge(blocks, at) or steps[at] == earlier[at] })
     and if sorted == blocks {
       every at in 0..steps.size { moved(earlier, steps, at) == at }
     }

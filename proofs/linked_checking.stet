@@ -200,7 +200,7 @@ spec fn has_checked<T>(
 }
 
 // Whether `found` is what `keep_earliest` makes of `last`.
-spec fn has_kept(last: [Misorder], pair: Misorder, found: [Misorder]) -> Bool {
+spec fn has_recorded(last: [Misorder], pair: Misorder, found: [Misorder]) -> Bool {
   if last.is_empty() or last[last.size - 1].section != pair.section {
     return found == last + [pair]
   }
@@ -239,7 +239,7 @@ proof fn next_run_is_checked<T>(
 
   require if slots is some((i, j)) {
     i < j < blocks.size
-      and has_kept(
+      and has_recorded(
         last,
         Misorder { section: run.section, first: blocks[i], second: blocks[j] },
         found,

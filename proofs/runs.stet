@@ -81,7 +81,7 @@ proof fn open_blocks_keep_notes(
   end: Int,
   unkept: Int,
 ) {
-  require open.size > 0, has_kept(tags, open[open.size - 1].depth, from, end, unkept)
+  require open.size > 0, are_kept_notes(tags, open[open.size - 1].depth, from, end, unkept)
   require is_sound(tags, runs, open, from), is_read(tags, runs, open, from)
   require misses_none(tags, runs, open, from)
   claim is_sound(tags, runs, open, end) and is_read(tags, runs, open, end)

@@ -24,8 +24,8 @@ spec fn is_shuffle(blocks: [Block], earlier: [Int], targets: [Int]) -> Bool {
     }
 }
 
-spec fn is_uncut(blocks: [Block], outer: Block) -> Bool {
-  every at in outer.start + 1..outer.end { not is_cut(blocks, at) }
+spec fn has_no_edge_in(blocks: [Block], outer: Block) -> Bool {
+  every at in outer.start + 1..outer.end { not is_edge(blocks, at) }
 }
 
 // Nothing in a run ends a block that's shallower than the run.
@@ -39,19 +39,19 @@ proof fn run_is_deep(tags: [Tag], blocks: [Block], at: Int) {
   run_is_unparted(tags, blocks)
 }
 
-// A run that cuts into a block is among its descendants.
+// A run that has an edge inside a block is among its descendants.
 proof fn run_is_inside(tags: [Tag], blocks: [Block], outer: Block) {
   require is_run(tags, blocks),
     are_siblings(tags, blocks),
     is_block(tags, outer),
-    not is_uncut(blocks, outer)
+    not has_no_edge_in(blocks, outer)
   claim outer.entry < start_of(blocks) and end_of(blocks) <= outer.end
   claim every at in start_of(blocks)..end_of(blocks) { not continues(tags, at, outer.entry) }
   claim every at in start_of(blocks)..end_of(blocks) { not is_own_note(tags, at, outer.entry) } by {
     run_is_unparted(tags, blocks)
   }
 
-  // The block that makes the cut is a descendant, so the whole run is deeper than `outer`.
+  // The block with that edge is a descendant, so the whole run is deeper than `outer`.
   prove every inner in blocks {
     if outer.start < inner.start < outer.end or outer.start < inner.end < outer.end {
       belongs_to(tags, inner.entry, outer.entry)
@@ -81,8 +81,8 @@ proof fn piece_is_full(targets: [Int], start: Int, end: Int, at: Int) {
   prove if start <= rival < end { targets[rival] == targets[at] }
 }
 
-// A block that's in a run, but isn't cut by it, lies within one of the run's blocks.
-proof fn uncut_moves_as_one(
+// A block that's in a run, but holds none of its edges, lies within one of the run's blocks.
+proof fn inner_block_moves_as_one(
   tags: [Tag],
   blocks: [Block],
   earlier: [Int],
@@ -90,14 +90,14 @@ proof fn uncut_moves_as_one(
   block: Block,
 ) {
   require is_run(tags, blocks), are_siblings(tags, blocks), is_shuffle(blocks, earlier, targets)
-  require block.end <= tags.size, tags[block.entry].kind is :entry, is_uncut(blocks, block)
+  require block.end <= tags.size, tags[block.entry].kind is :entry, has_no_edge_in(blocks, block)
   require start_of(blocks) < block.end, block.start < end_of(blocks)
   claim moves_as_one(targets, block.start, block.end)
 
-  prove is_cut(blocks, start_of(blocks)) and is_cut(blocks, end_of(blocks))
+  prove is_edge(blocks, start_of(blocks)) and is_edge(blocks, end_of(blocks))
 
   outer = blocks[slot_of(tags, blocks, block.entry)]
-  prove is_cut(blocks, outer.start) and is_cut(blocks, outer.end)
+  prove is_edge(blocks, outer.start) and is_edge(blocks, outer.end)
 }
 
 proof fn shuffle_keeps_block(
@@ -117,8 +117,8 @@ proof fn shuffle_keeps_block(
     prove every at in 0..tags.size {
       if start <= at < end { targets[at] == earlier[start + targets[at] - earlier[start]] }
     }
-  } else if is_uncut(blocks, block) {
-    uncut_moves_as_one(tags, blocks, earlier, targets, block)
+  } else if has_no_edge_in(blocks, block) {
+    inner_block_moves_as_one(tags, blocks, earlier, targets, block)
     prove every at in 0..tags.size {
       (block.start <= at < block.end)
         == (0 <= targets[at] - targets[block.start] < block.end - block.start)
@@ -200,12 +200,12 @@ proof fn shuffle_respects_selection(
 
   (start, end) = (start_of(blocks), end_of(blocks))
   run_is_of_neighbors(tags, blocks)
-  prove is_cut(blocks, start) and is_cut(blocks, end)
+  prove is_edge(blocks, start) and is_edge(blocks, end)
 
   // A block whose entry is in the run lies wholly within it.
   prove every block: Block {
     if is_block(tags, block) and start <= block.entry < end { is_selected(selection, block) }
   } by {
-    if not is_uncut(blocks, block) { run_is_inside(tags, blocks, block) }
+    if not has_no_edge_in(blocks, block) { run_is_inside(tags, blocks, block) }
   }
 }

@@ -8,41 +8,41 @@ pub spec fn are_within(runs: [Run], size: Int) -> Bool {
   }
 }
 
-spec fn Cut.is_real(self, runs: [Run]) -> Bool {
+spec fn Seam.is_real(self, runs: [Run]) -> Bool {
   @run < runs.size and 0 < @slot < runs[@run].blocks.size and runs[@run].blocks[@slot].start == @at
 }
 
-spec fn has_cut(runs: [Run], index: Int, slot: Int, cuts: [Cut?]) -> Bool {
+spec fn has_seam(runs: [Run], index: Int, slot: Int, seams: [Seam?]) -> Bool {
   0 <= index < runs.size
     and 0 <= slot < runs[index].blocks.size
-    and runs[index].blocks[slot].start < cuts.size
-    and cuts[runs[index].blocks[slot].start] is some(cut)
-    and cut.run == index
+    and runs[index].blocks[slot].start < seams.size
+    and seams[runs[index].blocks[slot].start] is some(seam)
+    and seam.run == index
 }
 
-// Whether the cuts are real, and include all those of the first `done` runs.
-spec fn has_cuts(runs: [Run], done: Int, cuts: [Cut?]) -> Bool {
-  (every at, found in cuts {
-    if found is some(cut) { cut.at == at and cut.is_real(runs) }
+// Whether the seams are real, and include all those of the first `done` runs.
+spec fn has_seams(runs: [Run], done: Int, seams: [Seam?]) -> Bool {
+  (every at, found in seams {
+    if found is some(seam) { seam.at == at and seam.is_real(runs) }
   })
     and every index, run in runs {
       every slot in 1..run.blocks.size {
-        if index < done { has_cut(runs, index, slot, cuts) }
+        if index < done { has_seam(runs, index, slot, seams) }
       }
     }
 }
 
-spec fn has_added_cut(last: [Cut], cut: Cut, outermost: [Cut]) -> Bool {
+spec fn has_added_seam(last: [Seam], seam: Seam, outermost: [Seam]) -> Bool {
   kept = outermost.size - 1
   0 <= kept <= last.size
-    and outermost == last[..kept] + [cut]
-    and (kept == 0 or last[kept - 1].run > cut.run)
-    and every gone in last[kept..] { gone.run <= cut.run }
+    and outermost == last[..kept] + [seam]
+    and (kept == 0 or last[kept - 1].run > seam.run)
+    and every gone in last[kept..] { gone.run <= seam.run }
 }
 
-// Each cut before `end` is in `outermost`, unless that has a later one whose run is no earlier.
-spec fn are_outermost(runs: [Run], end: Int, outermost: [Cut]) -> Bool {
-  (every cut in outermost { cut.is_real(runs) and cut.at < end })
+// Each seam before `end` is in `outermost`, unless that has a later one whose run is no earlier.
+spec fn are_outermost(runs: [Run], end: Int, outermost: [Seam]) -> Bool {
+  (every seam in outermost { seam.is_real(runs) and seam.at < end })
     and (every j in 0..outermost.size {
       every i in 0..j {
         outermost[i].at < outermost[j].at and outermost[i].run > outermost[j].run
@@ -55,8 +55,8 @@ spec fn are_outermost(runs: [Run], end: Int, outermost: [Cut]) -> Bool {
     }
 }
 
-spec fn outranks(outermost: [Cut], at: Int, index: Int) -> Bool {
-  any cut in outermost { at <= cut.at and index <= cut.run }
+spec fn outranks(outermost: [Seam], at: Int, index: Int) -> Bool {
+  any seam in outermost { at <= seam.at and index <= seam.run }
 }
 
 // Whether two items are in two blocks of a run, at these slots.
@@ -64,11 +64,11 @@ spec fn spans(blocks: [Block], i: Int, j: Int, a: Int, b: Int) -> Bool {
   0 <= i < j < blocks.size and holds(blocks[i], a) and holds(blocks[j], b)
 }
 
-// If two items are in different blocks of a run, the first cut after `a` is that of the second.
-proof fn search_finds_the_run(runs: [Run], outermost: [Cut], a: Int, b: Int, found: Int) {
+// If two items are in different blocks of a run, the first seam after `a` is that of the second.
+proof fn search_finds_the_run(runs: [Run], outermost: [Seam], a: Int, b: Int, found: Int) {
   require are_nested(runs), every run in runs { are_apart(run.blocks) }
   require are_outermost(runs, b + 1, outermost), 0 <= found <= outermost.size
-  require every index, cut in outermost { (cut.at <= a) == (index < found) }
+  require every index, seam in outermost { (seam.at <= a) == (index < found) }
   claim every index, run in runs {
     every j in 0..run.blocks.size {
       every i in 0..j {

@@ -5,7 +5,9 @@ part proofs/links, proofs/sibling_links
 
 import ./blocksort { Block, Names, Tag }
 import ./reading { are_linked, are_linked_blocks, are_named, holds, mentions, sets }
-import ./runs { Run, are_apart, are_nested, are_siblings, end_of, is_run, slot_of, start_of }
+import ./runs {
+  Run, are_apart, are_nested, are_runs, are_siblings, end_of, is_run, slot_of, start_of,
+}
 
 // For each position, some earlier ones that it's linked to.
 pub type Links = List<List<Size>>

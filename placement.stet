@@ -26,7 +26,7 @@ import ./rules {
   orders_siblings, respects_barriers, respects_blocks, respects_selection,
 }
 import ./runs {
-  Run, are_apart, are_nested, are_selected, are_siblings, end_of, is_in, is_run, leaves_whole,
+  Run, are_apart, are_nested, are_selected_runs, are_siblings, end_of, is_in, is_run, leaves_whole,
   locate, neighbors_are_in_a_run, run_has_all_siblings, run_is_of_neighbors, run_is_unparted,
   slot_of, splits, start_of,
 }
@@ -121,7 +121,7 @@ internal fn find_linked_targets<T>(
 // Returns each item's position in the output, given the order of each run's slots. Only the claims
 // use `selection`.
 fn place_runs(tags: [Tag], selection: Selection, runs: [Run], orders: [List<Size>]) -> List<Int> {
-  proved require are_all_runs(tags, selection, runs) and orders.size == runs.size
+  proved require are_selected_runs(tags, selection, runs) and orders.size == runs.size
   proved require every index, run in runs { is_ordering(orders[index], run.blocks.size) }
   claim is_safe(tags, result) and keeps_gaps(tags, selection, result)
   claim respects_selection(tags, selection, result)

@@ -18,11 +18,7 @@ type OpenBlock { depth: Int, start: Size, entry: Size, earlier: List<Block> }
 
 // Returns the runs a section at a time. Each comes after the runs inside it.
 pub fn find_runs(tags: [Tag]) -> List<Run> {
-  claim every run in result { is_run(tags, run.blocks) }
-  claim every run in result { are_siblings(tags, run.blocks) }
-  claim are_nested(result)
-  claim are_complete(tags, result)
-  claim are_numbered(tags, result)
+  claim are_runs(tags, result) and are_complete(tags, result)
 
   var runs = List<Run>()
   var open = List<OpenBlock>()  // The innermost is last.
@@ -215,7 +211,7 @@ pub spec fn is_run(tags: [Tag], blocks: [Block]) -> Bool {
     and has_no_barrier(tags, start_of(blocks), end_of(blocks))
 }
 
-// Whether a cut just before position `at` would split a run.
+// Whether a block that started or ended at this position would split a run.
 pub spec fn splits(at: Int, run: Run) -> Bool { start_of(run.blocks) < at < end_of(run.blocks) }
 
 pub spec fn leaves_whole(blocks: [Block], run: Run) -> Bool {
@@ -252,6 +248,21 @@ pub spec fn are_siblings(tags: [Tag], blocks: [Block]) -> Bool {
     and every slot in 1..blocks.size { are_spacers(tags, blocks[slot - 1].end, blocks[slot].start) }
 }
 
+// Each run has the right section, and the sections are in order.
+pub spec fn are_numbered(tags: [Tag], runs: [Run]) -> Bool {
+  (every run in runs { run.section == section_at(tags, start_of(run.blocks)) })
+    and every j in 0..runs.size {
+      every i in 0..j { runs[i].section <= runs[j].section }
+    }
+}
+
+// Whether these are runs of siblings, a section at a time, and each after the runs inside it.
+pub spec fn are_runs(tags: [Tag], runs: [Run]) -> Bool {
+  are_nested(runs)
+    and are_numbered(tags, runs)
+    and every run in runs { is_run(tags, run.blocks) and are_siblings(tags, run.blocks) }
+}
+
 pub spec fn has_entry(blocks: [Block], entry: Int) -> Bool {
   any block in blocks { block.entry == entry }
 }
@@ -271,24 +282,17 @@ pub spec fn are_complete(tags: [Tag], runs: [Run]) -> Bool {
   }
 }
 
-// The runs have only selected blocks, and any two of those that may trade places are in one run.
-pub spec fn are_selected(tags: [Tag], selection: Selection, runs: [Run]) -> Bool {
-  (every run in runs {
-    every block in run.blocks { is_selected(selection, block) }
-  })
+// Whether these are runs of selected blocks, and any two such that may trade places are in one.
+pub spec fn are_selected_runs(tags: [Tag], selection: Selection, runs: [Run]) -> Bool {
+  are_runs(tags, runs)
+    and (every run in runs {
+      every block in run.blocks { is_selected(selection, block) }
+    })
     and every first: Block {
       every second: Block {
         if may_trade_in(tags, selection, first, second) {
           has_pair(runs, first.entry, second.entry)
         }
       }
-    }
-}
-
-// Each run has the right section, and the sections are in order.
-pub spec fn are_numbered(tags: [Tag], runs: [Run]) -> Bool {
-  (every run in runs { run.section == section_at(tags, start_of(run.blocks)) })
-    and every j in 0..runs.size {
-      every i in 0..j { runs[i].section <= runs[j].section }
     }
 }

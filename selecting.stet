@@ -5,17 +5,14 @@ part proofs/selecting
 import ./blocksort { Block, Selection, Tag }
 import ./reading { is_selected }
 import ./runs {
-  Run, are_nested, are_numbered, are_selected, are_siblings, end_of, find_runs, has_pair, is_run,
-  leaves_whole, run_is_of_neighbors, start_of,
+  Run, are_runs, are_selected_runs, are_siblings, end_of, find_runs, has_pair, is_run, leaves_whole,
+  run_is_of_neighbors, start_of,
 }
 
 // The blocks are read from the whole list, since a selection may cut one. That block is left out,
 // as it couldn't move without leaving part of itself behind.
 pub fn find_selected_runs(tags: [Tag], selection: Selection) -> List<Run> {
-  claim every run in result { is_run(tags, run.blocks) and are_siblings(tags, run.blocks) }
-  claim are_nested(result)
-  claim are_selected(tags, selection, result)
-  claim are_numbered(tags, result)
+  claim are_selected_runs(tags, selection, result)
   claim if selection.start <= 0 and tags.size <= selection.end { result == find_runs(tags) }
 
   runs = find_runs(tags)

@@ -39,14 +39,8 @@ proof fn every_misorder_is_covered<T>(
   found: [Misorder],
 ) {
   require items.size == tags.size,
-    are_selected(tags, selection, runs),
+    are_selected_runs(tags, selection, runs),
     are_real(items, tags, selection, before, found)
-  require every run in runs {
-    is_run(tags, run.blocks)
-      and are_siblings(tags, run.blocks)
-      and run.section == section_at(tags, run.blocks[0].start)
-  }
-
   require every run in runs { is_covered(items, before, found, run) }
   claim is_report(items, tags, selection, before, found)
 

@@ -57,8 +57,7 @@ proof fn shuffle_keeps_outer_gaps(outer: [Block], run: Run, earlier: [Int], targ
 }
 
 proof fn runs_keep_gaps(tags: [Tag], selection: Selection, runs: [Run], targets: [Int]) {
-  require are_selected(tags, selection, runs), are_nested(runs), targets.size == tags.size
-  require every run in runs { is_run(tags, run.blocks) and are_siblings(tags, run.blocks) }
+  require are_selected_runs(tags, selection, runs), targets.size == tags.size
   require every run in runs { spaces_run(run.blocks, targets) }
   claim keeps_gaps(tags, selection, targets)
 

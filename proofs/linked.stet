@@ -53,7 +53,7 @@ proof fn next_run_is_placed(
   earlier: [Int],
   steps: [Int],
 ) {
-  require are_all_runs(tags, selection, runs), 0 <= index < runs.size
+  require are_selected_runs(tags, selection, runs), 0 <= index < runs.size
   require has_moved(tags, selection, runs, index + 1, earlier),
     has_reordered(runs[index], sorted, earlier, steps)
   require has_placed(runs, orders, index + 1, targets_of(earlier))
@@ -125,7 +125,7 @@ proof fn runs_keep_links(
   orders: [List<Size>],
   targets: [Int],
 ) {
-  require are_named(tags, names), are_all_runs(tags, selection, runs), is_safe(tags, targets)
+  require are_named(tags, names), are_selected_runs(tags, selection, runs), is_safe(tags, targets)
   require respects_selection(tags, selection, targets)
   require are_orders(runs, links, orders), has_placed(runs, orders, 0, targets)
   require every index, run in runs { covers_run(names, run.blocks, links[index]) }

@@ -86,7 +86,7 @@ proof fn passing_is_rising<T>(
   i: Int,
   j: Int,
 ) {
-  require items.size == tags.size, are_checkable(tags, selection, runs), 0 <= index < runs.size
+  require items.size == tags.size, are_selected_runs(tags, selection, runs), 0 <= index < runs.size
 
   blocks = runs[index].blocks
 
@@ -124,14 +124,6 @@ proof fn passing_is_rising<T>(
       prove blocks.has(between)
     }
   }
-}
-
-// What `find_selected_runs` claims.
-spec fn are_checkable(tags: [Tag], selection: Selection, runs: [Run]) -> Bool {
-  are_nested(runs)
-    and are_selected(tags, selection, runs)
-    and are_numbered(tags, runs)
-    and every run in runs { is_run(tags, run.blocks) and are_siblings(tags, run.blocks) }
 }
 
 spec fn is_nearest_pair<T>(
@@ -226,7 +218,7 @@ proof fn next_run_is_checked<T>(
   last: [Misorder],
   found: [Misorder],
 ) {
-  require items.size == tags.size, are_checkable(tags, selection, runs), 0 <= index < runs.size
+  require items.size == tags.size, are_selected_runs(tags, selection, runs), 0 <= index < runs.size
 
   run = runs[index]
   blocks = run.blocks
@@ -293,7 +285,7 @@ proof fn every_linked_pair_is_covered<T>(
   runs: [Run],
   found: [Misorder],
 ) {
-  require are_checkable(tags, selection, runs),
+  require are_selected_runs(tags, selection, runs),
     has_checked(items, tags, selection, names, before, runs, runs.size, found)
   claim if is_order(items, tags, before) {
     is_linked_report(items, tags, selection, names, before, found)

@@ -95,7 +95,7 @@ proof fn run_in_order_is_unchanged<T>(
   index: Int,
   order: [Size],
 ) {
-  require items.size == tags.size, are_all_runs(tags, selection, runs), 0 <= index < runs.size
+  require items.size == tags.size, are_selected_runs(tags, selection, runs), 0 <= index < runs.size
 
   blocks = runs[index].blocks
 
@@ -141,7 +141,7 @@ proof fn runs_give_turns<T>(
   orders: [List<Size>],
   targets: [Int],
 ) {
-  require items.size == tags.size == targets.size, are_all_runs(tags, selection, runs)
+  require items.size == tags.size == targets.size, are_selected_runs(tags, selection, runs)
   require are_orders(runs, links, orders),
     are_keyed(items, before, runs, links, orders),
     has_placed(runs, orders, 0, targets)

@@ -75,7 +75,7 @@ proof fn runs_order_siblings<T>(
   runs: [Run],
   targets: [Int],
 ) {
-  require are_all_runs(tags, selection, runs), items.size == tags.size == targets.size
+  require are_selected_runs(tags, selection, runs), items.size == tags.size == targets.size
   claim if every run in runs { orders_run(items, run.blocks, before, targets) } {
     orders_siblings(items, tags, selection, before, targets)
   }

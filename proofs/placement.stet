@@ -89,13 +89,6 @@ proof fn has_one_distance(steps: [Int], start: Int, end: Int) {
   claim moves_as_one(targets_of(steps), start, end)
 }
 
-// What `find_selected_runs` claims.
-spec fn are_all_runs(tags: [Tag], selection: Selection, runs: [Run]) -> Bool {
-  are_nested(runs)
-    and are_selected(tags, selection, runs)
-    and every run in runs { is_run(tags, run.blocks) and are_siblings(tags, run.blocks) }
-}
-
 // What `find_targets` has done once it has reordered the runs from `index` on. This is kept apart
 // from `has_sorted`, so that it's also proved for a comparison that a claim can't call.
 spec fn has_moved(
@@ -131,7 +124,7 @@ proof fn next_run_is_moved(
   earlier: [Int],
   steps: [Int],
 ) {
-  require are_all_runs(tags, selection, runs), 0 <= index < runs.size
+  require are_selected_runs(tags, selection, runs), 0 <= index < runs.size
   require has_moved(tags, selection, runs, index + 1, earlier),
     has_reordered(runs[index], sorted, earlier, steps)
   claim has_moved(tags, selection, runs, index, steps)
@@ -180,7 +173,7 @@ proof fn next_run_is_sorted<T>(
   earlier: [Int],
   steps: [Int],
 ) {
-  require items.size == tags.size, are_all_runs(tags, selection, runs), 0 <= index < runs.size
+  require items.size == tags.size, are_selected_runs(tags, selection, runs), 0 <= index < runs.size
   require has_moved(tags, selection, runs, index + 1, earlier),
     has_reordered(runs[index], sorted, earlier, steps)
   require has_sorted(items, tags, selection, before, runs, index + 1, earlier)

@@ -218,8 +218,7 @@ pub proof fn neighbors_are_in_a_run(
   first: Block,
   second: Block,
 ) {
-  require are_selected(tags, selection, runs), are_neighbors_in(tags, selection, first, second)
-  require every run in runs { is_run(tags, run.blocks) and are_siblings(tags, run.blocks) }
+  require are_selected_runs(tags, selection, runs), are_neighbors_in(tags, selection, first, second)
   claim any run in runs {
     any slot in 1..run.blocks.size { run.blocks[slot - 1] == first and run.blocks[slot] == second }
   }
@@ -256,11 +255,9 @@ proof fn run_has_sibling(
   first: Block,
   second: Block,
 ) {
-  require are_selected(tags, selection, runs),
-    are_nested(runs),
+  require are_selected_runs(tags, selection, runs),
     0 <= index < runs.size,
     may_trade_in(tags, selection, first, second)
-  require every run in runs { is_run(tags, run.blocks) and are_siblings(tags, run.blocks) }
   claim runs[index].blocks.has(first) == runs[index].blocks.has(second)
 
   prove has_pair(runs, first.entry, second.entry)
@@ -289,11 +286,9 @@ pub proof fn run_has_all_siblings(
   index: Int,
   block: Block,
 ) {
-  require are_selected(tags, selection, runs),
-    are_nested(runs),
+  require are_selected_runs(tags, selection, runs),
     0 <= index < runs.size,
     runs[index].blocks.has(block)
-  require every run in runs { is_run(tags, run.blocks) and are_siblings(tags, run.blocks) }
   claim are_all_siblings(tags, selection, block, runs[index].blocks)
 
   blocks = runs[index].blocks
@@ -315,8 +310,7 @@ pub spec fn locate(
 ) -> (Int, Int, Int) {
   opaque
 
-  require are_selected(tags, selection, runs), may_trade_in(tags, selection, first, second)
-  require every run in runs { is_run(tags, run.blocks) and are_siblings(tags, run.blocks) }
+  require are_selected_runs(tags, selection, runs), may_trade_in(tags, selection, first, second)
   claim 0 <= result.0 < runs.size and 0 <= result.1 < result.2 < runs[result.0].blocks.size
   claim runs[result.0].blocks[result.1] == first and runs[result.0].blocks[result.2] == second
 

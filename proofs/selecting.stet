@@ -2,12 +2,6 @@
 
 part of selecting
 
-spec fn are_runs(tags: [Tag], runs: [Run]) -> Bool {
-  are_nested(runs)
-    and are_numbered(tags, runs)
-    and every run in runs { is_run(tags, run.blocks) and are_siblings(tags, run.blocks) }
-}
-
 spec fn keeps_pairs(selection: Selection, blocks: [Block], selected: [Run]) -> Bool {
   every j in 0..blocks.size {
     every i in 0..j {

@@ -2,6 +2,7 @@
 
 part of links
 
+// The part of `are_runs` that can be said without the tags, which `link_siblings` isn't given.
 pub spec fn are_within(runs: [Run], size: Int) -> Bool {
   are_nested(runs) and every run in runs {
     run.blocks.size > 1 and are_apart(run.blocks) and end_of(run.blocks) <= size
@@ -174,7 +175,7 @@ pub proof fn runs_are_covered(
   links: [Links],
 ) {
   require are_named(tags, names), covers_items(names, item_links)
-  require every run in runs { is_run(tags, run.blocks) and are_siblings(tags, run.blocks) }
+  require are_runs(tags, runs)
   require has_joined(runs, item_links, item_links.size, links)
   claim links.size == runs.size
   claim every index, run in runs { covers_run(names, run.blocks, links[index]) } by {

@@ -44,37 +44,16 @@ pub fn find_targets<T>(
   before: fn(T, T) -> Bool,
 ) -> List<Int> {
   require items.size == tags.size
-  claim is_safe(tags, result)
-  claim keeps_gaps(tags, selection, result)
-  claim respects_selection(tags, selection, result)
-  claim keeps_owners(tags, result) by { safe_moves_keep_owners(tags, result) }
+  claim does_no_harm(tags, selection, result)
   claim if is_order(items, tags, before) { orders_siblings(items, tags, selection, before, result) }
   claim if is_order(items, tags, before) and is_in_order(items, tags, selection, before) {
     every at, to in result { to == at }
   }
 
   runs = find_selected_runs(tags, selection)
-  var steps = List.filled(tags.size + 1, 0)
-
-  // The order doesn't change the sums, but the proof needs a run to come before those inside it.
-  for index, run in reverse runs {
-    // The rules hold after each run, and not only at the end.
-    invariant has_moved(tags, selection, runs, index, steps)
-    invariant has_sorted(items, tags, selection, before, runs, index, steps)
-
-    proof order_holds_in_run(items, tags, before, run.blocks)
-    var sorted = copy run.blocks
-    sorted.sort_with((a, b) => before(items[a.entry], items[b.entry]))
-
-    spec earlier = steps
-    reorder(edit steps, run, sorted)
-    proof next_run_is_moved(tags, selection, runs, index, sorted, earlier, steps)
-    proof next_run_is_sorted(items, tags, selection, before, runs, index, sorted, earlier, steps)
-  }
-
-  proof runs_keep_gaps(tags, selection, runs, targets_of(steps))
-  proof runs_order_siblings(items, tags, selection, before, runs, targets_of(steps))
-  add_up(steps)
+  targets = place_runs(items, tags, selection, before, runs, orders: none)
+  proof runs_order_siblings(items, tags, selection, before, runs, targets)
+  targets
 }
 
 // Like `find_targets`, but linked items keep their order. If this were `pub`, each importer would
@@ -112,37 +91,80 @@ internal fn find_linked_targets<T>(
     orders.push(order_linked(items, run.blocks, links[index], before))
   }
 
-  targets = place_runs(tags, selection, runs, orders)
+  targets = place_runs(items, tags, selection, before, runs, orders)
   proof runs_keep_links(tags, selection, names, runs, links, orders, targets)
   proof runs_give_turns(items, tags, selection, names, before, runs, links, orders, targets)
   targets
 }
 
-// Returns each item's position in the output, given the order of each run's slots. Only the claims
-// use `selection`.
-fn place_runs(tags: [Tag], selection: Selection, runs: [Run], orders: [List<Size>]) -> List<Int> {
-  proved require are_selected_runs(tags, selection, runs) and orders.size == runs.size
-  proved require every index, run in runs { is_ordering(orders[index], run.blocks.size) }
-  claim is_safe(tags, result) and keeps_gaps(tags, selection, result)
-  claim respects_selection(tags, selection, result)
-  claim keeps_owners(tags, result) by { safe_moves_keep_owners(tags, result) }
-  claim has_placed(runs, orders, 0, result)
+// Returns each item's position in the output. Each run's slots go in the order that `orders` gives,
+// or with none, its blocks are sorted by `before`. That's done here, a run at a time, since it's
+// slower to hold them all sorted at once. Only the claims use `selection`.
+fn place_runs<T>(
+  items: [T],
+  tags: [Tag],
+  selection: Selection,
+  before: fn(T, T) -> Bool,
+  runs: [Run],
+  orders: [List<Size>]?,
+) -> List<Int> {
+  proved require items.size == tags.size and are_selected_runs(tags, selection, runs)
+  proved require if orders is some(given) { fit_runs(runs, given) }
+  claim does_no_harm(tags, selection, result) by { safe_moves_keep_owners(tags, result) }
+  claim if orders is some(given) { has_placed(runs, given, 0, result) }
+  claim if orders is none { has_sorted(items, tags, selection, before, runs, 0, result) }
 
   var steps = List.filled(tags.size + 1, 0)
-  for index, run in reverse runs {
-    invariant has_moved(tags, selection, runs, index, steps)
-    invariant has_placed(runs, orders, index, targets_of(steps))
 
-    sorted = orders[index].map(slot => run.blocks[slot])
-    proof ordering_permutes(run.blocks, orders[index], sorted)
+  // The order doesn't change the sums, but the proof needs a run to come before those inside it.
+  for index, run in reverse runs {
+    // The rules hold after each run, and not only at the end.
+    invariant has_moved(tags, selection, runs, index, steps)
+    invariant if orders is some(given) { has_placed(runs, given, index, targets_of(steps)) }
+    invariant if orders is none {
+      has_sorted(items, tags, selection, before, runs, index, targets_of(steps))
+    }
+
+    sorted = match orders {
+      some(given) => blocks_in_order(run.blocks, given[index])
+      none => sorted_blocks(items, run.blocks, before)
+    }
+
     spec earlier = steps
     reorder(edit steps, run, sorted)
+    spec (last, targets) = (targets_of(earlier), targets_of(steps))
     proof next_run_is_moved(tags, selection, runs, index, sorted, earlier, steps)
-    proof next_run_is_placed(tags, selection, runs, orders, index, sorted, earlier, steps)
+    prove if orders is some(given) { has_placed(runs, given, index, targets) } by {
+      next_run_is_placed(runs, orders else [], index, sorted, last, targets)
+    }
+
+    prove if orders is none {
+      has_sorted(items, tags, selection, before, runs, index, targets)
+    } by {
+      next_run_is_sorted(items, tags, selection, before, runs, index, sorted, last, targets)
+    }
   }
 
   proof runs_keep_gaps(tags, selection, runs, targets_of(steps))
   add_up(steps)
+}
+
+fn blocks_in_order(blocks: [Block], order: [Size]) -> List<Block> {
+  proved require is_ordering(order, blocks.size)
+  claim result.size == order.size and every at, slot in order { result[at] == blocks[slot] }
+  claim is_permutation(result, blocks) by { ordering_permutes(blocks, order, result) }
+
+  order.map(slot => blocks[slot])
+}
+
+fn sorted_blocks<T>(items: [T], blocks: [Block], before: fn(T, T) -> Bool) -> List<Block> {
+  proved require every block in blocks { block.entry < items.size }
+  claim is_permutation(result, blocks)
+  claim is_sort_of(items, before, blocks, result)
+
+  var sorted = copy blocks
+  sorted.sort_with((a, b) => before(items[a.entry], items[b.entry]))
+  sorted
 }
 
 // Lays a run's blocks out in their sorted order, with its gaps in their old order between them.
@@ -186,20 +208,23 @@ fn move(edit steps: [Int], start: Size, end: Size, to: Size) -> Size {
   end + distance
 }
 
-fn add_up(steps: [Int]) -> List<Int> {
+// Turns the steps into the targets, in the same memory.
+fn add_up(take steps: List<Int>) -> List<Int> {
   proved require stays_within(steps, steps.size)
-  claim result == targets_of(steps)
+  claim result == targets_of(old steps)
 
-  var targets = List<Int>(), distance = 0
-  for at in 0..steps.size - 1 {
-    invariant distance == steps[..at].sum() and targets == targets_of(steps)[..at]
+  _ = steps.pop()  // The last step is past the last item.
+  var distance = 0
+  for at in 0..steps.size {
+    invariant distance == (old steps)[..at].sum() and steps[..at] == targets_of(old steps)[..at]
+    invariant every later in at..steps.size { steps[later] == (old steps)[later] }
 
-    prove target(steps, at) == at + distance + steps[at]
+    prove target(old steps, at) == at + distance + steps[at]
     distance += steps[at]
-    targets.push(at + distance)
+    steps[at] = at + distance
   }
 
-  targets
+  steps
 }
 
 // Returns copies of the items, each at its target.

@@ -3,6 +3,12 @@
 
 part of placement
 
+// Whether each run has an order of its slots.
+spec fn fit_runs(runs: [Run], orders: [List<Size>]) -> Bool {
+  orders.size == runs.size
+    and every index, run in runs { is_ordering(orders[index], run.blocks.size) }
+}
+
 // Whether these are orders for the first runs, which keep the links that are listed.
 spec fn are_orders(runs: [Run], links: [Links], orders: [List<Size>]) -> Bool {
   orders.size <= runs.size == links.size and every index, order in orders {
@@ -44,36 +50,26 @@ proof fn ordering_permutes(blocks: [Block], order: [Size], sorted: [Block]) {
 }
 
 proof fn next_run_is_placed(
-  tags: [Tag],
-  selection: Selection,
   runs: [Run],
   orders: [List<Size>],
   index: Int,
   sorted: [Block],
-  earlier: [Int],
-  steps: [Int],
+  last: [Int],
+  targets: [Int],
 ) {
-  require are_selected_runs(tags, selection, runs), 0 <= index < runs.size
-  require has_moved(tags, selection, runs, index + 1, earlier),
-    has_reordered(runs[index], sorted, earlier, steps)
-  require has_placed(runs, orders, index + 1, targets_of(earlier))
-  require is_ordering(orders[index], runs[index].blocks.size),
-    sorted.size == runs[index].blocks.size
-  require every at, slot in orders[index] { sorted[at] == runs[index].blocks[slot] }
-  claim has_placed(runs, orders, index, targets_of(steps))
+  require has_ordered(runs, index, sorted, last, targets), has_placed(runs, orders, index + 1, last)
 
-  (run, last, targets) = (runs[index], targets_of(earlier), targets_of(steps))
-  all_are_laid(run.blocks, sorted, earlier, steps, end_of(run.blocks))
-  reordering_is_a_shuffle(run, sorted, earlier, steps)
-  prove every slot, block in run.blocks { sorted[position_in(orders[index], slot)] == block }
-  prove places_run(run.blocks, orders[index], targets)
-  prove every done in index + 1..runs.size {
-    places_run(runs[done].blocks, orders[done], targets)
-  } by {
-    shuffle_keeps_outer_run(runs[done].blocks, run, last, targets)
-  }
+  (blocks, order) = (runs[index].blocks, orders[index])
 
-  if is_unchanged(orders[index]) { prove sorted == run.blocks }
+  require is_ordering(order, blocks.size), sorted.size == blocks.size
+  require every at, slot in order { sorted[at] == blocks[slot] }
+
+  claim has_placed(runs, orders, index, targets)
+
+  prove every slot, block in blocks { sorted[position_in(order, slot)] == block }
+  prove places_run(blocks, order, targets)
+  prove every done in index + 1..runs.size { places_run(runs[done].blocks, orders[done], targets) }
+  if is_unchanged(order) { prove sorted == blocks }
 }
 
 // An order that keeps the links that are listed keeps the others too.

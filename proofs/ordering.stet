@@ -24,6 +24,22 @@ spec fn orders_run<T>(
   }
 }
 
+// Whether `sorted` is what a stable sort makes of `blocks`.
+spec fn is_sort_of<T>(
+  items: [T],
+  before: fn(T, T) -> Bool,
+  blocks: [Block],
+  sorted: [Block],
+) -> Bool {
+  is_permutation(sorted, blocks)
+    and (every block in blocks { block.entry < items.size })
+    and (every block in sorted { block.entry < items.size })
+    and if is_strict_weak_order(blocks, (a, b) => before(items[a.entry], items[b.entry])) {
+      sorted.sorted((a, b) => before(items[a.entry], items[b.entry]))
+        and keeps_ties(sorted, blocks, (a, b) => before(items[a.entry], items[b.entry]))
+    }
+}
+
 proof fn order_holds_in_run<T>(items: [T], tags: [Tag], before: fn(T, T) -> Bool, blocks: [Block]) {
   require items.size == tags.size, are_siblings(tags, blocks)
   claim if is_order(items, tags, before) {
@@ -43,11 +59,11 @@ proof fn sorting_orders_run<T>(
     are_siblings(tags, blocks),
     is_order(items, tags, before),
     items.size == tags.size == targets.size
-  require is_permutation(sorted, blocks), every block in sorted { block.entry < items.size }
-  require sorted.sorted((a, b) => before(items[a.entry], items[b.entry]))
-  require keeps_ties(sorted, blocks, (a, b) => before(items[a.entry], items[b.entry]))
+  require is_sort_of(items, before, blocks, sorted)
   require follows(sorted, at => targets.get(at) else 0)
   claim orders_run(items, blocks, before, targets)
+
+  order_holds_in_run(items, tags, before, blocks)
 }
 
 // Whether a run's entries are in the same order in `targets` as in `earlier`.
@@ -105,4 +121,49 @@ proof fn sorting_leaves_ordered_run<T>(
     blocks,
     (a, b) => (targets.get(a.entry) else 0) < (targets.get(b.entry) else 0),
   )
+}
+
+// The runs from `from` on are in order, and nothing has moved if they all were already.
+spec fn has_sorted<T>(
+  items: [T],
+  tags: [Tag],
+  selection: Selection,
+  before: fn(T, T) -> Bool,
+  runs: [Run],
+  from: Int,
+  targets: [Int],
+) -> Bool {
+  0 <= from <= runs.size
+    and if is_order(items, tags, before) {
+      (every done in runs[from..] { orders_run(items, done.blocks, before, targets) })
+        and if is_in_order(items, tags, selection, before) {
+          every at, to in targets { to == at }
+        }
+    }
+}
+
+proof fn next_run_is_sorted<T>(
+  items: [T],
+  tags: [Tag],
+  selection: Selection,
+  before: fn(T, T) -> Bool,
+  runs: [Run],
+  index: Int,
+  sorted: [Block],
+  last: [Int],
+  targets: [Int],
+) {
+  require items.size == tags.size == targets.size, are_selected_runs(tags, selection, runs)
+  require has_ordered(runs, index, sorted, last, targets)
+  require has_sorted(items, tags, selection, before, runs, index + 1, last)
+  require is_sort_of(items, before, runs[index].blocks, sorted)
+  claim has_sorted(items, tags, selection, before, runs, index, targets)
+
+  if not is_order(items, tags, before) { return }
+  blocks = runs[index].blocks
+  sorting_orders_run(items, tags, before, blocks, sorted, targets)
+  prove every done in runs[index..] { orders_run(items, done.blocks, before, targets) }
+  if is_in_order(items, tags, selection, before) {
+    sorting_leaves_ordered_run(items, tags, selection, before, blocks, sorted, targets)
+  }
 }

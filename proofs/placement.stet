@@ -89,7 +89,7 @@ proof fn has_one_distance(steps: [Int], start: Int, end: Int) {
   claim moves_as_one(targets_of(steps), start, end)
 }
 
-// What `find_targets` has done once it has reordered the runs from `index` on. This is kept apart
+// What `place_runs` has done once it has reordered the runs from `index` on. This is kept apart
 // from `has_sorted`, so that it's also proved for a comparison that a claim can't call.
 spec fn has_moved(
   tags: [Tag],
@@ -115,6 +115,17 @@ spec fn has_reordered(run: Run, sorted: [Block], earlier: [Int], steps: [Int]) -
     and has_laid(run.blocks, sorted, sorted.size, earlier, steps, end_of(run.blocks))
 }
 
+// Whether going from the targets `last` to `targets` puts run `index` in the order of `sorted`,
+// keeps the order of the runs after it, and moves nothing if that run was already so.
+spec fn has_ordered(runs: [Run], index: Int, sorted: [Block], last: [Int], targets: [Int]) -> Bool {
+  0 <= index < runs.size
+    and (every block in runs[index].blocks { block.entry < targets.size })
+    and is_placement(targets)
+    and follows(sorted, at => targets.get(at) else 0)
+    and (every done in runs[index + 1..] { keeps_run(done.blocks, last, targets) })
+    and if sorted == runs[index].blocks { targets == last }
+}
+
 proof fn next_run_is_moved(
   tags: [Tag],
   selection: Selection,
@@ -128,6 +139,7 @@ proof fn next_run_is_moved(
   require has_moved(tags, selection, runs, index + 1, earlier),
     has_reordered(runs[index], sorted, earlier, steps)
   claim has_moved(tags, selection, runs, index, steps)
+  claim has_ordered(runs, index, sorted, targets_of(earlier), targets_of(steps))
 
   (run, last, targets) = (runs[index], targets_of(earlier), targets_of(steps))
   all_are_laid(run.blocks, sorted, earlier, steps, end_of(run.blocks))
@@ -141,61 +153,8 @@ proof fn next_run_is_moved(
   prove every done in runs[index + 1..] { spaces_run(done.blocks, targets) } by {
     shuffle_keeps_outer_gaps(done.blocks, run, last, targets)
   }
-}
 
-// The runs from `index` on are in order, and nothing has moved if they all were already.
-spec fn has_sorted<T>(
-  items: [T],
-  tags: [Tag],
-  selection: Selection,
-  before: fn(T, T) -> Bool,
-  runs: [Run],
-  index: Int,
-  steps: [Int],
-) -> Bool {
-  0 <= index <= runs.size
-    and if is_order(items, tags, before) {
-      (every done in runs[index..] { orders_run(items, done.blocks, before, targets_of(steps)) })
-        and if is_in_order(items, tags, selection, before) {
-          every at, to in targets_of(steps) { to == at }
-        }
-    }
-}
-
-proof fn next_run_is_sorted<T>(
-  items: [T],
-  tags: [Tag],
-  selection: Selection,
-  before: fn(T, T) -> Bool,
-  runs: [Run],
-  index: Int,
-  sorted: [Block],
-  earlier: [Int],
-  steps: [Int],
-) {
-  require items.size == tags.size, are_selected_runs(tags, selection, runs), 0 <= index < runs.size
-  require has_moved(tags, selection, runs, index + 1, earlier),
-    has_reordered(runs[index], sorted, earlier, steps)
-  require has_sorted(items, tags, selection, before, runs, index + 1, earlier)
-  require every block in sorted { block.entry < items.size }
-  require if is_order(items, tags, before) {
-    sorted.sorted((a, b) => before(items[a.entry], items[b.entry]))
-      and keeps_ties(sorted, runs[index].blocks, (a, b) => before(items[a.entry], items[b.entry]))
-  }
-
-  claim has_sorted(items, tags, selection, before, runs, index, steps)
-
-  if not is_order(items, tags, before) { return }
-  (run, last, targets) = (runs[index], targets_of(earlier), targets_of(steps))
-  all_are_laid(run.blocks, sorted, earlier, steps, end_of(run.blocks))
-  reordering_is_a_shuffle(run, sorted, earlier, steps)
-  sorting_orders_run(items, tags, before, run.blocks, sorted, targets)
   prove every done in runs[index + 1..] { keeps_run(done.blocks, last, targets) } by {
     shuffle_keeps_outer_run(done.blocks, run, last, targets)
-  }
-
-  prove every done in runs[index..] { orders_run(items, done.blocks, before, targets) }
-  if is_in_order(items, tags, selection, before) {
-    sorting_leaves_ordered_run(items, tags, selection, before, run.blocks, sorted, targets)
   }
 }

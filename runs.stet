@@ -6,8 +6,8 @@ part proofs/runs
 import ./blocksort { Block, Selection, Tag }
 import ./reading {
   are_all_siblings, are_neighbors, are_neighbors_in, belongs_to, depth_at, ends_block, extends,
-  is_above, is_block, is_kept_by, is_neutral, is_selected, is_unparted, may_begin, may_trade,
-  may_trade_in, may_trail, parts, section_at,
+  is_above, is_block, is_entry, is_kept_by, is_neutral, is_selected, is_unparted, may_begin,
+  may_trade, may_trade_in, may_trail, parts, section_at,
 }
 
 // Two or more blocks that may trade places, in their input order. Only spacers lie between them.
@@ -16,118 +16,110 @@ pub data Run { section: Size, blocks: List<Block> }
 // A block whose end isn't known yet, with the siblings that came before it in its run.
 type OpenBlock { depth: Int, start: Size, entry: Size, earlier: List<Block> }
 
+// What has been made of the items so far.
+type Gathered {
+  runs: List<Run> = [],
+  open: List<OpenBlock> = [],  // The innermost is last.
+  end: Size = 0,               // Where the open blocks end, unless something more belongs in them.
+  section: Size = 0,           // The number of barriers before `end`.
+}
+
+// What the next item means for an open block.
+type Fate =
+  | goes_on        // The item is inside the block.
+  | holds_barrier  // So is a barrier, so the block can't move, and its run ends without it.
+  | meets_sibling  // The block ends, and its run goes on.
+  | ends_run       // The block ends, and is the last of its run.
+
 // Returns the runs a section at a time. Each comes after the runs inside it.
 pub fn find_runs(tags: [Tag]) -> List<Run> {
   claim are_runs(tags, result) and are_complete(tags, result)
 
-  var runs = List<Run>()
-  var open = List<OpenBlock>()  // The innermost is last.
-  var end: Size = 0             // Where the open blocks end, unless something more belongs in them.
-  var unkept: Size = 0          // Only spacers lie between `end` and here.
-  var first_note: Size? = none  // Of those since the last item that's neither a note nor a spacer.
-  var section: Size = 0         // The number of barriers before `end`.
-  var barriers: Size = 0        // The number so far.
+  var gathered = Gathered {}
+  var barriers: Size = 0
   for at, tag in tags {
-    invariant end == unkept <= at and section <= barriers
-    invariant is_sound(tags, runs, open, end) and is_read(tags, runs, open, end)
-    invariant misses_none(tags, runs, open, end) and awaits_siblings(tags, open, end, end)
-    invariant section == section_at(tags, end) and barriers == section_at(tags, at)
-    invariant every between in end..at { is_neutral(tags[between]) }
-    invariant if first_note is some(note) { end <= note and is_above(tags, note, at) }
-    invariant every note in 0..(first_note else at) { not is_above(tags, note, at) }
-    invariant if section == barriers { are_spacers(tags, end, first_note else at) }
+    invariant gathered.has_read(tags, at) and barriers == section_at(tags, at)
 
-    // Sections only go up, so each new run may be added last.
-    invariant are_numbered(tags, runs) and every run in runs { run.section <= section }
+    if tag.kind is :barrier { barriers += 1 }
+    if not decides_fates(tag) { continue }
 
-    match tag.kind {
-      :spacer => continue
-      :note => {
-        first_note = first_note else at
-        continue
-      }
-      :barrier => {
-        first_note = none
-        barriers += 1
+    gathered.end_blocks(tags, at, barriers)
+    gathered.add_item(tags, at, barriers)
+  }
 
-        // Only a later item can show whether this barrier is inside the open blocks.
-        if tag.depth is none { continue }
-      }
-      :entry | :continuation => {}
-    }
+  gathered.end_blocks(tags, tags.size, barriers)
+  gathered.runs
+}
 
-    is_past_barrier = barriers > section
+// For the other items, only a later one can show whether they're inside the open blocks.
+fn decides_fates(tag: Tag) -> Bool {
+  match tag.kind {
+    :entry | :continuation => true
+    :barrier => tag.depth is not none
+    :note | :spacer => false
+  }
+}
+
+// The rule for when a block at `depth` ends. `next` is none at the end of the list.
+fn fate_of(depth: Int, next: Tag?, is_past_barrier: Bool) -> Fate {
+  tag = next else return :ends_run
+  if is_inside(tag, depth) {
+    return if is_past_barrier { :holds_barrier } else { :goes_on }
+  }
+
+  if is_sibling(tag, depth) and not is_past_barrier { :meets_sibling } else { :ends_run }
+}
+
+// Ends the open blocks that position `next` ends, from the innermost out. `barriers` counts those
+// up to and at `next`. A block that meets its sibling is left on the stack, for `add_item`.
+fn Gathered.end_blocks(edit self, tags: [Tag], next: Size, barriers: Size) {
+  proved require @has_read(tags, next) and barriers == section_at(tags, next + 1)
+  proved require next == tags.size or not is_neutral(tags[next])
+  claim @has_reached(tags, next) and @is_ready_for(tags, next)
+
+  var unkept = @end  // Only spacers lie between `@end` and here.
+  while @open.last() is some(top) {
+    invariant @has_reached(tags, next)
+    invariant @end <= unkept <= next and are_spacers(tags, @end, unkept)
+
+    fate = fate_of(top.depth, tags.get(next), is_past_barrier: barriers > @section)
+    if fate is :goes_on { break }
+
+    spec from = @end
+    keep_notes(tags, top.depth, edit @end, edit unkept)
+    proof open_blocks_keep_notes(tags, self, from, unkept)
+    proof block_meets_its_fate(tags, top, @end, unkept, next)
+    if fate is :meets_sibling { break }
+
+    spec last = self
+    block = @open.remove(@open.size - 1)
+    blocks = if fate is :ends_run { block.close(@end) } else { block.earlier }
+    add_run(edit @runs, @section, blocks)
+    proof run_is_closed(tags, last, fate is :ends_run, self)
+    proof closed_run_awaits_none(tags, last, next)
+  }
+}
+
+// Adds an item to the open blocks. An entry opens its own too, and takes over its sibling's run.
+fn Gathered.add_item(edit self, tags: [Tag], at: Size, barriers: Size) {
+  proved require at < tags.size
+    and not is_neutral(tags[at])
+    and barriers == section_at(tags, at + 1)
+  proved require @has_reached(tags, at) and @is_ready_for(tags, at)
+  claim @has_read(tags, at + 1)
+
+  if tags[at].kind is :entry {
+    depth = tags[at].depth else 0
     var earlier = List<Block>()
-    spec last_end = end
-    while open.last() is some(top) and (is_past_barrier or not is_inside(tag, top.depth)) {
-      invariant last_end <= end <= unkept <= at and are_spacers(tags, end, unkept)
-      invariant if tag.kind is :entry {
-        every note in 0..end { not may_begin(tags, note, at) }
-      }
-
-      invariant is_sound(tags, runs, open, end) and earlier.is_empty()
-      invariant is_read(tags, runs, open, end)
-      invariant misses_none(tags, runs, open, end) and awaits_siblings(tags, open, end, at + 1)
-
-      // Kept notes never take `end` past a barrier, so these runs are all in one section.
-      invariant has_no_barrier(tags, last_end, end) and section == section_at(tags, end)
-      invariant are_numbered(tags, runs) and every run in runs { run.section <= section }
-
-      spec (kept, last_runs, last_open) = (end, runs, open)
-      keep_notes(tags, top.depth, edit end, edit unkept)
-      proof open_blocks_keep_notes(tags, runs, open, kept, end, unkept)
-      block = open.remove(open.size - 1)
-      if is_inside(tag, block.depth) {
-        // This block holds a barrier, so it can't move, and is left out of its run.
-        proof block_holds_barrier(tags, block, end, at)
-        add_run(edit runs, section, block.earlier)
-        proof run_is_closed(tags, last_runs, last_open, end, section, false, runs, open)
-      } else if is_sibling(tag, block.depth) and not is_past_barrier {
-        proof block_is_whole(tags, block, end, unkept, at)
-        earlier = block.close(end)
-        break
-      } else {
-        // This block is the last of its run.
-        proof block_is_whole(tags, block, end, unkept, at)
-        add_run(edit runs, section, block.close(end))
-        proof run_is_closed(tags, last_runs, last_open, end, section, true, runs, open)
-      }
-
-      proof closed_run_awaits_none(tags, last_runs, last_open, kept, end, at, open)
+    if @open.last() is some(top) and top.depth == depth {
+      earlier = @open.remove(@open.size - 1).close(@end)
     }
 
-    if tag.kind is :entry {
-      open.push(OpenBlock {
-        depth: tag.depth else 0,
-        start: block_start(tags, first_note else at, at),
-        entry: at,
-        earlier,
-      })
-    }
-
-    end = at + 1
-    unkept = end
-    first_note = none
-    section = barriers
+    @open.push(OpenBlock { depth, start: block_start(tags, at), entry: at, earlier })
   }
 
-  while open.last() is some(top) {
-    // The end of the list closes each block as an item would, and the same facts hold.
-    invariant is_sound(tags, runs, open, end) and is_read(tags, runs, open, end)
-    invariant misses_none(tags, runs, open, end)
-    invariant section == section_at(tags, end)
-    invariant are_numbered(tags, runs) and every run in runs { run.section <= section }
-
-    spec (kept, last_runs, last_open) = (end, runs, open)
-    keep_notes(tags, top.depth, edit end, edit unkept)
-    proof open_blocks_keep_notes(tags, runs, open, kept, end, unkept)
-    block = open.remove(open.size - 1)
-    proof block_is_whole(tags, block, end, unkept, tags.size)
-    add_run(edit runs, section, block.close(end))
-    proof run_is_closed(tags, last_runs, last_open, end, section, true, runs, open)
-  }
-
-  runs
+  @end = at + 1
+  @section = barriers
 }
 
 // Moves `end` past the notes that a block at `depth` keeps. Its parent keeps those too, and goes on
@@ -148,17 +140,22 @@ fn keep_notes(tags: [Tag], depth: Int, edit end: Size, edit unkept: Size) {
   }
 }
 
-// Returns where an entry's block starts, given that only notes and spacers lie in `from..entry`.
-fn block_start(tags: [Tag], from: Size, entry: Size) -> Size {
-  proved require from <= entry < tags.size and (from == entry or is_above(tags, from, entry))
-  claim from <= result <= entry and (result == entry or may_begin(tags, result, entry))
-  claim every note in from..result { not may_begin(tags, note, entry) }
+// Returns where an entry's block starts, which is at the first of its leading notes if it has any.
+fn block_start(tags: [Tag], entry: Size) -> Size {
+  proved require entry < tags.size
+  claim result <= entry and (result == entry or may_begin(tags, result, entry))
+  claim every note in 0..result { not may_begin(tags, note, entry) }
 
-  for at in from..entry {
-    if tags[at].kind is :note and not is_inside(tags[at], tags[entry].depth else 0) { return at }
+  var start = entry
+  for at in reverse 0..entry {
+    match tags[at].kind {
+      :note => if not is_inside(tags[at], tags[entry].depth else 0) { start = at }
+      :spacer => {}
+      else => break
+    }
   }
 
-  entry
+  start
 }
 
 // Whether an item belongs in an open block whose entry is at `depth`.

@@ -72,30 +72,61 @@ spec fn awaits_siblings(tags: [Tag], open: [OpenBlock], end: Int, next: Int) -> 
   }
 }
 
-// The notes that the innermost open block keeps are kept by the others too.
-proof fn open_blocks_keep_notes(
-  tags: [Tag],
-  runs: [Run],
-  open: [OpenBlock],
-  from: Int,
-  end: Int,
-  unkept: Int,
-) {
-  require open.size > 0, are_kept_notes(tags, open[open.size - 1].depth, from, end, unkept)
-  require is_sound(tags, runs, open, from), is_read(tags, runs, open, from)
-  require misses_none(tags, runs, open, from)
-  claim is_sound(tags, runs, open, end) and is_read(tags, runs, open, end)
-  claim misses_none(tags, runs, open, end)
-  claim section_at(tags, end) == section_at(tags, from)
+// Whether the runs and the open blocks are right as far as `@end`.
+spec fn Gathered.is_right(self, tags: [Tag]) -> Bool {
+  is_sound(tags, @runs, @open, @end)
+    and is_read(tags, @runs, @open, @end)
+    and misses_none(tags, @runs, @open, @end)
+    and @section == section_at(tags, @end)
+    and are_numbered(tags, @runs)
+    and every run in @runs { run.section <= @section }
 }
 
-// A block ends with the notes that it keeps, if the next item that has a say ends it.
-proof fn block_is_whole(tags: [Tag], block: OpenBlock, end: Size, unkept: Int, next: Int) {
-  require block.start <= block.entry < end <= unkept <= next <= tags.size, block.is_read(tags, end)
-  require are_spacers(tags, end, unkept), every at in end..next { is_neutral(tags[at]) }
-  require unkept == tags.size or not may_trail(tags[unkept], block.depth)
-  require next == tags.size or ends_block(tags[next], block.depth)
-  claim is_block(tags, Block { start: block.start, entry: block.entry, end })
+// What holds while `next` is ending blocks. Nothing since `@end` has had a say, and no block has
+// kept a note that an entry at `next` would begin with.
+spec fn Gathered.has_reached(self, tags: [Tag], next: Int) -> Bool {
+  @end <= next <= tags.size
+    and @is_right(tags)
+    and (every at in @end..next { is_neutral(tags[at]) })
+    and (next == tags.size or awaits_siblings(tags, @open, @end, next + 1))
+    and if is_entry(tags, next) {
+      every note in 0..@end { not may_begin(tags, note, next) }
+    }
+}
+
+// What holds between items. `@end` is just after the last one before `next` that had a say.
+spec fn Gathered.has_read(self, tags: [Tag], next: Int) -> Bool {
+  @end <= next <= tags.size
+    and @is_right(tags)
+    and (every at in @end..next { is_neutral(tags[at]) })
+    and awaits_siblings(tags, @open, @end, @end)
+    and (@end == 0 or not is_neutral(tags[@end - 1]))
+}
+
+// Whether the innermost block, if any, holds the item at `next` or is whole and its sibling, with
+// no barrier on the way.
+spec fn Gathered.is_ready_for(self, tags: [Tag], next: Int) -> Bool {
+  top = @open.last() else return true
+  top.start <= top.entry < @end <= next < tags.size
+    and has_no_barrier(tags, @end, next + 1)
+    and if ends_block(tags[next], top.depth) {
+      is_entry(tags, next)
+        and depth_at(tags, next) == top.depth
+        and is_block(tags, Block { start: top.start, entry: top.entry, end: @end })
+        and any start in @end..next + 1 {
+          are_spacers(tags, @end, start) and not may_trail(tags[start], top.depth)
+        }
+    }
+}
+
+// The notes that the innermost open block keeps are kept by the others too.
+proof fn open_blocks_keep_notes(tags: [Tag], gathered: Gathered, from: Size, unkept: Int) {
+  (open, end) = (gathered.open, gathered.end)
+
+  require open.size > 0, are_kept_notes(tags, open[open.size - 1].depth, from, end, unkept)
+  require Gathered { ..gathered, end: from }.is_right(tags)
+
+  claim gathered.is_right(tags)
 }
 
 spec fn cannot_trade(tags: [Tag], entry: Int) -> Bool {
@@ -106,15 +137,25 @@ spec fn cannot_trade(tags: [Tag], entry: Int) -> Bool {
   }
 }
 
-// A block that goes on after a barrier has no sibling to trade places with.
-proof fn block_holds_barrier(tags: [Tag], block: OpenBlock, end: Int, next: Int) {
-  require block.entry < end <= next < tags.size, block.is_read(tags, end)
-  require every at in end..next { is_neutral(tags[at]) }
-  require not is_neutral(tags[next]), not ends_block(tags[next], block.depth)
-  require section_at(tags, end) < section_at(tags, next + 1)
-  claim cannot_trade(tags, block.entry)
+// A block that `next` ends is whole, once it has the notes that it keeps. One that goes on after a
+// barrier has no sibling to trade places with.
+proof fn block_meets_its_fate(tags: [Tag], block: OpenBlock, end: Size, unkept: Int, next: Int) {
+  require block.start <= block.entry < end <= unkept <= next <= tags.size, block.is_read(tags, end)
+  require are_spacers(tags, end, unkept), every at in end..next { is_neutral(tags[at]) }
+  require unkept == tags.size or not may_trail(tags[unkept], block.depth)
+  require next == tags.size or not is_neutral(tags[next])
 
-  prove belongs_to(tags, next, block.entry)
+  is_ended = next == tags.size or ends_block(tags[next], block.depth)
+
+  claim if is_ended {
+    is_block(tags, Block { start: block.start, entry: block.entry, end })
+  }
+
+  claim if not is_ended and section_at(tags, end) < section_at(tags, next + 1) {
+    cannot_trade(tags, block.entry)
+  }
+
+  if not is_ended { prove belongs_to(tags, next, block.entry) }
 }
 
 // Whether `runs` is what `add_run` makes of `earlier`.
@@ -127,55 +168,31 @@ spec fn has_added(earlier: [Run], section: Int, blocks: [Block], runs: [Run]) ->
 }
 
 // The innermost open block's run is finished, with that block if it can move.
-proof fn run_is_closed(
-  tags: [Tag],
-  last_runs: [Run],
-  last_open: [OpenBlock],
-  end: Size,
-  section: Int,
-  can_move: Bool,
-  runs: [Run],
-  open: [OpenBlock],
-) {
-  require last_open.size > 0, open == last_open[..last_open.size - 1], end <= tags.size
-  require is_sound(tags, last_runs, last_open, end), is_read(tags, last_runs, last_open, end)
-  require misses_none(tags, last_runs, last_open, end), section == section_at(tags, end)
-  require are_numbered(tags, last_runs), every run in last_runs { run.section <= section }
+proof fn run_is_closed(tags: [Tag], last: Gathered, can_move: Bool, gathered: Gathered) {
+  require last.open.size > 0, last.end <= tags.size, last.is_right(tags)
+  require gathered.open == last.open[..last.open.size - 1]
+  require gathered.end == last.end, gathered.section == last.section
 
-  top = last_open[last_open.size - 1]
-  block = Block { start: top.start, entry: top.entry, end }
+  top = last.open[last.open.size - 1]
+  block = Block { start: top.start, entry: top.entry, end: last.end }
   blocks = if can_move { top.earlier + [block] } else { top.earlier }
 
   require if can_move { is_block(tags, block) } else { cannot_trade(tags, top.entry) }
-  require has_added(last_runs, section, blocks, runs)
+  require has_added(last.runs, last.section, blocks, gathered.runs)
 
-  claim is_sound(tags, runs, open, end) and is_read(tags, runs, open, end)
-  claim misses_none(tags, runs, open, end)
-  claim are_numbered(tags, runs) and every run in runs { run.section <= section }
+  claim gathered.is_right(tags)
 }
 
 // Whatever finished that run parts its entries from all later ones.
-proof fn closed_run_awaits_none(
-  tags: [Tag],
-  last_runs: [Run],
-  last_open: [OpenBlock],
-  from: Int,
-  end: Int,
-  next: Int,
-  open: [OpenBlock],
-) {
-  require last_open.size > 0,
-    open == last_open[..last_open.size - 1],
-    0 <= from <= end <= next < tags.size
-  require is_sound(tags, last_runs, last_open, end), is_read(tags, last_runs, last_open, end)
-  require awaits_siblings(tags, last_open, from, next + 1),
-    every at in from..end { is_neutral(tags[at]) }
+proof fn closed_run_awaits_none(tags: [Tag], last: Gathered, next: Int) {
+  (open, end) = (last.open, last.end)
 
-  top = last_open[last_open.size - 1]
+  require open.size > 0, last.has_reached(tags, next)
+  require next == tags.size
+    or last.section < section_at(tags, next + 1)
+    or parts(tags[next], open[open.size - 1].depth)
 
-  require section_at(tags, end) < section_at(tags, next + 1) or parts(tags[next], top.depth)
-
-  claim awaits_siblings(tags, open, end, next + 1)
+  claim next == tags.size or awaits_siblings(tags, open[..open.size - 1], end, next + 1)
 }
 
 pub proof fn blocks_are_unique(tags: [Tag], a: Block, b: Block) {

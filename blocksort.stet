@@ -4,6 +4,7 @@
 pub module
 
 import ./checking { find_linked_misorders, find_misorders }
+import ./keys { key_is_before, keys_of }
 import ./proofs/rereading {
   output_is_settled, output_is_settled_with_links, same_order_gives_same_report,
   same_order_gives_same_turns,
@@ -329,39 +330,4 @@ fn names_of<T>(items: [T], tags: [Tag], names: fn(T) -> Names) -> List<Names> {
   } else {
     Names {}
   })
-}
-
-// Returns each entry's key, or none for one with a NaN, which `<` would tie with everything.
-// Looking for a NaN may read the whole key, so it's done here, and not at each comparison. An entry
-// outside the selection is never compared, so its key is dropped unread.
-fn keys_of<T, K: Ordered>(
-  items: [T],
-  tags: [Tag],
-  selection: Selection,
-  key: fn(T) -> K,
-) -> List<K?> {
-  List.filled_by(items.size, at => if tags[at].kind is :entry {
-    own = key(items[at])
-    if selection.start <= at < selection.end and not has_nan(own) { some(own) } else { none }
-  } else {
-    none
-  })
-}
-
-// `key != key` would read all of any key. `find_min_by` only looks for a NaN in a type that can
-// hold one. It returns the first pair if both have one, and otherwise their numbers decide.
-fn has_nan<K: Ordered>(key: K) -> Bool {
-  claim result == (key != key)
-
-  pairs: [(Int, read K); 2] = [(1, key), (0, key)]
-  pairs.find_min_by(pair => pair) == 0
-}
-
-// An entry with no key goes last.
-fn key_is_before<K: Ordered>(a: K?, b: K?) -> Bool {
-  match (a, b) {
-    (some(left), some(right)) => left < right
-    (some(_), none) => true
-    (none, _) => false
-  }
 }

@@ -4,18 +4,16 @@
 pub module
 
 import ./checking { find_linked_misorders, find_misorders }
-import ./keys { key_is_before, keys_of }
-import ./proofs/rereading {
-  output_is_settled, output_is_settled_with_links, same_order_gives_same_report,
-  same_order_gives_same_turns,
-}
-import ./reading { are_named }
-import ./rules {
-  is_in_linked_order, is_in_order, is_linked_report, is_lower, is_moved_with_links, is_order,
-  is_report, is_safely_moved, is_same_outside, is_settled, is_settled_with_links, is_sorted_from,
-  is_sorted_with_links, names_in,
+import ./keys {
+  key_is_before, keys_give_linked_check, keys_give_linked_sort, keys_give_sort, keys_of,
 }
 import ./placement { find_linked_targets, find_targets, rearranged }
+import ./proofs/rereading { targets_give_sort, targets_give_linked_sort }
+import ./reading { are_named }
+import ./rules {
+  by_key, is_check, is_linked_check, is_linked_sort, is_moved_with_links, is_safely_moved,
+  is_same_outside, is_sort,
+}
 
 pub type Kind =
   | entry         // What is sorted, such as a setting or an import.
@@ -53,6 +51,10 @@ pub data Block { start: Size, entry: Size, end: Size } where start <= entry < en
 // `section` is the number of barriers above them.
 pub data Misorder { section: Size, first: Block, second: Block }
 
+// The claims below are defined in rules.stet. A sort's last claim covers most of what the others
+// say, but it calls the comparison, so it says nothing of one that keeps state. The others don't,
+// and hold for any comparison.
+
 // Returns the items with the sibling blocks of each section in ascending order of their entries'
 // keys. Blocks that tie keep their order, and a key that is or holds a NaN goes last.
 // `classify` is called once for each item, and then `key` once for each entry, from first to last.
@@ -66,28 +68,14 @@ pub fn sort<T: Copy, K: Ordered>(
 ) -> List<T> {
   claim is_permutation(result, items)
   claim is_same_outside(items, selection, result)
-  claim is_safely_moved(items, items.map(classify), selection, result)
-  claim is_sorted_from(
-    items,
-    items.map(classify),
-    selection,
-    (a, b) => is_lower(key(a), key(b)),
-    result,
-  )
-  claim is_settled(items, classify, selection, (a, b) => is_lower(key(a), key(b)), result)
+  claim is_safely_moved(items, classify, selection, result)
+  claim is_sort(items, classify, selection, (a, b) => by_key(key, a, b), result)
 
   tags = items.map(classify)
   keys = keys_of(items, tags, selection, key)
   targets = find_targets(keys, tags, selection, key_is_before)
   output = rearranged(items, targets)
-  proof output_is_settled(
-    items,
-    classify,
-    selection,
-    (a, b) => is_lower(key(a), key(b)),
-    targets,
-    output,
-  )
+  proof keys_give_sort(items, classify, selection, key, keys, targets, output)
   output
 }
 
@@ -101,13 +89,12 @@ pub fn sort_with<T: Copy>(
 ) -> List<T> {
   claim is_permutation(result, items)
   claim is_same_outside(items, selection, result)
-  claim is_safely_moved(items, items.map(classify), selection, result)
-  claim is_sorted_from(items, items.map(classify), selection, before, result)
-  claim is_settled(items, classify, selection, before, result)
+  claim is_safely_moved(items, classify, selection, result)
+  claim is_sort(items, classify, selection, before, result)
 
   targets = find_targets(items, items.map(classify), selection, before)
   output = rearranged(items, targets)
-  proof output_is_settled(items, classify, selection, before, targets, output)
+  proof targets_give_sort(items, classify, selection, before, targets, output)
   output
 }
 
@@ -120,9 +107,7 @@ pub fn check<T, K: Ordered>(
   key: fn(T) -> K,
   selection: Selection = whole_list,
 ) -> List<Misorder> {
-  claim is_report(items, items.map(classify), selection, (a, b) => is_lower(key(a), key(b)), result)
-  claim result.is_empty()
-    == is_in_order(items, items.map(classify), selection, (a, b) => is_lower(key(a), key(b)))
+  claim is_check(items, classify, selection, (a, b) => by_key(key, a, b), result)
 
   tags = items.map(classify)
   keys = keys_of(items, tags, selection, key)
@@ -136,11 +121,9 @@ pub fn check_with<T>(
   before: fn(T, T) -> Bool,
   selection: Selection = whole_list,
 ) -> List<Misorder> {
-  claim is_report(items, items.map(classify), selection, before, result)
-  claim result.is_empty() == is_in_order(items, items.map(classify), selection, before)
+  claim is_check(items, classify, selection, before, result)
 
-  tags = items.map(classify)
-  find_misorders(items, tags, selection, before)
+  find_misorders(items, items.map(classify), selection, before)
 }
 
 // Like `sort`, but linked items keep their order, so each use of a name has the same settings of it
@@ -156,55 +139,15 @@ pub fn sort_linked<T: Copy, K: Ordered>(
 ) -> List<T> {
   claim is_permutation(result, items)
   claim is_same_outside(items, selection, result)
-  claim is_moved_with_links(
-    items,
-    items.map(classify),
-    selection,
-    names_in(items, classify, names),
-    result,
-  )
-  claim is_sorted_with_links(
-    items,
-    items.map(classify),
-    selection,
-    names_in(items, classify, names),
-    (a, b) => is_lower(key(a), key(b)),
-    result,
-  )
-  claim is_settled_with_links(
-    items,
-    classify,
-    selection,
-    names,
-    (a, b) => is_lower(key(a), key(b)),
-    result,
-  )
+  claim is_moved_with_links(items, classify, selection, names, result)
+  claim is_linked_sort(items, classify, selection, names, (a, b) => by_key(key, a, b), result)
 
   tags = items.map(classify)
   named = names_of(items, tags, names)
   keys = keys_of(items, tags, selection, key)
   targets = find_linked_targets(keys, tags, selection, named, key_is_before)
-  prove named == names_in(items, classify, names)
-  proof same_order_gives_same_turns(
-    keys,
-    key_is_before,
-    items,
-    (a, b) => is_lower(key(a), key(b)),
-    tags,
-    selection,
-    named,
-    targets,
-  )
   output = rearranged(items, targets)
-  proof output_is_settled_with_links(
-    items,
-    classify,
-    selection,
-    names,
-    (a, b) => is_lower(key(a), key(b)),
-    targets,
-    output,
-  )
+  proof keys_give_linked_sort(items, classify, selection, names, named, key, keys, targets, output)
   output
 }
 
@@ -219,29 +162,14 @@ pub fn sort_linked_with<T: Copy>(
 ) -> List<T> {
   claim is_permutation(result, items)
   claim is_same_outside(items, selection, result)
-  claim is_moved_with_links(
-    items,
-    items.map(classify),
-    selection,
-    names_in(items, classify, names),
-    result,
-  )
-  claim is_sorted_with_links(
-    items,
-    items.map(classify),
-    selection,
-    names_in(items, classify, names),
-    before,
-    result,
-  )
-  claim is_settled_with_links(items, classify, selection, names, before, result)
+  claim is_moved_with_links(items, classify, selection, names, result)
+  claim is_linked_sort(items, classify, selection, names, before, result)
 
   tags = items.map(classify)
   named = names_of(items, tags, names)
   targets = find_linked_targets(items, tags, selection, named, before)
-  prove named == names_in(items, classify, names)
   output = rearranged(items, targets)
-  proof output_is_settled_with_links(items, classify, selection, names, before, targets, output)
+  proof targets_give_linked_sort(items, classify, selection, names, named, before, targets, output)
   output
 }
 
@@ -255,39 +183,13 @@ pub fn check_linked<T, K: Ordered>(
   key: fn(T) -> K,
   selection: Selection = whole_list,
 ) -> List<Misorder> {
-  claim if is_order(items, items.map(classify), (a, b) => is_lower(key(a), key(b))) {
-    is_linked_report(
-      items,
-      items.map(classify),
-      selection,
-      names_in(items, classify, names),
-      (a, b) => is_lower(key(a), key(b)),
-      result,
-    )
-      and result.is_empty() == is_in_linked_order(
-        items,
-        items.map(classify),
-        selection,
-        names_in(items, classify, names),
-        (a, b) => is_lower(key(a), key(b)),
-      )
-  }
+  claim is_linked_check(items, classify, selection, names, (a, b) => by_key(key, a, b), result)
 
   tags = items.map(classify)
   named = names_of(items, tags, names)
   keys = keys_of(items, tags, selection, key)
   found = find_linked_misorders(keys, tags, selection, named, key_is_before)
-  prove named == names_in(items, classify, names)
-  proof same_order_gives_same_report(
-    keys,
-    key_is_before,
-    items,
-    (a, b) => is_lower(key(a), key(b)),
-    tags,
-    selection,
-    named,
-    found,
-  )
+  proof keys_give_linked_check(items, classify, selection, names, named, key, keys, found)
   found
 }
 
@@ -299,26 +201,11 @@ pub fn check_linked_with<T>(
   before: fn(T, T) -> Bool,
   selection: Selection = whole_list,
 ) -> List<Misorder> {
-  claim if is_order(items, items.map(classify), before) {
-    is_linked_report(
-      items,
-      items.map(classify),
-      selection,
-      names_in(items, classify, names),
-      before,
-      result,
-    )
-      and result.is_empty() == is_in_linked_order(
-        items,
-        items.map(classify),
-        selection,
-        names_in(items, classify, names),
-        before,
-      )
-  }
+  claim is_linked_check(items, classify, selection, names, before, result)
 
   tags = items.map(classify)
-  find_linked_misorders(items, tags, selection, names_of(items, tags, names), before)
+  named = names_of(items, tags, names)
+  find_linked_misorders(items, tags, selection, named, before)
 }
 
 // Returns each item's names. Notes, spacers and barriers have none.

@@ -2,7 +2,15 @@
 // has one becomes none, and goes last. Looking for a NaN may read the whole key, so it's done once,
 // and not at each comparison.
 
-import ./blocksort { Selection, Tag }
+part proofs/keys
+
+import ./blocksort { Misorder, Names, Selection, Tag }
+import ./proofs/rereading { targets_give_sort, targets_give_linked_sort }
+import ./reading { is_entry }
+import ./rules {
+  by_key, does_no_harm, gives_turns, is_in_linked_order, is_in_order, is_linked_check,
+  is_linked_report, is_linked_sort, is_placed, is_sort, keeps_links, names_in, orders_siblings,
+}
 
 // Returns a list that has the key of each entry in the selection, at that entry's position.
 pub fn keys_of<T, K: Ordered>(

@@ -61,7 +61,7 @@ pub fn sort_by_any_answers(
   claim terminates
   claim is_permutation(result, items)
   claim is_same_outside(items, selection, result)
-  claim is_safely_moved(items, items.map(item => item.tag), selection, result)
+  claim is_safely_moved(items, item => item.tag, selection, result)
 
   blocksort.sort_with(items, item => item.tag, (_, _) => answers.pop() else false, selection)
 }
@@ -179,13 +179,7 @@ pub fn sort_linked_by_any_answers(
   claim terminates
   claim is_permutation(result, items)
   claim is_same_outside(items, selection, result)
-  claim is_moved_with_links(
-    items,
-    items.map(item => item.tag),
-    selection,
-    names_in(items, item => item.tag, item => item.names),
-    result,
-  )
+  claim is_moved_with_links(items, item => item.tag, selection, item => item.names, result)
 
   blocksort.sort_linked_with(
     items,

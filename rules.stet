@@ -8,15 +8,70 @@ import ./reading {
   is_owned_by, is_row, is_selected, is_stray, leads_to, may_trade_in, mentions, section_at, sets,
 }
 
-// Whether `output` is `items`, moved in a way that keeps the rules that hold for any comparison.
-pub spec fn is_safely_moved<T: Exact>(
+// What the calls claim of the order. One that takes a key claims it of the comparison `by_key`.
+
+pub spec fn is_sort<T>(
   items: [T],
-  tags: [Tag],
+  classify: fn(T) -> Tag,
+  selection: Selection,
+  before: fn(T, T) -> Bool,
+  output: [T],
+) -> Bool {
+  is_sorted_from(items, items.map(classify), selection, before, output)
+    and is_settled(items, classify, selection, before, output)
+}
+
+pub spec fn is_check<T>(
+  items: [T],
+  classify: fn(T) -> Tag,
+  selection: Selection,
+  before: fn(T, T) -> Bool,
+  found: [Misorder],
+) -> Bool {
+  tags = items.map(classify)
+  is_report(items, tags, selection, before, found)
+    and found.is_empty() == is_in_order(items, tags, selection, before)
+}
+
+pub spec fn is_linked_sort<T>(
+  items: [T],
+  classify: fn(T) -> Tag,
+  selection: Selection,
+  names: fn(T) -> Names,
+  before: fn(T, T) -> Bool,
+  output: [T],
+) -> Bool {
+  (tags, named) = (items.map(classify), names_in(items, classify, names))
+  is_sorted_with_links(items, tags, selection, named, before, output)
+    and is_settled_with_links(items, classify, selection, names, before, output)
+}
+
+pub spec fn is_linked_check<T>(
+  items: [T],
+  classify: fn(T) -> Tag,
+  selection: Selection,
+  names: fn(T) -> Names,
+  before: fn(T, T) -> Bool,
+  found: [Misorder],
+) -> Bool {
+  (tags, named) = (items.map(classify), names_in(items, classify, names))
+  if is_order(items, tags, before) {
+    is_linked_report(items, tags, selection, named, before, found)
+      and found.is_empty() == is_in_linked_order(items, tags, selection, named, before)
+  }
+}
+
+// The rules about a whole output or report.
+
+// Whether `output` is `items`, moved in a way that keeps the rules that hold for any comparison.
+pub spec fn is_safely_moved<T>(
+  items: [T],
+  classify: fn(T) -> Tag,
   selection: Selection,
   output: [T],
 ) -> Bool {
   any targets: List<Int> {
-    is_placed(items, targets, output) and does_no_harm(tags, selection, targets)
+    is_placed(items, targets, output) and does_no_harm(items.map(classify), selection, targets)
   }
 }
 
@@ -328,6 +383,8 @@ pub spec fn is_lower<K: Ordered>(left: K, right: K) -> Bool {
   if left != left { false } else if right != right { true } else { left < right }
 }
 
+pub spec fn by_key<T, K: Ordered>(key: fn(T) -> K, a: T, b: T) -> Bool { is_lower(key(a), key(b)) }
+
 // The rules about links.
 
 // The names that count, which are those of entries and continuations.
@@ -341,18 +398,19 @@ pub spec fn names_in<T>(items: [T], classify: fn(T) -> Tag, names: fn(T) -> Name
 
 // Whether `output` is `items`, moved in a way that keeps the rules for any comparison, and the
 // links.
-pub spec fn is_moved_with_links<T: Exact>(
+pub spec fn is_moved_with_links<T>(
   items: [T],
-  tags: [Tag],
+  classify: fn(T) -> Tag,
   selection: Selection,
-  names: [Names],
+  names: fn(T) -> Names,
   output: [T],
 ) -> Bool {
+  (tags, named) = (items.map(classify), names_in(items, classify, names))
   any targets: List<Int> {
     is_placed(items, targets, output)
       and does_no_harm(tags, selection, targets)
-      and keeps_links(names, targets)
-      and keeps_meaning(names, targets)
+      and keeps_links(named, targets)
+      and keeps_meaning(named, targets)
   }
 }
 

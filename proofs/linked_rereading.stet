@@ -147,19 +147,21 @@ proof fn output_is_in_linked_order<T>(
   }
 }
 
-pub proof fn output_is_settled_with_links<T>(
+pub proof fn targets_give_linked_sort<T>(
   items: [T],
   classify: fn(T) -> Tag,
   selection: Selection,
   names: fn(T) -> Names,
+  named: [Names],
   before: fn(T, T) -> Bool,
   targets: [Int],
   output: [T],
 ) {
-  (tags, named) = (items.map(classify), names_in(items, classify, names))
+  tags = items.map(classify)
 
-  require items.size <= Size.largest(), is_safe(tags, targets), is_placed(items, targets, output)
-  require keeps_outside(selection, targets)
+  require named == names_in(items, classify, names)
+  require items.size <= Size.max_items(), is_placed(items, targets, output)
+  require does_no_harm(tags, selection, targets), keeps_links(named, targets)
   require if is_order(items, tags, before) {
     gives_turns(items, tags, selection, named, before, targets)
   }
@@ -169,7 +171,7 @@ pub proof fn output_is_settled_with_links<T>(
     every at, to in targets { to == at }
   }
 
-  claim is_settled_with_links(items, classify, selection, names, before, output)
+  claim is_linked_sort(items, classify, selection, names, before, output)
 
   if is_order(items, tags, before) {
     (output_tags, output_names) = (output.map(classify), names_in(output, classify, names))
@@ -177,60 +179,5 @@ pub proof fn output_is_settled_with_links<T>(
     output_is_in_linked_order(
       items, tags, selection, named, before, targets, output, output_tags, output_names,
     )
-  }
-}
-
-// The rules say the same of the keys as of the items that they were made from.
-pub proof fn same_order_gives_same_turns<K, T>(
-  keys: [K],
-  key_before: fn(K, K) -> Bool,
-  items: [T],
-  before: fn(T, T) -> Bool,
-  tags: [Tag],
-  selection: Selection,
-  names: [Names],
-  targets: [Int],
-) {
-  require agree_in(keys, key_before, items, before, tags, selection)
-  claim if gives_turns(keys, tags, selection, names, key_before, targets) {
-    gives_turns(items, tags, selection, names, before, targets)
-  }
-
-  claim if is_in_linked_order(items, tags, selection, names, before) {
-    is_in_linked_order(keys, tags, selection, names, key_before)
-  }
-}
-
-pub proof fn same_order_gives_same_report<K, T>(
-  keys: [K],
-  key_before: fn(K, K) -> Bool,
-  items: [T],
-  before: fn(T, T) -> Bool,
-  tags: [Tag],
-  selection: Selection,
-  names: [Names],
-  found: [Misorder],
-) {
-  require agree_in(keys, key_before, items, before, tags, selection)
-  claim if is_linked_report(keys, tags, selection, names, key_before, found) {
-    is_linked_report(items, tags, selection, names, before, found)
-  }
-}
-
-// Whether the entries in the selection compare as their keys do.
-spec fn agree_in<K, T>(
-  keys: [K],
-  key_before: fn(K, K) -> Bool,
-  items: [T],
-  before: fn(T, T) -> Bool,
-  tags: [Tag],
-  selection: Selection,
-) -> Bool {
-  keys.size == items.size == tags.size and every a in selection.start..selection.end {
-    every b in selection.start..selection.end {
-      if is_entry(tags, a) and is_entry(tags, b) {
-        key_before(keys[a], keys[b]) == before(items[a], items[b])
-      }
-    }
   }
 }

@@ -10,9 +10,9 @@ import ../reading {
   is_selected, is_unparted, leads_to, may_begin, may_trade, may_trade_in, may_trail, parts,
 }
 import ../rules {
-  could_rise, gives_turns, holds_back, is_in_linked_order, is_in_order, is_linked_report, is_order,
-  is_placed, is_placement, is_read_alike, is_safe, is_settled, is_settled_with_links, keeps_block,
-  keeps_outside, keeps_owners, names_in, orders_siblings,
+  could_rise, does_no_harm, gives_turns, holds_back, is_in_linked_order, is_in_order,
+  is_linked_sort, is_linked_report, is_order, is_placed, is_placement, is_read_alike, is_safe,
+  is_sort, keeps_block, keeps_links, keeps_outside, keeps_owners, names_in, orders_siblings,
 }
 
 spec fn is_safe_move(tags: [Tag], targets: [Int], output: [Tag]) -> Bool {
@@ -337,7 +337,7 @@ proof fn output_has_an_order<T>(
   }
 }
 
-pub proof fn output_is_settled<T>(
+pub proof fn targets_give_sort<T>(
   items: [T],
   classify: fn(T) -> Tag,
   selection: Selection,
@@ -347,8 +347,8 @@ pub proof fn output_is_settled<T>(
 ) {
   tags = items.map(classify)
 
-  require items.size <= Size.largest(), is_safe(tags, targets), is_placed(items, targets, output)
-  require keeps_outside(selection, targets)
+  require items.size <= Size.max_items(), is_placed(items, targets, output)
+  require does_no_harm(tags, selection, targets)
   require if is_order(items, tags, before) {
     orders_siblings(items, tags, selection, before, targets)
   }
@@ -357,7 +357,7 @@ pub proof fn output_is_settled<T>(
     every at, to in targets { to == at }
   }
 
-  claim is_settled(items, classify, selection, before, output)
+  claim is_sort(items, classify, selection, before, output)
 
   if is_order(items, tags, before) {
     prove is_placed(tags, targets, output.map(classify))

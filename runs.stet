@@ -92,7 +92,7 @@ fn Gathered.end_blocks(edit self, tags: [Tag], next: Size, barriers: Size) {
     if fate is :meets_sibling { break }
 
     spec last = self
-    block = @open.remove(@open.size - 1)
+    block = @open.pop() else never
     blocks = if fate is :ends_run { block.close(@end) } else { block.earlier }
     add_run(edit @runs, @section, blocks)
     proof run_is_closed(tags, last, fate is :ends_run, self)
@@ -100,7 +100,7 @@ fn Gathered.end_blocks(edit self, tags: [Tag], next: Size, barriers: Size) {
   }
 }
 
-// Adds an item to the open blocks. An entry opens its own too, and takes over its sibling's run.
+// Adds an item to the open blocks. An entry opens its own too, in the place of any sibling.
 fn Gathered.add_item(edit self, tags: [Tag], at: Size, barriers: Size) {
   proved require at < tags.size
     and not is_neutral(tags[at])
@@ -109,13 +109,14 @@ fn Gathered.add_item(edit self, tags: [Tag], at: Size, barriers: Size) {
   claim @has_read(tags, at + 1)
 
   if tags[at].kind is :entry {
-    depth = tags[at].depth else 0
-    var earlier = List<Block>()
-    if @open.last() is some(top) and top.depth == depth {
-      earlier = @open.remove(@open.size - 1).close(@end)
+    (depth, start) = (tags[at].depth else 0, block_start(tags, at))
+    if edit @open.last() is some(top) and top.depth == depth {
+      top.earlier.push(Block { start: top.start, entry: top.entry, end: @end })
+      top.start = start
+      top.entry = at
+    } else {
+      @open.push(OpenBlock { depth, start, entry: at, earlier: [] })
     }
-
-    @open.push(OpenBlock { depth, start: block_start(tags, at), entry: at, earlier })
   }
 
   @end = at + 1

@@ -82,7 +82,10 @@ If a file is read from top to bottom, sorting it can change what it means. So sa
 ```stet
 import local/blocksort { Names, Tag }
 
-fn classify(line: Str) -> Tag { Tag { kind: if line.starts_with("#") { :note } else { :entry } } }
+fn classify(line: Str) -> Tag {
+  if line.is_blank() { return Tag { kind: :spacer } }
+  Tag { kind: if line.starts_with("#") { :note } else { :entry } }
+}
 
 fn key(line: Str) -> Str { line.trim_prefix("export ").cut('=').0 }
 

@@ -9,6 +9,10 @@ test "a line that begins with export sets its name, and sorts by it" {
     == ["export APP=shop", "HOST=db", "export PORT=5432", url]
 }
 
+test "blank lines keep their gaps" {
+  expect sorted(["Z=1", "", "B=$Z", "", "A=2"]) == ["A=2", "", "Z=1", "", "B=$Z"]
+}
+
 // Any file in the forms that README.md says the example reads. The names are few, so that they
 // repeat, and some begin with another, or with `export`.
 

@@ -1,7 +1,10 @@
 # blocksort
-Sorts the entries in a flat list while carrying their leading notes and trailing continuations along, leaving section barriers and spacing where they were. Use it to alphabetize settings or imports without stranding the comments that explain them.
+blocksort is a Stet package that sorts the settings or the imports in a file without stranding the comments that explain them. A comment moves with the line below it, and a wrapped value moves with the line above it, while headings and blank lines stay where they were. The package can also check a file, and report what's out of order without moving anything.
 
-Add it to a project with `stet add PATH/TO/blocksort local/blocksort`. You say what each item is and what to sort by, and the items can be of any type.
+It knows no file format. You give it a list of *items*, which are usually lines but may be of any type, and you say what each one is and what to sort by.
+
+## Sorting a file
+Add the package to your project with `stet add PATH/TO/blocksort local/blocksort`. Then save this program as src/main.stet, and run `stet run src/main.stet`. Its `classify` says what each line is, and its `key` says what a setting is sorted by.
 
 ```stet
 import local/blocksort { Tag }
@@ -25,6 +28,7 @@ fn main() {
   for line in blocksort.sort(lines, classify, key) { Console.print(line) }
 }
 ```
+It reports the settings that are out of order, and then prints the file sorted.
 ```text
 line 4 should come before line 3
 [server]
@@ -35,46 +39,57 @@ timeout = 30
 ```
 This example reads `[headings]`, `#` comments, blank lines and `name = value` settings. A line that begins with a space, a tab, `]` or `}` is a continuation, and stays with the setting above it. Settings are sorted by name, so those of one name keep their order. **It misses any other form,** such as a list whose items aren't indented, or a value that uses another setting (see [Links](#links)).
 
-A heading has depth 0, so that it ends every block above it. With no depth it would end none, and an indented line just below it would belong to the last entry of the section before, which then couldn't move.
+## The five kinds of item
+`classify` returns a `Tag`, whose `kind` is one of these.
 
-demo/main.stet does the same for a file with nested settings.
+| Kind | What it is | Where it goes |
+|-|-|-|
+| `:entry` | It's something to sort, such as a setting. | It's sorted among the entries around it. |
+| `:note` | It explains an entry, as a comment does. | It goes with the entry that follows it, even across spacers. |
+| `:continuation` | It's more of an entry, as a wrapped line is. | It goes with the entry above it. |
+| `:spacer` | It's spacing, such as a blank line. | It keeps its gap, so one after the second entry is still after the second entry. |
+| `:barrier` | It ends a *section*, as a heading does. | It stays at its position, and nothing crosses it, so each section is sorted on its own. |
 
-## Calls
-| Call | What it returns |
+An entry with its notes and continuations is a *block*. A block moves as one piece, along with any spacer that's inside it.
+
+To keep a file's header at the top, tag it as a barrier, or it will go with the first entry. To sort each paragraph on its own, tag blank lines as barriers.
+
+## Nested entries
+A tag may also have a *depth*, as in `Tag { kind: :entry, depth: 2 }`. Depths are only compared, so they may be levels or columns. An entry that's deeper than the one above it is a *child* of that one, and is part of its block. Blocks that have the same parent and the same depth are *siblings*, and a block is only sorted among its siblings. demo/main.stet sorts a file with nested settings.
+
+A block is *open* until an item below it ends it, such as an entry that's no deeper than its own.
+
+| Kind | With a depth | With none |
+|-|-|-|
+| `:entry` | It's a child of the nearest shallower entry whose block is still open. | It's at depth 0. |
+| `:note` | It stays with the block above, if it's deeper than that block's entry. | It's never deeper than an entry. |
+| `:continuation` | It ends any deeper blocks first, so a closing bracket can follow its entry's children. | It extends the innermost open block. |
+| `:spacer` | The depth is ignored. | It's the same. |
+| `:barrier` | It ends the blocks at that depth or deeper. | It ends no block, so children and continuations may follow it. |
+
+A block keeps the notes that follow it for as long as each is deeper than its entry, across spacers but not across a barrier. So a commented-out last child stays under its parent. The next entry's notes begin at the first one that's no deeper than it, and all from there go with it. A deeper note before those, which no block keeps, stays where it is.
+
+A block that has a barrier inside it stays where it is, and its siblings are sorted on each side of it. That's why the first example gives a heading depth 0, which ends every block above it. With no depth, an indented line just below the heading would belong to the last entry of the section before, which then couldn't move. NOTES.md has the other odd cases.
+
+## The calls
+| Call | What it does |
 |-|-|
-| `sort(items, classify, key)` | A new list, with sibling blocks in ascending order of their entries' keys. Ties keep their order. |
-| `check(items, classify, key)` | A `Misorder` for the first pair of blocks out of order in each section. It's empty if `sort` would move nothing. |
-| `sort_with(items, classify, before)` | The same as `sort`, where `before(a, b)` says whether entry `a` has to come before entry `b`. |
-| `check_with(items, classify, before)` | The same as `check`, for that order. |
-| `sort_linked(items, classify, names, key)` | The same as `sort`, except that linked items keep their order. See [Links](#links). |
-| `check_linked(items, classify, names, key)` | The same as `check`, for that order. It's empty if `sort_linked` would move nothing. |
-| `sort_linked_with(items, classify, names, before)` | The same as `sort_linked`, by a comparison. |
-| `check_linked_with(items, classify, names, before)` | The same as `check_linked`, by a comparison. |
+| `sort(items, classify, key)` | It returns a new list, with sibling blocks in ascending order of their entries' keys. Ties keep their order, and a key that holds a NaN goes last. |
+| `check(items, classify, key)` | It returns a `Misorder` for the first pair of blocks out of order in each section. It's empty if `sort` would move nothing. |
+| `sort_with(items, classify, before)` | It does the same as `sort`, where `before(a, b)` says whether entry `a` has to come before entry `b`. |
+| `check_with(items, classify, before)` | It does the same as `check`, for that order. |
+| `sort_linked(items, classify, names, key)` | It does the same as `sort`, except that linked items keep their order. See [Links](#links). |
+| `check_linked(items, classify, names, key)` | It does the same as `check`, for that order. It's empty if `sort_linked` would move nothing. |
+| `sort_linked_with(items, classify, names, before)` | It does the same as `sort_linked`, by a comparison. |
+| `check_linked_with(items, classify, names, before)` | It does the same as `check_linked`, by a comparison. |
 
 Each call may be given a `Selection` as its last argument. See [Selections](#selections).
 
 A `Misorder` has its `section`, which is the number of barriers above it, and two sibling blocks, `first` and `second`. Without links, they're neighbors. Each `Block` has the position of its `entry`, and covers `start..end` of the input. All of these count from 0.
 
-`classify` is called once for each item, from first to last, so it can keep state such as a count of open brackets. No list is refused, and there's no limit on depth. The time is O(n log n), and a million lines take about a second. Keys are only read as far as they differ, so one may be as long as `lines[at..]`, unless its type holds a float.
-
-**Long keys that hold floats are slower.** A key with a NaN anywhere in it goes last, so if the type of the keys holds a float, each key in the selection is read once to its end. With keys such as `numbers[at..]` or `(score, lines[at..])` that's quadratic, and a million lines take minutes. Use a shorter key, or a comparison, as in `sort_with(items, classify, (a, b) => numbers[a..] < numbers[b..])`. That doesn't look for NaNs, so rule them out or place them yourself.
+`classify` is called once for each item, from first to last, so it can keep state such as a count of open brackets. No list is refused, and there's no limit on depth.
 
 Sorting again changes nothing, provided that `classify` gives each item the same tag after it has moved, and that `before` is a consistent order that uses `<` or `>`, and not `<=`.
-
-## Kinds and depths
-`classify` returns a `Tag`, which has a `kind` and may have a `depth`, as in `Tag { kind: :entry, depth: 2 }`. Depths are only compared, so they may be levels or columns. A *block* is an entry with its notes, continuations and children.
-
-| Kind | Where it goes | Its depth |
-|-|-|-|
-| `:entry` | It's sorted among its siblings, which have the same parent and the same depth. | Makes it a child of the nearest shallower entry whose block is still open. With none, it's at depth 0. |
-| `:note` | With the entry that follows it, even across spacers, unless it's deeper. Tag a file's header as a barrier to keep it at the top. | Keeps it with the block above, if it's deeper than that block's entry. With none, it's never deeper. |
-| `:continuation` | With an entry above it. | Ends any deeper blocks first, so a closing bracket can follow its entry's children. With none, it extends the innermost open block. |
-| `:spacer` | It keeps its gap: one after the second sibling stays after the second sibling. One inside a block travels with it. | Is ignored. |
-| `:barrier` | It stays at its position, and nothing crosses it. Tag blank lines as barriers to sort each paragraph on its own. | Ends the blocks at that depth or deeper. With none, it ends no block, so children and continuations may follow it. |
-
-A block keeps the notes that follow it for as long as each is deeper than its entry, across spacers but not across a barrier. So a commented-out last child stays under its parent. The next entry's notes begin at the first one that's no deeper than it, and all from there go with it. A deeper note before those, which no block keeps, stays where it is.
-
-A block that has a barrier inside it stays where it is, and its siblings are sorted on each side of it. NOTES.md has the other odd cases.
 
 ## Links
 If a file is read from top to bottom, sorting it can change what it means. So say which names each line *sets* and *uses*, and the lines that depend on each other keep their order.
@@ -124,7 +139,7 @@ This example reads `#` comments, blank lines, and one setting to a line. A line 
 - Siblings are placed one at a time. A block is *ready* once every earlier sibling that it's linked to, or ties with, has been placed, and the next one placed is the ready block that sorts first. So a block waits for what it needs, and doesn't pull that up.
 - Two siblings are out of order if the second sorts before the first, isn't linked to it, and is neither linked to nor tied with any sibling between them. If several blocks could be a pair's first, checking reports the nearest.
 
-No list is refused. The time is O(n log n), where n counts the items and their names, and a million lines with a few names each take a few seconds. Long keys that hold floats have [the same limit](#calls) as without links, and `sort_linked_with` and `check_linked_with` are the way round it. Sorting again changes nothing, provided that `names` too gives each item the same answer after it has moved.
+No list is refused, whatever its links. Sorting again changes nothing, provided that `names` too gives each item the same answer after it has moved.
 
 **To keep siblings in order, give them equal keys.** That's what a command's list of arguments needs, and it works with links or without.
 
@@ -156,13 +171,18 @@ app
 ```
 - A block is *selected* if all of it is in the selection. Selected siblings are sorted at every depth and in every section, and nothing outside the selection moves.
 - **A block that the selection cuts stays where it is,** and checking doesn't report it. So to move an entry, select its notes, continuations and children too. The selected children of a block that's cut are still sorted.
-- Checking reports each section's first pair of selected blocks out of order. Positions and sections still count from the top of the list.
+- Checking reports each section's first pair of selected blocks out of order. Blocks and links are still those of the whole list, and positions and sections count from its top.
 - No selection is refused. One that runs past either end of the list stops there, and one whose start isn't below its end selects nothing. The default is `blocksort.whole_list`.
 
-`classify`, `names` and `key` are still called for the whole list, so the time depends on its size, however little is selected. Only the entries of selected blocks are compared, and the keys outside the selection are never read, so it doesn't matter how long they are if they're cheap to make.
+## Speed
+The time is O(n log n), and a million lines take about a second. With links, n counts the items and their names, and a million lines with a few names each take a few seconds. Keys are only read as far as they differ, so one may be as long as `lines[at..]`, unless its type holds a float.
+
+With a selection, `classify`, `names` and `key` are still called for the whole list, so the time depends on its size, however little is selected. Only the entries of selected blocks are compared, and the keys outside the selection are never read, so it doesn't matter how long they are if they're cheap to make.
+
+**Long keys that hold floats are slower.** A key with a NaN anywhere in it goes last, so if the type of the keys holds a float, each key in the selection is read once to its end. With keys such as `numbers[at..]` or `(score, lines[at..])` that's quadratic, with links or without, and a million lines take minutes. Use a shorter key, or one of the calls that take a comparison, as in `sort_with(items, classify, (a, b) => numbers[a..] < numbers[b..])`. Those don't look for NaNs, so rule them out or place them yourself.
 
 ## What's proved
-These rules hold for every list, well formed or not, and with any selection or none. They're proved for Text keys and for comparisons. [Where the proofs stop](#where-the-proofs-stop) has the limits that they share. reading.stet says what a block, a sibling and a link are, and rules.stet states the rules.
+These rules hold for every list, well formed or not, and with any selection or none. They're proved for Text keys and for comparisons. [Where the proofs stop](#where-the-proofs-stop) has the limits that they share. reading.stet says what a block, a sibling and a link are, rules.stet states the rules, and proved.stet shows what backs each promise below.
 
 Here, *siblings* are blocks that are allowed to trade places: they have the same parent and depth, no barrier is in or between them, and no continuation of their parent is between them. A block is *selected* if all of it is in the selection, so with no selection every block is. An entry whose block is cut may be left out of order, and checking won't report it.
 
@@ -198,17 +218,13 @@ Here, *siblings* are blocks that are allowed to trade places: they have the same
 - The proofs rely on what Stet's standard library claims of its sort, its heap and its maps. Some of that is assumed and not proved, such as that its sort only compares items of the list.
 
 ## What's only tested
-- That `classify`, `names` and `key` are called once each, in order, and that only the entries of selected blocks are compared.
-- That selecting the whole list gives the very same answers as giving no selection. What's proved is that both work on the same blocks, and keep the same rules.
-- That if no items are linked, the calls with links give the same answers as those without.
-- A `classify` that keeps state, such as a count of open brackets.
-- Other types of key, such as an integer or a tuple that holds a NaN, and float keys with links.
-- The time that a call takes, on a million items, flat, nested, in sections and with many blocks that end above one row of notes, and that one long key doesn't slow the comparing of the others. All the keys may be long if their type holds no float, which relies on how the standard library looks for a NaN, and so may any that are outside a selection. With links, the tests have one name that all the items set, one that half of them use, long chains, and links between very deep items. With a selection, they have one long run, and many nested blocks that it cuts.
-- That a program can add the package and be released, with a comparison that keeps state, with closures that may panic, or under `must not panic`, where its release proves the package's guards.
-- That the examples on this page run, and print what's shown. The first example and the example of links also keep the meaning of generated files in the forms that they read.
+- `classify`, `names` and `key` are called once each, in order, and only the entries of selected blocks are compared.
+- A `classify` may keep state, such as a count of open brackets.
+- Selecting the whole list gives the very same answers as giving no selection. What's proved is that both work on the same blocks, and keep the same rules.
+- If no items are linked and the order is consistent, the calls with links give the same answers as those without.
+- The rules hold for other types of key, such as an integer or a tuple that holds a NaN, and for float keys with links.
+- The calls are as fast as [Speed](#speed) says. For long keys whose type holds no float, that relies on how Stet's `min` looks for a NaN.
+- A program can add the package and be released, with a comparison that keeps state, with closures that may panic, or under `must not panic`, where its release proves the package's guards.
+- The examples on this page run, and print what's shown. The first example and the example of links also keep the meaning of generated files in the forms that they read.
 
-The tests also compare the package with a slow model, which would notice if the code and the rules had the same wrong idea. They try every list of up to five items made from twelve different tags, which include notes at three depths, with its keys in every order, ties included. They try every list of six with falling keys, and with every choice of two keys if its notes have no depth, and longer generated and random ones.
-
-The calls with links have a slow model of their own. It's compared on five siblings with every choice of links and every order of keys, on every list of up to five items made from six tags, with falling keys and one name, and on longer generated and random lists.
-
-Both models take a selection. Without links, the tests try every selection of every list of up to five items made from the twelve tags, with falling keys. With links and without, they try random selections of longer lists.
+The tests also compare the calls with slow models, on many short lists and on longer random ones. Those would notice if the code and the rules had the same wrong idea.

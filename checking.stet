@@ -39,10 +39,6 @@ pub fn find_misorders<T>(
 
     proof run_is_of_neighbors(tags, run.blocks)
     for slot in 1..run.blocks.size {
-      invariant every at in 1..slot {
-        not before(items[run.blocks[at].entry], items[run.blocks[at - 1].entry])
-      }
-
       (first, second) = (run.blocks[slot - 1], run.blocks[slot])
       if before(items[second.entry], items[first.entry]) {
         keep_earliest(edit found, Misorder { section: run.section, first, second })

@@ -51,9 +51,7 @@ pub fn find_targets<T>(
   }
 
   runs = find_selected_runs(tags, selection)
-  targets = place_runs(items, tags, selection, before, runs, orders: none)
-  proof runs_order_siblings(items, tags, selection, before, runs, targets)
-  targets
+  place_runs(items, tags, selection, before, runs, orders: none)
 }
 
 // Like `find_targets`, but linked items keep their order. If this were `pub`, each importer would
@@ -120,7 +118,11 @@ fn place_runs<T>(
   for index, run in reverse runs {
     // The rules hold after each run, and not only at the end.
     invariant has_moved(tags, selection, runs, index, steps)
+
+    // A run stays in the order that it was given, while those inside it move.
     invariant if orders is some(given) { has_placed(runs, given, index, targets_of(steps)) }
+
+    // Or it stays sorted. This is kept apart, so that the rest is proved for any comparison.
     invariant if orders is none {
       has_sorted(items, tags, selection, before, runs, index, targets_of(steps))
     }

@@ -38,6 +38,7 @@ pub fn find_runs(tags: [Tag]) -> List<Run> {
   var gathered = Gathered {}
   var barriers: Size = 0
   for at, tag in tags {
+    // The runs so far are right, and miss no siblings but those that are still open.
     invariant gathered.has_read(tags, at) and barriers == section_at(tags, at)
 
     if tag.kind is :barrier { barriers += 1 }
@@ -80,7 +81,6 @@ fn Gathered.end_blocks(edit self, tags: [Tag], next: Size, barriers: Size) {
   var unkept = @end  // Only spacers lie between `@end` and here.
   while @open.last() is some(top) {
     invariant @has_reached(tags, next)
-    invariant @end <= unkept <= next and are_spacers(tags, @end, unkept)
 
     fate = fate_of(top.depth, tags.get(next), is_past_barrier: barriers > @section)
     if fate is :goes_on { break }

@@ -101,9 +101,6 @@ fn Waits.of(links: [List<Size>]) -> Waits {
         count == if slot < second { links[slot].size } else if slot == second { done } else { 0 }
       }
 
-      invariant waits.is_valid(links.size)
-        and waits.has_links(links[..second])
-        and waits.has_only(links)
       invariant every added in earlier[..done] { waits.has(added, second) }
 
       waits.add(first, second)

@@ -54,10 +54,5 @@ proof fn every_misorder_is_covered<T>(
     }
   } by {
     neighbors_are_in_a_run(tags, selection, runs, first, second)
-    prove every run in runs {
-      every block in run.blocks { section_at(tags, block.start) == run.section }
-    } by {
-      run_is_of_neighbors(tags, run.blocks)
-    }
   }
 }

@@ -65,11 +65,6 @@ proof fn next_run_is_placed(
   require every at, slot in order { sorted[at] == blocks[slot] }
 
   claim has_placed(runs, orders, index, targets)
-
-  prove every slot, block in blocks { sorted[position_in(order, slot)] == block }
-  prove places_run(blocks, order, targets)
-  prove every done in index + 1..runs.size { places_run(runs[done].blocks, orders[done], targets) }
-  if is_unchanged(order) { prove sorted == blocks }
 }
 
 // An order that keeps the links that are listed keeps the others too.

@@ -105,8 +105,6 @@ proof fn passing_is_rising<T>(
   if could_rise(items, tags, selection, names, before, blocks[i], blocks[j]) {
     prove every k in i + 1..j {
       not holds_back(items, tags, selection, names, before, blocks[k], blocks[j])
-    } by {
-      prove may_trade_in(tags, selection, blocks[i], blocks[k])
     }
 
     prove every linked in links[j] { are_linked_slots(names, blocks, linked, j) }

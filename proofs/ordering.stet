@@ -83,20 +83,6 @@ proof fn shuffle_keeps_outer_run(outer: [Block], run: Run, earlier: [Int], targe
   claim keeps_run(outer, earlier, targets)
 }
 
-proof fn runs_order_siblings<T>(
-  items: [T],
-  tags: [Tag],
-  selection: Selection,
-  before: fn(T, T) -> Bool,
-  runs: [Run],
-  targets: [Int],
-) {
-  require are_selected_runs(tags, selection, runs), items.size == tags.size == targets.size
-  claim if every run in runs { orders_run(items, run.blocks, before, targets) } {
-    orders_siblings(items, tags, selection, before, targets)
-  }
-}
-
 // If no neighbors are out of order, then no two blocks of a run are, so sorting leaves it as it is.
 proof fn sorting_leaves_ordered_run<T>(
   items: [T],
@@ -162,7 +148,6 @@ proof fn next_run_is_sorted<T>(
   if not is_order(items, tags, before) { return }
   blocks = runs[index].blocks
   sorting_orders_run(items, tags, before, blocks, sorted, targets)
-  prove every done in runs[index..] { orders_run(items, done.blocks, before, targets) }
   if is_in_order(items, tags, selection, before) {
     sorting_leaves_ordered_run(items, tags, selection, before, blocks, sorted, targets)
   }

@@ -286,10 +286,6 @@ proof fn run_has_sibling(
     if block.entry == first.entry { block == first }
   }
 
-  prove every block in runs[both].blocks {
-    if block.entry == second.entry { block == second }
-  }
-
   prove runs[both].blocks.has(first) and runs[both].blocks.has(second)
   prove every run in runs {
     every block in run.blocks { splits(block.start, run) or splits(block.end, run) }

@@ -161,7 +161,6 @@ proof fn link_leads_back(
     if k == j {
       link_leads_back(tags, names, runs, item_links, links, index, i, j, a, near)
     } else {
-      prove spans(blocks, k, j, near, b)
       prove lists(links, index, k, j)
     }
   }
@@ -179,10 +178,6 @@ pub proof fn runs_are_covered(
   require has_joined(runs, item_links, item_links.size, links)
   claim links.size == runs.size
   claim every index, run in runs { covers_run(names, run.blocks, links[index]) } by {
-    prove every j, earlier in links[index] {
-      every i in earlier { are_linked_slots(names, run.blocks, i, j) }
-    }
-
     prove every j in 0..run.blocks.size {
       every i in 0..j {
         every a in run.blocks[i].start..run.blocks[i].end {

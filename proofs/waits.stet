@@ -122,8 +122,6 @@ proof fn next_turn_is_taken(
     if waits.counts[other] == 0 and position_in(last_turns, other) == last_turns.size {
       ranks[slot] <= rank
     }
-  } by {
-    prove last_ready.count(each => each.1 == other) == 1
   }
 }
 

@@ -64,7 +64,7 @@ A block is *open* until an item below it ends it, such as an entry that's no dee
 | `:entry` | It's a child of the nearest shallower entry whose block is still open. | It's at depth 0. |
 | `:note` | It stays with the block above, if it's deeper than that block's entry. | It's never deeper than an entry. |
 | `:continuation` | It ends any deeper blocks first, so a closing bracket can follow its entry's children. | It extends the innermost open block. |
-| `:spacer` | The depth is ignored. | It's the same. |
+| `:spacer` | The depth is ignored. | It doesn't need one. |
 | `:barrier` | It ends the blocks at that depth or deeper. | It ends no block, so children and continuations may follow it. |
 
 A block keeps the notes that follow it for as long as each is deeper than its entry, across spacers but not across a barrier. So a commented-out last child stays under its parent. The next entry's notes begin at the first one that's no deeper than it, and all from there go with it. A deeper note before those, which no block keeps, stays where it is.

@@ -51,9 +51,9 @@ pub data Block { start: Size, entry: Size, end: Size } where start <= entry < en
 // `section` is the number of barriers above them.
 pub data Misorder { section: Size, first: Block, second: Block }
 
-// The claims below are defined in rules.stet. A sort's last claim covers most of what the others
-// say, but it calls the comparison, so it says nothing of one that keeps state. The others don't,
-// and hold for any comparison.
+// The claims below are defined in rules.stet. A sort's last claim covers most of the others, but it
+// calls the comparison, so it says nothing of one that keeps state. That's why `is_safely_moved` or
+// `is_moved_with_links` is claimed beside it: those hold for any comparison.
 
 // Returns the items with the sibling blocks of each section in ascending order of their entries'
 // keys. Blocks that tie keep their order, and a key that is or holds a NaN goes last.

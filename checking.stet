@@ -11,8 +11,7 @@ import ./rules {
   could_rise, holds_back, is_in_order, is_linked_report, is_misordered, is_order, is_report,
 }
 import ./runs {
-  Run, are_nested, are_numbered, are_selected_runs, are_siblings, is_run, locate,
-  neighbors_are_in_a_run, run_has_all_siblings, run_is_of_neighbors,
+  Run, are_selected_runs, locate, neighbors_are_in_a_run, run_has_all_siblings, run_is_of_neighbors,
 }
 import ./selecting { find_selected_runs }
 import ./turns { is_slot_order, slot_is_before, slots_tie }

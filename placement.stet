@@ -22,13 +22,13 @@ import ./reading {
 import ./rules {
   could_rise, does_no_harm, gives_turns, holds_back, is_in_linked_order, is_in_order, is_order,
   is_placed, is_placement, is_safe, is_waiting, keeps_block, keeps_gap, keeps_gaps, keeps_links,
-  keeps_meaning, keeps_owners, keeps_rows, lands_before, leaves_the_rest, only_siblings_cross,
-  orders_siblings, respects_barriers, respects_blocks, respects_selection,
+  keeps_meaning, keeps_rows, lands_before, leaves_the_rest, only_siblings_cross, orders_siblings,
+  respects_barriers, respects_blocks, respects_selection,
 }
 import ./runs {
-  Run, are_apart, are_nested, are_selected_runs, are_siblings, end_of, is_in, is_run, leaves_whole,
-  locate, neighbors_are_in_a_run, run_has_all_siblings, run_is_of_neighbors, run_is_unparted,
-  slot_of, splits, start_of,
+  Run, are_apart, are_selected_runs, are_siblings, end_of, is_in, is_run, leaves_whole, locate,
+  neighbors_are_in_a_run, run_has_all_siblings, run_is_of_neighbors, run_is_unparted, slot_of,
+  splits, start_of,
 }
 import ./selecting { find_selected_runs }
 import ./turns {

@@ -6,7 +6,6 @@ import ./proofs/rereading { block_of }
 import ./reading { is_above, is_block, is_row, is_selected }
 import ./rules {
   is_in_order, is_lower, is_moved_with_links, is_order, is_report, is_safely_moved, is_same_outside,
-  names_in,
 }
 
 // The calls without links ignore `names`, and those by comparison ignore `key`.

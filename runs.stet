@@ -6,8 +6,8 @@ part proofs/runs
 import ./blocksort { Block, Selection, Tag }
 import ./reading {
   are_all_siblings, are_neighbors, are_neighbors_in, belongs_to, depth_at, ends_block, extends,
-  is_above, is_block, is_entry, is_kept_by, is_neutral, is_selected, is_unparted, may_begin,
-  may_trade, may_trade_in, may_trail, parts, section_at,
+  is_block, is_entry, is_neutral, is_selected, is_unparted, may_begin, may_trade, may_trade_in,
+  may_trail, parts, section_at,
 }
 
 // Two or more blocks that may trade places, in their input order. Only spacers lie between them.
@@ -52,7 +52,7 @@ pub fn find_runs(tags: [Tag]) -> List<Run> {
   gathered.runs
 }
 
-// For the other items, only a later one can show whether they're inside the open blocks.
+// Whether an item can end a block. If it can't, a later one shows whether it's inside the block.
 fn decides_fates(tag: Tag) -> Bool {
   match tag.kind {
     :entry | :continuation => true

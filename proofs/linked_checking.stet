@@ -141,7 +141,7 @@ spec fn is_nearest_pair<T>(
     }
 }
 
-spec fn has_reached(found: [Misorder], section: Int, start: Int) -> Bool {
+spec fn has_reported(found: [Misorder], section: Int, start: Int) -> Bool {
   any pair in found { pair.section == section and pair.second.start <= start }
 }
 
@@ -157,7 +157,7 @@ spec fn is_run_checked<T>(
   every j, second in run.blocks {
     every i in 0..j {
       if could_rise(items, tags, selection, names, before, run.blocks[i], second) {
-        has_reached(found, run.section, second.start)
+        has_reported(found, run.section, second.start)
       }
     }
   }
@@ -264,8 +264,8 @@ proof fn next_run_is_checked<T>(
     }
 
     prove is_nearest_pair(items, tags, selection, names, before, pair)
-    prove has_reached(found, run.section, pair.second.start)
-    prove every kept in last { has_reached(found, kept.section, kept.second.start) }
+    prove has_reported(found, run.section, pair.second.start)
+    prove every kept in last { has_reported(found, kept.section, kept.second.start) }
     prove every kept in found { kept == pair or last.has(kept) }
     prove is_run_checked(items, tags, selection, names, before, run, found)
     prove every done in runs[..index] {
@@ -293,7 +293,7 @@ proof fn every_linked_pair_is_covered<T>(
   prove every first: Block {
     every second: Block {
       if could_rise(items, tags, selection, names, before, first, second) {
-        has_reached(found, section_at(tags, first.start), second.start)
+        has_reported(found, section_at(tags, first.start), second.start)
       }
     }
   } by {

@@ -3,7 +3,7 @@
 
 part notes, linked_rereading
 
-import ../blocksort { Block, Misorder, Names, Selection, Tag }
+import ../blocksort { Block, Names, Selection, Tag }
 import ../reading {
   are_in_siblings, are_linked, are_linked_blocks, are_named, belongs_to, depth_at, ends_block,
   extends, holds, is_above, is_block, is_entry, is_kept_by, is_neutral, is_note_in, is_owned_by,
@@ -11,8 +11,8 @@ import ../reading {
 }
 import ../rules {
   could_rise, does_no_harm, gives_turns, holds_back, is_in_linked_order, is_in_order,
-  is_linked_sort, is_linked_report, is_order, is_placed, is_placement, is_read_alike, is_safe,
-  is_sort, keeps_block, keeps_links, keeps_outside, keeps_owners, names_in, orders_siblings,
+  is_linked_sort, is_order, is_placed, is_placement, is_read_alike, is_safe, is_sort, keeps_block,
+  keeps_links, keeps_outside, keeps_owners, names_in, orders_siblings,
 }
 
 spec fn is_safe_move(tags: [Tag], targets: [Int], output: [Tag]) -> Bool {
